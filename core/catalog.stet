@@ -1,0 +1,64 @@
+// Which suppliers carry which titles, and which of them a copy should come from.
+
+import ./units { Cents, Day, Discount, LeadDays, Price, PromisedDay }
+
+// What it takes to get one copy of a title from one supplier.
+pub data Quote { supplier: Text, price: Price, lead_days: LeadDays }
+
+// A supplier's terms, and its prices by ISBN after the discount.
+pub data Terms { minimum: Cents, lead_days: LeadDays, prices: Map<Text, Price> = Map() }
+
+pub data Catalog { suppliers: Map<Text, Terms> = Map() }
+
+// Adds a supplier, or changes its terms and keeps its prices.
+pub fn Catalog.put_supplier(edit self, name: Str, minimum: Cents, lead_days: LeadDays) {
+  edit terms = @suppliers.get_or_insert(name, Terms { minimum, lead_days })
+  terms.minimum = minimum
+  terms.lead_days = lead_days
+}
+
+// Returns a quote from each supplier that carries the title, in the order that they were added.
+pub fn Catalog.quotes(self, isbn: Str) -> List<Quote> {
+  @suppliers.filter_map((supplier, terms) => {
+    Quote { supplier, price: try terms.prices.get(isbn), lead_days: terms.lead_days }
+  })
+}
+
+// A fraction of a cent is rounded up, so that the budget holds however the supplier rounds.
+pub fn net_price(list_price: Price, discount: Discount) -> Price {
+  claim 0 <= result * 10_000 - list_price * (10_000 - discount) < 10_000
+
+  (list_price * (10_000 - discount)).ceil_div(10_000)
+}
+
+pub data Choice { quote: Quote, promised: PromisedDay }
+
+// Chooses the cheapest quote that keeps a promise, after putting the promise off if none can. A tie
+// goes to the faster supplier, and then to the earlier quote.
+pub fn choose(quotes: [Quote], promised: PromisedDay, today: Day) -> Choice? {
+  claim (result is none) == quotes.is_empty()
+  claim if result is some(choice) {
+    quotes.has(choice.quote)
+      and today + choice.quote.lead_days <= choice.promised
+      and choice.promised >= promised
+  }
+
+  // A date is only put off if nobody can keep it, and by no more than it has to be.
+  claim if result is some(choice) and choice.promised != promised {
+    every quote in quotes { choice.promised <= today + quote.lead_days }
+  }
+
+  // Nobody who could deliver by that date is cheaper.
+  claim if result is some(choice) {
+    every quote in quotes {
+      if today + quote.lead_days <= choice.promised { choice.quote.price <= quote.price }
+    }
+  }
+
+  fastest = try quotes.min_by(quote => quote.lead_days)
+  deadline = max(promised, today + fastest.lead_days)
+  in_time = quotes.filter(quote => today + quote.lead_days <= deadline)
+  cheapest = in_time.min_by(quote => (quote.price, quote.lead_days))
+    else panic("the fastest quote is in time")
+  Choice { quote: cheapest, promised: deadline }
+}

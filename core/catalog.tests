@@ -1,0 +1,32 @@
+expect net_price(2000, 4000) == 1200
+expect net_price(999, 4250) == 575  // It's 574.425 exactly.
+expect net_price(999, 0) == 999
+expect net_price(999, 10_000) == 0
+
+const slow = Quote { supplier: "Slow", price: 600, lead_days: 7 }
+const quick = Quote { supplier: "Quick", price: 800, lead_days: 2 }
+
+test "the cheapest supplier that keeps the promise is chosen" {
+  expect choose([quick, slow], 17, 10) == Choice { quote: slow, promised: 17 }
+  expect choose([quick, slow], 16, 10) == Choice { quote: quick, promised: 16 }
+  expect choose([], 17, 10) is none
+}
+
+test "a promise that nobody can keep is put off to the earliest day" {
+  expect choose([slow, quick], 11, 10) == Choice { quote: quick, promised: 12 }
+}
+
+test "a tie goes to the faster supplier, and then to the first" {
+  faster = Quote { ..slow, supplier: "Faster", lead_days: 6 }
+  twin = Quote { ..faster, supplier: "A twin" }
+  expect choose([slow, faster, twin], 30, 10)?.quote == faster
+}
+
+test "new terms keep a supplier's prices" {
+  var catalog = Catalog {}
+  catalog.put_supplier("Slow", 5000, 3)
+  catalog.suppliers["Slow"].prices["emma"] = 600
+  catalog.put_supplier("Slow", 5000, 7)
+  expect catalog.quotes("emma") == [slow]
+  expect catalog.quotes("dune").is_empty()
+}

@@ -3,9 +3,10 @@
 // The exports take plain Ints and refuse those that are out of range, since a broken `where` would
 // stop a call from C and cost the caller its pool.
 
-import ./core/catalog { Catalog, net_price }
+import ./core/catalog { Catalog, choose, net_price }
+import ./core/items { Item, Notice, reroute }
 import ./core/refusal { Refusal }
-import ./core/units { Cents, Day, Discount, LeadDays, Price }
+import ./core/units { Cents, Day, Discount, LeadDays, Price, Quantity }
 
 // `minimum` is what an order has to come to, after discounts, to ship free.
 pub data Supplier { name: Text, minimum: Int, lead_days: Int }
@@ -13,26 +14,35 @@ pub data Supplier { name: Text, minimum: Int, lead_days: Int }
 // A title that a supplier has. `discount` is in hundredths of a percent.
 pub data Offer { supplier: Text, isbn: Text, list_price: Int, discount: Int }
 
-pub type Pool { catalog: Catalog = Catalog {} }
+// `id` is the shop's own name for the request, such as the number on its slip.
+pub data Request { id: Text, customer: Text, isbn: Text, quantity: Int, promised: Int }
+
+pub type Pool { catalog: Catalog = Catalog {}, items: List<Item> = [] }
 
 export fn Pool.new() -> Pool { Pool {} }
 
 // Adds a supplier, or changes its terms.
-export fn Pool.put_supplier(edit self, supplier: Supplier) fails Refusal {
+export fn Pool.put_supplier(edit self, supplier: Supplier, today: Int) -> List<Notice>
+    fails Refusal {
+  day = checked_day(today)
   if supplier.name.is_blank() { fail :blank("supplier's name") }
   minimum = Cents.of(supplier.minimum) else fail :out_of_range("minimum")
   lead_days = LeadDays.of(supplier.lead_days) else fail :out_of_range("lead time")
 
   @catalog.put_supplier(supplier.name, minimum, lead_days)
+  reroute(edit @items, @catalog, day)
 }
 
 // Adds titles to suppliers' lists, or changes their prices.
-export fn Pool.put_offers(edit self, offers: [Offer]) fails Refusal {
+export fn Pool.put_offers(edit self, offers: [Offer], today: Int) -> List<Notice> fails Refusal {
+  day = checked_day(today)
   prices = offers.map(offer => @checked_price(offer))
 
   for at, offer in offers {
     @catalog.suppliers[offer.supplier].prices[offer.isbn] = prices[at]
   }
+
+  reroute(edit @items, @catalog, day)
 }
 
 fn Pool.checked_price(self, offer: Offer) -> Price fails Refusal {
@@ -43,12 +53,62 @@ fn Pool.checked_price(self, offer: Offer) -> Price fails Refusal {
   net_price(list_price, discount)
 }
 
+// Takes a title off a supplier's list, until it's offered again.
+export fn Pool.withdraw(edit self, supplier: Str, isbn: Str, today: Int) -> List<Notice>
+    fails Refusal {
+  day = checked_day(today)
+  if not @catalog.suppliers.has(supplier) { fail :unknown_supplier(supplier) }
+
+  @catalog.withdraw(supplier, isbn)
+  reroute(edit @items, @catalog, day)
+}
+
 // Returns the earliest day that a title can be promised for, if it's ordered today.
 export fn Pool.earliest(self, isbn: Str, today: Int) -> Int fails Refusal {
   day = checked_day(today)
   quotes = @catalog.quotes(isbn)
   fastest = quotes.min_by(quote => quote.lead_days) else fail :not_carried(isbn)
   day + fastest.lead_days
+}
+
+// Puts a customer's copies in the basket of the cheapest supplier that can keep the promise.
+export fn Pool.request(edit self, request: Request, today: Int) fails Refusal {
+  day = checked_day(today)
+  promised = checked_day(request.promised)
+  quantity = checked_quantity(request.quantity)
+  if request.id.is_blank() { fail :blank("request's id") }
+  if @has_request(request.id) { fail :duplicate_request(request.id) }
+  choice = choose(@catalog.quotes(request.isbn), promised, day) else fail :not_carried(request.isbn)
+  if choice.promised > promised { fail :too_soon(request.isbn) }
+
+  @items.grow_by(quantity, Item {
+    request: request.id,
+    customer: request.customer,
+    isbn: request.isbn,
+    promised,
+    place: :in_basket(choice.quote),
+  })
+}
+
+// Cancels each copy of a request that's still open.
+export fn Pool.cancel(edit self, request: Str) fails Refusal {
+  if not @has_request(request) { fail :unknown_request(request) }
+
+  for edit item in @items {
+    if item.request == request { item.cancel() }
+  }
+}
+
+// Returns each copy of a request, with its place and its date.
+export fn Pool.copies(self, request: Str) -> List<Item> fails Refusal {
+  if not @has_request(request) { fail :unknown_request(request) }
+  @items.filter(item => item.request == request)
+}
+
+fn Pool.has_request(self, request: Str) -> Bool { @items.any(item => item.request == request) }
+
+fn checked_quantity(quantity: Int) -> Quantity fails Refusal {
+  Quantity.of(quantity) else fail :out_of_range("quantity")
 }
 
 fn checked_day(day: Int) -> Day fails Refusal { Day.of(day) else fail :out_of_range("day") }

@@ -5,15 +5,27 @@ fn offer(supplier: Str, isbn: Str, price: Int) -> Offer {
 // Both suppliers have Emma, and only Slow has Dune.
 fn shop() -> Pool {
   var pool = Pool.new()
-  pool.put_supplier(Supplier { name: "Slow", minimum: 3000, lead_days: 7 })
-  pool.put_supplier(Supplier { name: "Quick", minimum: 5000, lead_days: 2 })
-  pool.put_offers([
-    offer("Slow", "emma", 600),
-    offer("Quick", "emma", 800),
-    offer("Slow", "dune", 900),
-  ])
+  _ = pool.put_supplier(Supplier { name: "Slow", minimum: 3000, lead_days: 7 }, 0)
+  _ = pool.put_supplier(Supplier { name: "Quick", minimum: 5000, lead_days: 2 }, 0)
+  offers = [offer("Slow", "emma", 600), offer("Quick", "emma", 800), offer("Slow", "dune", 900)]
+  _ = pool.put_offers(offers, 0)
   pool
 }
+
+// Takes a request on day 0.
+fn Pool.ask(edit self, id: Str, isbn: Str, promised: Int, quantity: Int = 1) {
+  @request(Request { id, customer: "Ann", isbn, quantity, promised }, 0)
+}
+
+fn describe(item: Item) -> Text {
+  match item.place {
+    :in_basket(quote) => "{item.request} in {quote.supplier} for {item.promised}"
+    :closed(outcome) => "{item.request} {outcome.name}"
+  }
+}
+
+fn Pool.story(self, request: Str) -> Text { @copies(request).map(describe).join(", ") }
+fn news(notices: [Notice]) -> Text { notices.map(notice => describe(notice.item)).join(", ") }
 
 test "the earliest promise is the fastest supplier's" {
   expect shop().earliest("emma", 10) == 12
@@ -30,6 +42,56 @@ test "a batch of offers with a bad one changes nothing" {
     Offer { ..good, discount: 10_001 },
   )
   var pool = shop()
-  expect pool.put_offers([good, bad]) fails _
+  expect pool.put_offers([good, bad], 0) fails _
   expect pool == shop()
+}
+
+test "a request goes to the cheapest basket that keeps its promise" {
+  var pool = shop()
+  pool.ask("a", "emma", 7, quantity: 2)
+  pool.ask("b", "emma", 6)
+  expect pool.story("a") == "a in Slow for 7, a in Slow for 7"
+  expect pool.story("b") == "b in Quick for 6"
+}
+
+test "a request that can't be met is refused" {
+  var pool = shop()
+  pool.ask("a", "emma", 2)
+  before = pool
+  expect pool.ask("a", "emma", 20) fails :duplicate_request("a")
+  expect pool.ask("b", "emma", 1) fails :too_soon("emma")
+  expect pool.ask("b", "ulysses", 20) fails :not_carried("ulysses")
+  expect pool.ask("b", "emma", 20, quantity: 0) fails :out_of_range("quantity")
+  expect pool.ask("b", "emma", Int.max_value()) fails :out_of_range("day")
+  expect pool.ask("", "emma", 20) fails :blank(_)
+  expect pool == before
+}
+
+test "canceling closes one request's copies, and can be repeated" {
+  var pool = shop()
+  pool.ask("a", "emma", 20, quantity: 2)
+  pool.ask("b", "emma", 20)
+  pool.cancel("a")
+  pool.cancel("a")
+  expect pool.story("a") == "a canceled, a canceled"
+  expect pool.story("b") == "b in Slow for 20"
+  expect pool.cancel("c") fails :unknown_request("c")
+}
+
+test "a waiting copy follows availability from basket to basket" {
+  var pool = shop()
+  pool.ask("a", "emma", 20)
+  expect news(pool.withdraw("Slow", "emma", 1)) == "a in Quick for 20"
+  expect news(pool.put_offers([offer("Slow", "emma", 700)], 2)) == "a in Slow for 20"
+  expect news(pool.withdraw("Quick", "emma", 3)) == ""
+  expect news(pool.withdraw("Slow", "emma", 4)) == "a unobtainable"
+}
+
+test "a supplier that slows down loses the copies that another can deliver in time" {
+  var pool = shop()
+  pool.ask("a", "emma", 10)
+  pool.ask("b", "dune", 10)
+  notices = pool.put_supplier(Supplier { name: "Slow", minimum: 3000, lead_days: 14 }, 1)
+  expect news(notices) == "a in Quick for 10, b in Slow for 15"
+  expect notices[1].was_promised == 10
 }

@@ -17,6 +17,10 @@ pub fn Catalog.put_supplier(edit self, name: Str, minimum: Cents, lead_days: Lea
   terms.lead_days = lead_days
 }
 
+pub fn Catalog.withdraw(edit self, supplier: Str, isbn: Str) {
+  _ = @suppliers[supplier].prices.swap_remove(isbn)
+}
+
 // Returns a quote from each supplier that carries the title, in the order that they were added.
 pub fn Catalog.quotes(self, isbn: Str) -> List<Quote> {
   @suppliers.filter_map((supplier, terms) => {

@@ -1,6 +1,13 @@
 // Why a call was refused.
 
-pub type Refusal = out_of_range(Text) | blank(Text) | unknown_supplier(Text) | not_carried(Text)
+pub type Refusal =
+  | out_of_range(Text)
+  | blank(Text)
+  | unknown_supplier(Text)
+  | not_carried(Text)
+  | too_soon(Text)
+  | duplicate_request(Text)
+  | unknown_request(Text)
 
 pub Refusal is Shown {
   fn text(self) -> Text {
@@ -9,6 +16,9 @@ pub Refusal is Shown {
       :blank(what) => "the {what} is blank"
       :unknown_supplier(name) => "there's no supplier named {name}"
       :not_carried(isbn) => "no supplier carries {isbn}"
+      :too_soon(isbn) => "no supplier can deliver {isbn} by the promised day"
+      :duplicate_request(id) => "there's already a request {id}"
+      :unknown_request(id) => "there's no request {id}"
     }
   }
 }

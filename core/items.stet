@@ -1,0 +1,46 @@
+// The copies that customers have asked for, and where each one is.
+
+import ./catalog { Catalog, Quote, choose }
+import ./units { Day, PromisedDay }
+
+// One requested copy. It has one place, and a basket is just the items that name its supplier, so a
+// copy can't be in two places or in none.
+pub data Item { request: Text, customer: Text, isbn: Text, promised: PromisedDay, place: Place }
+
+pub type Place = in_basket(Quote) | closed(Outcome)
+pub type Outcome = canceled | unobtainable
+
+// News of one copy: how it stands now, and the day that its customer had been promised.
+pub data Notice { item: Item, was_promised: PromisedDay }
+
+// Returns the item in the best basket for it today, or closed if nobody carries its title.
+pub fn Item.routed(self, catalog: Catalog, today: Day) -> Item {
+  choice = choose(catalog.quotes(@isbn), @promised, today)
+    else return Item { ..self, place: :closed(:unobtainable) }
+  Item { ..self, promised: choice.promised, place: :in_basket(choice.quote) }
+}
+
+pub fn Item.is_in_basket(self, supplier: Str) -> Bool {
+  @place is :in_basket(quote) and quote.supplier == supplier
+}
+
+pub fn Item.cancel(edit self) {
+  if @place is :in_basket(_) { @place = :closed(:canceled) }
+}
+
+// Routes each item that's in a basket afresh. Returns a notice for each one that left its basket or
+// got a new date.
+pub fn reroute(edit items: [Item], catalog: Catalog, today: Day) -> List<Notice> {
+  var notices = List<Notice>()
+  for edit item in items {
+    :in_basket(quote) = item.place else continue
+    routed = item.routed(catalog, today)
+    if not routed.is_in_basket(quote.supplier) or routed.promised != item.promised {
+      notices.push(Notice { item: routed, was_promised: item.promised })
+    }
+
+    item = routed
+  }
+
+  notices
+}

@@ -3,8 +3,10 @@
 // The exports take plain Ints and refuse those that are out of range, since a broken `where` would
 // stop a call from C and cost the caller its pool.
 
+import ./core/baskets { Basket, basket_for }
 import ./core/catalog { Catalog, choose, net_price }
-import ./core/items { Item, Notice, reroute }
+import ./core/items { Item, Notice, put_on_order, reroute }
+import ./core/orders { Order }
 import ./core/refusal { Refusal }
 import ./core/units { Cents, Day, Discount, LeadDays, Price, Quantity }
 
@@ -17,7 +19,10 @@ pub data Offer { supplier: Text, isbn: Text, list_price: Int, discount: Int }
 // `id` is the shop's own name for the request, such as the number on its slip.
 pub data Request { id: Text, customer: Text, isbn: Text, quantity: Int, promised: Int }
 
-pub type Pool { catalog: Catalog = Catalog {}, items: List<Item> = [] }
+// The orders to send today, and news of any copy whose last day had already gone by.
+pub data Dispatch { orders: List<Order>, notices: List<Notice> }
+
+pub type Pool { catalog: Catalog = Catalog {}, items: List<Item> = [], orders: List<Order> = [] }
 
 export fn Pool.new() -> Pool { Pool {} }
 
@@ -97,6 +102,50 @@ export fn Pool.cancel(edit self, request: Str) fails Refusal {
   for edit item in @items {
     if item.request == request { item.cancel() }
   }
+}
+
+// Turns each basket that ships free, or that can't wait for `next_day`, into an order to send
+// today. `next_day` is the next day on which the shop will dispatch.
+export fn Pool.dispatch(edit self, today: Int, next_day: Int) -> Dispatch fails Refusal {
+  day = checked_day(today)
+  next = checked_day(next_day)
+  if next <= day { fail :out_of_range("next day") }
+
+  // If the shop has missed a day, a faster supplier may still keep the promise.
+  notices = reroute(edit @items, @catalog, day)
+  earlier = @orders.size
+  for supplier in @catalog.suppliers.keys() { @order_if_due(supplier, day, next) }
+
+  Dispatch { orders: @orders[earlier..], notices }
+}
+
+fn Pool.order_if_due(edit self, supplier: Str, today: Day, next_day: Day) {
+  terms = @catalog.suppliers[supplier]
+  basket = basket_for(@items, supplier, terms.minimum) else return
+  if not basket.is_due(next_day) { return }
+
+  number = @orders.size + 1
+  @orders.push(Order {
+    number,
+    supplier,
+    placed: today,
+    expected: today + terms.lead_days,
+    reason: if basket.ships_free() { :minimum_met } else { :promise_due },
+    requested: basket.lines,
+    total: basket.subtotal,
+  })
+
+  put_on_order(edit @items, supplier, number)
+}
+
+// Returns the baskets that have something in them.
+export fn Pool.baskets(self) -> List<Basket> {
+  @catalog.suppliers.filter_map((supplier, terms) => basket_for(@items, supplier, terms.minimum))
+}
+
+// Returns the orders whose numbers are above `number`, so 0 gives them all.
+export fn Pool.orders_after(self, number: Int) -> List<Order> {
+  @orders.filter(order => order.number > number)
 }
 
 // Returns each copy of a request, with its place and its date.

@@ -1,3 +1,5 @@
+import ./core/baskets { Line }
+
 fn offer(supplier: Str, isbn: Str, price: Int) -> Offer {
   Offer { supplier, isbn, list_price: price, discount: 0 }
 }
@@ -20,6 +22,7 @@ fn Pool.ask(edit self, id: Str, isbn: Str, promised: Int, quantity: Int = 1) {
 fn describe(item: Item) -> Text {
   match item.place {
     :in_basket(quote) => "{item.request} in {quote.supplier} for {item.promised}"
+    :on_order(placement) => "{item.request} on order {placement.order} for {item.promised}"
     :closed(outcome) => "{item.request} {outcome.name}"
   }
 }
@@ -94,4 +97,60 @@ test "a supplier that slows down loses the copies that another can deliver in ti
   notices = pool.put_supplier(Supplier { name: "Slow", minimum: 3000, lead_days: 14 }, 1)
   expect news(notices) == "a in Quick for 10, b in Slow for 15"
   expect notices[1].was_promised == 10
+}
+
+test "a basket adds up its copies, and goes by its tightest promise" {
+  var pool = shop()
+  pool.ask("a", "emma", 20)
+  pool.ask("b", "dune", 12)
+  pool.ask("c", "emma", 30)
+  expect pool.baskets() == [
+    Basket {
+      supplier: "Slow",
+      lines: [
+        Line { isbn: "emma", price: 600, quantity: 2 },
+        Line { isbn: "dune", price: 900, quantity: 1 },
+      ],
+      subtotal: 2100,
+      minimum: 3000,
+      send_by: 5,
+    },
+  ]
+}
+
+test "a basket goes as soon as it ships free, and only once" {
+  var pool = shop()
+  pool.ask("a", "emma", 30, quantity: 4)
+  expect pool.dispatch(0, 1).orders.is_empty()
+  pool.ask("b", "emma", 30)
+  orders = pool.dispatch(0, 1).orders
+  expect orders is [Order { number: 1, reason: :minimum_met, expected: 7, total: 3000, .. }]
+  expect pool.story("b") == "b on order 1 for 30"
+  expect pool.baskets().is_empty()
+  expect pool.dispatch(0, 1).orders.is_empty()
+  expect pool.orders_after(0) == orders
+  expect pool.orders_after(1).is_empty()
+}
+
+test "a short basket is held until its last day" {
+  var pool = shop()
+  pool.ask("a", "dune", 12)
+  expect pool.dispatch(4, 5).orders.is_empty()
+  expect pool.dispatch(5, 6).orders is [Order { reason: :promise_due, expected: 12, .. }]
+}
+
+test "a basket goes early if the shop is shut on its last day" {
+  var pool = shop()
+  pool.ask("a", "dune", 12)
+  expect pool.dispatch(3, 3) fails :out_of_range("next day")
+  expect pool.dispatch(3, 6).orders is [Order { placed: 3, .. }]
+}
+
+test "after a missed day, a promise is saved if it can be, and revised if it can't" {
+  var pool = shop()
+  pool.ask("a", "emma", 12)
+  pool.ask("b", "dune", 12)
+  dispatch = pool.dispatch(6, 7)
+  expect news(dispatch.notices) == "a in Quick for 12, b in Slow for 13"
+  expect dispatch.orders is [Order { supplier: "Slow", total: 900, .. }]
 }

@@ -7,8 +7,11 @@ import ./units { Day, PromisedDay }
 // copy can't be in two places or in none.
 pub data Item { request: Text, customer: Text, isbn: Text, promised: PromisedDay, place: Place }
 
-pub type Place = in_basket(Quote) | closed(Outcome)
+pub type Place = in_basket(Quote) | on_order(Placement) | closed(Outcome)
 pub type Outcome = canceled | unobtainable
+
+// An order can't be called back, so a copy that's canceled stays on it until the supplier replies.
+pub data Placement { order: Size, supplier: Text, is_canceled: Bool = false }
 
 // News of one copy: how it stands now, and the day that its customer had been promised.
 pub data Notice { item: Item, was_promised: PromisedDay }
@@ -25,7 +28,11 @@ pub fn Item.is_in_basket(self, supplier: Str) -> Bool {
 }
 
 pub fn Item.cancel(edit self) {
-  if @place is :in_basket(_) { @place = :closed(:canceled) }
+  match edit @place {
+    :in_basket(_) => @place = :closed(:canceled)
+    :on_order(placement) => placement.is_canceled = true
+    :closed(_) => {}
+  }
 }
 
 // Routes each item that's in a basket afresh. Returns a notice for each one that left its basket or
@@ -43,4 +50,11 @@ pub fn reroute(edit items: [Item], catalog: Catalog, today: Day) -> List<Notice>
   }
 
   notices
+}
+
+// Moves everything in a supplier's basket to an order.
+pub fn put_on_order(edit items: [Item], supplier: Str, order: Size) {
+  for edit item in items {
+    if item.is_in_basket(supplier) { item.place = :on_order(Placement { order, supplier }) }
+  }
 }

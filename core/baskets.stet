@@ -1,0 +1,36 @@
+// Adds up the copies that are waiting for a supplier, and says when they have to be sent.
+
+import ./items { Item }
+import ./units { Cents, Day, Price }
+
+pub data Line { isbn: Text, price: Price, quantity: Size }
+
+// `send_by` is the last day that keeps every promise in the basket.
+pub data Basket { supplier: Text, lines: List<Line>, subtotal: Cents, minimum: Cents, send_by: Int }
+
+// Returns a supplier's basket, or none if it's empty.
+pub fn basket_for(items: [Item], supplier: Str, minimum: Cents) -> Basket? {
+  var lines = List<Line>(), subtotal: Cents = 0, send_by = Int.max_value()
+  for item in items {
+    if item.place is :in_basket(quote) and quote.supplier == supplier {
+      add_copy(edit lines, item.isbn, quote.price)
+      subtotal += quote.price
+      send_by = min(send_by, item.promised - quote.lead_days)
+    }
+  }
+
+  if lines.is_empty() { return none }
+  Basket { supplier, lines, subtotal, minimum, send_by }
+}
+
+fn add_copy(edit lines: List<Line>, isbn: Str, price: Price) {
+  match lines.find_where(line => line.price == price and line.isbn == isbn) {
+    some(at) => lines[at].quantity += 1
+    none => lines.push(Line { isbn, price, quantity: 1 })
+  }
+}
+
+pub fn Basket.ships_free(self) -> Bool { @subtotal >= @minimum }
+
+// Says whether the basket has to go now, if the next chance to send it is on `next_day`.
+pub fn Basket.is_due(self, next_day: Day) -> Bool { @ships_free() or @send_by < next_day }

@@ -3,11 +3,12 @@
 // The exports take plain Ints and refuse those that are out of range, since a broken `where` would
 // stop a call from C and cost the caller its pool.
 
-import ./core/baskets { Basket, basket_for }
+import ./core/baskets { Basket, Line, basket_for, cost }
 import ./core/catalog { Catalog, choose, net_price }
 import ./core/items { Item, Notice, put_on_order, reroute }
-import ./core/orders { Order }
+import ./core/orders { Order, StockLine, stock_spent }
 import ./core/refusal { Refusal }
+import ./core/top_up { cheapest_top_up }
 import ./core/units { Cents, Day, Discount, LeadDays, Price, Quantity }
 
 // `minimum` is what an order has to come to, after discounts, to ship free.
@@ -22,7 +23,16 @@ pub data Request { id: Text, customer: Text, isbn: Text, quantity: Int, promised
 // The orders to send today, and news of any copy whose last day had already gone by.
 pub data Dispatch { orders: List<Order>, notices: List<Notice> }
 
-pub type Pool { catalog: Catalog = Catalog {}, items: List<Item> = [], orders: List<Order> = [] }
+pub data StockBudget { limit: Cents, spent: Cents }
+
+// `wishes` has the copies of each title that the shop wants for its shelves and hasn't yet ordered.
+pub type Pool {
+  catalog: Catalog = Catalog {},
+  items: List<Item> = [],
+  orders: List<Order> = [],
+  wishes: Map<Text, Size> = Map(),
+  budget: Cents = 0,
+}
 
 export fn Pool.new() -> Pool { Pool {} }
 
@@ -66,6 +76,27 @@ export fn Pool.withdraw(edit self, supplier: Str, isbn: Str, today: Int) -> List
 
   @catalog.withdraw(supplier, isbn)
   reroute(edit @items, @catalog, day)
+}
+
+// Sets how many more copies of a title the shop wants for its shelves, which may be 0.
+export fn Pool.want_stock(edit self, isbn: Str, quantity: Int) fails Refusal {
+  if isbn.is_blank() { fail :blank("ISBN") }
+  @wishes[isbn] = if quantity == 0 { 0 } else { checked_quantity(quantity) }
+}
+
+export fn Pool.wanted_stock(self, isbn: Str) -> Int { @wishes.get(isbn) else 0 }
+
+// Sets the most that top-ups may cost in all, counting those that have been ordered already.
+export fn Pool.set_stock_budget(edit self, cents: Int) fails Refusal {
+  budget = Cents.of(cents) else fail :out_of_range("budget")
+  spent = stock_spent(@orders)
+  if budget < spent { fail :already_spent(spent) }
+
+  @budget = budget
+}
+
+export fn Pool.stock_budget(self) -> StockBudget {
+  StockBudget { limit: @budget, spent: stock_spent(@orders) }
 }
 
 // Returns the earliest day that a title can be promised for, if it's ordered today.
@@ -124,18 +155,41 @@ fn Pool.order_if_due(edit self, supplier: Str, today: Day, next_day: Day) {
   basket = basket_for(@items, supplier, terms.minimum) else return
   if not basket.is_due(next_day) { return }
 
+  top_up = @top_up_for(basket)
+  for line in top_up { @wishes[line.isbn] -= line.quantity }
+
   number = @orders.size + 1
   @orders.push(Order {
     number,
     supplier,
     placed: today,
     expected: today + terms.lead_days,
-    reason: if basket.ships_free() { :minimum_met } else { :promise_due },
+    reason: if basket.ships_free() {
+      :minimum_met
+    } else if top_up.is_empty() {
+      :promise_due
+    } else {
+      :topped_up
+    },
     requested: basket.lines,
-    total: basket.subtotal,
+    stock: top_up.map(line => StockLine { line }),
+    total: basket.subtotal + cost(top_up),
   })
 
   put_on_order(edit @items, supplier, number)
+}
+
+// Returns the wanted stock that makes a basket ship free, if it's short and the budget allows.
+fn Pool.top_up_for(self, basket: Basket) -> List<Line> {
+  if basket.ships_free() { return [] }
+
+  prices = @catalog.suppliers[basket.supplier].prices
+  candidates = @wishes.filter_map((isbn, quantity) => {
+    if quantity == 0 { return none }
+    Line { isbn, price: try prices.get(isbn), quantity }
+  })
+
+  cheapest_top_up(candidates, basket.minimum - basket.subtotal, @budget - stock_spent(@orders))
 }
 
 // Returns the baskets that have something in them.

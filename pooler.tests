@@ -154,3 +154,44 @@ test "after a missed day, a promise is saved if it can be, and revised if it can
   expect news(dispatch.notices) == "a in Quick for 12, b in Slow for 13"
   expect dispatch.orders is [Order { supplier: "Slow", total: 900, .. }]
 }
+
+// Slow's basket has two copies of Dune, so it's 1200 short, and it has to go on day 5.
+fn short_basket(budget: Int) -> Pool {
+  var pool = shop()
+  pool.ask("a", "dune", 12, quantity: 2)
+  pool.want_stock("ulysses", 9)
+  pool.want_stock("emma", 3)
+  pool.set_stock_budget(budget)
+  pool
+}
+
+test "a basket is topped up on its last day, and not before" {
+  var pool = short_basket(1200)
+  expect pool.dispatch(4, 5).orders.is_empty()
+  orders = pool.dispatch(5, 6).orders
+  expect orders is [Order { reason: :topped_up, total: 3000, .. }]
+  expect orders[0].stock == [StockLine { line: Line { isbn: "emma", price: 600, quantity: 2 } }]
+  expect pool.wanted_stock("emma") == 1
+  expect pool.stock_budget() == StockBudget { limit: 1200, spent: 1200 }
+}
+
+test "a budget that's a cent short buys nothing" {
+  var pool = short_basket(1199)
+  expect pool.dispatch(5, 6).orders is [Order { reason: :promise_due, total: 1800, .. }]
+  expect pool.wanted_stock("emma") == 3
+  expect pool.stock_budget().spent == 0
+}
+
+test "two baskets on one day share the budget" {
+  var pool = short_basket(5999)
+  pool.want_stock("emma", 20)
+  pool.ask("b", "emma", 2)
+  expect pool.dispatch(0, 6).orders.map(order => order.total) == [3000, 800]
+}
+
+test "the budget can't be lowered past what's spent" {
+  var pool = short_basket(5000)
+  _ = pool.dispatch(5, 6)
+  expect pool.set_stock_budget(1199) fails :already_spent(1200)
+  pool.set_stock_budget(1200)
+}

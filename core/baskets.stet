@@ -5,6 +5,8 @@ import ./units { Cents, Day, Price }
 
 pub data Line { isbn: Text, price: Price, quantity: Size }
 
+pub fn cost(lines: [Line]) -> Cents { lines.sum(line => line.price * line.quantity) }
+
 // `send_by` is the last day that keeps every promise in the basket.
 pub data Basket { supplier: Text, lines: List<Line>, subtotal: Cents, minimum: Cents, send_by: Int }
 

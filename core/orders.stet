@@ -4,9 +4,14 @@ import ./baskets { Line }
 import ./units { Cents, Day, PromisedDay }
 
 // Why an order went. Only a `promise_due` order pays for shipping.
-pub type Reason = minimum_met | promise_due
+pub type Reason = minimum_met | topped_up | promise_due
 
-// Orders are numbered from 1. `total` is the price of the books, without shipping.
+// Shelf stock on an order, and how much of it the supplier has answered for.
+pub data StockLine { line: Line, received: Size = 0, unavailable: Size = 0 }
+  where received + unavailable <= line.quantity
+
+// Orders are numbered from 1. `requested` is for customers, and `stock` is the top-up, so a title
+// can be in both. `total` is the price of the books, without shipping.
 pub data Order {
   number: Size,
   supplier: Text,
@@ -14,5 +19,13 @@ pub data Order {
   expected: PromisedDay,
   reason: Reason,
   requested: List<Line>,
+  stock: List<StockLine>,
   total: Cents,
+}
+
+// Returns what the orders' top-ups have cost. Copies that were unavailable aren't paid for.
+pub fn stock_spent(orders: [Order]) -> Cents {
+  orders.sum(order => {
+    order.stock.sum(stock => stock.line.price * (stock.line.quantity - stock.unavailable))
+  })
 }

@@ -8,6 +8,7 @@ pub type Refusal =
   | too_soon(Text)
   | duplicate_request(Text)
   | unknown_request(Text)
+  | already_spent(Int)
 
 pub Refusal is Shown {
   fn text(self) -> Text {
@@ -19,6 +20,7 @@ pub Refusal is Shown {
       :too_soon(isbn) => "no supplier can deliver {isbn} by the promised day"
       :duplicate_request(id) => "there's already a request {id}"
       :unknown_request(id) => "there's no request {id}"
+      :already_spent(cents) => "{cents} cents of the stock budget are already spent"
     }
   }
 }

@@ -8,6 +8,7 @@ import ./core/catalog { Catalog, choose, net_price }
 import ./core/items { Item, Notice, put_on_order, reroute }
 import ./core/orders { Order, StockLine, stock_spent }
 import ./core/refusal { Refusal }
+import ./core/replies { Awaited, queue_for }
 import ./core/top_up { cheapest_top_up }
 import ./core/units { Cents, Day, Discount, LeadDays, Price, Quantity }
 
@@ -19,6 +20,9 @@ pub data Offer { supplier: Text, isbn: Text, list_price: Int, discount: Int }
 
 // `id` is the shop's own name for the request, such as the number on its slip.
 pub data Request { id: Text, customer: Text, isbn: Text, quantity: Int, promised: Int }
+
+// Some copies of one title on an order, which have arrived or can't be supplied.
+pub data Reply { order: Int, isbn: Text, quantity: Int }
 
 // The orders to send today, and news of any copy whose last day had already gone by.
 pub data Dispatch { orders: List<Order>, notices: List<Notice> }
@@ -190,6 +194,53 @@ fn Pool.top_up_for(self, basket: Basket) -> List<Line> {
   })
 
   cheapest_top_up(candidates, basket.minimum - basket.subtotal, @budget - stock_spent(@orders))
+}
+
+// Records that copies have arrived. Returns a notice for each one that a customer is waiting for.
+export fn Pool.receive(edit self, reply: Reply) -> List<Notice> fails Refusal {
+  queue = @checked_queue(reply)
+
+  edit order = @orders[reply.order - 1]
+  var notices = List<Notice>()
+  for awaited in queue.first_items(reply.quantity) {
+    match awaited {
+      :item(at) => if @items[at].receive() is some(notice) { notices.push(notice) }
+      :stock(at) => order.stock[at].received += 1
+    }
+  }
+
+  notices
+}
+
+// Records that a supplier can't send some copies, and takes the title off its list. Customers'
+// copies move to another basket, and the shelf's are wanted again and refunded to the budget.
+export fn Pool.report_unavailable(edit self, reply: Reply, today: Int) -> List<Notice>
+    fails Refusal {
+  day = checked_day(today)
+  queue = @checked_queue(reply)
+
+  edit order = @orders[reply.order - 1]
+  @catalog.withdraw(order.supplier, reply.isbn)
+  var notices = reroute(edit @items, @catalog, day)
+  for awaited in queue.last_items(reply.quantity) {
+    match awaited {
+      :item(at) => if @items[at].take_back(@catalog, day) is some(notice) { notices.push(notice) }
+      :stock(at) => {
+        order.stock[at].unavailable += 1
+        @wishes.get_or_insert(reply.isbn, 0) += 1
+      }
+    }
+  }
+
+  notices
+}
+
+fn Pool.checked_queue(self, reply: Reply) -> List<Awaited> fails Refusal {
+  if not 1 <= reply.order <= @orders.size { fail :unknown_order(reply.order) }
+  if reply.quantity < 1 { fail :out_of_range("quantity") }
+  queue = queue_for(@items, @orders[reply.order - 1], reply.isbn)
+  if queue.size < reply.quantity { fail :not_awaited(reply.isbn) }
+  queue
 }
 
 // Returns the baskets that have something in them.

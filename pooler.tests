@@ -195,3 +195,71 @@ test "the budget can't be lowered past what's spent" {
   expect pool.set_stock_budget(1199) fails :already_spent(1200)
   pool.set_stock_budget(1200)
 }
+
+fn emma(quantity: Int, order: Int = 1) -> Reply { Reply { order, isbn: "emma", quantity } }
+
+// Order 1 has five copies of Emma from Slow: one each for three customers, and two for the shelf.
+fn awaiting_emma() -> Pool {
+  var pool = shop()
+  pool.ask("patient", "emma", 30)
+  pool.ask("urgent", "emma", 7)
+  pool.ask("fickle", "emma", 8)
+  pool.want_stock("emma", 2)
+  pool.set_stock_budget(1200)
+  _ = pool.dispatch(0, 1)
+  pool
+}
+
+test "a delivery goes to the earliest promises, and then to the shelf" {
+  var pool = awaiting_emma()
+  expect news(pool.receive(emma(2))) == "urgent received, fickle received"
+  expect news(pool.receive(emma(3))) == "patient received"
+  expect pool.orders_after(0)[0].stock[0].received == 2
+  expect pool.receive(emma(1)) fails :not_awaited("emma")
+}
+
+test "a shortage falls on canceled copies, then the shelf, and then the latest promises" {
+  var pool = awaiting_emma()
+  pool.cancel("fickle")
+  expect news(pool.report_unavailable(emma(1), 6)) == ""
+  expect pool.story("fickle") == "fickle canceled"
+  expect pool.stock_budget().spent == 1200
+
+  expect news(pool.report_unavailable(emma(3), 6)) == "patient in Quick for 30"
+  expect pool.stock_budget().spent == 0
+  expect pool.wanted_stock("emma") == 2
+
+  notices = pool.report_unavailable(emma(1), 6)
+  expect news(notices) == "urgent in Quick for 8"
+  expect notices[0].was_promised == 7
+  expect pool.dispatch(6, 7).orders is [Order { supplier: "Quick", expected: 8, .. }]
+}
+
+test "a copy that's canceled on order closes when it arrives, with no notice" {
+  var pool = awaiting_emma()
+  pool.cancel("urgent")
+  expect pool.story("urgent") == "urgent on order 1 for 7"
+  expect news(pool.receive(emma(5))) == "fickle received, patient received"
+  expect pool.story("urgent") == "urgent canceled"
+}
+
+test "an unavailable title also leaves that supplier's next basket" {
+  var pool = awaiting_emma()
+  pool.ask("later", "emma", 40)
+  expect news(pool.report_unavailable(emma(1), 1)) == "later in Quick for 40"
+}
+
+test "a copy that nobody else carries is closed, with a notice" {
+  var pool = awaiting_emma()
+  _ = pool.withdraw("Quick", "emma", 1)
+  expect news(pool.report_unavailable(emma(3), 1)) == "patient unobtainable"
+}
+
+test "a reply that doesn't fit its order changes nothing" {
+  reply =
+    each(emma(6), emma(0), emma(1, 2), emma(1, Int.min_value()), Reply { ..emma(1), isbn: "dune" })
+  var pool = awaiting_emma()
+  expect pool.receive(reply) fails _
+  expect pool.report_unavailable(reply, 1) fails _
+  expect pool == awaiting_emma()
+}

@@ -8,7 +8,7 @@ import ./units { Day, PromisedDay }
 pub data Item { request: Text, customer: Text, isbn: Text, promised: PromisedDay, place: Place }
 
 pub type Place = in_basket(Quote) | on_order(Placement) | closed(Outcome)
-pub type Outcome = canceled | unobtainable
+pub type Outcome = received | canceled | unobtainable
 
 // An order can't be called back, so a copy that's canceled stays on it until the supplier replies.
 pub data Placement { order: Size, supplier: Text, is_canceled: Bool = false }
@@ -25,6 +25,37 @@ pub fn Item.routed(self, catalog: Catalog, today: Day) -> Item {
 
 pub fn Item.is_in_basket(self, supplier: Str) -> Bool {
   @place is :in_basket(quote) and quote.supplier == supplier
+}
+
+fn Item.is_canceled_on_order(self) -> Bool {
+  @place is :on_order(placement) and placement.is_canceled
+}
+
+// Closes an ordered copy that has arrived. Returns the news, if its customer still wants it.
+pub fn Item.receive(edit self) -> Notice? {
+  require @place is :on_order(_)
+
+  if @is_canceled_on_order() {
+    @place = :closed(:canceled)
+    return none
+  }
+
+  @place = :closed(:received)
+  Notice { item: self, was_promised: @promised }
+}
+
+// Takes a copy off an order that won't supply it, and finds it a basket if it's still wanted.
+pub fn Item.take_back(edit self, catalog: Catalog, today: Day) -> Notice? {
+  require @place is :on_order(_)
+
+  if @is_canceled_on_order() {
+    @place = :closed(:canceled)
+    return none
+  }
+
+  was_promised = @promised
+  self = @routed(catalog, today)
+  Notice { item: self, was_promised }
 }
 
 pub fn Item.cancel(edit self) {

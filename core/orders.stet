@@ -10,6 +10,8 @@ pub type Reason = minimum_met | topped_up | promise_due
 pub data StockLine { line: Line, received: Size = 0, unavailable: Size = 0 }
   where received + unavailable <= line.quantity
 
+pub fn StockLine.awaited(self) -> Size { @line.quantity - @received - @unavailable }
+
 // Orders are numbered from 1. `requested` is for customers, and `stock` is the top-up, so a title
 // can be in both. `total` is the price of the books, without shipping.
 pub data Order {

@@ -9,6 +9,8 @@ pub type Refusal =
   | duplicate_request(Text)
   | unknown_request(Text)
   | already_spent(Int)
+  | unknown_order(Int)
+  | not_awaited(Text)
 
 pub Refusal is Shown {
   fn text(self) -> Text {
@@ -21,6 +23,8 @@ pub Refusal is Shown {
       :duplicate_request(id) => "there's already a request {id}"
       :unknown_request(id) => "there's no request {id}"
       :already_spent(cents) => "{cents} cents of the stock budget are already spent"
+      :unknown_order(number) => "there's no order {number}"
+      :not_awaited(isbn) => "the order isn't waiting for that many copies of {isbn}"
     }
   }
 }

@@ -3,6 +3,7 @@
 // The exports take plain Ints and refuse those that are out of range, since a broken `where` would
 // stop a call from C and cost the caller its pool.
 
+import json { Json }
 import ./core/baskets { Basket, Line, basket_for, cost }
 import ./core/catalog { Catalog, choose, net_price }
 import ./core/items { Item, Notice, put_on_order, reroute }
@@ -31,14 +32,38 @@ pub data StockBudget { limit: Cents, spent: Cents }
 
 // `wishes` has the copies of each title that the shop wants for its shelves and hasn't yet ordered.
 pub type Pool {
-  catalog: Catalog = Catalog {},
-  items: List<Item> = [],
-  orders: List<Order> = [],
-  wishes: Map<Text, Size> = Map(),
-  budget: Cents = 0,
+  catalog: Catalog,
+  items: List<Item>,
+  orders: List<Order>,
+  wishes: Map<Text, Size>,
+  budget: Cents,
 }
 
-export fn Pool.new() -> Pool { Pool {} }
+Pool is Json { is_saved = true }
+
+export fn Pool.new() -> Pool {
+  Pool { catalog: Catalog {}, items: [], orders: [], wishes: Map(), budget: 0 }
+}
+
+// Returns the whole pool as JSON, for the caller to keep.
+export fn Pool.save(self) -> Text { json.encode(self) }
+
+// Reads what `save` returned.
+export fn Pool.load(saved: [u8]) -> Pool fails Refusal {
+  pool = json.decode_strict<Pool>(saved) catch e { fail Refusal.bad_save("{e}") }
+  for at, order in pool.orders {
+    if order.number != at + 1 { fail :bad_save("order {at + 1} is missing") }
+  }
+
+  // No reply could ever close a copy whose order is missing.
+  for item in pool.items {
+    if item.place is :on_order(placement) and not pool.has_order(placement.order) {
+      fail :bad_save("order {placement.order} is missing")
+    }
+  }
+
+  pool
+}
 
 // Adds a supplier, or changes its terms.
 export fn Pool.put_supplier(edit self, supplier: Supplier, today: Int) -> List<Notice>
@@ -236,7 +261,7 @@ export fn Pool.report_unavailable(edit self, reply: Reply, today: Int) -> List<N
 }
 
 fn Pool.checked_queue(self, reply: Reply) -> List<Awaited> fails Refusal {
-  if not 1 <= reply.order <= @orders.size { fail :unknown_order(reply.order) }
+  if not @has_order(reply.order) { fail :unknown_order(reply.order) }
   if reply.quantity < 1 { fail :out_of_range("quantity") }
   queue = queue_for(@items, @orders[reply.order - 1], reply.isbn)
   if queue.size < reply.quantity { fail :not_awaited(reply.isbn) }
@@ -258,6 +283,8 @@ export fn Pool.copies(self, request: Str) -> List<Item> fails Refusal {
   if not @has_request(request) { fail :unknown_request(request) }
   @items.filter(item => item.request == request)
 }
+
+fn Pool.has_order(self, number: Int) -> Bool { 1 <= number <= @orders.size }
 
 fn Pool.has_request(self, request: Str) -> Bool { @items.any(item => item.request == request) }
 

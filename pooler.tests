@@ -263,3 +263,24 @@ test "a reply that doesn't fit its order changes nothing" {
   expect pool.report_unavailable(reply, 1) fails _
   expect pool == awaiting_emma()
 }
+
+test "a saved pool loads as it was" {
+  var pool = awaiting_emma()
+  pool.cancel("fickle")
+  _ = pool.receive(emma(1))
+  pool.ask("later", "dune", 40)
+  expect Pool.load(pool.save()) == pool
+}
+
+test "a damaged save is refused" {
+  saved = awaiting_emma().save()
+  damaged = each(
+    "",
+    `{}`,
+    saved.first_bytes(saved.size - 1),
+    saved.replace(`"order":1`, `"order":2`),
+    saved.replace(`"number":1`, `"number":2`),
+    saved.replace(`"unavailable":0`, `"unavailable":3`),
+  )
+  expect Pool.load(damaged) fails :bad_save(_)
+}

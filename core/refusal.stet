@@ -11,6 +11,7 @@ pub type Refusal =
   | already_spent(Int)
   | unknown_order(Int)
   | not_awaited(Text)
+  | bad_save(Text)
 
 pub Refusal is Shown {
   fn text(self) -> Text {
@@ -25,6 +26,7 @@ pub Refusal is Shown {
       :already_spent(cents) => "{cents} cents of the stock budget are already spent"
       :unknown_order(number) => "there's no order {number}"
       :not_awaited(isbn) => "the order isn't waiting for that many copies of {isbn}"
+      :bad_save(why) => "the saved pool can't be read: {why}"
     }
   }
 }

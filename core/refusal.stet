@@ -30,3 +30,6 @@ pub Refusal is Shown {
     }
   }
 }
+
+// Says what was wrong, for a caller in another language.
+export fn Refusal.message(self) -> Text { @text() }

@@ -1,0 +1,3 @@
+module bookshop/pooler
+
+go 1.24

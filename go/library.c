@@ -1,0 +1,2 @@
+#include "lib/pooler_rt.c"
+#include "lib/pooler_try.c"

@@ -2,7 +2,7 @@ package pooler
 
 // #cgo LDFLAGS: ${SRCDIR}/lib/libpooler.a
 // #include <stdlib.h>
-// #include "lib/pooler.h"
+// #include "library.h"
 import "C"
 
 import (

@@ -1,6 +1,6 @@
 package pooler
 
-// #include "lib/pooler.h"
+// #include "library.h"
 import "C"
 
 import "errors"

@@ -6,7 +6,7 @@
 // when the shop won't dispatch again, pass the next day that it will.
 package pooler
 
-// #include "lib/pooler.h"
+// #include "library.h"
 import "C"
 
 import "unsafe"
@@ -32,6 +32,99 @@ func (p *Pool) Save() (saved []byte, err error) {
 		var r C.pooler_Text
 		c.check(C.pooler_try_Pool_save(c.heap, c.handle, &r))
 		saved = []byte(c.takeText(&r))
+	})
+	return
+}
+
+// PutSupplier adds a supplier, or changes its terms, which may move waiting copies.
+func (p *Pool) PutSupplier(supplier Supplier, today Day) (notices []Notice, err error) {
+	err = p.run(func(c *call) {
+		in := C.pooler_Supplier{
+			name:      c.text(supplier.Name),
+			minimum:   C.int64_t(supplier.Minimum),
+			lead_days: C.int64_t(supplier.LeadDays),
+		}
+		var r C.pooler_NoticeListOrRefusal
+		c.check(C.pooler_try_Pool_put_supplier(c.heap, c.handle, &in, C.int64_t(today), &r))
+		notices = c.takeNotices(&r)
+	})
+	return
+}
+
+// PutOffers adds titles to suppliers' lists, or changes their prices, which may move waiting copies.
+func (p *Pool) PutOffers(offers []Offer, today Day) (notices []Notice, err error) {
+	err = p.run(func(c *call) {
+		list := make([]C.pooler_Offer, len(offers))
+		for i, offer := range offers {
+			list[i] = C.pooler_Offer{
+				supplier:   c.text(offer.Supplier),
+				isbn:       c.text(offer.ISBN),
+				list_price: C.int64_t(offer.ListPrice),
+				discount:   C.int64_t(offer.Discount),
+			}
+		}
+		in := C.pooler_OfferSlice{data: unsafe.SliceData(list), size: C.size_t(len(list))}
+		var r C.pooler_NoticeListOrRefusal
+		c.check(C.pooler_try_Pool_put_offers(c.heap, c.handle, in, C.int64_t(today), &r))
+		notices = c.takeNotices(&r)
+	})
+	return
+}
+
+// Withdraw takes a title off a supplier's list, and moves its copies out of that basket.
+func (p *Pool) Withdraw(supplier, isbn string, today Day) (notices []Notice, err error) {
+	err = p.run(func(c *call) {
+		var r C.pooler_NoticeListOrRefusal
+		c.check(C.pooler_try_Pool_withdraw(
+			c.heap, c.handle, c.str(supplier), c.str(isbn), C.int64_t(today), &r))
+		notices = c.takeNotices(&r)
+	})
+	return
+}
+
+// Earliest returns the earliest day that a title can be promised for.
+func (p *Pool) Earliest(isbn string, today Day) (day Day, err error) {
+	err = p.run(func(c *call) {
+		var r C.pooler_IntOrRefusal
+		c.check(C.pooler_try_Pool_earliest(c.heap, c.handle, c.str(isbn), C.int64_t(today), &r))
+		day = Day(*(*C.int64_t)(c.unwrap(r.kind, r.anon0[:])))
+	})
+	return
+}
+
+// Request puts a customer's copies in the basket of the cheapest supplier that keeps the promise.
+func (p *Pool) Request(request Request, today Day) error {
+	return p.run(func(c *call) {
+		in := C.pooler_Request{
+			id:       c.text(request.ID),
+			customer: c.text(request.Customer),
+			isbn:     c.text(request.ISBN),
+			quantity: C.int64_t(request.Quantity),
+			promised: C.int64_t(request.Promised),
+		}
+		var r C.pooler_NothingOrRefusal
+		c.check(C.pooler_try_Pool_request(c.heap, c.handle, &in, C.int64_t(today), &r))
+		c.unwrap(r.kind, r.anon0[:])
+	})
+}
+
+// Cancel cancels each copy of a request that's still open.
+func (p *Pool) Cancel(request string) error {
+	return p.run(func(c *call) {
+		var r C.pooler_NothingOrRefusal
+		c.check(C.pooler_try_Pool_cancel(c.heap, c.handle, c.str(request), &r))
+		c.unwrap(r.kind, r.anon0[:])
+	})
+}
+
+// Copies returns each copy of a request, with its place and its date.
+func (p *Pool) Copies(request string) (copies []Copy, err error) {
+	err = p.run(func(c *call) {
+		var r C.pooler_ItemListOrRefusal
+		c.check(C.pooler_try_Pool_copies(c.heap, c.handle, c.str(request), &r))
+		list := (*C.pooler_ItemList)(c.unwrap(r.kind, r.anon0[:]))
+		copies = goSlice(&list.data, list.size, goCopy)
+		c.check(C.pooler_try_drop_ItemList(c.heap, list))
 	})
 	return
 }

@@ -1,0 +1,85 @@
+package pooler
+
+import (
+	"fmt"
+	"time"
+)
+
+// A Day counts days from January 1, 1970, so today+7 is a week from today.
+type Day int64
+
+const secondsPerDay = 24 * 60 * 60
+
+// DayOf returns the date that t has in its own time zone.
+func DayOf(t time.Time) Day {
+	year, month, day := t.Date()
+	return Day(time.Date(year, month, day, 0, 0, 0, 0, time.UTC).Unix() / secondsPerDay)
+}
+
+// Time returns the start of the day in UTC.
+func (d Day) Time() time.Time { return time.Unix(int64(d)*secondsPerDay, 0).UTC() }
+
+func (d Day) String() string { return d.Time().Format(time.DateOnly) }
+
+// Cents is an amount of money. It prints as 12.50.
+type Cents int64
+
+func (c Cents) String() string {
+	if c < 0 {
+		return fmt.Sprintf("-%d.%02d", -(c / 100), -(c % 100))
+	}
+	return fmt.Sprintf("%d.%02d", c/100, c%100)
+}
+
+// A Supplier is someone that the shop orders from.
+type Supplier struct {
+	Name     string
+	Minimum  Cents // What an order has to come to, after discounts, to ship free.
+	LeadDays int   // The calendar days from sending an order to having its books.
+}
+
+// An Offer is a title that a supplier has.
+type Offer struct {
+	Supplier  string
+	ISBN      string
+	ListPrice Cents
+	Discount  int // In hundredths of a percent, so 4250 is 42.5% off.
+}
+
+// A Request is a customer's wish for some copies of a title.
+type Request struct {
+	ID       string // The shop's own name for it, which can't be used twice.
+	Customer string
+	ISBN     string
+	Quantity int
+	Promised Day // The day by which the books should be in the shop.
+}
+
+// A State says where a copy is. Received, Canceled and Unobtainable copies are closed for good.
+type State string
+
+const (
+	InBasket     State = "in a basket"
+	OnOrder      State = "on order"
+	Received     State = "received"
+	Canceled     State = "canceled"
+	Unobtainable State = "unobtainable"
+)
+
+// A Copy is one book of a request.
+type Copy struct {
+	Request   string
+	Customer  string
+	ISBN      string
+	Promised  Day
+	State     State
+	Supplier  string // Set if it's InBasket or OnOrder.
+	Order     int    // Set if it's OnOrder.
+	Canceling bool   // It was canceled OnOrder, and will close when the supplier replies.
+}
+
+// A Notice is news of a copy. Its date has been revised if Promised isn't WasPromised.
+type Notice struct {
+	Copy
+	WasPromised Day
+}

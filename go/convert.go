@@ -46,3 +46,44 @@ func (c *call) takeNotices(r *C.pooler_NoticeListOrRefusal) []Notice {
 	c.check(C.pooler_try_drop_NoticeList(c.heap, list))
 	return notices
 }
+
+func goLine(line *C.pooler_Line) Line {
+	return Line{ISBN: goString(&line.isbn), Price: Cents(line.price), Quantity: int(line.quantity)}
+}
+
+func goStockLine(stock *C.pooler_StockLine) StockLine {
+	return StockLine{
+		Line:        goLine(&stock.line),
+		Received:    int(stock.received),
+		Unavailable: int(stock.unavailable),
+	}
+}
+
+func goBasket(basket *C.pooler_Basket) Basket {
+	return Basket{
+		Supplier: goString(&basket.supplier),
+		Lines:    goSlice(&basket.lines.data, basket.lines.size, goLine),
+		Subtotal: Cents(basket.subtotal),
+		Minimum:  Cents(basket.minimum),
+		SendBy:   Day(basket.send_by),
+	}
+}
+
+var orderReasons = map[C.pooler_Reason]Reason{
+	C.pooler_Reason_minimum_met: MinimumMet,
+	C.pooler_Reason_topped_up:   ToppedUp,
+	C.pooler_Reason_promise_due: PromiseDue,
+}
+
+func goOrder(order *C.pooler_Order) Order {
+	return Order{
+		Number:    int(order.number),
+		Supplier:  goString(&order.supplier),
+		Placed:    Day(order.placed),
+		Expected:  Day(order.expected),
+		Reason:    orderReasons[order.reason],
+		Requested: goSlice(&order.requested.data, order.requested.size, goLine),
+		Stock:     goSlice(&order.stock.data, order.stock.size, goStockLine),
+		Total:     Cents(order.total),
+	}
+}

@@ -128,3 +128,108 @@ func (p *Pool) Copies(request string) (copies []Copy, err error) {
 	})
 	return
 }
+
+// WantStock sets how many more copies of a title the shop wants for its shelves, which may be 0.
+func (p *Pool) WantStock(isbn string, quantity int) error {
+	return p.run(func(c *call) {
+		var r C.pooler_NothingOrRefusal
+		c.check(C.pooler_try_Pool_want_stock(c.heap, c.handle, c.str(isbn), C.int64_t(quantity), &r))
+		c.unwrap(r.kind, r.anon0[:])
+	})
+}
+
+// WantedStock returns how many copies of a title are wanted for the shelves and not yet ordered.
+func (p *Pool) WantedStock(isbn string) (quantity int, err error) {
+	err = p.run(func(c *call) {
+		var r C.int64_t
+		c.check(C.pooler_try_Pool_wanted_stock(c.heap, c.handle, c.str(isbn), &r))
+		quantity = int(r)
+	})
+	return
+}
+
+// SetStockBudget sets the most that top-ups may cost in all, counting those already ordered.
+func (p *Pool) SetStockBudget(limit Cents) error {
+	return p.run(func(c *call) {
+		var r C.pooler_NothingOrRefusal
+		c.check(C.pooler_try_Pool_set_stock_budget(c.heap, c.handle, C.int64_t(limit), &r))
+		c.unwrap(r.kind, r.anon0[:])
+	})
+}
+
+// StockBudget returns the limit on top-ups, and what they have cost so far.
+func (p *Pool) StockBudget() (budget Budget, err error) {
+	err = p.run(func(c *call) {
+		var r C.pooler_StockBudget
+		c.check(C.pooler_try_Pool_stock_budget(c.heap, c.handle, &r))
+		budget = Budget{Limit: Cents(r.limit), Spent: Cents(r.spent)}
+	})
+	return
+}
+
+// Baskets returns the baskets that have something in them.
+func (p *Pool) Baskets() (baskets []Basket, err error) {
+	err = p.run(func(c *call) {
+		var r C.pooler_BasketList
+		c.check(C.pooler_try_Pool_baskets(c.heap, c.handle, &r))
+		baskets = goSlice(&r.data, r.size, goBasket)
+		c.check(C.pooler_try_drop_BasketList(c.heap, &r))
+	})
+	return
+}
+
+// Dispatch turns each basket that ships free, or can't wait for nextDay, into an order to send
+// today. Call it after the day's other calls, and then again by nextDay. If that day is missed, the
+// notices say which copies had to move or get a new date.
+func (p *Pool) Dispatch(today, nextDay Day) (orders []Order, notices []Notice, err error) {
+	err = p.run(func(c *call) {
+		var r C.pooler_DispatchOrRefusal
+		c.check(C.pooler_try_Pool_dispatch(c.heap, c.handle, C.int64_t(today), C.int64_t(nextDay), &r))
+		dispatch := (*C.pooler_Dispatch)(c.unwrap(r.kind, r.anon0[:]))
+		orders = goSlice(&dispatch.orders.data, dispatch.orders.size, goOrder)
+		notices = goSlice(&dispatch.notices.data, dispatch.notices.size, goNotice)
+		c.check(C.pooler_try_drop_Dispatch(c.heap, dispatch))
+	})
+	return
+}
+
+// OrdersAfter returns the orders whose numbers are above number, so 0 gives them all.
+func (p *Pool) OrdersAfter(number int) (orders []Order, err error) {
+	err = p.run(func(c *call) {
+		var r C.pooler_OrderList
+		c.check(C.pooler_try_Pool_orders_after(c.heap, c.handle, C.int64_t(number), &r))
+		orders = goSlice(&r.data, r.size, goOrder)
+		c.check(C.pooler_try_drop_OrderList(c.heap, &r))
+	})
+	return
+}
+
+// Receive records that copies have arrived, with a notice for each that a customer is waiting for.
+func (p *Pool) Receive(reply Reply) (notices []Notice, err error) {
+	err = p.run(func(c *call) {
+		var r C.pooler_NoticeListOrRefusal
+		c.check(C.pooler_try_Pool_receive(c.heap, c.handle, c.reply(reply), &r))
+		notices = c.takeNotices(&r)
+	})
+	return
+}
+
+// ReportUnavailable records that a supplier can't send some copies, and takes the title off its
+// list. The notices give each customer's new basket and date.
+func (p *Pool) ReportUnavailable(reply Reply, today Day) (notices []Notice, err error) {
+	err = p.run(func(c *call) {
+		var r C.pooler_NoticeListOrRefusal
+		c.check(C.pooler_try_Pool_report_unavailable(
+			c.heap, c.handle, c.reply(reply), C.int64_t(today), &r))
+		notices = c.takeNotices(&r)
+	})
+	return
+}
+
+func (c *call) reply(reply Reply) *C.pooler_Reply {
+	return &C.pooler_Reply{
+		order:    C.int64_t(reply.Order),
+		isbn:     c.text(reply.ISBN),
+		quantity: C.int64_t(reply.Quantity),
+	}
+}

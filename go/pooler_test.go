@@ -2,8 +2,11 @@ package pooler
 
 import (
 	"errors"
+	"fmt"
 	"math"
 	"reflect"
+	"sync"
+	"sync/atomic"
 	"testing"
 	"time"
 )
@@ -102,4 +105,69 @@ func TestDaysAndCentsPrint(t *testing.T) {
 	equal(t, DayOf(evening).String(), "2027-01-08")
 	equal(t, Cents(1205).String(), "12.05")
 	equal(t, Cents(-5).String(), "-0.05")
+}
+
+func TestAnOrderFromBasketToShelf(t *testing.T) {
+	pool := shop(t)
+	ok(pool.WantStock("emma", 5))
+	ok(pool.SetStockBudget(2500))
+	ok(pool.Request(Request{"a", "Ann", "dune", 1, 12}, 0))
+	dune := []Line{{"dune", 900, 1}}
+	equal(t, must(pool.Baskets()), []Basket{{"Slow", dune, 900, 3000, 5}})
+
+	// The shop dispatches a day late.
+	orders, notices, err := pool.Dispatch(6, 7)
+	ok(err)
+	book := Copy{Request: "a", Customer: "Ann", ISBN: "dune", Promised: 13, State: InBasket, Supplier: "Slow"}
+	equal(t, notices, []Notice{{book, 12}})
+	emma := Line{"emma", 600, 4}
+	equal(t, orders, []Order{{1, "Slow", 6, 13, ToppedUp, dune, []StockLine{{emma, 0, 0}}, 3300}})
+	equal(t, must(pool.Baskets()), nil)
+
+	pool = must(Load(must(pool.Save())))
+	defer pool.Close()
+	must(pool.ReportUnavailable(Reply{1, "emma", 1}, 8))
+	must(pool.Receive(Reply{1, "emma", 3}))
+	equal(t, must(pool.OrdersAfter(0))[0].Stock, []StockLine{{emma, 3, 1}})
+	equal(t, must(pool.StockBudget()), Budget{2500, 1800})
+	equal(t, must(pool.WantedStock("emma")), 2)
+
+	book.State, book.Supplier = Received, ""
+	equal(t, must(pool.Receive(Reply{1, "dune", 1})), []Notice{{book, 13}})
+	refused(t, errorOf(pool.Receive(Reply{1, "dune", 1})), ErrNotAwaited)
+	refused(t, errorOf(pool.Receive(Reply{2, "dune", 1})), ErrUnknownOrder)
+	refused(t, pool.SetStockBudget(1799), ErrAlreadySpent)
+}
+
+func TestCancelingAnOrderedCopy(t *testing.T) {
+	pool := shop(t)
+	ok(pool.Request(Request{"a", "Ann", "dune", 1, 7}, 0))
+	orders, _, err := pool.Dispatch(0, 1)
+	ok(err)
+	equal(t, orders[0].Reason, PromiseDue)
+	ok(pool.Cancel("a"))
+	equal(t, must(pool.Copies("a")), []Copy{{"a", "Ann", "dune", 7, OnOrder, "Slow", 1, true}})
+	equal(t, must(pool.Receive(Reply{1, "dune", 1})), nil)
+	equal(t, must(pool.Copies("a"))[0].State, Canceled)
+}
+
+func TestTillsShareAPool(t *testing.T) {
+	pool := shop(t)
+	var tills sync.WaitGroup
+	var ordered atomic.Int64
+	for till := range 8 {
+		tills.Go(func() {
+			for slip := range 100 {
+				ok(pool.Request(Request{fmt.Sprint(till, "-", slip), "Ann", "emma", 5, 30}, 0))
+				orders, _, err := pool.Dispatch(0, 1)
+				ok(err)
+				for _, order := range orders {
+					equal(t, order.Reason, MinimumMet)
+					ordered.Add(int64(order.Requested[0].Quantity))
+				}
+			}
+		})
+	}
+	tills.Wait()
+	equal(t, ordered.Load(), 8*100*5)
 }

@@ -83,3 +83,60 @@ type Notice struct {
 	Copy
 	WasPromised Day
 }
+
+// A Line is some copies of a title, at the price of one after the discount.
+type Line struct {
+	ISBN     string
+	Price    Cents
+	Quantity int
+}
+
+// A Basket is the customers' copies that are waiting for one supplier.
+type Basket struct {
+	Supplier string
+	Lines    []Line
+	Subtotal Cents
+	Minimum  Cents
+	SendBy   Day // The last day that keeps all its promises.
+}
+
+// A StockLine is shelf stock on an order, and how much of it the supplier has answered for.
+type StockLine struct {
+	Line
+	Received    int
+	Unavailable int
+}
+
+// A Reason says why an order went. Only a PromiseDue order pays for shipping.
+type Reason string
+
+const (
+	MinimumMet Reason = "minimum met"
+	ToppedUp   Reason = "topped up"
+	PromiseDue Reason = "promise due"
+)
+
+// An Order is what to send to a supplier: both Requested and Stock, which may share a title.
+type Order struct {
+	Number    int // They count up from 1.
+	Supplier  string
+	Placed    Day
+	Expected  Day
+	Reason    Reason
+	Requested []Line
+	Stock     []StockLine
+	Total     Cents // Without shipping.
+}
+
+// A Reply is some copies of one title on an order, which have arrived or can't be supplied.
+type Reply struct {
+	Order    int
+	ISBN     string
+	Quantity int
+}
+
+// A Budget is the most that top-ups may cost in all, and what they have cost.
+type Budget struct {
+	Limit Cents
+	Spent Cents
+}

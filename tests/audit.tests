@@ -1,0 +1,270 @@
+// Runs a shop on generated events, and audits the pool against the shop's own paperwork, which has
+// only what was passed to the exports and what they returned.
+
+import /core/items { Item, Notice }
+import /core/orders { Order }
+import /pooler { Offer, Pool, Reply, Request, Supplier }
+
+type Title = emma | dune | kim
+type Firm = ash | birch | cedar
+type Few = Int where 1 <= it <= 3
+type Some = Int where 0 <= it <= 12
+
+type Event =
+  | terms(Firm, Some, Some)
+  | offer(Firm, Title, Some)
+  | withdraw(Firm, Title)
+  | want(Title, Some)
+  | budget(Some)
+  | request(Title, Few, Some)
+  | cancel(u8)
+  | close(Few)
+  | oversleep(Few)
+  | reply(u8, u8, Bool)
+
+type Shop {
+  pool: Pool,
+  today: Int = 0,
+  suppliers: Map<Text, Supplier> = Map(),
+  prices: Map<(Text, Text), Int> = Map(),
+  wishes: Map<Text, Int> = Map(),
+  budget: Int = 0,
+  spent: Int = 0,
+  // For each request, the date that the customer last heard for each copy.
+  told: Map<Text, List<Int>> = Map(),
+  awaited: List<Ordered> = [],
+}
+
+// One copy that a supplier hasn't answered for. Only shelf stock has a price.
+data Ordered { order: Int, supplier: Text, isbn: Text, stock_price: Int? }
+
+fn Shop.copies(self) -> List<Item> { @told.keys().flat_map(id => @pool.copies(id)) }
+
+fn Shop.fastest(self, isbn: Str) -> Int? {
+  carriers = @suppliers.values().filter(supplier => @prices.has((supplier.name, Text(isbn))))
+  carriers.map(supplier => @today + supplier.lead_days).min()
+}
+
+fn Shop.tell(edit self, notices: [Notice]) {
+  for notice in notices {
+    item = notice.item
+    if item.place is :closed(:unobtainable) { expect @fastest(item.isbn) is none }
+    if item.promised != notice.was_promised {
+      expect item.promised > notice.was_promised and item.promised == @fastest(item.isbn)
+    }
+
+    edit dates = @told[item.request]
+    at = dates.find(notice.was_promised) else panic("the customer never heard that date")
+    dates[at] = item.promised
+  }
+}
+
+fn Shop.act(edit self, event: Event) {
+  match event {
+    :terms(firm, size, lead_days) => {
+      supplier = Supplier { name: firm.name, minimum: size * 4, lead_days }
+      @suppliers[firm.name] = supplier
+      @tell(@pool.put_supplier(supplier, @today))
+    }
+    :offer(firm, title, list_price) => {
+      @prices[(firm.name, title.name)] = list_price
+      offer = Offer { supplier: firm.name, isbn: title.name, list_price, discount: 0 }
+      @tell(@pool.put_offers([offer], @today))
+    }
+    :withdraw(firm, title) => {
+      _ = @prices.swap_remove((firm.name, title.name))
+      @tell(@pool.withdraw(firm.name, title.name, @today))
+    }
+    :want(title, quantity) => {
+      @wishes[title.name] = quantity
+      @pool.want_stock(title.name, quantity)
+    }
+    :budget(size) => {
+      @budget = @spent + size * 3
+      @pool.set_stock_budget(@budget)
+    }
+    :request(title, quantity, slack) => {
+      earliest = @fastest(title.name) else return
+      id = "{@told.size}"
+      promised = earliest + slack
+      @pool.request(Request { id, customer: "Ann", isbn: title.name, quantity, promised }, @today)
+      @told[id] = List.filled(quantity, promised)
+    }
+    :cancel(pick) => if @told.size > 0 { @pool.cancel("{Int(pick) % @told.size}") }
+    :close(days) => @close_until(@today + days)
+    :oversleep(days) => @today += days
+    :reply(pick, share, has_arrived) => @take_reply(pick, share, has_arrived)
+  }
+}
+
+fn Shop.close_until(edit self, next_day: Int) {
+  dispatch = @pool.dispatch(@today, next_day)
+  @tell(dispatch.notices)
+  for order in dispatch.orders { @send(order, next_day) }
+
+  for basket in @pool.baskets() {
+    expect basket.send_by >= next_day and basket.subtotal < @suppliers[basket.supplier].minimum
+  }
+
+  @today = next_day
+}
+
+fn Shop.send(edit self, order: Order, next_day: Int) {
+  supplier = @suppliers[order.supplier]
+  copies = @copies().filter(item => item.place is :on_order(on) and on.order == order.number)
+  expect copies.size > 0 and copies.all(item => @today + supplier.lead_days <= item.promised)
+
+  subtotal = copies.sum(item => @prices[(supplier.name, item.isbn)])
+  top_up = order.stock.sum(stock => @prices[(supplier.name, stock.line.isbn)] * stock.line.quantity)
+  is_forced = copies.any(item => next_day + supplier.lead_days > item.promised)
+  expect order.total == subtotal + top_up
+  expect match order.reason {
+    :minimum_met => subtotal >= supplier.minimum and order.stock.is_empty()
+    :topped_up => is_forced and subtotal < supplier.minimum <= order.total
+    :promise_due => is_forced and subtotal < supplier.minimum and order.stock.is_empty()
+  }
+
+  @spent += top_up
+  for line in order.requested {
+    ordered = Ordered {
+      order: order.number,
+      supplier: supplier.name,
+      isbn: line.isbn,
+      stock_price: none,
+    }
+
+    @awaited.grow_by(line.quantity, ordered)
+  }
+
+  for line in order.stock.map(stock => stock.line) {
+    ordered = Ordered {
+      order: order.number,
+      supplier: supplier.name,
+      isbn: line.isbn,
+      stock_price: line.price,
+    }
+
+    @awaited.grow_by(line.quantity, ordered)
+    @wishes[line.isbn] -= line.quantity
+  }
+}
+
+fn Shop.take_reply(edit self, pick: Int, share: Int, has_arrived: Bool) {
+  if @awaited.is_empty() { return }
+  about = @awaited[pick % @awaited.size]
+  var same = @awaited.filter(other => other.order == about.order and other.isbn == about.isbn)
+  @awaited.retain(other => not same.has(other))
+  reply = Reply { order: about.order, isbn: about.isbn, quantity: 1 + share % same.size }
+
+  before = @count_on_order(about)
+  if has_arrived {
+    @tell(@pool.receive(reply))
+  } else {
+    _ = @prices.swap_remove((about.supplier, about.isbn))
+    @tell(@pool.report_unavailable(reply, @today))
+  }
+
+  // Customers' copies come first in `same`. The rest of the reply has to be about shelf stock.
+  for_customers = before - @count_on_order(about)
+  expect 0 <= for_customers <= reply.quantity
+  same.remove_range(0, for_customers)
+  for _ in for_customers..reply.quantity {
+    price = same.pop()?.stock_price else panic("part of the reply was ignored")
+    if not has_arrived {
+      @spent -= price
+      @wishes[about.isbn] += 1
+    }
+  }
+
+  @awaited.append(same)
+}
+
+fn Shop.count_on_order(self, like: Ordered) -> Int {
+  @copies().count(
+    item => item.isbn == like.isbn and item.place is :on_order(on) and on.order == like.order
+  )
+}
+
+fn Shop.audit(self) {
+  for id, dates in @told {
+    expect @pool.copies(id).map(item => Int(item.promised)).sorted() == dates.sorted()
+  }
+
+  // The open copies are exactly what's in the baskets and what suppliers still owe to customers.
+  var by_copy = List<Text>(), by_paper = List<Text>()
+  baskets = @pool.baskets()
+  for item in @copies() {
+    match item.place {
+      :in_basket(quote) => {
+        by_copy.push("{item.isbn} at {@prices[(quote.supplier, item.isbn)]} in {quote.supplier}")
+        last_day = item.promised - @suppliers[quote.supplier].lead_days
+        expect baskets.any(
+          basket => basket.supplier == quote.supplier and basket.send_by <= last_day
+        )
+      }
+      :on_order(on) => by_copy.push("{item.isbn} on {on.order}")
+      :closed(_) => {}
+    }
+  }
+
+  for basket in baskets {
+    for line in basket.lines {
+      by_paper.grow_by(line.quantity, "{line.isbn} at {line.price} in {basket.supplier}")
+    }
+  }
+
+  for ordered in @awaited {
+    if ordered.stock_price is none { by_paper.push("{ordered.isbn} on {ordered.order}") }
+  }
+
+  expect by_copy.sorted() == by_paper.sorted()
+  expect @pool.stock_budget().spent == @spent and @spent <= @budget
+  for isbn, quantity in @wishes {
+    expect quantity >= 0 and @pool.wanted_stock(isbn) == quantity
+  }
+}
+
+fn open_shop() -> Shop {
+  var shop = Shop { pool: Pool.new() }
+  shop.act(:budget(12))
+  for at, firm in Firm.all {
+    shop.act(:terms(firm, 6, 7 - 3 * at))
+    for title in Title.all {
+      shop.act(:offer(firm, title, 4 + at + 2 * Int(title)))
+      shop.act(:want(title, 2))
+    }
+  }
+
+  shop
+}
+
+// Each round has a request, a dispatch and a reply, so that orders are always in flight.
+data Round {
+  title: Title,
+  quantity: Few,
+  slack: Some,
+  days: Few,
+  pick: u8,
+  share: u8,
+  has_arrived: Bool,
+  other: Event,
+}
+
+test "the rules hold through any run of events" (rounds: List<Round>, events: List<Event>) {
+  set_time_limit(120s)
+  var run = List<Event>()
+  for round in rounds {
+    run.push(:request(round.title, round.quantity, round.slack))
+    run.push(round.other)
+    run.push(:close(round.days))
+    run.push(:reply(round.pick, round.share, round.has_arrived))
+  }
+
+  var shop = open_shop()
+  for event in run + events {
+    shop.act(event)
+    shop.audit()
+  }
+
+  expect Pool.load(shop.pool.save()).save() == shop.pool.save()
+}

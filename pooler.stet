@@ -7,7 +7,7 @@ import json { Json }
 import ./core/baskets { Basket, Line, basket_for, cost }
 import ./core/catalog { Catalog, choose, net_price }
 import ./core/items { Item, Notice, put_on_order, reroute }
-import ./core/orders { Order, StockLine, stock_spent }
+import ./core/orders { Order, StockLine, exact_stock_spent, stock_spent }
 import ./core/refusal { Refusal }
 import ./core/replies { Awaited, queue_for }
 import ./core/top_up { cheapest_top_up }
@@ -38,6 +38,9 @@ pub type Pool {
   wishes: Map<Text, Size>,
   budget: Cents,
 }
+  // Top-ups never cost more than the stock budget, leaving out copies that were unavailable.
+  claim exact_stock_spent(@orders) <= @budget, "has spent more than its stock budget"
+  claim every method except [set_stock_budget] { @budget == old @budget }
 
 Pool is Json { is_saved = true }
 
@@ -117,6 +120,9 @@ export fn Pool.wanted_stock(self, isbn: Str) -> Int { @wishes.get(isbn) else 0 }
 
 // Sets the most that top-ups may cost in all, counting those that have been ordered already.
 export fn Pool.set_stock_budget(edit self, cents: Int) fails Refusal {
+  claim succeeds == (cents >= exact_stock_spent(@orders))
+  claim if succeeds { @budget == cents }
+
   budget = Cents.of(cents) else fail :out_of_range("budget")
   spent = stock_spent(@orders)
   if budget < spent { fail :already_spent(spent) }
@@ -210,6 +216,8 @@ fn Pool.order_if_due(edit self, supplier: Str, today: Day, next_day: Day) {
 
 // Returns the wanted stock that makes a basket ship free, if it's short and the budget allows.
 fn Pool.top_up_for(self, basket: Basket) -> List<Line> {
+  claim exact_stock_spent(@orders) + result.sum(line => line.price * line.quantity) <= @budget
+
   if basket.ships_free() { return [] }
 
   prices = @catalog.suppliers[basket.supplier].prices

@@ -279,6 +279,7 @@ test "a damaged save is refused" {
     `{}`,
     saved.first_bytes(saved.size - 1),
     saved.replace(`"order":1`, `"order":2`),
+    saved.replace(`"budget":1200`, `"budget":1199`),
     saved.replace(`"number":1`, `"number":2`),
     saved.replace(`"unavailable":0`, `"unavailable":3`),
   )

@@ -27,6 +27,14 @@ pub data Order {
 
 // Returns what the orders' top-ups have cost. Copies that were unavailable aren't paid for.
 pub fn stock_spent(orders: [Order]) -> Cents {
+  claim result == exact_stock_spent(orders)
+
+  orders.sum(order => {
+    order.stock.sum(stock => stock.line.price * (stock.line.quantity - stock.unavailable))
+  })
+}
+
+pub spec fn exact_stock_spent(orders: [Order]) -> Int {
   orders.sum(order => {
     order.stock.sum(stock => stock.line.price * (stock.line.quantity - stock.unavailable))
   })

@@ -173,6 +173,22 @@ export fn Pool.cancel(edit self, request: Str) fails Refusal {
 // Turns each basket that ships free, or that can't wait for `next_day`, into an order to send
 // today. `next_day` is the next day on which the shop will dispatch.
 export fn Pool.dispatch(edit self, today: Int, next_day: Int) -> Dispatch fails Refusal {
+  claim succeeds == (-719_528 <= today < next_day <= 2_932_896)
+
+  // Whatever is left in a basket can be ordered on `next_day`, and still arrive as promised.
+  claim if succeeds {
+    every item in @items {
+      if item.place is :in_basket(_) { item.can_wait_until(next_day, @catalog) }
+    }
+  }
+
+  // That's never done by closing a copy that's still in time, or by putting off its date.
+  claim every at, was in old @items {
+    if was.can_wait_until(today, @catalog) {
+      @items[at].promised == was.promised and @items[at].place is not :closed(_)
+    }
+  }
+
   day = checked_day(today)
   next = checked_day(next_day)
   if next <= day { fail :out_of_range("next day") }
@@ -180,12 +196,40 @@ export fn Pool.dispatch(edit self, today: Int, next_day: Int) -> Dispatch fails 
   // If the shop has missed a day, a faster supplier may still keep the promise.
   notices = reroute(edit @items, @catalog, day)
   earlier = @orders.size
-  for supplier in @catalog.suppliers.keys() { @order_if_due(supplier, day, next) }
+  suppliers = @catalog.suppliers.keys()
+  for done, supplier in suppliers {
+    invariant every item in @items {
+      if item.place is :in_basket(quote) {
+        item.can_wait_until(
+          if suppliers[..done].has(quote.supplier) { next } else { day },
+          @catalog,
+        )
+      }
+    }
+
+    invariant every at, was in old @items {
+      if was.can_wait_until(today, @catalog) {
+        @items[at].promised == was.promised and @items[at].place is not :closed(_)
+      }
+    }
+
+    @order_if_due(supplier, day, next)
+  }
 
   Dispatch { orders: @orders[earlier..], notices }
 }
 
 fn Pool.order_if_due(edit self, supplier: Str, today: Day, next_day: Day) {
+  claim every at, was in old @items {
+    @items[at] == was or (@items[at].promised == was.promised and @items[at].place is :on_order(_))
+  }
+
+  claim every item in @items {
+    if item.place is :in_basket(quote) and quote.supplier == supplier {
+      next_day + quote.lead_days <= item.promised
+    }
+  }
+
   terms = @catalog.suppliers[supplier]
   basket = basket_for(@items, supplier, terms.minimum) else return
   if not basket.is_due(next_day) { return }

@@ -12,6 +12,12 @@ pub data Basket { supplier: Text, lines: List<Line>, subtotal: Cents, minimum: C
 
 // Returns a supplier's basket, or none if it's empty.
 pub fn basket_for(items: [Item], supplier: Str, minimum: Cents) -> Basket? {
+  claim every item in items {
+    if item.place is :in_basket(quote) and quote.supplier == supplier {
+      result is some(basket) and basket.send_by + quote.lead_days <= item.promised
+    }
+  }
+
   var lines = List<Line>(), subtotal: Cents = 0, send_by = Int.max_value()
   for item in items {
     if item.place is :in_basket(quote) and quote.supplier == supplier {

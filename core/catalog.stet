@@ -21,8 +21,20 @@ pub fn Catalog.withdraw(edit self, supplier: Str, isbn: Str) {
   _ = @suppliers[supplier].prices.swap_remove(isbn)
 }
 
+// Says whether a quote gives a supplier's terms for a title as they stand.
+pub spec fn Catalog.is_current(self, isbn: Str, quote: Quote) -> Bool {
+  @suppliers.get(quote.supplier) is some(terms)
+    and terms.lead_days == quote.lead_days
+    and terms.prices.get(isbn) == quote.price
+}
+
 // Returns a quote from each supplier that carries the title, in the order that they were added.
 pub fn Catalog.quotes(self, isbn: Str) -> List<Quote> {
+  claim every quote in result { @is_current(isbn, quote) }
+  claim every quote: Quote {
+    if @is_current(isbn, quote) { result.has(quote) }
+  }
+
   @suppliers.filter_map((supplier, terms) => {
     Quote { supplier, price: try terms.prices.get(isbn), lead_days: terms.lead_days }
   })

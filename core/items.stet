@@ -16,8 +16,21 @@ pub data Placement { order: Size, supplier: Text, is_canceled: Bool = false }
 // News of one copy: how it stands now, and the day that its customer had been promised.
 pub data Notice { item: Item, was_promised: PromisedDay }
 
+// Says whether a copy is in the basket of a supplier that has it, and would deliver it as promised
+// if it were ordered on `day`.
+pub spec fn Item.can_wait_until(self, day: Int, catalog: Catalog) -> Bool {
+  @place is :in_basket(quote)
+    and catalog.is_current(@isbn, quote)
+    and day + quote.lead_days <= @promised
+}
+
 // Returns the item in the best basket for it today, or closed if nobody carries its title.
 pub fn Item.routed(self, catalog: Catalog, today: Day) -> Item {
+  claim result.place is :closed(:unobtainable) or result.can_wait_until(today, catalog)
+  claim if @can_wait_until(today, catalog) {
+    result.promised == @promised and result.place is :in_basket(_)
+  }
+
   choice = choose(catalog.quotes(@isbn), @promised, today)
     else return Item { ..self, place: :closed(:unobtainable) }
   Item { ..self, promised: choice.promised, place: :in_basket(choice.quote) }
@@ -69,6 +82,16 @@ pub fn Item.cancel(edit self) {
 // Routes each item that's in a basket afresh. Returns a notice for each one that left its basket or
 // got a new date.
 pub fn reroute(edit items: [Item], catalog: Catalog, today: Day) -> List<Notice> {
+  claim every item in items {
+    if item.place is :in_basket(_) { item.can_wait_until(today, catalog) }
+  }
+
+  claim every at, was in old items {
+    if was.can_wait_until(today, catalog) {
+      items[at].promised == was.promised and items[at].place is :in_basket(_)
+    }
+  }
+
   var notices = List<Notice>()
   for edit item in items {
     :in_basket(quote) = item.place else continue
@@ -85,6 +108,15 @@ pub fn reroute(edit items: [Item], catalog: Catalog, today: Day) -> List<Notice>
 
 // Moves everything in a supplier's basket to an order.
 pub fn put_on_order(edit items: [Item], supplier: Str, order: Size) {
+  claim every at, was in old items {
+    items[at]
+      == if was.is_in_basket(supplier) {
+        Item { ..was, place: :on_order(Placement { order, supplier }) }
+      } else {
+        was
+      }
+  }
+
   for edit item in items {
     if item.is_in_basket(supplier) { item.place = :on_order(Placement { order, supplier }) }
   }

@@ -4,7 +4,7 @@
 // stop a call from C and cost the caller its pool.
 
 import json { Json }
-import ./core/baskets { Basket, Line, basket_for, cost }
+import ./core/baskets { Basket, Line, basket_for, copies_of, cost }
 import ./core/catalog { Catalog, choose, net_price }
 import ./core/items { Item, Notice, put_on_order, reroute }
 import ./core/orders { Order, StockLine, exact_stock_spent, stock_spent }
@@ -41,6 +41,27 @@ pub type Pool {
   // Top-ups never cost more than the stock budget, leaving out copies that were unavailable.
   claim exact_stock_spent(@orders) <= @budget, "has spent more than its stock budget"
   claim every method except [set_stock_budget] { @budget == old @budget }
+  // An ordered copy is on an order that exists, and no two orders share a number.
+  claim every item in @items {
+    if item.place is :on_order(placement) { 1 <= placement.order <= @orders.size }
+  },
+    "has a copy on an order that's missing"
+  claim every at, order in @orders { order.number == at + 1 }, "has a misnumbered order"
+  // No copy is lost or reopened, and only a request adds any.
+  claim every method {
+    @items.size >= old @items.size and every at, was in old @items { @items[at].follows(was) }
+  }
+  claim every method except [request] { @items.size == old @items.size }
+  // Only a supplier's reply takes a copy off its order.
+  claim every method except [receive, report_unavailable] {
+    every at, was in old @items {
+      if was.place is :on_order(placement) { @items[at].is_on_order(placement.order) }
+    }
+  }
+  // A refused call changes nothing.
+  claim every pub method {
+    if fails { identical(self, old self) }
+  }
 
 Pool is Json { is_saved = true }
 
@@ -51,21 +72,9 @@ export fn Pool.new() -> Pool {
 // Returns the whole pool as JSON, for the caller to keep.
 export fn Pool.save(self) -> Text { json.encode(self) }
 
-// Reads what `save` returned.
+// Reads what `save` returned. The reader tests it against the claims on a Pool's fields.
 export fn Pool.load(saved: [u8]) -> Pool fails Refusal {
-  pool = json.decode_strict<Pool>(saved) catch e { fail Refusal.bad_save("{e}") }
-  for at, order in pool.orders {
-    if order.number != at + 1 { fail :bad_save("order {at + 1} is missing") }
-  }
-
-  // No reply could ever close a copy whose order is missing.
-  for item in pool.items {
-    if item.place is :on_order(placement) and not pool.has_order(placement.order) {
-      fail :bad_save("order {placement.order} is missing")
-    }
-  }
-
-  pool
+  json.decode_strict<Pool>(saved) catch e { fail Refusal.bad_save("{e}") }
 }
 
 // Adds a supplier, or changes its terms.
@@ -144,6 +153,14 @@ export fn Pool.earliest(self, isbn: Str, today: Int) -> Int fails Refusal {
 
 // Puts a customer's copies in the basket of the cheapest supplier that can keep the promise.
 export fn Pool.request(edit self, request: Request, today: Int) fails Refusal {
+  claim if succeeds { @items.size == old @items.size + request.quantity }
+  claim every item in @items[old @items.size..] {
+    item.request == request.id
+      and item.isbn == request.isbn
+      and item.promised == request.promised
+      and item.can_wait_until(today, @catalog)
+  }
+
   day = checked_day(today)
   promised = checked_day(request.promised)
   quantity = checked_quantity(request.quantity)
@@ -182,7 +199,13 @@ export fn Pool.dispatch(edit self, today: Int, next_day: Int) -> Dispatch fails 
     }
   }
 
-  // That's never done by closing a copy that's still in time, or by putting off its date.
+  // Each order asks for just the customers' copies that are now on it.
+  claim if succeeds {
+    result.orders == @orders[old @orders.size..]
+      and every order in result.orders { lists_its_copies(order, @items) }
+  }
+
+  // A copy that's still in time is neither closed nor given a later date.
   claim every at, was in old @items {
     if was.can_wait_until(today, @catalog) {
       @items[at].promised == was.promised and @items[at].place is not :closed(_)
@@ -198,6 +221,8 @@ export fn Pool.dispatch(edit self, today: Int, next_day: Int) -> Dispatch fails 
   earlier = @orders.size
   suppliers = @catalog.suppliers.keys()
   for done, supplier in suppliers {
+    invariant earlier <= @orders.size
+    invariant every at in earlier..@orders.size { lists_its_copies(@orders[at], @items) }
     invariant every item in @items {
       if item.place is :in_basket(quote) {
         item.can_wait_until(
@@ -219,7 +244,21 @@ export fn Pool.dispatch(edit self, today: Int, next_day: Int) -> Dispatch fails 
   Dispatch { orders: @orders[earlier..], notices }
 }
 
+spec fn lists_its_copies(order: Order, items: [Item]) -> Bool {
+  every isbn: Text {
+    copies_of(order.requested, isbn)
+      == items.count(item => item.isbn == isbn and item.is_on_order(order.number))
+  }
+}
+
 fn Pool.order_if_due(edit self, supplier: Str, today: Day, next_day: Day) {
+  claim @orders.size >= old @orders.size
+  claim every at, order in @orders {
+    if at >= old @orders.size or lists_its_copies((old @orders)[at], old @items) {
+      lists_its_copies(order, @items)
+    }
+  }
+
   claim every at, was in old @items {
     @items[at] == was or (@items[at].promised == was.promised and @items[at].place is :on_order(_))
   }
@@ -313,7 +352,7 @@ export fn Pool.report_unavailable(edit self, reply: Reply, today: Int) -> List<N
 }
 
 fn Pool.checked_queue(self, reply: Reply) -> List<Awaited> fails Refusal {
-  if not @has_order(reply.order) { fail :unknown_order(reply.order) }
+  if not 1 <= reply.order <= @orders.size { fail :unknown_order(reply.order) }
   if reply.quantity < 1 { fail :out_of_range("quantity") }
   queue = queue_for(@items, @orders[reply.order - 1], reply.isbn)
   if queue.size < reply.quantity { fail :not_awaited(reply.isbn) }
@@ -335,8 +374,6 @@ export fn Pool.copies(self, request: Str) -> List<Item> fails Refusal {
   if not @has_request(request) { fail :unknown_request(request) }
   @items.filter(item => item.request == request)
 }
-
-fn Pool.has_order(self, number: Int) -> Bool { 1 <= number <= @orders.size }
 
 fn Pool.has_request(self, request: Str) -> Bool { @items.any(item => item.request == request) }
 

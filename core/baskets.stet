@@ -7,11 +7,21 @@ pub data Line { isbn: Text, price: Price, quantity: Size }
 
 pub fn cost(lines: [Line]) -> Cents { lines.sum(line => line.price * line.quantity) }
 
+pub spec fn copies_of(lines: [Line], isbn: Text) -> Int {
+  lines.sum(line => if line.isbn == isbn { line.quantity } else { 0 })
+}
+
 // `send_by` is the last day that keeps every promise in the basket.
 pub data Basket { supplier: Text, lines: List<Line>, subtotal: Cents, minimum: Cents, send_by: Int }
 
 // Returns a supplier's basket, or none if it's empty.
 pub fn basket_for(items: [Item], supplier: Str, minimum: Cents) -> Basket? {
+  // A basket lists each of its copies once, and nothing else.
+  claim every isbn: Text {
+    items.count(item => item.isbn == isbn and item.is_in_basket(supplier))
+      == if result is some(basket) { copies_of(basket.lines, isbn) } else { 0 }
+  }
+
   claim every item in items {
     if item.place is :in_basket(quote) and quote.supplier == supplier {
       result is some(basket) and basket.send_by + quote.lead_days <= item.promised
@@ -19,7 +29,12 @@ pub fn basket_for(items: [Item], supplier: Str, minimum: Cents) -> Basket? {
   }
 
   var lines = List<Line>(), subtotal: Cents = 0, send_by = Int.max_value()
-  for item in items {
+  for at, item in items {
+    invariant every isbn: Text {
+      copies_of(lines, isbn)
+        == items[..at].count(done => done.isbn == isbn and done.is_in_basket(supplier))
+    }
+
     if item.place is :in_basket(quote) and quote.supplier == supplier {
       add_copy(edit lines, item.isbn, quote.price)
       subtotal += quote.price

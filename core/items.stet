@@ -16,6 +16,18 @@ pub data Placement { order: Size, supplier: Text, is_canceled: Bool = false }
 // News of one copy: how it stands now, and the day that its customer had been promised.
 pub data Notice { item: Item, was_promised: PromisedDay }
 
+// Says whether this is the copy that `was` was, and hasn't been changed since it was closed.
+pub spec fn Item.follows(self, was: Item) -> Bool {
+  @request == was.request
+    and @customer == was.customer
+    and @isbn == was.isbn
+    and (was.place is not :closed(_) or self == was)
+}
+
+pub spec fn Item.is_on_order(self, number: Int) -> Bool {
+  @place is :on_order(placement) and placement.order == number
+}
+
 // Says whether a copy is in the basket of a supplier that has it, and would deliver it as promised
 // if it were ordered on `day`.
 pub spec fn Item.can_wait_until(self, day: Int, catalog: Catalog) -> Bool {
@@ -82,6 +94,15 @@ pub fn Item.cancel(edit self) {
 // Routes each item that's in a basket afresh. Returns a notice for each one that left its basket or
 // got a new date.
 pub fn reroute(edit items: [Item], catalog: Catalog, today: Day) -> List<Notice> {
+  claim every at, was in old items {
+    items[at].follows(was)
+      and if was.place is :in_basket(_) {
+        items[at].place is not :on_order(_)
+      } else {
+        items[at] == was
+      }
+  }
+
   claim every item in items {
     if item.place is :in_basket(_) { item.can_wait_until(today, catalog) }
   }

@@ -6,7 +6,7 @@
 import json { Json }
 import ./core/baskets { Basket, Line, basket_for, copies_of, cost }
 import ./core/catalog { Catalog, choose, net_price }
-import ./core/items { Item, Notice, put_on_order, reroute }
+import ./core/items { Item, Notice, announces_new_dates, put_on_order, reroute }
 import ./core/orders { Order, StockLine, exact_stock_spent, stock_spent }
 import ./core/refusal { Refusal }
 import ./core/replies { Awaited, queue_for }
@@ -80,6 +80,8 @@ export fn Pool.load(saved: [u8]) -> Pool fails Refusal {
 // Adds a supplier, or changes its terms.
 export fn Pool.put_supplier(edit self, supplier: Supplier, today: Int) -> List<Notice>
     fails Refusal {
+  claim if succeeds { announces_new_dates(result, old @items, @items) }
+
   day = checked_day(today)
   if supplier.name.is_blank() { fail :blank("supplier's name") }
   minimum = Cents.of(supplier.minimum) else fail :out_of_range("minimum")
@@ -91,6 +93,8 @@ export fn Pool.put_supplier(edit self, supplier: Supplier, today: Int) -> List<N
 
 // Adds titles to suppliers' lists, or changes their prices.
 export fn Pool.put_offers(edit self, offers: [Offer], today: Int) -> List<Notice> fails Refusal {
+  claim if succeeds { announces_new_dates(result, old @items, @items) }
+
   day = checked_day(today)
   prices = offers.map(offer => @checked_price(offer))
 
@@ -112,6 +116,8 @@ fn Pool.checked_price(self, offer: Offer) -> Price fails Refusal {
 // Takes a title off a supplier's list, until it's offered again.
 export fn Pool.withdraw(edit self, supplier: Str, isbn: Str, today: Int) -> List<Notice>
     fails Refusal {
+  claim if succeeds { announces_new_dates(result, old @items, @items) }
+
   day = checked_day(today)
   if not @catalog.suppliers.has(supplier) { fail :unknown_supplier(supplier) }
 
@@ -191,6 +197,7 @@ export fn Pool.cancel(edit self, request: Str) fails Refusal {
 // today. `next_day` is the next day on which the shop will dispatch.
 export fn Pool.dispatch(edit self, today: Int, next_day: Int) -> Dispatch fails Refusal {
   claim succeeds == (-719_528 <= today < next_day <= 2_932_896)
+  claim if succeeds { announces_new_dates(result.notices, old @items, @items) }
 
   // Whatever is left in a basket can be ordered on `next_day`, and still arrive as promised.
   claim if succeeds {
@@ -332,6 +339,8 @@ export fn Pool.receive(edit self, reply: Reply) -> List<Notice> fails Refusal {
 // copies move to another basket, and the shelf's are wanted again and refunded to the budget.
 export fn Pool.report_unavailable(edit self, reply: Reply, today: Int) -> List<Notice>
     fails Refusal {
+  claim if succeeds { announces_new_dates(result, old @items, @items) }
+
   day = checked_day(today)
   queue = @checked_queue(reply)
 
@@ -339,6 +348,11 @@ export fn Pool.report_unavailable(edit self, reply: Reply, today: Int) -> List<N
   @catalog.withdraw(order.supplier, reply.isbn)
   var notices = reroute(edit @items, @catalog, day)
   for awaited in queue.last_items(reply.quantity) {
+    invariant announces_new_dates(notices, old @items, @items)
+    invariant every i, was in old @items {
+      @items[i].follows(was) and (@items[i].place is not :on_order(_) or @items[i] == was)
+    }
+
     match awaited {
       :item(at) => if @items[at].take_back(@catalog, day) is some(notice) { notices.push(notice) }
       :stock(at) => {

@@ -36,6 +36,17 @@ pub spec fn Item.can_wait_until(self, day: Int, catalog: Catalog) -> Bool {
     and day + quote.lead_days <= @promised
 }
 
+// Says whether each copy whose date has changed has a notice, with the old date and the new.
+pub spec fn announces_new_dates(notices: [Notice], before: [Item], after: [Item]) -> Bool {
+  before.size == after.size and every at, was in before {
+    after[at].promised == was.promised or any notice in notices {
+      notice.item.request == was.request
+        and notice.was_promised == was.promised
+        and notice.item.promised == after[at].promised
+    }
+  }
+}
+
 // Returns the item in the best basket for it today, or closed if nobody carries its title.
 pub fn Item.routed(self, catalog: Catalog, today: Day) -> Item {
   claim result.place is :closed(:unobtainable) or result.can_wait_until(today, catalog)
@@ -94,6 +105,7 @@ pub fn Item.cancel(edit self) {
 // Routes each item that's in a basket afresh. Returns a notice for each one that left its basket or
 // got a new date.
 pub fn reroute(edit items: [Item], catalog: Catalog, today: Day) -> List<Notice> {
+  claim announces_new_dates(result, old items, items)
   claim every at, was in old items {
     items[at].follows(was)
       and if was.place is :in_basket(_) {

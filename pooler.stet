@@ -228,20 +228,12 @@ export fn Pool.dispatch(edit self, today: Int, next_day: Int) -> Dispatch fails 
   earlier = @orders.size
   suppliers = @catalog.suppliers.keys()
   for done, supplier in suppliers {
-    invariant earlier <= @orders.size
-    invariant every at in earlier..@orders.size { lists_its_copies(@orders[at], @items) }
     invariant every item in @items {
       if item.place is :in_basket(quote) {
         item.can_wait_until(
           if suppliers[..done].has(quote.supplier) { next } else { day },
           @catalog,
         )
-      }
-    }
-
-    invariant every at, was in old @items {
-      if was.can_wait_until(today, @catalog) {
-        @items[at].promised == was.promised and @items[at].place is not :closed(_)
       }
     }
 

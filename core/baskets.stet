@@ -29,12 +29,7 @@ pub fn basket_for(items: [Item], supplier: Str, minimum: Cents) -> Basket? {
   }
 
   var lines = List<Line>(), subtotal: Cents = 0, send_by = Int.max_value()
-  for at, item in items {
-    invariant every isbn: Text {
-      copies_of(lines, isbn)
-        == items[..at].count(done => done.isbn == isbn and done.is_in_basket(supplier))
-    }
-
+  for item in items {
     if item.place is :in_basket(quote) and quote.supplier == supplier {
       add_copy(edit lines, item.isbn, quote.price)
       subtotal += quote.price

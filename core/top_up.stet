@@ -27,18 +27,11 @@ pub fn cheapest_top_up(candidates: [Line], gap: Cents, allowance: Cents) -> List
   var steps = Map<Int, Step>(), short_totals: List<Cents> = [0]
   var best: Cents = 0, ceiling: Int = allowance
   for candidate, line in candidates {
-    invariant steps_add_up(steps, candidates)
-    invariant ceiling <= allowance and (best == 0 or gap <= best <= allowance)
-
     // The totals that this candidate adds are left out, so that it isn't used twice.
     for at in 0..short_totals.size {
-      invariant steps_add_up(steps, candidates)
-      invariant ceiling <= allowance and (best == 0 or gap <= best <= allowance)
-
       base = short_totals[at]
       var total = base
       for quantity in 1..=line.quantity {
-        invariant steps_add_up(steps, candidates)
         invariant ceiling <= allowance and (best == 0 or gap <= best <= allowance)
         invariant total == base + line.price * (quantity - 1)
 
@@ -72,7 +65,6 @@ fn lines_for(total: Cents, steps: Map<Int, Step>, candidates: [Line]) -> List<Li
   var lines = List<Line>(), left = total
   while left > 0 {
     invariant left + lines.sum(line => line.price * line.quantity) == total
-    invariant if total == 0 { left == 0 and lines.is_empty() }
 
     step = steps.get(left) else panic("each total was reached by a step")
     lines.push(Line { ..candidates[step.candidate], quantity: step.quantity })

@@ -13,3 +13,23 @@
 4. Topping up never spends more than the shop's stock budget, counted in whole cents.
 5. Topping up only buys stock that the shop wanted.
 6. A book that's reported unavailable moves to another basket if anyone carries it, and a customer's date never changes without a notice.
+
+## Other rules
+- A request is refused if its id has been used, if nobody carries its title, or if nobody can keep its promise.
+- Ids, suppliers' names and ISBNs are compared exactly, and can't be blank. An ISBN's form isn't checked.
+- Among equally cheap suppliers, the faster is chosen, and then the one that was added first.
+- Every waiting copy's supplier is chosen afresh at each change to the suppliers or their titles, and at each dispatch.
+- A date is only revised if nobody can keep it, and then to the earliest that anyone can, which makes that basket due at once. A date is never brought forward.
+- The caller's `today` is trusted, and needn't rise from call to call.
+- Lead times are in calendar days, and belong to the supplier. Discounts belong to the offer.
+- A price after its discount is rounded up to a whole cent for each copy. The minimum is compared with those prices.
+- Shipping fees aren't counted in an order's total or in the stock budget.
+- Shelf stock is never ordered without a customer's copy. Among equally cheap top-ups, the titles that were wished for first are preferred.
+- A cancellation covers all of a request's open copies, and can be repeated.
+- A part delivery goes to customers with the earliest dates, then the shelf, and then canceled copies. A shortage falls in the opposite order.
+- A reply about more copies than its order awaits is refused.
+- A title that's reported unavailable stays off that supplier's list until it's offered again. Its other copies that are on order stay there.
+- A waiting copy that nobody carries any more is closed as unobtainable, and doesn't reopen if the title comes back.
+- Unavailable shelf stock is refunded to the budget, and is wanted again.
+- An order that's overdue stays open, with its dates unchanged, until the supplier replies.
+- Days are in the years 0 to 9999. To keep totals and dates from overflowing, a list price is at most 4,294,967,295 cents, and a request's or a wish's quantity and a lead time are at most 65,535.

@@ -78,7 +78,7 @@ NOTES.md has the finer rules, and the open questions. The library is pooler.stet
 
 ## What's proved
 These hold for every call into the library that returns.
-- **No copy is lost or ordered twice.** An accepted request adds exactly its copies, to a basket. Each copy has one place: a basket, an order that exists, or closed. None is ever removed or reopened, and only a supplier's reply takes one off its order. A new order lists for customers exactly the copies that were put on it.
+- **Each copy is in one basket, on one order or closed.** An accepted request adds exactly its copies, to a basket. Each copy has one place: a basket, an order that exists, or closed. None is ever removed or reopened, and only a supplier's reply takes one off its order. A new order lists for customers exactly the copies that were put on it, and none joins it later.
 - **No basket is held too long.** `Dispatch` accepts any two valid days in order. Each copy that it leaves in a basket could be ordered on `nextDay` and still arrive as promised, by its supplier's lead time. It doesn't close or put off a copy that's still in time. Calling it again by `nextDay`, and sending the orders, is up to you.
 - **Top-ups never cost more than the stock budget,** adding up all the orders' stock, less what was reported unavailable.
 - A customer's date never changes without a notice of the old date and the new.

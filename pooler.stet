@@ -58,6 +58,14 @@ pub type Pool {
       if was.place is :on_order(placement) { @items[at].is_on_order(placement.order) }
     }
   }
+  // No copy joins an order that has already gone.
+  claim every method {
+    every at, was in old @items {
+      if @items[at].place is :on_order(placement) and placement.order <= old @orders.size {
+        was.is_on_order(placement.order)
+      }
+    }
+  }
   // A refused call changes nothing.
   claim every pub method {
     if fails { identical(self, old self) }
@@ -313,6 +321,11 @@ fn Pool.top_up_for(self, basket: Basket) -> List<Line> {
 
 // Records that copies have arrived. Returns a notice for each one that a customer is waiting for.
 export fn Pool.receive(edit self, reply: Reply) -> List<Notice> fails Refusal {
+  // A delivery only closes ordered copies, so it can't cause one to be ordered again.
+  claim every at, was in old @items {
+    @items[at] == was or (was.place is :on_order(_) and @items[at].place is :closed(_))
+  }
+
   queue = @checked_queue(reply)
 
   edit order = @orders[reply.order - 1]

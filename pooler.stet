@@ -41,12 +41,25 @@ pub type Pool {
   // Top-ups never cost more than the stock budget, leaving out copies that were unavailable.
   claim exact_stock_spent(@orders) <= @budget, "has spent more than its stock budget"
   claim every method except [set_stock_budget] { @budget == old @budget }
+  // A waiting copy is in the basket of a supplier that carries it, on that supplier's terms.
+  claim every item in @items {
+    if item.place is :in_basket(quote) { @catalog.is_current(item.isbn, quote) }
+  },
+    "has a waiting copy that its supplier doesn't offer on those terms"
   // An ordered copy is on an order that exists, and no two orders share a number.
   claim every item in @items {
-    if item.place is :on_order(placement) { 1 <= placement.order <= @orders.size }
+    if item.place is :on_order(placement) {
+      1 <= placement.order <= @orders.size
+        and @orders[placement.order - 1].supplier == placement.supplier
+    }
   },
-    "has a copy on an order that's missing"
+    "has a copy on an order that's missing, or is another supplier's"
   claim every at, order in @orders { order.number == at + 1 }, "has a misnumbered order"
+  claim every order in @orders { @catalog.suppliers.has(order.supplier) },
+    "has an order for an unknown supplier"
+  // An order's total is the cost of its lines.
+  claim every order in @orders { order.adds_up() }, "has an order that doesn't add up to its total"
+  claim every order in @orders { order.is_well_formed() }, "has an order that couldn't be placed"
   // No copy is lost or reopened, and only a request adds any.
   claim every method {
     @items.size >= old @items.size and every at, was in old @items { @items[at].follows(was) }

@@ -285,3 +285,55 @@ test "a damaged save is refused" {
   )
   expect Pool.load(damaged) fails :bad_save(_)
 }
+
+// Order 1 is from Slow, and a copy of Dune is waiting in Slow's basket.
+fn saved_shop() -> Text {
+  var pool = awaiting_emma()
+  pool.ask("later", "dune", 40)
+  pool.save()
+}
+
+// Loads that save with some of its text replaced, and returns why it was refused.
+fn complaint(was: Str, now: Str) -> Text {
+  expect saved_shop().contains(was)
+  _ = Pool.load(saved_shop().replace(was, now)) catch e { return e.message() }
+  "it loaded"
+}
+
+test "a save is refused if an order's supplier was changed" {
+  order = `"number":1,"supplier":"Slow"`
+  expect complaint(order, order.replace("Slow", each("Nobody", "Quick")))
+    .contains("another supplier's")
+
+  // Here the order's copies agree with it.
+  saved = awaiting_emma().save().replace(`"supplier":"Slow"`, `"supplier":"Nobody"`)
+  expect Pool.load(saved) fails :bad_save(why) and why.contains("unknown supplier")
+}
+
+test "a save is refused if a waiting copy's supplier or terms were changed" {
+  quote = `"supplier":"Slow","price":900,"lead_days":7`
+  changed = each(
+    quote.replace("Slow", "Nobody"),
+    quote.replace("Slow", "Quick"),
+    quote.replace("900", "899"),
+    quote.replace("7", "6"),
+  )
+  expect complaint(quote, changed).contains("doesn't offer on those terms")
+}
+
+test "a save is refused if an order's total, prices or quantities don't agree" {
+  (was, now) = each(
+    (`"total":3000`, `"total":2999`),
+    (`"price":600,"quantity":3`, `"price":600,"quantity":4`),
+    (`"price":600,"quantity":3`, `"price":601,"quantity":3`),
+    (`"price":600,"quantity":2`, `"price":600,"quantity":1`),
+    (`"price":600,"quantity":2`, `"price":0,"quantity":2`),
+    (`"price":600,"quantity":3`, `"price":4294967295,"quantity":72057594037927936`),
+  )
+  expect complaint(was, now).contains("doesn't add up")
+}
+
+test "a save is refused if an order's reason or dates don't fit it" {
+  (was, now) = each((`"topped_up"`, `"minimum_met"`), (`"expected":7`, `"expected":-1`))
+  expect complaint(was, now).contains("couldn't be placed")
+}

@@ -7,6 +7,8 @@ pub data Line { isbn: Text, price: Price, quantity: Size }
 
 pub fn cost(lines: [Line]) -> Cents { lines.sum(line => line.price * line.quantity) }
 
+pub spec fn exact_cost(lines: [Line]) -> Int { lines.sum(line => line.price * line.quantity) }
+
 pub spec fn copies_of(lines: [Line], isbn: Text) -> Int {
   lines.sum(line => if line.isbn == isbn { line.quantity } else { 0 })
 }
@@ -26,6 +28,12 @@ pub fn basket_for(items: [Item], supplier: Str, minimum: Cents) -> Basket? {
     if item.place is :in_basket(quote) and quote.supplier == supplier {
       result is some(basket) and basket.send_by + quote.lead_days <= item.promised
     }
+  }
+
+  claim if result is some(basket) {
+    basket.subtotal == exact_cost(basket.lines)
+      and basket.lines.size > 0
+      and every line in basket.lines { line.quantity > 0 }
   }
 
   var lines = List<Line>(), subtotal: Cents = 0, send_by = Int.max_value()

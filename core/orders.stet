@@ -1,6 +1,6 @@
 // What has been ordered from suppliers.
 
-import ./baskets { Line }
+import ./baskets { Line, exact_cost }
 import ./units { Cents, Day, PromisedDay }
 
 // Why an order went. Only a `promise_due` order pays for shipping.
@@ -23,6 +23,21 @@ pub data Order {
   requested: List<Line>,
   stock: List<StockLine>,
   total: Cents,
+}
+
+// What an order's top-up cost when it was placed.
+pub spec fn Order.top_up_cost(self) -> Int {
+  @stock.sum(stock => stock.line.price * stock.line.quantity)
+}
+
+pub spec fn Order.adds_up(self) -> Bool { @total == exact_cost(@requested) + @top_up_cost() }
+
+// Every order has a customer's copy, and only one that was topped up has shelf stock.
+pub spec fn Order.is_well_formed(self) -> Bool {
+  @requested.size > 0
+    and every line in @requested { line.quantity > 0 }
+    and (@reason is :topped_up) == (@stock.size > 0)
+    and @placed <= @expected <= @placed + 65_535
 }
 
 // Returns what the orders' top-ups have cost. Copies that were unavailable aren't paid for.

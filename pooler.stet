@@ -10,6 +10,7 @@ import ./core/items { Item, Notice, announces_new_dates, put_on_order, reroute }
 import ./core/orders { Order, StockLine, exact_stock_spent, stock_spent }
 import ./core/refusal { Refusal }
 import ./core/replies { Awaited, queue_for }
+import ./core/saves
 import ./core/top_up { cheapest_top_up }
 import ./core/units { Cents, Day, Discount, LeadDays, Price, Quantity }
 
@@ -95,7 +96,12 @@ export fn Pool.save(self) -> Text { json.encode(self) }
 
 // Reads what `save` returned. The reader tests it against the claims on a Pool's fields.
 export fn Pool.load(saved: [u8]) -> Pool fails Refusal {
-  json.decode_strict<Pool>(saved) catch e { fail Refusal.bad_save("{e}") }
+  pool = json.decode_strict<Pool>(saved) catch e { fail Refusal.bad_save("{e}") }
+  saves.check_names(pool.catalog, pool.wishes)
+  saves.check_requests(pool.items)
+  saves.check_ordered_copies(pool.items, pool.orders)
+  saves.check_stock(pool.orders, pool.wishes)
+  pool
 }
 
 // Adds a supplier, or changes its terms.

@@ -337,3 +337,45 @@ test "a save is refused if an order's reason or dates don't fit it" {
   (was, now) = each((`"topped_up"`, `"minimum_met"`), (`"expected":7`, `"expected":-1`))
   expect complaint(was, now).contains("couldn't be placed")
 }
+
+test "a save is refused if an order's quantity was changed along with its total" {
+  (quantity, total, why) = each((2, 2400, "wasn't ordered"), (4, 3600, "nobody requested"))
+  saved = saved_shop()
+    .replace(`"quantity":3`, "\"quantity\":{quantity}")
+    .replace(`"total":3000`, "\"total\":{total}")
+  expect Pool.load(saved) fails :bad_save(message) and message.contains(why)
+}
+
+test "a save is refused if its copies, names or stock couldn't have come from any calls" {
+  waiting = `{"in_basket":{"supplier":"Slow","price":900,"lead_days":7}}`
+  (was, now, why) = each(
+    (waiting, `{"on_order":{"order":1,"supplier":"Slow"}}`, "wasn't ordered"),
+    (waiting, `{"closed":"received"}`, "wasn't ordered"),
+    (`"request":"later"`, `"request":"fickle"`, "aren't one request's"),
+    (`"request":"fickle"`, `"request":"patient"`, "aren't one request's"),
+    (`"request":"later"`, `"request":" "`, "aren't one request's"),
+    (`"Quick"`, `""`, "name is blank"),
+    (`"emma":800`, `"":800`, "offer's ISBN is blank"),
+    (`"emma":0`, `"":0`, "wish's ISBN is blank"),
+    (`"emma":0`, `"emma":131071`, "too many copies"),
+    (`"stock":[`, `"stock":[{"line":{"isbn":"emma","price":0,"quantity":1}},`, "no top-up"),
+  )
+  expect complaint(was, now).contains(why)
+}
+
+test "a wish that unavailable stock has taken past the largest quantity can be saved" {
+  var pool = Pool.new()
+  pool.set_stock_budget(1_000_000)
+  pool.want_stock("emma", 65_535)
+  for order in 1..=2 {
+    _ = pool.put_supplier(Supplier { name: "Slow", minimum: 65_535 * order, lead_days: 0 }, 0)
+    _ = pool.put_offers([offer("Slow", "emma", 1), offer("Slow", "dune", 0)], 0)
+    pool.ask("{order}", "dune", 0)
+    _ = pool.dispatch(0, 1)
+    pool.want_stock("emma", 65_535)
+    _ = pool.report_unavailable(emma(65_535 * order, order), 0)
+  }
+
+  expect pool.wanted_stock("emma") == 3 * 65_535
+  expect Pool.load(pool.save()) == pool
+}

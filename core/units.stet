@@ -15,7 +15,8 @@ pub type Cents = Int where it >= 0
 
 // One copy's price in cents. It has 32 bits and a Quantity has 16, which leaves room for totals.
 pub type Price = Int where 0 <= it <= 4_294_967_295
-pub type Quantity = Int where 1 <= it <= 65_535
+pub type Quantity = Int where 1 <= it <= max_quantity
+pub const max_quantity = 65_535
 
 // Hundredths of a percent, so 4250 is 42.5% off.
 pub type Discount = Int where 0 <= it <= 10_000

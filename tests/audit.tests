@@ -264,7 +264,6 @@ test "the rules hold through any run of events" (rounds: List<Round>, events: Li
   for event in run + events {
     shop.act(event)
     shop.audit()
+    expect Pool.load(shop.pool.save()).save() == shop.pool.save()
   }
-
-  expect Pool.load(shop.pool.save()).save() == shop.pool.save()
 }

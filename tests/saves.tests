@@ -1,10 +1,82 @@
 // Loads saves that the pool didn't just write.
 
-import /pooler { Pool }
+import /pooler { Pool, Reply }
 
 // This was written before `load` tested orders and waiting copies. It has a copy in each place.
 const first_layout: [u8] = embed "first_layout.json"
 
 test "a save from the first version loads as it was" {
   expect Pool.load(first_layout).save().bytes == first_layout.trim()
+}
+
+const replacements: List<Text> = [
+  "0",
+  "1",
+  "2",
+  "-1",
+  "65536",
+  "4294967295",
+  "72057594037927936",
+  "9223372036854775807",
+  `""`,
+  `"a"`,
+  `"b"`,
+  `"Slow"`,
+  `"Quick"`,
+  `"Nobody"`,
+  `"emma"`,
+  `"dune"`,
+  `"received"`,
+]
+
+const punctuation = ascii_set(`{}[]:,`)
+
+// Returns each save that has one name or number replaced.
+fn with_one_change(saved: Str, replacement: Str) -> List<Text> {
+  var saves = List<Text>(), start = 0
+  for at, byte in saved.bytes {
+    if punctuation.has(byte) {
+      if at > start { saves.push("{saved[..start]}{replacement}{saved[at..]}") }
+      start = at + 1
+    }
+  }
+
+  saves
+}
+
+// Sends every basket, and has the suppliers answer for all that their orders list.
+fn Pool.wind_up(edit self, has_arrived: Bool) {
+  _ = @dispatch(1, 2_000_000)
+  for order in @orders_after(0) {
+    for line in order.requested + order.stock.map(stock => stock.line) {
+      reply = Reply { order: order.number, isbn: line.isbn, quantity: 1 }
+      for _ in 0..line.quantity {
+        _ = (if has_arrived {
+          @receive(reply)
+        } else {
+          @report_unavailable(reply, 1)
+        }) catch :not_awaited(_) {
+          break
+        }
+      }
+    }
+  }
+}
+
+test "a changed save is either refused, or is a pool that can close every copy" {
+  set_time_limit(120s)
+  saved = first_layout.utf8() else panic("a save is text")
+  has_arrived = each(true, false)
+  var loaded = 0
+  for changed in replacements.flat_map(replacement => with_one_change(saved, replacement)) {
+    var pool = Pool.load(changed) catch :bad_save(_) { continue }
+    loaded += 1
+
+    // An unavailable copy may try both suppliers.
+    for _ in 0..3 { pool.wind_up(has_arrived) }
+    expect not pool.save().contains("in_basket") and not pool.save().contains("on_order")
+    expect Pool.load(pool.save()).save() == pool.save()
+  }
+
+  expect loaded > 100
 }

@@ -6,7 +6,9 @@
 import json { Json }
 import ./core/baskets { Basket, Line, basket_for, copies_of, cost }
 import ./core/catalog { Catalog, choose, net_price }
-import ./core/items { Item, Notice, announces_new_dates, put_on_order, reroute }
+import ./core/items {
+  Item, Notice, announces, announces_moves, announces_new_dates, is_rerouted, put_on_order, reroute,
+}
 import ./core/orders { Order, StockLine, exact_stock_spent, stock_spent }
 import ./core/refusal { Refusal }
 import ./core/replies { Awaited, queue_for }
@@ -80,6 +82,33 @@ pub type Pool {
       }
     }
   }
+  claim every method except [put_supplier, put_offers, withdraw, report_unavailable] {
+    identical(@catalog, old @catalog)
+  }
+  // Unless it's canceled, a waiting copy is only closed if nobody carries its title.
+  claim every method except [cancel] {
+    every at, was in old @items {
+      if was.place is :in_basket(_) and @items[at].place is :closed(outcome) {
+        outcome is :unobtainable and not @catalog.carries(was.isbn)
+      }
+    }
+  }
+  // A call that returns no notices moves no copy, unless it cancels it.
+  claim every pub method except [
+    put_supplier,
+    put_offers,
+    withdraw,
+    cancel,
+    dispatch,
+    receive,
+    report_unavailable,
+  ] {
+    every at, was in old @items { @items[at] == was }
+  }
+  // Only a cancellation marks a copy as canceled.
+  claim every method except [cancel] {
+    every at, was in old @items { @items[at].is_canceled() == was.is_canceled() }
+  }
   // A refused call changes nothing.
   claim every pub method {
     if fails { identical(self, old self) }
@@ -107,7 +136,23 @@ export fn Pool.load(saved: [u8]) -> Pool fails Refusal {
 // Adds a supplier, or changes its terms.
 export fn Pool.put_supplier(edit self, supplier: Supplier, today: Int) -> List<Notice>
     fails Refusal {
+  claim if succeeds { is_rerouted(old @items, @items, @catalog, today) }
+  claim if succeeds { announces_moves(result, old @items, @items) }
   claim if succeeds { announces_new_dates(result, old @items, @items) }
+
+  // The supplier has those terms, and no other terms or offers change.
+  claim if succeeds {
+    @catalog.suppliers.get(supplier.name) is some(terms)
+      and terms.minimum == supplier.minimum
+      and terms.lead_days == supplier.lead_days
+  }
+
+  claim every name: Text {
+    (name == supplier.name or @catalog.suppliers.get(name) == (old @catalog).suppliers.get(name))
+      and every isbn: Text {
+        @catalog.price(name, isbn) == (old @catalog).price(name, isbn)
+      }
+  }
 
   day = checked_day(today)
   if supplier.name.is_blank() { fail :blank("supplier's name") }
@@ -120,7 +165,29 @@ export fn Pool.put_supplier(edit self, supplier: Supplier, today: Int) -> List<N
 
 // Adds titles to suppliers' lists, or changes their prices.
 export fn Pool.put_offers(edit self, offers: [Offer], today: Int) -> List<Notice> fails Refusal {
+  claim if succeeds { is_rerouted(old @items, @items, @catalog, today) }
+  claim if succeeds { announces_moves(result, old @items, @items) }
   claim if succeeds { announces_new_dates(result, old @items, @items) }
+
+  // Each title is now carried, and each price is either as it was or an offer's, less its discount.
+  claim @catalog.has_terms_of(old @catalog)
+  claim if succeeds {
+    every offer in offers { @catalog.price(offer.supplier, offer.isbn) is not none }
+  }
+
+  claim every name: Text {
+    every isbn: Text {
+      if succeeds and any offer in offers { offer.supplier == name and offer.isbn == isbn } {
+        any offer in offers {
+          offer.supplier == name
+            and offer.isbn == isbn
+            and offer.comes_to(@catalog.price(name, isbn))
+        }
+      } else {
+        @catalog.price(name, isbn) == (old @catalog).price(name, isbn)
+      }
+    }
+  }
 
   day = checked_day(today)
   prices = offers.map(offer => @checked_price(offer))
@@ -130,6 +197,11 @@ export fn Pool.put_offers(edit self, offers: [Offer], today: Int) -> List<Notice
   }
 
   reroute(edit @items, @catalog, day)
+}
+
+// Says whether a price is the offer's after its discount, rounded up to a whole cent.
+spec fn Offer.comes_to(self, price: Price?) -> Bool {
+  price is some(cents) and 0 <= cents * 10_000 - @list_price * (10_000 - @discount) < 10_000
 }
 
 fn Pool.checked_price(self, offer: Offer) -> Price fails Refusal {
@@ -143,7 +215,10 @@ fn Pool.checked_price(self, offer: Offer) -> Price fails Refusal {
 // Takes a title off a supplier's list, until it's offered again.
 export fn Pool.withdraw(edit self, supplier: Str, isbn: Str, today: Int) -> List<Notice>
     fails Refusal {
+  claim if succeeds { is_rerouted(old @items, @items, @catalog, today) }
+  claim if succeeds { announces_moves(result, old @items, @items) }
   claim if succeeds { announces_new_dates(result, old @items, @items) }
+  claim if succeeds { @catalog.is_without(old @catalog, supplier, isbn) }
 
   day = checked_day(today)
   if not @catalog.suppliers.has(supplier) { fail :unknown_supplier(supplier) }
@@ -192,6 +267,8 @@ export fn Pool.request(edit self, request: Request, today: Int) fails Refusal {
       and item.isbn == request.isbn
       and item.promised == request.promised
       and item.can_wait_until(today, @catalog)
+      and item.customer == request.customer
+      and item.is_well_placed(request.promised, @catalog, today)
   }
 
   day = checked_day(today)
@@ -213,6 +290,17 @@ export fn Pool.request(edit self, request: Request, today: Int) fails Refusal {
 
 // Cancels each copy of a request that's still open.
 export fn Pool.cancel(edit self, request: Str) fails Refusal {
+  claim succeeds == any item in old @items { item.request == request }
+
+  // No other request's copy is touched, and no date changes.
+  claim every at, was in old @items {
+    @items[at].promised == was.promised and (was.request == request or @items[at] == was)
+  }
+
+  claim every at, was in old @items {
+    if was.request == request and was.place is not :closed(_) { @items[at].is_canceled() }
+  }
+
   if not @has_request(request) { fail :unknown_request(request) }
 
   for edit item in @items {
@@ -225,6 +313,14 @@ export fn Pool.cancel(edit self, request: Str) fails Refusal {
 export fn Pool.dispatch(edit self, today: Int, next_day: Int) -> Dispatch fails Refusal {
   claim succeeds == (-719_528 <= today < next_day <= 2_932_896)
   claim if succeeds { announces_new_dates(result.notices, old @items, @items) }
+
+  claim if succeeds {
+    every at, was in old @items {
+      if was.place is :in_basket(_) and @items[at].place is :closed(_) {
+        announces(result.notices, @items[at], was)
+      }
+    }
+  }
 
   // Whatever is left in a basket can be ordered on `next_day`, and still arrive as promised.
   claim if succeeds {

@@ -21,6 +21,28 @@ pub fn Catalog.withdraw(edit self, supplier: Str, isbn: Str) {
   _ = @suppliers[supplier].prices.swap_remove(isbn)
 }
 
+pub spec fn Catalog.price(self, supplier: Str, isbn: Str) -> Price? {
+  if @suppliers.get(supplier) is some(terms) { terms.prices.get(isbn) } else { none }
+}
+
+// Says whether the suppliers are those of `was`, with the same minimums and lead times.
+pub spec fn Catalog.has_terms_of(self, was: Catalog) -> Bool {
+  every name: Text {
+    @suppliers.get(name)?.minimum == was.suppliers.get(name)?.minimum
+      and @suppliers.get(name)?.lead_days == was.suppliers.get(name)?.lead_days
+  }
+}
+
+// Says whether this is `was`, less one supplier's offer of one title.
+pub spec fn Catalog.is_without(self, was: Catalog, supplier: Str, isbn: Str) -> Bool {
+  @has_terms_of(was) and every name: Text {
+    every title: Text {
+      @price(name, title)
+        == if name == supplier and title == isbn { none } else { was.price(name, title) }
+    }
+  }
+}
+
 // Says whether a quote gives a supplier's terms for a title as they stand.
 pub spec fn Catalog.is_current(self, isbn: Str, quote: Quote) -> Bool {
   @suppliers.get(quote.supplier) is some(terms)
@@ -28,8 +50,13 @@ pub spec fn Catalog.is_current(self, isbn: Str, quote: Quote) -> Bool {
     and terms.prices.get(isbn) == quote.price
 }
 
+pub spec fn Catalog.carries(self, isbn: Str) -> Bool {
+  any _, terms in @suppliers { terms.prices.has(isbn) }
+}
+
 // Returns a quote from each supplier that carries the title, in the order that they were added.
 pub fn Catalog.quotes(self, isbn: Str) -> List<Quote> {
+  claim result.is_empty() == not @carries(isbn)
   claim every quote in result { @is_current(isbn, quote) }
   claim every quote: Quote {
     if @is_current(isbn, quote) { result.has(quote) }

@@ -28,12 +28,68 @@ pub spec fn Item.is_on_order(self, number: Int) -> Bool {
   @place is :on_order(placement) and placement.order == number
 }
 
+pub spec fn Item.is_canceled(self) -> Bool {
+  @place is :closed(:canceled) or (@place is :on_order(placement) and placement.is_canceled)
+}
+
 // Says whether a copy is in the basket of a supplier that has it, and would deliver it as promised
 // if it were ordered on `day`.
 pub spec fn Item.can_wait_until(self, day: Int, catalog: Catalog) -> Bool {
   @place is :in_basket(quote)
     and catalog.is_current(@isbn, quote)
     and day + quote.lead_days <= @promised
+}
+
+// Says whether a copy that was promised for `asked` is where it belongs today. That's with the
+// cheapest supplier that's in time, and its date is put off only as far as it has to be. It's only
+// closed if nobody carries its title.
+pub spec fn Item.is_well_placed(self, asked: Int, catalog: Catalog, today: Int) -> Bool {
+  match @place {
+    :in_basket(quote) => {
+      @can_wait_until(today, catalog)
+        and @promised >= asked
+        and every _, terms in catalog.suppliers {
+          if terms.prices.get(@isbn) is some(price) {
+            (@promised == asked or @promised <= today + terms.lead_days)
+              and (quote.price <= price or @promised < today + terms.lead_days)
+          }
+        }
+    }
+    :closed(:unobtainable) => not catalog.carries(@isbn) and @promised == asked
+    else => false
+  }
+}
+
+// Says whether each waiting copy has been put where it belongs, and the others left alone.
+pub spec fn is_rerouted(before: [Item], after: [Item], catalog: Catalog, today: Int) -> Bool {
+  before.size == after.size and every at, was in before {
+    if was.place is :in_basket(_) {
+      after[at].is_well_placed(was.promised, catalog, today)
+    } else {
+      after[at] == was
+    }
+  }
+}
+
+// Says whether a waiting copy has been closed, or has another basket or another date.
+pub spec fn Item.has_moved_from(self, was: Item) -> Bool {
+  was.place is :in_basket(from)
+    and (@promised != was.promised
+      or not (@place is :in_basket(to) and to.supplier == from.supplier))
+}
+
+// Says whether there's a notice with this copy as it stands, and the date that it had.
+pub spec fn announces(notices: [Notice], item: Item, was: Item) -> Bool {
+  any notice in notices { notice.item == item and notice.was_promised == was.promised }
+}
+
+// Says whether each waiting copy that has moved has a notice, and there are no more than that.
+pub spec fn announces_moves(notices: [Notice], before: [Item], after: [Item]) -> Bool {
+  before.size == after.size
+    and notices.size == range_list(0, before.size).count(at => after[at].has_moved_from(before[at]))
+    and every at, was in before {
+      if after[at].has_moved_from(was) { announces(notices, after[at], was) }
+    }
 }
 
 // Says whether each copy whose date has changed has a notice, with the old date and the new.
@@ -49,6 +105,7 @@ pub spec fn announces_new_dates(notices: [Notice], before: [Item], after: [Item]
 
 // Returns the item in the best basket for it today, or closed if nobody carries its title.
 pub fn Item.routed(self, catalog: Catalog, today: Day) -> Item {
+  claim result.is_well_placed(@promised, catalog, today)
   claim result.place is :closed(:unobtainable) or result.can_wait_until(today, catalog)
   claim if @can_wait_until(today, catalog) {
     result.promised == @promised and result.place is :in_basket(_)
@@ -105,6 +162,8 @@ pub fn Item.cancel(edit self) {
 // Routes each item that's in a basket afresh. Returns a notice for each one that left its basket or
 // got a new date.
 pub fn reroute(edit items: [Item], catalog: Catalog, today: Day) -> List<Notice> {
+  claim is_rerouted(old items, items, catalog, today)
+  claim announces_moves(result, old items, items)
   claim announces_new_dates(result, old items, items)
   claim every at, was in old items {
     items[at].follows(was)

@@ -11,7 +11,7 @@ import ./core/items {
 }
 import ./core/orders { Order, StockLine, exact_stock_spent, stock_spent }
 import ./core/refusal { Refusal }
-import ./core/replies { Awaited, queue_for }
+import ./core/replies { Awaited, copies_awaited, queue_for }
 import ./core/saves
 import ./core/top_up { cheapest_top_up }
 import ./core/units { Cents, Day, Discount, LeadDays, Price, Quantity }
@@ -108,6 +108,12 @@ pub type Pool {
   // Only a cancellation marks a copy as canceled.
   claim every method except [cancel] {
     every at, was in old @items { @items[at].is_canceled() == was.is_canceled() }
+  }
+  // Only a supplier's reply changes an order, and only news that stock is unavailable gives money
+  // back.
+  claim every method except [receive, report_unavailable] { (old @orders).is_prefix_of(@orders) }
+  claim every method except [report_unavailable] {
+    exact_stock_spent(@orders) >= exact_stock_spent(old @orders)
   }
   // A refused call changes nothing.
   claim every pub method {
@@ -434,6 +440,25 @@ fn Pool.top_up_for(self, basket: Basket) -> List<Line> {
   cheapest_top_up(candidates, basket.minimum - basket.subtotal, @budget - stock_spent(@orders))
 }
 
+// Counts the copies of a reply's title that its order still awaits.
+spec fn Pool.awaited(self, reply: Reply) -> Int {
+  if @orders.get(reply.order - 1) is some(order) {
+    copies_awaited(@items, order, reply.isbn)
+  } else {
+    0
+  }
+}
+
+// Says whether these are the orders from `before`, with no change but to the reply's title and
+// order.
+spec fn Reply.covers_changes(self, before: [Order], after: [Order]) -> Bool {
+  before.size == after.size and every at, was in before {
+    if at + 1 == @order { after[at].follows(was, @isbn) } else { after[at] == was }
+  }
+}
+
+spec fn Reply.is_about(self, item: Item) -> Bool { item.isbn == @isbn and item.is_on_order(@order) }
+
 // Records that copies have arrived. Returns a notice for each one that a customer is waiting for.
 export fn Pool.receive(edit self, reply: Reply) -> List<Notice> fails Refusal {
   // A delivery only closes ordered copies, so it can't cause one to be ordered again.
@@ -441,11 +466,34 @@ export fn Pool.receive(edit self, reply: Reply) -> List<Notice> fails Refusal {
     @items[at] == was or (was.place is :on_order(_) and @items[at].place is :closed(_))
   }
 
+  // It answers for just as many copies as it names, of that title and on that order.
+  claim succeeds == (1 <= reply.quantity <= (old self).awaited(reply))
+  claim if succeeds {
+    @awaited(reply) == (old self).awaited(reply) - reply.quantity
+  }
+
+  claim reply.covers_changes(old @orders, @orders)
+  claim every at, was in old @items { @items[at] == was or reply.is_about(was) }
+
+  claim every at, was in old @orders { @orders[at].stock_unavailable() == was.stock_unavailable() }
+
+  // A customer who still wants a copy hears that it has come.
+  claim if succeeds {
+    every at, was in old @items {
+      if @items[at] != was and not was.is_canceled() {
+        @items[at].place is :closed(:received) and announces(result, @items[at], was)
+      }
+    }
+  }
+
   queue = @checked_queue(reply)
 
   edit order = @orders[reply.order - 1]
   var notices = List<Notice>()
-  for awaited in queue.first_items(reply.quantity) {
+  for done, awaited in queue.first_items(reply.quantity) {
+    invariant order.number == reply.order
+    invariant copies_awaited(@items, order, reply.isbn) == queue.size - done
+
     match awaited {
       :item(at) => if @items[at].receive() is some(notice) { notices.push(notice) }
       :stock(at) => order.stock[at].received += 1
@@ -461,13 +509,76 @@ export fn Pool.report_unavailable(edit self, reply: Reply, today: Int) -> List<N
     fails Refusal {
   claim if succeeds { announces_new_dates(result, old @items, @items) }
 
+  // It answers for just as many copies as it names, of that title and on that order.
+  claim succeeds
+    == (-719_528 <= today <= 2_932_896 and 1 <= reply.quantity <= (old self).awaited(reply))
+  claim if succeeds {
+    @awaited(reply) == (old self).awaited(reply) - reply.quantity
+  }
+
+  claim reply.covers_changes(old @orders, @orders)
+  claim every at, was in old @items {
+    @items[at] == was or reply.is_about(was) or was.place is :in_basket(_)
+  }
+
+  // Shelf stock that it marks unavailable is wanted again, copy for copy.
+  claim every at, was in old @orders { @orders[at].stock_received() == was.stock_received() }
+  claim if succeeds {
+    every isbn: Text {
+      @wanted_stock(isbn) - (old self).wanted_stock(isbn)
+        == if isbn == reply.isbn {
+          @orders[reply.order - 1].stock_unavailable()
+            - (old @orders)[reply.order - 1].stock_unavailable()
+        } else {
+          0
+        }
+    }
+  }
+
+  // The title is off that supplier's list, so any basket that a copy goes to is another supplier's.
+  claim if succeeds {
+    @catalog.is_without(old @catalog, @orders[reply.order - 1].supplier, reply.isbn)
+  }
+
+  // Each customer's copy that it takes off the order goes where it belongs, with a notice. So does
+  // each one that was waiting.
+  claim if succeeds {
+    every at, was in old @items {
+      if was.place is :in_basket(_) {
+        @items[at].is_well_placed(was.promised, @catalog, today)
+          and (not @items[at].has_moved_from(was) or announces(result, @items[at], was))
+      } else if @items[at] != was and not was.is_canceled() {
+        @items[at].is_well_placed(was.promised, @catalog, today)
+          and announces(result, @items[at], was)
+      }
+    }
+  }
+
   day = checked_day(today)
   queue = @checked_queue(reply)
 
   edit order = @orders[reply.order - 1]
   @catalog.withdraw(order.supplier, reply.isbn)
   var notices = reroute(edit @items, @catalog, day)
-  for awaited in queue.last_items(reply.quantity) {
+  spec rerouted = @items
+  for done, awaited in queue.last_items(reply.quantity) {
+    invariant order.number == reply.order
+    invariant copies_awaited(@items, order, reply.isbn) == queue.size - done
+    invariant every i, was in old @items {
+      if was.place is :in_basket(_) {
+        @items[i] == rerouted[i]
+          and (not @items[i].has_moved_from(was) or announces(notices, @items[i], was))
+      } else if @items[i] != was {
+        reply.is_about(was)
+          and if was.is_canceled() {
+            @items[i].place is :closed(:canceled)
+          } else {
+            @items[i].is_well_placed(was.promised, @catalog, today)
+              and announces(notices, @items[i], was)
+          }
+      }
+    }
+
     invariant announces_new_dates(notices, old @items, @items)
     invariant every i, was in old @items {
       @items[i].follows(was) and (@items[i].place is not :on_order(_) or @items[i] == was)

@@ -40,6 +40,21 @@ pub spec fn Order.is_well_formed(self) -> Bool {
     and @placed <= @expected <= @placed + 65_535
 }
 
+// Says whether this is the order `was`, apart from further answers about its stock of one title.
+pub spec fn Order.follows(self, was: Order, isbn: Str) -> Bool {
+  self == Order { ..was, stock: @stock }
+    and @stock.size == was.stock.size
+    and every at, before in was.stock {
+      @stock[at].line == before.line
+        and @stock[at].received >= before.received
+        and @stock[at].unavailable >= before.unavailable
+        and (before.line.isbn == isbn or @stock[at] == before)
+    }
+}
+
+pub spec fn Order.stock_received(self) -> Int { @stock.sum(stock => stock.received) }
+pub spec fn Order.stock_unavailable(self) -> Int { @stock.sum(stock => stock.unavailable) }
+
 // Returns what the orders' top-ups have cost. Copies that were unavailable aren't paid for.
 pub fn stock_spent(orders: [Order]) -> Cents {
   claim result == exact_stock_spent(orders)

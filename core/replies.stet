@@ -6,10 +6,31 @@ import ./orders { Order }
 // A copy that's still to come, by its position among the items or in its order's stock.
 pub type Awaited = item(Size) | stock(Size)
 
+// Counts the copies of a title that an order still awaits, for customers and for the shelf.
+pub spec fn copies_awaited(items: [Item], order: Order, isbn: Str) -> Int {
+  items.count(item => item.isbn == isbn and item.is_on_order(order.number))
+    + order.stock.sum(stock => {
+      if stock.line.isbn == isbn {
+        stock.line.quantity - stock.received - stock.unavailable
+      } else {
+        0
+      }
+    })
+}
+
 // Lists the copies of a title that an order still awaits, with the most needed first: customers' by
 // their dates, then the shelf's, and then those that were canceled. Deliveries go to the front of
 // this queue, and shortages fall on the back.
 pub fn queue_for(items: [Item], order: Order, isbn: Str) -> List<Awaited> {
+  claim result.size == copies_awaited(items, order, isbn)
+  claim every awaited in result {
+    match awaited {
+      :item(at) =>
+        at < items.size and items[at].isbn == isbn and items[at].is_on_order(order.number)
+      :stock(at) => at < order.stock.size and order.stock[at].line.isbn == isbn
+    }
+  }
+
   var wanted = List<Size>(), canceled = List<Size>()
   for at, item in items {
     if item.place is :on_order(placement)

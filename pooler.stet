@@ -4,7 +4,7 @@
 // stop a call from C and cost the caller its pool.
 
 import json { Json }
-import ./core/baskets { Basket, Line, basket_for, copies_of, cost }
+import ./core/baskets { Basket, Line, basket_for, basket_value, copies_of, cost, exact_cost }
 import ./core/catalog { Catalog, choose, net_price }
 import ./core/items {
   Item, Notice, announces, announces_moves, announces_new_dates, is_rerouted, put_on_order, reroute,
@@ -335,6 +335,33 @@ export fn Pool.dispatch(edit self, today: Int, next_day: Int) -> Dispatch fails 
     }
   }
 
+  // No basket that ships free is held, and no other goes while its promises can wait.
+  claim if succeeds {
+    every supplier, terms in @catalog.suppliers {
+      is_short_or_empty(@items, supplier, terms.minimum)
+    }
+  }
+
+  claim if succeeds {
+    every order in result.orders { was_due(order, @items, @catalog, today, next_day) }
+  }
+
+  // Each copy that was waiting is left with, or is ordered from, the cheapest supplier that's in
+  // time.
+  claim if succeeds {
+    every at, was in old @items {
+      if was.place is :in_basket(_) {
+        if @items[at].place is :on_order(placement) {
+          @items[at].is_best_from(placement.supplier, was.promised, @catalog, today)
+        } else {
+          @items[at].is_well_placed(was.promised, @catalog, today)
+        }
+      } else {
+        @items[at] == was
+      }
+    }
+  }
+
   // Each order asks for just the customers' copies that are now on it.
   claim if succeeds {
     result.orders == @orders[old @orders.size..]
@@ -354,6 +381,7 @@ export fn Pool.dispatch(edit self, today: Int, next_day: Int) -> Dispatch fails 
 
   // If the shop has missed a day, a faster supplier may still keep the promise.
   notices = reroute(edit @items, @catalog, day)
+  spec rerouted = @items
   earlier = @orders.size
   suppliers = @catalog.suppliers.keys()
   for done, supplier in suppliers {
@@ -366,10 +394,45 @@ export fn Pool.dispatch(edit self, today: Int, next_day: Int) -> Dispatch fails 
       }
     }
 
+    invariant every name in suppliers[..done] {
+      is_short_or_empty(@items, name, @catalog.suppliers[name].minimum)
+    }
+
+    invariant every at in earlier..@orders.size {
+      was_due(@orders[at], @items, @catalog, day, next)
+    }
+
+    invariant every at, was in rerouted {
+      @items[at] == was
+        or (was.place is :in_basket(quote)
+          and @items[at].promised == was.promised
+          and @items[at].isbn == was.isbn
+          and @items[at].place is :on_order(placement)
+          and placement.supplier == quote.supplier)
+    }
+
     @order_if_due(supplier, day, next)
   }
 
   Dispatch { orders: @orders[earlier..], notices }
+}
+
+spec fn is_short_or_empty(items: [Item], supplier: Str, minimum: Int) -> Bool {
+  basket_value(items, supplier) < minimum or every item in items { not item.waits_for(supplier) }
+}
+
+// Says whether an order took its supplier's whole basket today, at that supplier's prices, either
+// because it ships free or because one of its copies would have been late if ordered on `next_day`.
+spec fn was_due(order: Order, items: [Item], catalog: Catalog, today: Int, next_day: Int) -> Bool {
+  catalog.suppliers.get(order.supplier) is some(terms)
+    and order.placed == today
+    and order.expected == today + terms.lead_days
+    and every item in items { not item.waits_for(order.supplier) }
+    and every line in order.requested { terms.prices.get(line.isbn) == line.price }
+    and (order.reason is :minimum_met) == (exact_cost(order.requested) >= terms.minimum)
+    and (order.reason is :minimum_met or any item in items {
+      item.is_on_order(order.number) and item.promised < next_day + terms.lead_days
+    })
 }
 
 spec fn lists_its_copies(order: Order, items: [Item]) -> Bool {
@@ -394,6 +457,25 @@ fn Pool.order_if_due(edit self, supplier: Str, today: Day, next_day: Day) {
   claim every item in @items {
     if item.place is :in_basket(quote) and quote.supplier == supplier {
       next_day + quote.lead_days <= item.promised
+    }
+  }
+
+  claim every at, was in old @items {
+    @items[at] == was
+      or (was.waits_for(supplier)
+        and @items[at].place is :on_order(placement)
+        and placement.supplier == supplier)
+  }
+
+  claim every name: Text {
+    name == supplier or basket_value(@items, name) == basket_value(old @items, name)
+  }
+
+  claim @catalog.suppliers.get(supplier) is some(terms)
+    and is_short_or_empty(@items, supplier, terms.minimum)
+  claim every at, order in @orders {
+    if at >= old @orders.size or was_due(order, old @items, @catalog, today, next_day) {
+      was_due(order, @items, @catalog, today, next_day)
     }
   }
 
@@ -606,6 +688,20 @@ fn Pool.checked_queue(self, reply: Reply) -> List<Awaited> fails Refusal {
 
 // Returns the baskets that have something in them.
 export fn Pool.baskets(self) -> List<Basket> {
+  // Each waiting copy's basket is listed, and a basket lists just the copies that wait for it.
+  claim every item in @items {
+    if item.place is :in_basket(quote) {
+      any basket in result { basket.supplier == quote.supplier }
+    }
+  }
+
+  claim every basket in result {
+    basket.subtotal == basket_value(@items, basket.supplier) and every isbn: Text {
+      copies_of(basket.lines, isbn)
+        == @items.count(item => item.isbn == isbn and item.waits_for(basket.supplier))
+    }
+  }
+
   @catalog.suppliers.filter_map((supplier, terms) => basket_for(@items, supplier, terms.minimum))
 }
 

@@ -13,11 +13,22 @@ pub spec fn copies_of(lines: [Line], isbn: Text) -> Int {
   lines.sum(line => if line.isbn == isbn { line.quantity } else { 0 })
 }
 
+// Adds up the prices of the copies that are in a supplier's basket.
+pub spec fn basket_value(items: [Item], supplier: Str) -> Int {
+  items.sum(item => if item.place is :in_basket(quote) and quote.supplier == supplier {
+    quote.price
+  } else {
+    0
+  })
+}
+
 // `send_by` is the last day that keeps every promise in the basket.
 pub data Basket { supplier: Text, lines: List<Line>, subtotal: Cents, minimum: Cents, send_by: Int }
 
 // Returns a supplier's basket, or none if it's empty.
 pub fn basket_for(items: [Item], supplier: Str, minimum: Cents) -> Basket? {
+  claim if result is some(basket) { basket.supplier == supplier and basket.minimum == minimum }
+
   // A basket lists each of its copies once, and nothing else.
   claim every isbn: Text {
     items.count(item => item.isbn == isbn and item.is_in_basket(supplier))
@@ -36,8 +47,30 @@ pub fn basket_for(items: [Item], supplier: Str, minimum: Cents) -> Basket? {
       and every line in basket.lines { line.quantity > 0 }
   }
 
+  // Its prices and its last day come from its own copies.
+  claim if result is some(basket) {
+    basket.subtotal == basket_value(items, supplier) and every line in basket.lines {
+      any item in items {
+        item.isbn == line.isbn
+          and item.place is :in_basket(quote)
+          and quote.supplier == supplier
+          and quote.price == line.price
+      }
+    }
+  }
+
+  claim if result is some(basket) {
+    any item in items { item.is_due_on(basket.send_by, supplier) }
+  }
+
   var lines = List<Line>(), subtotal: Cents = 0, send_by = Int.max_value()
-  for item in items {
+  for done, item in items {
+    invariant if lines.is_empty() {
+      send_by == Int.max_value()
+    } else {
+      any first in items[..done] { first.is_due_on(send_by, supplier) }
+    }
+
     if item.place is :in_basket(quote) and quote.supplier == supplier {
       add_copy(edit lines, item.isbn, quote.price)
       subtotal += quote.price

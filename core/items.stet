@@ -28,6 +28,15 @@ pub spec fn Item.is_on_order(self, number: Int) -> Bool {
   @place is :on_order(placement) and placement.order == number
 }
 
+pub spec fn Item.waits_for(self, supplier: Str) -> Bool {
+  @place is :in_basket(quote) and quote.supplier == supplier
+}
+
+// Says whether a copy is in a supplier's basket, and `day` is the last that keeps its promise.
+pub spec fn Item.is_due_on(self, day: Int, supplier: Str) -> Bool {
+  @place is :in_basket(quote) and quote.supplier == supplier and day + quote.lead_days == @promised
+}
+
 pub spec fn Item.is_canceled(self) -> Bool {
   @place is :closed(:canceled) or (@place is :on_order(placement) and placement.is_canceled)
 }
@@ -40,21 +49,33 @@ pub spec fn Item.can_wait_until(self, day: Int, catalog: Catalog) -> Bool {
     and day + quote.lead_days <= @promised
 }
 
-// Says whether a copy that was promised for `asked` is where it belongs today. That's with the
-// cheapest supplier that's in time, and its date is put off only as far as it has to be. It's only
-// closed if nobody carries its title.
+// Says whether a supplier is the cheapest that can deliver a copy in time, if it's ordered today,
+// and whether the copy's date is `asked`, or has been put off only as far as it had to be.
+pub spec fn Item.is_best_from(
+  self,
+  supplier: Str,
+  asked: Int,
+  catalog: Catalog,
+  today: Int,
+) -> Bool {
+  catalog.suppliers.get(supplier) is some(chosen)
+    and chosen.prices.get(@isbn) is some(paid)
+    and today + chosen.lead_days <= @promised
+    and @promised >= asked
+    and every _, terms in catalog.suppliers {
+      if terms.prices.get(@isbn) is some(price) {
+        (@promised == asked or @promised <= today + terms.lead_days)
+          and (paid <= price or @promised < today + terms.lead_days)
+      }
+    }
+}
+
+// Says whether a copy that was promised for `asked` is in the best basket for it today, or has been
+// closed because nobody carries its title.
 pub spec fn Item.is_well_placed(self, asked: Int, catalog: Catalog, today: Int) -> Bool {
   match @place {
-    :in_basket(quote) => {
-      @can_wait_until(today, catalog)
-        and @promised >= asked
-        and every _, terms in catalog.suppliers {
-          if terms.prices.get(@isbn) is some(price) {
-            (@promised == asked or @promised <= today + terms.lead_days)
-              and (quote.price <= price or @promised < today + terms.lead_days)
-          }
-        }
-    }
+    :in_basket(quote) =>
+      catalog.is_current(@isbn, quote) and @is_best_from(quote.supplier, asked, catalog, today)
     :closed(:unobtainable) => not catalog.carries(@isbn) and @promised == asked
     else => false
   }
@@ -73,9 +94,7 @@ pub spec fn is_rerouted(before: [Item], after: [Item], catalog: Catalog, today: 
 
 // Says whether a waiting copy has been closed, or has another basket or another date.
 pub spec fn Item.has_moved_from(self, was: Item) -> Bool {
-  was.place is :in_basket(from)
-    and (@promised != was.promised
-      or not (@place is :in_basket(to) and to.supplier == from.supplier))
+  was.place is :in_basket(quote) and (@promised != was.promised or not @waits_for(quote.supplier))
 }
 
 // Says whether there's a notice with this copy as it stands, and the date that it had.

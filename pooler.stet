@@ -13,7 +13,7 @@ import ./core/orders { Order, StockLine, exact_stock_spent, stock_spent }
 import ./core/refusal { Refusal }
 import ./core/replies { Awaited, copies_awaited, queue_for }
 import ./core/saves
-import ./core/top_up { cheapest_top_up }
+import ./core/top_up { cheapest_top_up, wanted_lines }
 import ./core/units { Cents, Day, Discount, LeadDays, Price, Quantity }
 
 // `minimum` is what an order has to come to, after discounts, to ship free.
@@ -114,6 +114,10 @@ pub type Pool {
   claim every method except [receive, report_unavailable] { (old @orders).is_prefix_of(@orders) }
   claim every method except [report_unavailable] {
     exact_stock_spent(@orders) >= exact_stock_spent(old @orders)
+  }
+  claim every pub method except [dispatch] { @orders.size == old @orders.size }
+  claim every pub method except [want_stock, dispatch, report_unavailable] {
+    identical(@wishes, old @wishes)
   }
   // A refused call changes nothing.
   claim every pub method {
@@ -235,6 +239,12 @@ export fn Pool.withdraw(edit self, supplier: Str, isbn: Str, today: Int) -> List
 
 // Sets how many more copies of a title the shop wants for its shelves, which may be 0.
 export fn Pool.want_stock(edit self, isbn: Str, quantity: Int) fails Refusal {
+  claim if succeeds {
+    every title: Text {
+      @wanted_stock(title) == if title == isbn { quantity } else { (old self).wanted_stock(title) }
+    }
+  }
+
   if isbn.is_blank() { fail :blank("ISBN") }
   @wishes[isbn] = if quantity == 0 { 0 } else { checked_quantity(quantity) }
 }
@@ -346,6 +356,24 @@ export fn Pool.dispatch(edit self, today: Int, next_day: Int) -> Dispatch fails 
     every order in result.orders { was_due(order, @items, @catalog, today, next_day) }
   }
 
+  // Shelf stock is only bought to make a short basket ship free. It's wanted stock, which comes off
+  // the wishes, and the budget is charged for all of it at the supplier's prices.
+  claim if succeeds {
+    every order in result.orders { is_fairly_topped_up(order, @catalog) }
+  }
+
+  claim if succeeds {
+    every isbn: Text {
+      result.orders.sum(order => order.stock_of(isbn))
+        == (old self).wanted_stock(isbn) - @wanted_stock(isbn)
+    }
+  }
+
+  claim if succeeds {
+    result.orders.sum(order => order.total - exact_cost(order.requested))
+      == exact_stock_spent(@orders) - exact_stock_spent(old @orders)
+  }
+
   // Each copy that was waiting is left with, or is ordered from, the cheapest supplier that's in
   // time.
   claim if succeeds {
@@ -435,6 +463,17 @@ spec fn was_due(order: Order, items: [Item], catalog: Catalog, today: Int, next_
     })
 }
 
+// Says whether any shelf stock on a new order is at its supplier's prices, and makes it ship free.
+spec fn is_fairly_topped_up(order: Order, catalog: Catalog) -> Bool {
+  catalog.suppliers.get(order.supplier) is some(terms)
+    and (order.stock.size == 0 or exact_cost(order.requested) < terms.minimum <= order.total)
+    and every stock in order.stock {
+      terms.prices.get(stock.line.isbn) == stock.line.price
+        and stock.received == 0
+        and stock.unavailable == 0
+    }
+}
+
 spec fn lists_its_copies(order: Order, items: [Item]) -> Bool {
   every isbn: Text {
     copies_of(order.requested, isbn)
@@ -479,12 +518,27 @@ fn Pool.order_if_due(edit self, supplier: Str, today: Day, next_day: Day) {
     }
   }
 
+  claim every order in @orders[old @orders.size..] { is_fairly_topped_up(order, @catalog) }
+  claim every isbn: Text {
+    @orders[old @orders.size..].sum(order => order.stock_of(isbn))
+      == (old self).wanted_stock(isbn) - @wanted_stock(isbn)
+  }
+
+  claim @orders[old @orders.size..].sum(order => order.total - exact_cost(order.requested))
+    == exact_stock_spent(@orders) - exact_stock_spent(old @orders)
+
   terms = @catalog.suppliers[supplier]
   basket = basket_for(@items, supplier, terms.minimum) else return
   if not basket.is_due(next_day) { return }
 
   top_up = @top_up_for(basket)
-  for line in top_up { @wishes[line.isbn] -= line.quantity }
+  for done, line in top_up {
+    invariant every isbn: Text {
+      (@wishes.get(isbn) else 0) == (old self).wanted_stock(isbn) - copies_of(top_up[..done], isbn)
+    }
+
+    @wishes[line.isbn] -= line.quantity
+  }
 
   number = @orders.size + 1
   @orders.push(Order {
@@ -510,15 +564,14 @@ fn Pool.order_if_due(edit self, supplier: Str, today: Day, next_day: Day) {
 // Returns the wanted stock that makes a basket ship free, if it's short and the budget allows.
 fn Pool.top_up_for(self, basket: Basket) -> List<Line> {
   claim exact_stock_spent(@orders) + result.sum(line => line.price * line.quantity) <= @budget
+  claim result.is_empty()
+    or basket.subtotal < basket.minimum <= basket.subtotal + exact_cost(result)
+  claim every line in result { @catalog.price(basket.supplier, line.isbn) == line.price }
+  claim every isbn: Text { copies_of(result, isbn) <= @wanted_stock(isbn) }
 
   if basket.ships_free() { return [] }
 
-  prices = @catalog.suppliers[basket.supplier].prices
-  candidates = @wishes.filter_map((isbn, quantity) => {
-    if quantity == 0 { return none }
-    Line { isbn, price: try prices.get(isbn), quantity }
-  })
-
+  candidates = wanted_lines(@wishes, @catalog.suppliers[basket.supplier].prices)
   cheapest_top_up(candidates, basket.minimum - basket.subtotal, @budget - stock_spent(@orders))
 }
 

@@ -30,6 +30,10 @@ pub spec fn Order.top_up_cost(self) -> Int {
   @stock.sum(stock => stock.line.price * stock.line.quantity)
 }
 
+pub spec fn Order.stock_of(self, isbn: Text) -> Int {
+  @stock.sum(stock => if stock.line.isbn == isbn { stock.line.quantity } else { 0 })
+}
+
 pub spec fn Order.adds_up(self) -> Bool { @total == exact_cost(@requested) + @top_up_cost() }
 
 // Every order has a customer's copy, and only one that was topped up has shelf stock.

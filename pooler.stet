@@ -14,7 +14,7 @@ import ./core/refusal { Refusal }
 import ./core/replies { Awaited, copies_awaited, queue_for }
 import ./core/saves
 import ./core/top_up { cheapest_top_up, wanted_lines }
-import ./core/units { Cents, Day, Discount, LeadDays, Price, Quantity }
+import ./core/units { Cents, Day, Discount, LeadDays, Price, Quantity, is_day }
 
 // `minimum` is what an order has to come to, after discounts, to ship free.
 pub data Supplier { name: Text, minimum: Int, lead_days: Int }
@@ -146,6 +146,11 @@ export fn Pool.load(saved: [u8]) -> Pool fails Refusal {
 // Adds a supplier, or changes its terms.
 export fn Pool.put_supplier(edit self, supplier: Supplier, today: Int) -> List<Notice>
     fails Refusal {
+  claim succeeds
+    == (is_day(today)
+      and not supplier.name.is_blank()
+      and supplier.minimum >= 0
+      and 0 <= supplier.lead_days <= 65_535)
   claim if succeeds { is_rerouted(old @items, @items, @catalog, today) }
   claim if succeeds { announces_moves(result, old @items, @items) }
   claim if succeeds { announces_new_dates(result, old @items, @items) }
@@ -175,6 +180,14 @@ export fn Pool.put_supplier(edit self, supplier: Supplier, today: Int) -> List<N
 
 // Adds titles to suppliers' lists, or changes their prices.
 export fn Pool.put_offers(edit self, offers: [Offer], today: Int) -> List<Notice> fails Refusal {
+  claim succeeds
+    == (is_day(today) and every offer in offers {
+      (old @catalog).suppliers.has(offer.supplier)
+        and not offer.isbn.is_blank()
+        and 0 <= offer.list_price <= 4_294_967_295
+        and 0 <= offer.discount <= 10_000
+    })
+
   claim if succeeds { is_rerouted(old @items, @items, @catalog, today) }
   claim if succeeds { announces_moves(result, old @items, @items) }
   claim if succeeds { announces_new_dates(result, old @items, @items) }
@@ -225,6 +238,7 @@ fn Pool.checked_price(self, offer: Offer) -> Price fails Refusal {
 // Takes a title off a supplier's list, until it's offered again.
 export fn Pool.withdraw(edit self, supplier: Str, isbn: Str, today: Int) -> List<Notice>
     fails Refusal {
+  claim succeeds == (is_day(today) and (old @catalog).suppliers.has(supplier))
   claim if succeeds { is_rerouted(old @items, @items, @catalog, today) }
   claim if succeeds { announces_moves(result, old @items, @items) }
   claim if succeeds { announces_new_dates(result, old @items, @items) }
@@ -239,6 +253,7 @@ export fn Pool.withdraw(edit self, supplier: Str, isbn: Str, today: Int) -> List
 
 // Sets how many more copies of a title the shop wants for its shelves, which may be 0.
 export fn Pool.want_stock(edit self, isbn: Str, quantity: Int) fails Refusal {
+  claim succeeds == (not isbn.is_blank() and 0 <= quantity <= 65_535)
   claim if succeeds {
     every title: Text {
       @wanted_stock(title) == if title == isbn { quantity } else { (old self).wanted_stock(title) }
@@ -269,6 +284,15 @@ export fn Pool.stock_budget(self) -> StockBudget {
 
 // Returns the earliest day that a title can be promised for, if it's ordered today.
 export fn Pool.earliest(self, isbn: Str, today: Int) -> Int fails Refusal {
+  claim succeeds == (is_day(today) and @catalog.carries(isbn))
+  claim if succeeds {
+    every day: Int {
+      (result <= day) == any _, terms in @catalog.suppliers {
+        terms.prices.has(isbn) and today + terms.lead_days <= day
+      }
+    }
+  }
+
   day = checked_day(today)
   quotes = @catalog.quotes(isbn)
   fastest = quotes.min_by(quote => quote.lead_days) else fail :not_carried(isbn)
@@ -277,14 +301,28 @@ export fn Pool.earliest(self, isbn: Str, today: Int) -> Int fails Refusal {
 
 // Puts a customer's copies in the basket of the cheapest supplier that can keep the promise.
 export fn Pool.request(edit self, request: Request, today: Int) fails Refusal {
+  // A well-formed request is accepted if its id is new and someone can deliver in time.
+  claim succeeds
+    == (is_day(today)
+      and is_day(request.promised)
+      and 1 <= request.quantity <= 65_535
+      and not request.id.is_blank()
+      and every item in old @items { item.request != request.id }
+      and any _, terms in @catalog.suppliers {
+        terms.prices.has(request.isbn) and today + terms.lead_days <= request.promised
+      })
+
   claim if succeeds { @items.size == old @items.size + request.quantity }
   claim every item in @items[old @items.size..] {
     item.request == request.id
       and item.isbn == request.isbn
+      and item.customer == request.customer
       and item.promised == request.promised
       and item.can_wait_until(today, @catalog)
-      and item.customer == request.customer
-      and item.is_well_placed(request.promised, @catalog, today)
+  }
+
+  claim every item in @items[old @items.size..] {
+    item.is_well_placed(request.promised, @catalog, today)
   }
 
   day = checked_day(today)
@@ -327,7 +365,7 @@ export fn Pool.cancel(edit self, request: Str) fails Refusal {
 // Turns each basket that ships free, or that can't wait for `next_day`, into an order to send
 // today. `next_day` is the next day on which the shop will dispatch.
 export fn Pool.dispatch(edit self, today: Int, next_day: Int) -> Dispatch fails Refusal {
-  claim succeeds == (-719_528 <= today < next_day <= 2_932_896)
+  claim succeeds == (is_day(today) and is_day(next_day) and today < next_day)
   claim if succeeds { announces_new_dates(result.notices, old @items, @items) }
 
   claim if succeeds {
@@ -645,8 +683,7 @@ export fn Pool.report_unavailable(edit self, reply: Reply, today: Int) -> List<N
   claim if succeeds { announces_new_dates(result, old @items, @items) }
 
   // It answers for just as many copies as it names, of that title and on that order.
-  claim succeeds
-    == (-719_528 <= today <= 2_932_896 and 1 <= reply.quantity <= (old self).awaited(reply))
+  claim succeeds == (is_day(today) and 1 <= reply.quantity <= (old self).awaited(reply))
   claim if succeeds {
     @awaited(reply) == (old self).awaited(reply) - reply.quantity
   }

@@ -5,6 +5,8 @@ import time
 // A count of days from January 1, 1970, in the years 0 to 9999.
 pub type Day = time.DayNumber
 
+pub spec fn is_day(day: Int) -> Bool { -719_528 <= day <= 2_932_896 }
+
 // The days from sending an order to having its books in the shop.
 pub type LeadDays = Int where 0 <= it <= 65_535
 

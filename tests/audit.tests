@@ -124,6 +124,7 @@ fn Shop.send(edit self, order: Order, next_day: Int) {
     :promise_due => is_forced and subtotal < supplier.minimum and order.stock.is_empty()
   }
 
+  expect top_up == (@cheapest_top_up(supplier.name, supplier.minimum - subtotal) else 0)
   @spent += top_up
   for line in order.requested {
     ordered = Ordered {
@@ -149,6 +150,18 @@ fn Shop.send(edit self, order: Order, next_day: Int) {
   }
 }
 
+// Tries every choice of wanted stock, for the least cost that covers a gap and is within the
+// budget.
+fn Shop.cheapest_top_up(self, supplier: Str, gap: Int) -> Int? {
+  var totals: List<Int> = [0]
+  for isbn, wanted in @wishes {
+    price = @prices.get((Text(supplier), isbn)) else continue
+    totals = totals.flat_map(total => List.filled_by(wanted + 1, copies => total + copies * price))
+  }
+
+  totals.filter(total => gap <= total <= @budget - @spent).min()
+}
+
 fn Shop.take_reply(edit self, pick: Int, share: Int, has_arrived: Bool) {
   if @awaited.is_empty() { return }
   about = @awaited[pick % @awaited.size]
@@ -157,12 +170,17 @@ fn Shop.take_reply(edit self, pick: Int, share: Int, has_arrived: Bool) {
   reply = Reply { order: about.order, isbn: about.isbn, quantity: 1 + share % same.size }
 
   before = @count_on_order(about)
+  needs = @needs(about)
   if has_arrived {
     @tell(@pool.receive(reply))
   } else {
     _ = @prices.swap_remove((about.supplier, about.isbn))
     @tell(@pool.report_unavailable(reply, @today))
   }
+
+  // Deliveries go to the copies that are most needed, and shortages fall on the least.
+  left = needs.size - reply.quantity
+  expect @needs(about) == if has_arrived { needs.last_items(left) } else { needs.first_items(left) }
 
   // Customers' copies come first in `same`. The rest of the reply has to be about shelf stock.
   for_customers = before - @count_on_order(about)
@@ -177,6 +195,24 @@ fn Shop.take_reply(edit self, pick: Int, share: Int, has_arrived: Bool) {
   }
 
   @awaited.append(same)
+}
+
+// Ranks what an order awaits of a title: customers' copies by date, the shelf's, and canceled ones.
+fn Shop.needs(self, like: Ordered) -> List<(Int, Int)> {
+  var needs = List<(Int, Int)>()
+  for item in @copies() {
+    if item.isbn == like.isbn and item.place is :on_order(on) and on.order == like.order {
+      needs.push(if on.is_canceled { (2, 0) } else { (0, item.promised) })
+    }
+  }
+
+  for stock in @pool.orders_after(like.order - 1)[0].stock {
+    if stock.line.isbn == like.isbn {
+      needs.grow_by(stock.line.quantity - stock.received - stock.unavailable, (1, 0))
+    }
+  }
+
+  needs.sorted()
 }
 
 fn Shop.count_on_order(self, like: Ordered) -> Int {

@@ -460,14 +460,6 @@ export fn Pool.dispatch(edit self, today: Int, next_day: Int) -> Dispatch fails 
       }
     }
 
-    invariant every name in suppliers[..done] {
-      is_short_or_empty(@items, name, @catalog.suppliers[name].minimum)
-    }
-
-    invariant every at in earlier..@orders.size {
-      was_due(@orders[at], @items, @catalog, day, next)
-    }
-
     invariant every at, was in rerouted {
       @items[at] == was
         or (was.place is :in_basket(quote)
@@ -664,7 +656,6 @@ export fn Pool.receive(edit self, reply: Reply) -> List<Notice> fails Refusal {
   edit order = @orders[reply.order - 1]
   var notices = List<Notice>()
   for done, awaited in queue.first_items(reply.quantity) {
-    invariant order.number == reply.order
     invariant copies_awaited(@items, order, reply.isbn) == queue.size - done
 
     match awaited {

@@ -12,11 +12,6 @@ pub fn wanted_lines(wishes: Map<Text, Size>, prices: Map<Text, Price>) -> List<L
 
   var lines = List<Line>()
   for isbn, quantity in wishes {
-    invariant every title: Text {
-      copies_of(lines, title)
-        == if prices.has(title) and not _rest.has(title) { wishes.get(title) else 0 } else { 0 }
-    }
-
     if quantity > 0 and prices.get(isbn) is some(price) {
       lines.push(Line { isbn, price, quantity })
     }

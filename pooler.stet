@@ -279,6 +279,8 @@ export fn Pool.set_stock_budget(edit self, cents: Int) fails Refusal {
 }
 
 export fn Pool.stock_budget(self) -> StockBudget {
+  claim result.limit == @budget and result.spent == exact_stock_spent(@orders)
+
   StockBudget { limit: @budget, spent: stock_spent(@orders) }
 }
 
@@ -368,9 +370,10 @@ export fn Pool.dispatch(edit self, today: Int, next_day: Int) -> Dispatch fails 
   claim succeeds == (is_day(today) and is_day(next_day) and today < next_day)
   claim if succeeds { announces_new_dates(result.notices, old @items, @items) }
 
+  // A copy that's closed, or is left in another basket, has a notice.
   claim if succeeds {
     every at, was in old @items {
-      if was.place is :in_basket(_) and @items[at].place is :closed(_) {
+      if @items[at].has_moved_from(was) and @items[at].place is not :on_order(_) {
         announces(result.notices, @items[at], was)
       }
     }
@@ -640,6 +643,8 @@ export fn Pool.receive(edit self, reply: Reply) -> List<Notice> fails Refusal {
   claim reply.covers_changes(old @orders, @orders)
   claim every at, was in old @items { @items[at] == was or reply.is_about(was) }
 
+  // It changes no date, and refunds nothing.
+  claim every at, was in old @items { @items[at].promised == was.promised }
   claim every at, was in old @orders { @orders[at].stock_unavailable() == was.stock_unavailable() }
 
   // A customer who still wants a copy hears that it has come.
@@ -788,6 +793,14 @@ export fn Pool.baskets(self) -> List<Basket> {
 
 // Returns the orders whose numbers are above `number`, so 0 gives them all.
 export fn Pool.orders_after(self, number: Int) -> List<Order> {
+  // After a crash, the shop relies on this to send each order once.
+  claim every order in result { order.number > number and @orders.has(order) }
+  claim every order in @orders {
+    if order.number > number { result.has(order) }
+  }
+
+  claim result.size == @orders.count(order => order.number > number)
+
   @orders.filter(order => order.number > number)
 }
 

@@ -16,7 +16,7 @@ func New() (*Pool, error) {
 	return open(func(c *call) { c.check(C.pooler_try_Pool_new(c.heap, c.handle)) })
 }
 
-// Load returns the pool that Save wrote.
+// Load returns the pool that Save wrote, or ErrBadSave if the parts of the save don't agree.
 func Load(saved []byte) (*Pool, error) {
 	return open(func(c *call) {
 		in := C.pooler_Bytes{data: (*C.uint8_t)(unsafe.SliceData(saved)), size: C.size_t(len(saved))}

@@ -5,6 +5,7 @@ import (
 	"fmt"
 	"math"
 	"reflect"
+	"strings"
 	"sync"
 	"sync/atomic"
 	"testing"
@@ -98,6 +99,25 @@ func TestARefusalLeavesThePoolAsItWas(t *testing.T) {
 	must(pool.PutOffers(nil, 0))
 
 	equal(t, must(pool.Save()), before)
+}
+
+func TestAChangedSaveIsRefused(t *testing.T) {
+	pool := shop(t)
+	ok(pool.Request(Request{"a", "Ann", "dune", 1, 7}, 0))
+	_, _, err := pool.Dispatch(0, 1)
+	ok(err)
+	ok(pool.Request(Request{"b", "Bo", "emma", 1, 30}, 0))
+	saved := string(must(pool.Save()))
+
+	for was, now := range map[string]string{
+		`"number":1,"supplier":"Slow"`:  `"number":1,"supplier":"Nobody"`,
+		`"supplier":"Slow","price":600`: `"supplier":"Nobody","price":600`,
+		`"total":900`:                   `"total":901`,
+		`"quantity":1`:                  `"quantity":2`,
+		`"request":"b"`:                 `"request":"a"`,
+	} {
+		refused(t, errorOf(Load([]byte(strings.Replace(saved, was, now, 1)))), ErrBadSave)
+	}
 }
 
 func TestDaysAndCentsPrint(t *testing.T) {

@@ -13,6 +13,9 @@
 4. Topping up never spends more than the shop's stock budget, counted in whole cents.
 5. Topping up only buys stock that the shop wanted.
 6. A book that's reported unavailable moves to another basket if anyone carries it, and a customer's date never changes without a notice.
+7. A reply answers for just the copies that it names, and only a reply gives money back to the stock budget.
+8. A waiting copy is only closed if its request is canceled, or, with a notice, if nobody carries it.
+9. Whatever the pool saves can be loaded, and a save whose parts contradict each other is refused.
 
 ## Other rules
 - A request is refused if its id has been used, if nobody carries its title, or if nobody can keep its promise.

@@ -77,21 +77,37 @@ func check(err error) {
 NOTES.md has the finer rules, and the open questions. The library is pooler.stet and core/.
 
 ## What's proved
-These hold for every call into the library that returns.
-- **Each copy is in one basket, on one order or closed.** An accepted request adds exactly its copies, to a basket. Each copy has one place: a basket, an order that exists, or closed. None is ever removed or reopened, and only a supplier's reply takes one off its order. A new order lists for customers exactly the copies that were put on it, and none joins it later.
+These hold for every call into the library that returns. The caller's `today` is trusted.
+- **Each copy is in one basket, on one order or closed.** An accepted request adds exactly its copies, to a basket. Each copy has one place: the basket of a supplier that carries it, an order that exists, or closed. None is ever removed or reopened, and only a supplier's reply takes one off its order. A new order lists for customers exactly the copies that were put on it, and none joins it later. `Baskets` shows every waiting copy.
 - **No basket is held too long.** `Dispatch` accepts any two valid days in order. Each copy that it leaves in a basket could be ordered on `nextDay` and still arrive as promised, by its supplier's lead time. It doesn't close or put off a copy that's still in time. Calling it again by `nextDay`, and sending the orders, is up to you.
-- **Top-ups never cost more than the stock budget,** adding up all the orders' stock, less what was reported unavailable.
-- A customer's date never changes without a notice of the old date and the new.
+- **A basket goes when it ships free or has to, and not before.** `Dispatch` leaves no basket that meets its minimum. Each order takes a whole basket, which either meets the minimum without shelf stock or has a copy that can't wait for `nextDay`. No other call makes an order.
+- **Top-ups never cost more than the stock budget,** adding up all the orders' stock, less what was reported unavailable. An order's lines are at its supplier's prices, after the discount, and its total is their cost. The budget is charged for all of the total that isn't for customers, and only `ReportUnavailable` gives money back.
+- **A top-up has only wanted stock,** which comes off the wishes copy for copy, and goes back if it's unavailable. It's only added to a short basket, and makes it ship free.
+- **A reply answers for exactly the copies that it names,** of that title and on that order. It's accepted if the order awaits that many. A customer who still wants a copy gets a notice when it arrives.
+- **An unavailable book goes to another supplier's basket,** with a notice, and is only closed if it was canceled or nobody else carries it.
+- **A waiting copy is only closed if its own request is canceled, or if nobody carries it,** and in that case there's a notice. A change to suppliers or offers changes only the terms and prices that it names, and gives a notice for each copy that it moves.
+- **A copy goes to the cheapest supplier that's in time,** whenever it's requested, moved or ordered. Its date is only put off if nobody can keep it, by no more than it has to be, and with a notice of the old date and the new.
+- A well-formed request is accepted if its id is new and someone can deliver in time, and `Earliest` gives the first day that anyone can. Well-formed terms, offers and wishes are accepted too.
+- `StockBudget` and `OrdersAfter` report the budget and the orders as they stand.
 - A refused call changes nothing.
 
 ## What's only tested
-- That a copy goes to the cheapest supplier that's in time. (The choice among quotes is proved, but not each use of it.)
-- That a basket goes once it ships free, and not before that unless it has to.
-- That a top-up is the cheapest, is found if there is one, and has only wanted stock at the supplier's prices.
-- Which requests are refused, what a cancellation closes, whose copies a reply is about, and that an unavailable copy finds another basket.
-- Orders' totals, the calls that only look, saving and loading, and all of the Go package, including its use from several goroutines.
+- That a top-up is the cheapest, and is found if there is one.
+- Whose copies a reply falls on, when it's about only some of those that the order awaits.
+- How a tie is broken, between suppliers or between top-ups.
+- How many notices there are, except after a change to suppliers or offers. The proofs don't tell one request's identical copies apart. Nor do they cover the notice for a copy that one `Dispatch` both moves and orders, unless its date changes.
+- Which error a refusal gives, what `Copies` returns, and the minimums and last days that `Baskets` shows.
+- That what `Save` returns loads as it was.
+- All of the Go package, including `ErrStopped` and its use from several goroutines.
 
-Indexes and sums are checked at run time. If one failed, or memory ran out, the call would return `ErrStopped` and close the pool. `Load` refuses a save that's malformed, is over its budget or names a missing order.
+## What's checked at run time
+Indexes and sums are checked on every call, and so is that a reply doesn't answer for one copy twice. Nothing proves that those checks pass. If one failed, or memory ran out, the call would return `ErrStopped` and close the pool.
+
+`Load` refuses a save that's malformed, or that breaks one of these rules:
+- It's within its budget, each order has a known supplier and adds up to its total, each ordered copy is on an order of its supplier's, and each waiting copy has its supplier's current terms. Every pool is proved to keep these.
+- Its orders list the copies that are on them, and no more of a title than were requested. Each request has one customer and one title, no id, supplier's name or ISBN is blank, and its shelf quantities are ones that wishes could reach. That every pool keeps these is only tested.
+
+A save has no checksum, so a change that breaks none of them still loads. That may be another date, or an order's price changed along with its total.
 
 ## Size
 A pool keeps its whole history. With 100,000 offers, a run of 20,000 requests over 1,000 days takes about 4 seconds, and its save is 6 MB. The search for a top-up takes time in proportion to the gap in cents times the wanted titles, and memory in proportion to the gap. A gap of $500 with 2,000 titles takes about a second.

@@ -105,7 +105,7 @@ Indexes and sums are checked on every call, and so is that a reply doesn't answe
 
 `Load` refuses a save that's malformed, or that breaks one of these rules:
 - It's within its budget, each order has a known supplier and adds up to its total, each ordered copy is on an order of its supplier's, and each waiting copy has its supplier's current terms. Every pool is proved to keep these.
-- Its orders list the copies that are on them, and no more of a title than were requested. Each request has one customer and one title, no id, supplier's name or ISBN is blank, and its shelf quantities are ones that wishes could reach. That every pool keeps these is only tested.
+- Each order lists the copies that are on it, and no more of a title than were requested. Each request has one customer and one title, no id, supplier's name or ISBN is blank, and the shelf quantities are ones that wishes could reach. That every pool keeps these is only tested.
 
 A save has no checksum, so a change that breaks none of them still loads. That may be another date, or an order's price changed along with its total.
 

@@ -151,8 +151,16 @@ test "after a missed day, a promise is saved if it can be, and revised if it can
   pool.ask("a", "emma", 12)
   pool.ask("b", "dune", 12)
   dispatch = pool.dispatch(6, 7)
-  expect news(dispatch.notices) == "a in Quick for 12, b in Slow for 13"
+  expect news(dispatch.notices) == "a in Quick for 12, b on order 1 for 13"
   expect dispatch.orders is [Order { supplier: "Slow", total: 900, .. }]
+}
+
+test "a copy that one dispatch moves and orders has a notice with its order" {
+  var pool = shop()
+  pool.ask("a", "emma", 12)
+  notices = pool.dispatch(10, 11).notices
+  expect pool.story("a") == "a on order 1 for 12"
+  expect news(notices) == "a on order 1 for 12"
 }
 
 // Slow's basket has two copies of Dune, so it's 1200 short, and it has to go on day 5.

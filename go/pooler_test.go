@@ -138,7 +138,7 @@ func TestAnOrderFromBasketToShelf(t *testing.T) {
 	// The shop dispatches a day late.
 	orders, notices, err := pool.Dispatch(6, 7)
 	ok(err)
-	book := Copy{Request: "a", Customer: "Ann", ISBN: "dune", Promised: 13, State: InBasket, Supplier: "Slow"}
+	book := Copy{Request: "a", Customer: "Ann", ISBN: "dune", Promised: 13, State: OnOrder, Supplier: "Slow", Order: 1}
 	equal(t, notices, []Notice{{book, 12}})
 	emma := Line{"emma", 600, 4}
 	equal(t, orders, []Order{{1, "Slow", 6, 13, ToppedUp, dune, []StockLine{{emma, 0, 0}}, 3300}})
@@ -152,7 +152,7 @@ func TestAnOrderFromBasketToShelf(t *testing.T) {
 	equal(t, must(pool.StockBudget()), Budget{2500, 1800})
 	equal(t, must(pool.WantedStock("emma")), 2)
 
-	book.State, book.Supplier = Received, ""
+	book.State, book.Supplier, book.Order = Received, "", 0
 	equal(t, must(pool.Receive(Reply{1, "dune", 1})), []Notice{{book, 13}})
 	refused(t, errorOf(pool.Receive(Reply{1, "dune", 1})), ErrNotAwaited)
 	refused(t, errorOf(pool.Receive(Reply{2, "dune", 1})), ErrUnknownOrder)

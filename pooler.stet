@@ -7,7 +7,8 @@ import json { Json }
 import ./core/baskets { Basket, Line, basket_for, basket_value, copies_of, cost, exact_cost }
 import ./core/catalog { Catalog, choose, net_price }
 import ./core/items {
-  Item, Notice, announces, announces_moves, announces_new_dates, is_rerouted, put_on_order, reroute,
+  Item, Notice, announces, announces_moves, announces_new_dates, is_rerouted, is_true_news,
+  put_on_order, reroute,
 }
 import ./core/orders { Order, StockLine, exact_stock_spent, stock_spent }
 import ./core/refusal { Refusal }
@@ -154,6 +155,7 @@ export fn Pool.put_supplier(edit self, supplier: Supplier, today: Int) -> List<N
   claim if succeeds { is_rerouted(old @items, @items, @catalog, today) }
   claim if succeeds { announces_moves(result, old @items, @items) }
   claim if succeeds { announces_new_dates(result, old @items, @items) }
+  claim if succeeds { is_true_news(result, old @items, @items) }
 
   // The supplier has those terms, and no other terms or offers change.
   claim if succeeds {
@@ -191,6 +193,7 @@ export fn Pool.put_offers(edit self, offers: [Offer], today: Int) -> List<Notice
   claim if succeeds { is_rerouted(old @items, @items, @catalog, today) }
   claim if succeeds { announces_moves(result, old @items, @items) }
   claim if succeeds { announces_new_dates(result, old @items, @items) }
+  claim if succeeds { is_true_news(result, old @items, @items) }
 
   // Each title is now carried, and each price is either as it was or an offer's, less its discount.
   claim @catalog.has_terms_of(old @catalog)
@@ -216,6 +219,18 @@ export fn Pool.put_offers(edit self, offers: [Offer], today: Int) -> List<Notice
   prices = offers.map(offer => @checked_price(offer))
 
   for at, offer in offers {
+    invariant every name: Text {
+      every isbn: Text {
+        if any done in offers[..at] { done.supplier == name and done.isbn == isbn } {
+          any i, done in offers[..at] {
+            done.supplier == name and done.isbn == isbn and @catalog.price(name, isbn) == prices[i]
+          }
+        } else {
+          @catalog.price(name, isbn) == (old @catalog).price(name, isbn)
+        }
+      }
+    }
+
     @catalog.suppliers[offer.supplier].prices[offer.isbn] = prices[at]
   }
 
@@ -242,6 +257,7 @@ export fn Pool.withdraw(edit self, supplier: Str, isbn: Str, today: Int) -> List
   claim if succeeds { is_rerouted(old @items, @items, @catalog, today) }
   claim if succeeds { announces_moves(result, old @items, @items) }
   claim if succeeds { announces_new_dates(result, old @items, @items) }
+  claim if succeeds { is_true_news(result, old @items, @items) }
   claim if succeeds { @catalog.is_without(old @catalog, supplier, isbn) }
 
   day = checked_day(today)
@@ -368,16 +384,9 @@ export fn Pool.cancel(edit self, request: Str) fails Refusal {
 // today. `next_day` is the next day on which the shop will dispatch.
 export fn Pool.dispatch(edit self, today: Int, next_day: Int) -> Dispatch fails Refusal {
   claim succeeds == (is_day(today) and is_day(next_day) and today < next_day)
+  claim if succeeds { announces_moves(result.notices, old @items, @items) }
   claim if succeeds { announces_new_dates(result.notices, old @items, @items) }
-
-  // A copy that's closed, or is left in another basket, has a notice.
-  claim if succeeds {
-    every at, was in old @items {
-      if @items[at].has_moved_from(was) and @items[at].place is not :on_order(_) {
-        announces(result.notices, @items[at], was)
-      }
-    }
-  }
+  claim if succeeds { is_true_news(result.notices, old @items, @items) }
 
   // Whatever is left in a basket can be ordered on `next_day`, and still arrive as promised.
   claim if succeeds {
@@ -647,7 +656,8 @@ export fn Pool.receive(edit self, reply: Reply) -> List<Notice> fails Refusal {
   claim every at, was in old @items { @items[at].promised == was.promised }
   claim every at, was in old @orders { @orders[at].stock_unavailable() == was.stock_unavailable() }
 
-  // A customer who still wants a copy hears that it has come.
+  // A customer who still wants a copy hears that it has come, and nobody else does.
+  claim if succeeds { is_true_news(result, old @items, @items) }
   claim if succeeds {
     every at, was in old @items {
       if @items[at] != was and not was.is_canceled() {
@@ -677,6 +687,7 @@ export fn Pool.receive(edit self, reply: Reply) -> List<Notice> fails Refusal {
 export fn Pool.report_unavailable(edit self, reply: Reply, today: Int) -> List<Notice>
     fails Refusal {
   claim if succeeds { announces_new_dates(result, old @items, @items) }
+  claim if succeeds { is_true_news(result, old @items, @items) }
 
   // It answers for just as many copies as it names, of that title and on that order.
   claim succeeds == (is_day(today) and 1 <= reply.quantity <= (old self).awaited(reply))

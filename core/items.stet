@@ -92,9 +92,26 @@ pub spec fn is_rerouted(before: [Item], after: [Item], catalog: Catalog, today: 
   }
 }
 
-// Says whether a waiting copy has been closed, or has another basket or another date.
+spec fn Item.comes_from(self, supplier: Str) -> Bool {
+  @waits_for(supplier) or (@place is :on_order(placement) and placement.supplier == supplier)
+}
+
+// Says whether a waiting copy has been closed, or has another supplier or another date.
 pub spec fn Item.has_moved_from(self, was: Item) -> Bool {
-  was.place is :in_basket(quote) and (@promised != was.promised or not @waits_for(quote.supplier))
+  was.place is :in_basket(quote) and (@promised != was.promised or not @comes_from(quote.supplier))
+}
+
+// Says whether each notice is of a copy that has changed and wasn't canceled, and gives it as it
+// now stands, with the date that it had.
+pub spec fn is_true_news(notices: [Notice], before: [Item], after: [Item]) -> Bool {
+  before.size == after.size and every notice in notices {
+    any at, was in before {
+      notice.item == after[at]
+        and notice.was_promised == was.promised
+        and after[at] != was
+        and not was.is_canceled()
+    }
+  }
 }
 
 // Says whether there's a notice with this copy as it stands, and the date that it had.

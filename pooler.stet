@@ -8,7 +8,7 @@ import ./core/baskets { Basket, Line, basket_for, basket_value, copies_of, cost,
 import ./core/catalog { Catalog, choose, net_price }
 import ./core/items {
   Item, Notice, announces, announces_moves, announces_new_dates, is_rerouted, is_true_news,
-  put_on_order, reroute,
+  move_waiting, notices_of, put_on_order, reroute,
 }
 import ./core/orders { Order, StockLine, exact_stock_spent, stock_spent }
 import ./core/refusal { Refusal }
@@ -458,7 +458,7 @@ export fn Pool.dispatch(edit self, today: Int, next_day: Int) -> Dispatch fails 
   if next <= day { fail :out_of_range("next day") }
 
   // If the shop has missed a day, a faster supplier may still keep the promise.
-  notices = reroute(edit @items, @catalog, day)
+  moves = move_waiting(edit @items, @catalog, day)
   spec rerouted = @items
   earlier = @orders.size
   suppliers = @catalog.suppliers.keys()
@@ -484,7 +484,7 @@ export fn Pool.dispatch(edit self, today: Int, next_day: Int) -> Dispatch fails 
     @order_if_due(supplier, day, next)
   }
 
-  Dispatch { orders: @orders[earlier..], notices }
+  Dispatch { orders: @orders[earlier..], notices: notices_of(moves, @items) }
 }
 
 spec fn is_short_or_empty(items: [Item], supplier: Str, minimum: Int) -> Bool {

@@ -195,12 +195,41 @@ pub fn Item.cancel(edit self) {
   }
 }
 
-// Routes each item that's in a basket afresh. Returns a notice for each one that left its basket or
-// got a new date.
+// A waiting copy that has left its basket or got a new date, by its position among the items.
+pub type Move { at: Size, was_promised: PromisedDay }
+
+// A notice gives its copy as it stands, so call this after the last change to the items.
+pub fn notices_of(moves: [Move], items: [Item]) -> List<Notice> {
+  moves.map(move => Notice { item: items[move.at], was_promised: move.was_promised })
+}
+
+// Routes each item that's in a basket afresh. Returns a notice for each one that moved.
 pub fn reroute(edit items: [Item], catalog: Catalog, today: Day) -> List<Notice> {
-  claim is_rerouted(old items, items, catalog, today)
   claim announces_moves(result, old items, items)
   claim announces_new_dates(result, old items, items)
+  claim is_true_news(result, old items, items)
+
+  moves = move_waiting(edit items, catalog, today)
+  notices_of(moves, items)
+}
+
+// Does the work of `reroute`, for a caller that has more to change before it gives the notices.
+pub fn move_waiting(edit items: [Item], catalog: Catalog, today: Day) -> List<Move> {
+  claim is_rerouted(old items, items, catalog, today)
+  claim result.size
+    == range_list(0, items.size).count(at => items[at].has_moved_from((old items)[at]))
+  claim every at, was in old items {
+    if items[at].has_moved_from(was) {
+      any move in result { move.at == at }
+    }
+  }
+
+  claim every move in result {
+    (old items).get(move.at) is some(was)
+      and items[move.at].has_moved_from(was)
+      and move.was_promised == was.promised
+  }
+
   claim every at, was in old items {
     items[at].follows(was)
       and if was.place is :in_basket(_) {
@@ -220,18 +249,18 @@ pub fn reroute(edit items: [Item], catalog: Catalog, today: Day) -> List<Notice>
     }
   }
 
-  var notices = List<Notice>()
-  for edit item in items {
+  var moves = List<Move>()
+  for at, edit item in items {
     :in_basket(quote) = item.place else continue
     routed = item.routed(catalog, today)
     if not routed.is_in_basket(quote.supplier) or routed.promised != item.promised {
-      notices.push(Notice { item: routed, was_promised: item.promised })
+      moves.push(Move { at, was_promised: item.promised })
     }
 
     item = routed
   }
 
-  notices
+  moves
 }
 
 // Moves everything in a supplier's basket to an order.

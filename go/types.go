@@ -78,7 +78,8 @@ type Copy struct {
 	Canceling bool   // It was canceled OnOrder, and will close when the supplier replies.
 }
 
-// A Notice is news of a copy. Its date has been revised if Promised isn't WasPromised.
+// A Notice is news of a copy, as the call left it. Its date has been revised if Promised isn't
+// WasPromised.
 type Notice struct {
 	Copy
 	WasPromised Day

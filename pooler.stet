@@ -128,6 +128,9 @@ pub type Pool {
 Pool is Json { is_saved = true }
 
 export fn Pool.new() -> Pool {
+  // Nothing can be bought for the shelves until the shop has asked for it, and set a budget.
+  claim result.budget == 0 and result.wishes.is_empty()
+
   Pool { catalog: Catalog {}, items: [], orders: [], wishes: Map(), budget: 0 }
 }
 
@@ -799,6 +802,15 @@ export fn Pool.baskets(self) -> List<Basket> {
     }
   }
 
+  // It has its supplier's minimum, and the last day that keeps all of its promises.
+  claim every basket in result {
+    @catalog.suppliers.get(basket.supplier)?.minimum == basket.minimum
+      and any item in @items { item.is_due_on(basket.send_by, basket.supplier) }
+      and every item in @items {
+        if item.waits_for(basket.supplier) { item.can_wait_until(basket.send_by, @catalog) }
+      }
+  }
+
   @catalog.suppliers.filter_map((supplier, terms) => basket_for(@items, supplier, terms.minimum))
 }
 
@@ -811,6 +823,7 @@ export fn Pool.orders_after(self, number: Int) -> List<Order> {
   }
 
   claim result.size == @orders.count(order => order.number > number)
+  claim every at, order in result { order.number == max(number, 0) + at + 1 }
 
   @orders.filter(order => order.number > number)
 }

@@ -49,6 +49,14 @@ test "a batch of offers with a bad one changes nothing" {
   expect pool == shop()
 }
 
+test "the last of a batch's offers for one supplier and title stands" {
+  var pool = shop()
+  prices = [500, 700, 650]
+  _ = pool.put_offers(prices.map(price => offer("Slow", "dune", price)), 0)
+  pool.ask("a", "dune", 20)
+  expect pool.baskets()[0].subtotal == 650
+}
+
 test "a request goes to the cheapest basket that keeps its promise" {
   var pool = shop()
   pool.ask("a", "emma", 7, quantity: 2)
@@ -241,6 +249,14 @@ test "a shortage falls on canceled copies, then the shelf, and then the latest p
   expect news(notices) == "urgent in Quick for 8"
   expect notices[0].was_promised == 7
   expect pool.dispatch(6, 7).orders is [Order { supplier: "Quick", expected: 8, .. }]
+}
+
+test "among customers with one date, a reply favors the one who asked first" {
+  var pool = shop()
+  for id in ["first", "second", "third"] { pool.ask(id, "emma", 7) }
+  _ = pool.dispatch(0, 1)
+  expect news(pool.report_unavailable(emma(1), 1)) == "third in Quick for 7"
+  expect news(pool.receive(emma(1))) == "first received"
 }
 
 test "a copy that's canceled on order closes when it arrives, with no notice" {

@@ -14,6 +14,11 @@ test "a tie goes to the earlier wishes" {
   expect cheapest_top_up(candidates, 990, 5000) == [line("a", 400), line("b", 600)]
 }
 
+test "a tie goes to the choice that reaches least far down, even without the first wish" {
+  candidates = [line("a", 100), line("b", 400), line("c", 600), line("d", 900)]
+  expect cheapest_top_up(candidates, 1000, 5000) == [line("b", 400), line("c", 600)]
+}
+
 test "nothing is bought if the gap can't be closed" {
   expect cheapest_top_up([], 1, 5000).is_empty()
   expect cheapest_top_up([line("free", 0, 5), line("a", 400, 2)], 801, 5000).is_empty()

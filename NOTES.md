@@ -1,10 +1,16 @@
 # Notes
 
 ## Open questions
+- **How do suppliers round a discount?** Here each copy's price is rounded up, which keeps the budget safe, but overstates an order against the minimum. If a supplier rounds to the nearest cent or discounts the total, most topped-up orders fall a few cents short, and the shop pays for both the stock and the shipping. README.md says how a caller can allow for that. The alternative is to store each supplier's way of rounding, or a second, rounded-down price to compare with the minimum.
 - **When is a basket topped up?** The spec doesn't say. Here it's only when a promise forces out a basket that's short of free shipping, and only if the top-up gets it there. Topping up sooner would get books to customers sooner, but would spend the budget on gaps that later requests might have filled.
 - **Does the stock budget have a period?** Here it's one total for the life of the pool, which the shop can raise, or lower as far as what's spent. For a monthly allowance, set it each month to what's spent plus the allowance.
 - **Should shipping fees affect the choice of supplier?** Here they don't. A copy goes to the cheapest supplier that keeps its promise, even if a dearer one's basket is about to ship free.
 - **Who pays for a copy that's canceled after it was ordered?** Here it still comes, and it isn't charged to the stock budget, since it wasn't a top-up.
+- **Can a reply be passed twice?** Here a repeat counts as more copies, so a repeated shortage reorders a book that's still coming, and its delivery is then refused. The alternative is for each reply to have an id.
+- **Should the pool doubt `today`?** Here one call with a year that's too late puts off every waiting copy's date for good, with notices, and the baskets are then held to those dates. The alternative is to remember the next dispatch day, and refuse a day that's before it or long after it.
+- **May a customer have a copy that was ordered for the shelf?** Here only if their own copy is on that order. So a waiting copy can close as unobtainable while shelf copies of its title are on their way.
+- **Should a price list undo a report of unavailability?** Here it does, so a stale list sends the book back to the supplier that has just failed to supply it. The alternative is to keep the title off that list for some days.
+- **Does a save need a checksum, or the notices that haven't been sent?** Here it has neither, so guarding it against edits, and keeping notices through a crash, are up to the caller.
 
 ## Rules that must always hold
 1. Each requested copy is in exactly one basket, on one order or closed. None is lost or ordered twice.
@@ -12,27 +18,28 @@
 3. A basket is held until it ships free or a promise forces it out, and no longer.
 4. Topping up never spends more than the shop's stock budget, counted in whole cents.
 5. Topping up only buys stock that the shop wanted.
-6. A book that's reported unavailable moves to another basket if anyone carries it, and a customer's date never changes without a notice.
+6. A book that's reported unavailable moves to another basket if anyone carries it, and a customer's date never changes without a notice. A notice shows its copy as the call left it.
 7. A reply answers for just the copies that it names, and only a reply gives money back to the stock budget.
 8. A waiting copy is only closed if its request is canceled, or, with a notice, if nobody carries it.
-9. Whatever the pool saves can be loaded, and a save whose parts contradict each other is refused.
+9. Whatever the pool saves can be loaded, and a save whose parts contradict each other in a way that README.md lists is refused.
 
 ## Other rules
 - A request is refused if its id has been used, if nobody carries its title, or if nobody can keep its promise.
 - Ids, suppliers' names and ISBNs are compared exactly, and can't be blank. An ISBN's form isn't checked.
 - Among equally cheap suppliers, the faster is chosen, and then the one that was added first.
+- If a batch has several offers of one title from one supplier, the last stands.
 - Every waiting copy's supplier is chosen afresh at each change to the suppliers or their titles, and at each dispatch.
 - A date is only revised if nobody can keep it, and then to the earliest that anyone can, which makes that basket due at once. A date is never brought forward.
 - The caller's `today` is trusted, and needn't rise from call to call.
 - Lead times are in calendar days, and belong to the supplier. Discounts belong to the offer.
 - A price after its discount is rounded up to a whole cent for each copy. The minimum is compared with those prices.
 - Shipping fees aren't counted in an order's total or in the stock budget.
-- Shelf stock is never ordered without a customer's copy. Among equally cheap top-ups, the titles that were wished for first are preferred.
+- Shelf stock is never ordered without a customer's copy. Among equally cheap top-ups, the one that reaches least far down the wishes is chosen. A title keeps the place that it got when it was first named in a wish, even one for no copies.
 - A cancellation covers all of a request's open copies, and can be repeated.
-- A part delivery goes to customers with the earliest dates, then the shelf, and then canceled copies. A shortage falls in the opposite order.
+- A part delivery goes to customers with the earliest dates, then the shelf, and then canceled copies. Among customers with one date, the first to ask comes first. A shortage falls in the opposite order.
 - A reply about more copies than its order awaits is refused.
 - A title that's reported unavailable stays off that supplier's list until it's offered again. Its other copies that are on order stay there.
 - A waiting copy that nobody carries any more is closed as unobtainable, and doesn't reopen if the title comes back.
-- Unavailable shelf stock is refunded to the budget, and is wanted again.
+- Unavailable shelf stock is refunded to the budget, and is wanted again, even if its wish has since been set to 0.
 - An order that's overdue stays open, with its dates unchanged, until the supplier replies.
 - Days are in the years 0 to 9999. To keep totals and dates from overflowing, a list price is at most 4,294,967,295 cents, and a request's or a wish's quantity and a lead time are at most 65,535.

@@ -11,7 +11,7 @@ You need Go 1.25 or later, and a C compiler for cgo.
     go run ./cmd/demo    # a fortnight at a small shop
     go test ./...
 
-To use it from your own module, with the path of this project's go/ folder:
+To use it from your own module, with the path of this project's go/ folder (`go mod vendor` doesn't work, since it leaves out the C files in go/lib):
 
     go mod edit -require bookshop/pooler@v0.0.0 -replace bookshop/pooler=../pooler/go
 
@@ -69,45 +69,47 @@ func check(err error) {
 | The shop closes | `Dispatch(today, nextDay)`, with the next day that it will dispatch |
 | You want to look | `Baskets`, `OrdersAfter`, `WantedStock`, `StockBudget` |
 
-- Any call that can move a copy returns notices for its customers. The pool doesn't keep them.
+- Any call that can move a copy returns notices for its customers. The pool doesn't keep them, so store them with the save, or a crash will lose them.
 - Store what `Save` returns after each change, and before you send an order. After a crash, `Load` it, and `OrdersAfter` the last number that you sent gives the orders still to go.
-- Once you've dispatched for the day, or while the shop is shut, pass the next dispatch day as `today`.
+- Once you've dispatched for the day, or while the shop is shut, pass the next dispatch day as `today`. Otherwise a call may give a basket a last day that comes before your next dispatch.
 - Pass each reply once. A repeat is taken as news of more copies, if the order still awaits them.
+- **Allow for your supplier's rounding.** The pool rounds each discounted price up, so five books at $9.99 less 40% meet a $30 minimum here, though a supplier may make them $29.97 and charge for shipping. Top-ups often land exactly on the minimum. So pass the supplier's own net prices with no discount, or add a cent to its minimum for each book that an order may hold.
 
 NOTES.md has the finer rules, and the open questions. The library is pooler.stet and core/.
 
 ## What's proved
-These hold for every call into the library that returns. The caller's `today` is trusted.
-- **Each copy is in one basket, on one order or closed.** An accepted request adds exactly its copies, to a basket. Each copy has one place: the basket of a supplier that carries it, an order that exists, or closed. None is ever removed or reopened, and only a supplier's reply takes one off its order. A new order lists for customers exactly the copies that were put on it, and none joins it later. `Baskets` shows every waiting copy.
+These hold for every call into the library that returns. The caller's `today` is trusted, and "ships free" means that an order meets the minimum at the pool's rounded-up prices.
+- **Each copy is in one basket, on one order or closed.** An accepted request adds exactly its copies, to a basket. Each copy has one place: the basket of a supplier that carries it, an order that exists, or closed. None is ever removed or reopened, and only a supplier's reply takes one off its order. A new order lists for customers exactly the copies that were put on it, and none joins it later. `Baskets` shows every waiting copy, and each basket's minimum and last day.
 - **No basket is held too long.** `Dispatch` accepts any two valid days in order. Each copy that it leaves in a basket could be ordered on `nextDay` and still arrive as promised, by its supplier's lead time. It doesn't close or put off a copy that's still in time. Calling it again by `nextDay`, and sending the orders, is up to you.
 - **A basket goes when it ships free or has to, and not before.** `Dispatch` leaves no basket that meets its minimum. Each order takes a whole basket, which either meets the minimum without shelf stock or has a copy that can't wait for `nextDay`. No other call makes an order.
 - **Top-ups never cost more than the stock budget,** adding up all the orders' stock, less what was reported unavailable. An order's lines are at its supplier's prices, after the discount, and its total is their cost. The budget is charged for all of the total that isn't for customers, and only `ReportUnavailable` gives money back.
 - **A top-up has only wanted stock,** which comes off the wishes copy for copy, and goes back if it's unavailable. It's only added to a short basket, and makes it ship free.
 - **A reply answers for exactly the copies that it names,** of that title and on that order. It's accepted if the order awaits that many. A customer who still wants a copy gets a notice when it arrives.
 - **An unavailable book goes to another supplier's basket,** with a notice, and is only closed if it was canceled or nobody else carries it.
-- **A waiting copy is only closed if its own request is canceled, or if nobody carries it,** and in that case there's a notice. A change to suppliers or offers changes only the terms and prices that it names, and gives a notice for each copy that it moves.
+- **A waiting copy is only closed if its own request is canceled, or if nobody carries it,** and in that case there's a notice. A change to suppliers or offers changes only the terms and prices that it names.
 - **A copy goes to the cheapest supplier that's in time,** whenever it's requested, moved or ordered. Its date is only put off if nobody can keep it, by no more than it has to be, and with a notice of the old date and the new.
+- **A notice shows its copy as the call left it,** and is never about a canceled copy. `Dispatch`, or a change to suppliers or offers, gives one for each waiting copy that's closed or gets another supplier or date.
 - A well-formed request is accepted if its id is new and someone can deliver in time, and `Earliest` gives the first day that anyone can. Well-formed terms, offers and wishes are accepted too.
-- `StockBudget` and `OrdersAfter` report the budget and the orders as they stand.
+- `StockBudget` reports the budget as it stands, and `OrdersAfter` the orders, in sequence. A new pool's budget is zero.
 - A refused call changes nothing.
 
 ## What's only tested
 - That a top-up is the cheapest, and is found if there is one.
 - Whose copies a reply falls on, when it's about only some of those that the order awaits.
-- How a tie is broken, between suppliers or between top-ups.
-- How many notices there are, except after a change to suppliers or offers. The proofs don't tell one request's identical copies apart. Nor do they cover the notice for a copy that one `Dispatch` both moves and orders, unless its date changes.
-- Which error a refusal gives, what `Copies` returns, and the minimums and last days that `Baskets` shows.
+- How a tie is broken, between suppliers or between top-ups, and which of a batch's offers stands if it repeats a title.
+- How many notices a reply gives, and how many of a call's notices go to each request, since the proofs don't tell its identical copies apart.
+- Which error a refusal gives, and what `Copies` returns.
 - That what `Save` returns loads as it was.
 - All of the Go package, including `ErrStopped` and its use from several goroutines.
 
 ## What's checked at run time
-Indexes and sums are checked on every call, and so is that a reply doesn't answer for one copy twice. Nothing proves that those checks pass. If one failed, or memory ran out, the call would return `ErrStopped` and close the pool.
+Indexes and sums are checked on every call, and so is that a reply doesn't answer for one copy twice. Nothing proves that those checks pass. If one failed, or the library were refused memory, the call would return `ErrStopped` and close the pool. A pool has no memory limit of its own, so the system may end the process first.
 
 `Load` refuses a save that's malformed, or that breaks one of these rules:
 - It's within its budget, each order has a known supplier and adds up to its total, each ordered copy is on an order of its supplier's, and each waiting copy has its supplier's current terms. Every pool is proved to keep these.
 - Each order lists the copies that are on it, and no more of a title than were requested. Each request has one customer and one title, no id, supplier's name or ISBN is blank, and the shelf quantities are ones that wishes could reach. That every pool keeps these is only tested.
 
-A save has no checksum, so a change that breaks none of them still loads. That may be another date, or an order's price changed along with its total.
+A save has no checksum, so a change that breaks none of them still loads. That may be another date, an order's price changed along with its total, or an ordered copy put back in a basket, which would then be ordered twice.
 
 ## Size
-A pool keeps its whole history. With 100,000 offers, a run of 20,000 requests over 1,000 days takes about 4 seconds, and its save is 6 MB. The search for a top-up takes time in proportion to the gap in cents times the wanted titles, and memory in proportion to the gap. A gap of $500 with 2,000 titles takes about a second.
+A pool keeps its whole history. With 100,000 offers, a run of 20,000 requests over 1,000 days takes about 4 seconds, and its save is 6 MB. The search for a top-up takes time in proportion to the gap in cents times the wanted titles, and memory in proportion to the gap. A gap of $500 with 2,000 titles takes about a second. At worst, $2,500 with 5,000 titles takes about ten, and $30,000 takes minutes, while other calls on the pool wait.

@@ -1,4 +1,5 @@
 import ./core/baskets { Line }
+import ./core/orders { Reason }
 
 fn offer(supplier: Str, isbn: Str, price: Int) -> Offer {
   Offer { supplier, isbn, list_price: price, discount: 0 }
@@ -210,6 +211,57 @@ test "the budget can't be lowered past what's spent" {
   _ = pool.dispatch(5, 6)
   expect pool.set_stock_budget(1199) fails :already_spent(1200)
   pool.set_stock_budget(1200)
+}
+
+// A copy of x is 599.4 cents, so it's charged at 600, and counts 599 toward A's minimum of 3000.
+fn discounting_shop() -> Pool {
+  var pool = Pool.new()
+  _ = pool.put_supplier(Supplier { name: "A", minimum: 3000, lead_days: 2 }, 0)
+  _ = pool.put_offers([Offer { ..offer("A", "x", 999), discount: 4000 }], 0)
+  pool
+}
+
+test "a top-up reaches the minimum at rounded-down prices, and is charged at rounded-up ones" {
+  (budget, reason, stock, total) = each(
+    (5000, Reason.topped_up, "5 x at 600", 3600),
+    (3000, Reason.topped_up, "5 x at 600", 3600),
+    (2999, Reason.promise_due, "", 600),
+  )
+  var pool = discounting_shop()
+  pool.want_stock("x", 9)
+  pool.set_stock_budget(budget)
+  pool.ask("a", "x", 2)
+  [order] = pool.dispatch(0, 1).orders else panic("there's one order")
+  expect order.reason == reason and order.total == total
+  expect describe_stock(order) == stock
+  expect pool.stock_budget().spent == total - 600
+}
+
+fn describe_stock(order: Order) -> Text {
+  order.stock
+    .map(stock => "{stock.line.quantity} {stock.line.isbn} at {stock.line.price}")
+    .join(", ")
+}
+
+test "a basket that only meets the minimum at rounded-up prices is held" {
+  var pool = discounting_shop()
+  pool.ask("a", "x", 9, quantity: 5)
+  expect pool.baskets() is [Basket { subtotal: 3000, .. }]
+  expect pool.dispatch(0, 1).orders.is_empty()
+
+  expect pool.put_offers([Offer { ..offer("A", "x", 1000), discount: 4000 }], 1).is_empty()
+  expect pool.dispatch(1, 2).orders is [Order { reason: :minimum_met, total: 3000, .. }]
+}
+
+test "a dearer title tops up a basket that a cheaper one would leave a cent short" {
+  var pool = discounting_shop()
+  _ = pool.put_offers([offer("A", "y", 2400), offer("A", "z", 601)], 0)
+  pool.want_stock("x", 1)
+  pool.want_stock("z", 1)
+  pool.set_stock_budget(5000)
+  pool.ask("a", "y", 2)
+  [order] = pool.dispatch(0, 1).orders else panic("there's one order")
+  expect describe_stock(order) == "1 z at 601" and order.total == 3001
 }
 
 fn emma(quantity: Int, order: Int = 1) -> Reply { Reply { order, isbn: "emma", quantity } }

@@ -1,6 +1,7 @@
 // Runs a shop on generated events, and audits the pool against the shop's own paperwork, which has
 // only what was passed to the exports and what they returned.
 
+import /core/baskets { Line }
 import /core/items { Item, Notice }
 import /core/orders { Order }
 import /pooler { Offer, Pool, Reply, Request, Supplier }
@@ -9,10 +10,11 @@ type Title = emma | dune | kim
 type Firm = ash | birch | cedar
 type Few = Int where 1 <= it <= 3
 type Some = Int where 0 <= it <= 12
+type Tenths = Int where 0 <= it <= 10
 
 type Event =
   | terms(Firm, Some, Some)
-  | offer(Firm, Title, Some)
+  | offer(Firm, Title, Some, Tenths)
   | withdraw(Firm, Title)
   | want(Title, Some)
   | budget(Some)
@@ -26,6 +28,7 @@ type Shop {
   pool: Pool,
   today: Int = 0,
   suppliers: Map<Text, Supplier> = Map(),
+  // These are after the discount, in tenths of a cent, so they haven't been rounded.
   prices: Map<(Text, Text), Int> = Map(),
   wishes: Map<Text, Int> = Map(),
   budget: Int = 0,
@@ -39,6 +42,15 @@ type Shop {
 data Ordered { order: Int, supplier: Text, isbn: Text, stock_price: Int? }
 
 fn Shop.copies(self) -> List<Item> { @told.keys().flat_map(id => @pool.copies(id)) }
+
+fn Shop.charged(self, supplier: Text, isbn: Text) -> Int { (@prices[(supplier, isbn)] + 9) / 10 }
+fn Shop.counted(self, supplier: Text, isbn: Text) -> Int { @prices[(supplier, isbn)] / 10 }
+
+// Returns how far some lines are below the minimum, for a supplier who rounds every copy down.
+fn Shop.shortfall(self, supplier: Text, lines: [Line]) -> Int {
+  counted = lines.sum(line => @counted(supplier, line.isbn) * line.quantity)
+  max(@suppliers[supplier].minimum - counted, 0)
+}
 
 fn Shop.fastest(self, isbn: Str) -> Int? {
   carriers = @suppliers.values().filter(supplier => @prices.has((supplier.name, Text(isbn))))
@@ -66,9 +78,9 @@ fn Shop.act(edit self, event: Event) {
       @suppliers[firm.name] = supplier
       @tell(@pool.put_supplier(supplier, @today))
     }
-    :offer(firm, title, list_price) => {
-      @prices[(firm.name, title.name)] = list_price
-      offer = Offer { supplier: firm.name, isbn: title.name, list_price, discount: 0 }
+    :offer(firm, title, list_price, off) => {
+      @prices[(firm.name, title.name)] = list_price * (10 - off)
+      offer = Offer { supplier: firm.name, isbn: title.name, list_price, discount: off * 1000 }
       @tell(@pool.put_offers([offer], @today))
     }
     :withdraw(firm, title) => {
@@ -103,7 +115,7 @@ fn Shop.close_until(edit self, next_day: Int) {
   for order in dispatch.orders { @send(order, next_day) }
 
   for basket in @pool.baskets() {
-    expect basket.send_by >= next_day and basket.subtotal < @suppliers[basket.supplier].minimum
+    expect basket.send_by >= next_day and @shortfall(basket.supplier, basket.lines) > 0
   }
 
   @today = next_day
@@ -114,17 +126,19 @@ fn Shop.send(edit self, order: Order, next_day: Int) {
   copies = @copies().filter(item => item.place is :on_order(on) and on.order == order.number)
   expect copies.size > 0 and copies.all(item => @today + supplier.lead_days <= item.promised)
 
-  subtotal = copies.sum(item => @prices[(supplier.name, item.isbn)])
-  top_up = order.stock.sum(stock => @prices[(supplier.name, stock.line.isbn)] * stock.line.quantity)
+  subtotal = copies.sum(item => @charged(supplier.name, item.isbn))
+  stock = order.stock.map(each => each.line)
+  top_up = stock.sum(line => @charged(supplier.name, line.isbn) * line.quantity)
+  gap = @shortfall(supplier.name, order.requested)
   is_forced = copies.any(item => next_day + supplier.lead_days > item.promised)
   expect order.total == subtotal + top_up
   expect match order.reason {
-    :minimum_met => subtotal >= supplier.minimum and order.stock.is_empty()
-    :topped_up => is_forced and subtotal < supplier.minimum <= order.total
-    :promise_due => is_forced and subtotal < supplier.minimum and order.stock.is_empty()
+    :minimum_met => gap == 0 and stock.is_empty()
+    :topped_up => is_forced and gap > 0 and @shortfall(supplier.name, order.requested + stock) == 0
+    :promise_due => is_forced and gap > 0 and stock.is_empty()
   }
 
-  expect top_up == (@cheapest_top_up(supplier.name, supplier.minimum - subtotal) else 0)
+  expect top_up == (@cheapest_top_up(supplier.name, gap) else 0)
   @spent += top_up
   for line in order.requested {
     ordered = Ordered {
@@ -137,7 +151,7 @@ fn Shop.send(edit self, order: Order, next_day: Int) {
     @awaited.grow_by(line.quantity, ordered)
   }
 
-  for line in order.stock.map(stock => stock.line) {
+  for line in stock {
     ordered = Ordered {
       order: order.number,
       supplier: supplier.name,
@@ -150,16 +164,20 @@ fn Shop.send(edit self, order: Order, next_day: Int) {
   }
 }
 
-// Tries every choice of wanted stock, for the least cost that covers a gap and is within the
+// Tries every choice of wanted stock, for the least charge that counts for a gap and is within the
 // budget.
-fn Shop.cheapest_top_up(self, supplier: Str, gap: Int) -> Int? {
-  var totals: List<Int> = [0]
+fn Shop.cheapest_top_up(self, supplier: Text, gap: Int) -> Int? {
+  var totals: List<(Int, Int)> = [(0, 0)]
   for isbn, wanted in @wishes {
-    price = @prices.get((Text(supplier), isbn)) else continue
-    totals = totals.flat_map(total => List.filled_by(wanted + 1, copies => total + copies * price))
+    if not @prices.has((supplier, isbn)) { continue }
+    (down, up) = (@counted(supplier, isbn), @charged(supplier, isbn))
+    totals = totals.flat_map(((counted, charged)) => {
+      List.filled_by(wanted + 1, copies => (counted + copies * down, charged + copies * up))
+    })
   }
 
-  totals.filter(total => gap <= total <= @budget - @spent).min()
+  totals.retain(((counted, charged)) => counted >= gap and charged <= @budget - @spent)
+  totals.map(((_, charged)) => charged).min()
 }
 
 fn Shop.take_reply(edit self, pick: Int, share: Int, has_arrived: Bool) {
@@ -232,7 +250,7 @@ fn Shop.audit(self) {
   for item in @copies() {
     match item.place {
       :in_basket(quote) => {
-        by_copy.push("{item.isbn} at {@prices[(quote.supplier, item.isbn)]} in {quote.supplier}")
+        by_copy.push("{item.isbn} at {@charged(quote.supplier, item.isbn)} in {quote.supplier}")
         last_day = item.promised - @suppliers[quote.supplier].lead_days
         expect baskets.any(
           basket => basket.supplier == quote.supplier and basket.send_by <= last_day
@@ -266,7 +284,7 @@ fn open_shop() -> Shop {
   for at, firm in Firm.all {
     shop.act(:terms(firm, 6, 7 - 3 * at))
     for title in Title.all {
-      shop.act(:offer(firm, title, 4 + at + 2 * Int(title)))
+      shop.act(:offer(firm, title, 4 + at + 2 * Int(title), at))
       shop.act(:want(title, 2))
     }
   }

@@ -1,7 +1,6 @@
 # Notes
 
 ## Open questions
-- **How do suppliers round a discount?** Here each copy's price is rounded up, which keeps the budget safe, but overstates an order against the minimum. If a supplier rounds to the nearest cent or discounts the total, most topped-up orders fall a few cents short, and the shop pays for both the stock and the shipping. README.md says how a caller can allow for that. The alternative is to store each supplier's way of rounding, or a second, rounded-down price to compare with the minimum.
 - **When is a basket topped up?** The spec doesn't say. Here it's only when a promise forces out a basket that's short of free shipping, and only if the top-up gets it there. Topping up sooner would get books to customers sooner, but would spend the budget on gaps that later requests might have filled.
 - **Does the stock budget have a period?** Here it's one total for the life of the pool, which the shop can raise, or lower as far as what's spent. For a monthly allowance, set it each month to what's spent plus the allowance.
 - **Should shipping fees affect the choice of supplier?** Here they don't. A copy goes to the cheapest supplier that keeps its promise, even if a dearer one's basket is about to ship free.
@@ -22,6 +21,7 @@
 7. A reply answers for just the copies that it names, and only a reply gives money back to the stock budget.
 8. A waiting copy is only closed if its request is canceled, or, with a notice, if nobody carries it.
 9. Whatever the pool saves can be loaded, and a save whose parts contradict each other in a way that README.md lists is refused.
+10. An order that's said to ship free meets the minimum even at rounded-down prices, and top-ups stay within the budget at rounded-up ones.
 
 ## Other rules
 - A request is refused if its id has been used, if nobody carries its title, or if nobody can keep its promise.
@@ -32,9 +32,9 @@
 - A date is only revised if nobody can keep it, and then to the earliest that anyone can, which makes that basket due at once. A date is never brought forward.
 - The caller's `today` is trusted, and needn't rise from call to call.
 - Lead times are in calendar days, and belong to the supplier. Discounts belong to the offer.
-- A price after its discount is rounded up to a whole cent for each copy. The minimum is compared with those prices.
+- A copy *counts* toward the minimum at its discounted price rounded down. It's *charged* rounded up, in lines, subtotals, totals, the budget and the choice of supplier. An older save's prices count in full until they're offered again.
 - Shipping fees aren't counted in an order's total or in the stock budget.
-- Shelf stock is never ordered without a customer's copy. Among equally cheap top-ups, the one that reaches least far down the wishes is chosen. A title keeps the place that it got when it was first named in a wish, even one for no copies.
+- Shelf stock is never ordered without a customer's copy. A top-up is the cheapest, as charged, that counts for the shortfall. Among equally cheap ones, the one that reaches least far down the wishes is chosen, and then the one with fewer of its last title. A title keeps the place that it got when it was first named in a wish, even one for no copies.
 - A cancellation covers all of a request's open copies, and can be repeated.
 - A part delivery goes to customers with the earliest dates, then the shelf, and then canceled copies. Among customers with one date, the first to ask comes first. A shortage falls in the opposite order.
 - A reply about more copies than its order awaits is refused.

@@ -73,16 +73,17 @@ func check(err error) {
 - Store what `Save` returns after each change, and before you send an order. After a crash, `Load` it, and `OrdersAfter` the last number that you sent gives the orders still to go.
 - Once you've dispatched for the day, or while the shop is shut, pass the next dispatch day as `today`. Otherwise a call may give a basket a last day that comes before your next dispatch.
 - Pass each reply once. A repeat is taken as news of more copies, if the order still awaits them.
-- **Allow for your supplier's rounding.** The pool rounds each discounted price up, so five books at $9.99 less 40% meet a $30 minimum here, though a supplier may make them $29.97 and charge for shipping. Top-ups often land exactly on the minimum. So pass the supplier's own net prices with no discount, or add a cent to its minimum for each book that an order may hold.
+- Suppliers round discounts differently, so a copy *counts* toward the minimum at its price rounded down, and is *charged* rounded up. Five books at $9.99 less 40% have a `Subtotal` of $30, and a `Shortfall` of 5 cents from a $30 minimum. An older save's prices count in full until they're offered again, so pass your price lists again after you upgrade.
 
 NOTES.md has the finer rules, and the open questions. The library is pooler.stet and core/.
 
 ## What's proved
-These hold for every call into the library that returns. The caller's `today` is trusted, and "ships free" means that an order meets the minimum at the pool's rounded-up prices.
-- **Each copy is in one basket, on one order or closed.** An accepted request adds exactly its copies, to a basket. Each copy has one place: the basket of a supplier that carries it, an order that exists, or closed. None is ever removed or reopened, and only a supplier's reply takes one off its order. A new order lists for customers exactly the copies that were put on it, and none joins it later. `Baskets` shows every waiting copy, and each basket's minimum and last day.
+These hold for every call into the library that returns. The caller's `today` is trusted, and "ships free" means that an order meets the minimum with each copy's price rounded down.
+- **Each copy is in one basket, on one order or closed.** An accepted request adds exactly its copies, to a basket. Each copy has one place: the basket of a supplier that carries it, an order that exists, or closed. None is ever removed or reopened, and only a supplier's reply takes one off its order. A new order lists for customers exactly the copies that were put on it, and none joins it later. `Baskets` shows every waiting copy, and each basket's minimum, shortfall and last day.
 - **No basket is held too long.** `Dispatch` accepts any two valid days in order. Each copy that it leaves in a basket could be ordered on `nextDay` and still arrive as promised, by its supplier's lead time. It doesn't close or put off a copy that's still in time. Calling it again by `nextDay`, and sending the orders, is up to you.
 - **A basket goes when it ships free or has to, and not before.** `Dispatch` leaves no basket that meets its minimum. Each order takes a whole basket, which either meets the minimum without shelf stock or has a copy that can't wait for `nextDay`. No other call makes an order.
-- **Top-ups never cost more than the stock budget,** adding up all the orders' stock, less what was reported unavailable. An order's lines are at its supplier's prices, after the discount, and its total is their cost. The budget is charged for all of the total that isn't for customers, and only `ReportUnavailable` gives money back.
+- **An order that's said to ship free does.** Each accepted offer's price is kept rounded both down and up, and a "minimum met" or "topped up" order reaches the minimum at the lower ones.
+- **Top-ups never cost more than the stock budget,** adding up all the orders' stock, less what was reported unavailable. An order's lines are at its supplier's prices, after the discount and rounded up, and its total is their cost. The budget is charged for all of the total that isn't for customers, and only `ReportUnavailable` gives money back.
 - **A top-up has only wanted stock,** which comes off the wishes copy for copy, and goes back if it's unavailable. It's only added to a short basket, and makes it ship free.
 - **A reply answers for exactly the copies that it names,** of that title and on that order. It's accepted if the order awaits that many. A customer who still wants a copy gets a notice when it arrives.
 - **An unavailable book goes to another supplier's basket,** with a notice, and is only closed if it was canceled or nobody else carries it.
@@ -112,4 +113,4 @@ Indexes and sums are checked on every call, and so is that a reply doesn't answe
 A save has no checksum, so a change that breaks none of them still loads. That may be another date, an order's price changed along with its total, or an ordered copy put back in a basket, which would then be ordered twice.
 
 ## Size
-A pool keeps its whole history. With 100,000 offers, a run of 20,000 requests over 1,000 days takes about 4 seconds, and its save is 6 MB. The search for a top-up takes time in proportion to the gap in cents times the wanted titles, and memory in proportion to the gap. A gap of $500 with 2,000 titles takes about a second. At worst, $2,500 with 5,000 titles takes about ten, and $30,000 takes minutes, while other calls on the pool wait.
+A pool keeps its whole history. With 100,000 offers, a run of 20,000 requests over 1,000 days takes about 12 seconds, most of it in 600 top-ups from 1,000 wanted titles, and its save is 7 MB. The search for a top-up takes time in proportion to the gap in cents times the wanted titles, and keeps a choice for each cent of the gap. A gap of $500 with 2,000 titles takes up to a second. At worst, $2,500 with 5,000 titles takes about ten, and $30,000 takes minutes, while other calls on the pool wait.

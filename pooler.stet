@@ -4,8 +4,11 @@
 // stop a call from C and cost the caller its pool.
 
 import json { Json }
-import ./core/baskets { Basket, Line, basket_for, basket_value, copies_of, cost, exact_cost }
-import ./core/catalog { Catalog, choose, net_price }
+import ./core/baskets {
+  Basket, Line, basket_for, basket_value, copies_of, cost, counted_copies, counted_lines,
+  exact_cost,
+}
+import ./core/catalog { Catalog, NetPrice, Terms, choose, net_price }
 import ./core/items {
   Item, Notice, announces, announces_moves, announces_new_dates, is_rerouted, is_true_news,
   move_waiting, notices_of, put_on_order, reroute,
@@ -17,7 +20,7 @@ import ./core/saves
 import ./core/top_up { cheapest_top_up, wanted_lines }
 import ./core/units { Cents, Day, Discount, LeadDays, Price, Quantity, is_day }
 
-// `minimum` is what an order has to come to, after discounts, to ship free.
+// `minimum` is what an order has to come to, at rounded-down prices, to ship free.
 pub data Supplier { name: Text, minimum: Int, lead_days: Int }
 
 // A title that a supplier has. `discount` is in hundredths of a percent.
@@ -240,12 +243,14 @@ export fn Pool.put_offers(edit self, offers: [Offer], today: Int) -> List<Notice
   reroute(edit @items, @catalog, day)
 }
 
-// Says whether a price is the offer's after its discount, rounded up to a whole cent.
-spec fn Offer.comes_to(self, price: Price?) -> Bool {
-  price is some(cents) and 0 <= cents * 10_000 - @list_price * (10_000 - @discount) < 10_000
+// Says whether a price is the offer's after its discount, rounded down and up to a whole cent.
+spec fn Offer.comes_to(self, price: NetPrice?) -> Bool {
+  price is some(net)
+    and 0 <= @list_price * (10_000 - @discount) - net.counted * 10_000 < 10_000
+    and 0 <= net.charged * 10_000 - @list_price * (10_000 - @discount) < 10_000
 }
 
-fn Pool.checked_price(self, offer: Offer) -> Price fails Refusal {
+fn Pool.checked_price(self, offer: Offer) -> NetPrice fails Refusal {
   if not @catalog.suppliers.has(offer.supplier) { fail :unknown_supplier(offer.supplier) }
   if offer.isbn.is_blank() { fail :blank("ISBN") }
   list_price = Price.of(offer.list_price) else fail :out_of_range("list price")
@@ -400,13 +405,18 @@ export fn Pool.dispatch(edit self, today: Int, next_day: Int) -> Dispatch fails 
 
   // No basket that ships free is held, and no other goes while its promises can wait.
   claim if succeeds {
-    every supplier, terms in @catalog.suppliers {
-      is_short_or_empty(@items, supplier, terms.minimum)
-    }
+    every supplier, terms in @catalog.suppliers { is_short_or_empty(@items, supplier, terms) }
   }
 
   claim if succeeds {
     every order in result.orders { was_due(order, @items, @catalog, today, next_day) }
+  }
+
+  // An order that's said to ship free does, even if its supplier rounds every price down.
+  claim if succeeds {
+    every order in result.orders {
+      order.reason is :promise_due or meets_minimum(order, @catalog)
+    }
   }
 
   // Shelf stock is only bought to make a short basket ship free. It's wanted stock, which comes off
@@ -490,8 +500,16 @@ export fn Pool.dispatch(edit self, today: Int, next_day: Int) -> Dispatch fails 
   Dispatch { orders: @orders[earlier..], notices: notices_of(moves, @items) }
 }
 
-spec fn is_short_or_empty(items: [Item], supplier: Str, minimum: Int) -> Bool {
-  basket_value(items, supplier) < minimum or every item in items { not item.waits_for(supplier) }
+spec fn is_short_or_empty(items: [Item], supplier: Str, terms: Terms) -> Bool {
+  counted_copies(items, supplier, terms) < terms.minimum
+    or every item in items { not item.waits_for(supplier) }
+}
+
+spec fn meets_minimum(order: Order, catalog: Catalog) -> Bool {
+  catalog.suppliers.get(order.supplier) is some(terms)
+    and terms.minimum
+      <= counted_lines(order.requested, terms)
+        + order.stock.sum(stock => terms.counted(stock.line.isbn) * stock.line.quantity)
 }
 
 // Says whether an order took its supplier's whole basket today, at that supplier's prices, either
@@ -501,8 +519,8 @@ spec fn was_due(order: Order, items: [Item], catalog: Catalog, today: Int, next_
     and order.placed == today
     and order.expected == today + terms.lead_days
     and every item in items { not item.waits_for(order.supplier) }
-    and every line in order.requested { terms.prices.get(line.isbn) == line.price }
-    and (order.reason is :minimum_met) == (exact_cost(order.requested) >= terms.minimum)
+    and every line in order.requested { terms.prices.get(line.isbn)?.charged == line.price }
+    and (order.reason is :minimum_met) == (counted_lines(order.requested, terms) >= terms.minimum)
     and (order.reason is :minimum_met or any item in items {
       item.is_on_order(order.number) and item.promised < next_day + terms.lead_days
     })
@@ -511,9 +529,10 @@ spec fn was_due(order: Order, items: [Item], catalog: Catalog, today: Int, next_
 // Says whether any shelf stock on a new order is at its supplier's prices, and makes it ship free.
 spec fn is_fairly_topped_up(order: Order, catalog: Catalog) -> Bool {
   catalog.suppliers.get(order.supplier) is some(terms)
-    and (order.stock.size == 0 or exact_cost(order.requested) < terms.minimum <= order.total)
+    and (order.stock.size == 0
+      or (counted_lines(order.requested, terms) < terms.minimum and meets_minimum(order, catalog)))
     and every stock in order.stock {
-      terms.prices.get(stock.line.isbn) == stock.line.price
+      terms.prices.get(stock.line.isbn)?.charged == stock.line.price
         and stock.received == 0
         and stock.unavailable == 0
     }
@@ -551,12 +570,13 @@ fn Pool.order_if_due(edit self, supplier: Str, today: Day, next_day: Day) {
         and placement.supplier == supplier)
   }
 
-  claim every name: Text {
-    name == supplier or basket_value(@items, name) == basket_value(old @items, name)
+  claim every name, terms in @catalog.suppliers {
+    name == supplier
+      or counted_copies(@items, name, terms) == counted_copies(old @items, name, terms)
   }
 
   claim @catalog.suppliers.get(supplier) is some(terms)
-    and is_short_or_empty(@items, supplier, terms.minimum)
+    and is_short_or_empty(@items, supplier, terms)
   claim every at, order in @orders {
     if at >= old @orders.size or was_due(order, old @items, @catalog, today, next_day) {
       was_due(order, @items, @catalog, today, next_day)
@@ -573,7 +593,7 @@ fn Pool.order_if_due(edit self, supplier: Str, today: Day, next_day: Day) {
     == exact_stock_spent(@orders) - exact_stock_spent(old @orders)
 
   terms = @catalog.suppliers[supplier]
-  basket = basket_for(@items, supplier, terms.minimum) else return
+  basket = basket_for(@items, supplier, terms) else return
   if not basket.is_due(next_day) { return }
 
   top_up = @top_up_for(basket)
@@ -610,14 +630,18 @@ fn Pool.order_if_due(edit self, supplier: Str, today: Day, next_day: Day) {
 fn Pool.top_up_for(self, basket: Basket) -> List<Line> {
   claim exact_stock_spent(@orders) + result.sum(line => line.price * line.quantity) <= @budget
   claim result.is_empty()
-    or basket.subtotal < basket.minimum <= basket.subtotal + exact_cost(result)
-  claim every line in result { @catalog.price(basket.supplier, line.isbn) == line.price }
+    or 0 < basket.shortfall <= counted_lines(result, @catalog.suppliers[basket.supplier])
+  claim every line in result {
+    @catalog.price(basket.supplier, line.isbn)?.charged == line.price
+  }
+
   claim every isbn: Text { copies_of(result, isbn) <= @wanted_stock(isbn) }
 
   if basket.ships_free() { return [] }
 
-  candidates = wanted_lines(@wishes, @catalog.suppliers[basket.supplier].prices)
-  cheapest_top_up(candidates, basket.minimum - basket.subtotal, @budget - stock_spent(@orders))
+  terms = @catalog.suppliers[basket.supplier]
+  candidates = wanted_lines(@wishes, terms.prices)
+  cheapest_top_up(candidates, terms, basket.shortfall, @budget - stock_spent(@orders))
 }
 
 // Counts the copies of a reply's title that its order still awaits.
@@ -811,7 +835,13 @@ export fn Pool.baskets(self) -> List<Basket> {
       }
   }
 
-  @catalog.suppliers.filter_map((supplier, terms) => basket_for(@items, supplier, terms.minimum))
+  // It says how far it is from shipping free.
+  claim every basket in result {
+    @catalog.suppliers.get(basket.supplier) is some(terms)
+      and basket.shortfall == max(terms.minimum - counted_lines(basket.lines, terms), 0)
+  }
+
+  @catalog.suppliers.filter_map((supplier, terms) => basket_for(@items, supplier, terms))
 }
 
 // Returns the orders whose numbers are above `number`, so 0 gives them all.

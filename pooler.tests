@@ -122,6 +122,7 @@ test "a basket adds up its copies, and goes by its tightest promise" {
       ],
       subtotal: 2100,
       minimum: 3000,
+      shortfall: 900,
       send_by: 5,
     },
   ]
@@ -246,11 +247,26 @@ fn describe_stock(order: Order) -> Text {
 test "a basket that only meets the minimum at rounded-up prices is held" {
   var pool = discounting_shop()
   pool.ask("a", "x", 9, quantity: 5)
-  expect pool.baskets() is [Basket { subtotal: 3000, .. }]
+  expect pool.baskets() is [Basket { subtotal: 3000, shortfall: 5, .. }]
   expect pool.dispatch(0, 1).orders.is_empty()
 
   expect pool.put_offers([Offer { ..offer("A", "x", 1000), discount: 4000 }], 1).is_empty()
+  expect pool.baskets() is [Basket { subtotal: 3000, shortfall: 0, .. }]
   expect pool.dispatch(1, 2).orders is [Order { reason: :minimum_met, total: 3000, .. }]
+}
+
+test "a save keeps both roundings, and an older one's prices count in full until offered again" {
+  var pool = discounting_shop()
+  pool.ask("a", "x", 9, quantity: 5)
+  expect Pool.load(pool.save()) == pool
+  for wrong in ["[598,600]", "[601,600]"] {
+    expect Pool.load(pool.save().replace("[599,600]", wrong)) fails :bad_save(_)
+  }
+
+  var older = Pool.load(pool.save().replace("[599,600]", "600").replace(`"stet_version":2,`, ""))
+  expect older.baskets() is [Basket { subtotal: 3000, shortfall: 0, .. }]
+  expect older.put_offers([Offer { ..offer("A", "x", 999), discount: 4000 }], 0).is_empty()
+  expect older == pool
 }
 
 test "a dearer title tops up a basket that a cheaper one would leave a cent short" {
@@ -431,7 +447,7 @@ test "a save is refused if its copies, names or stock couldn't have come from an
     (`"request":"fickle"`, `"request":"patient"`, "aren't one request's"),
     (`"request":"later"`, `"request":" "`, "aren't one request's"),
     (`"Quick"`, `""`, "name is blank"),
-    (`"emma":800`, `"":800`, "offer's ISBN is blank"),
+    (`"emma":[800`, `"":[800`, "offer's ISBN is blank"),
     (`"emma":0`, `"":0`, "wish's ISBN is blank"),
     (`"emma":0`, `"emma":131071`, "too many copies"),
     (`"stock":[`, `"stock":[{"line":{"isbn":"emma","price":0,"quantity":1}},`, "no top-up"),

@@ -1,5 +1,6 @@
 // Adds up the copies that are waiting for a supplier, and says when they have to be sent.
 
+import ./catalog { Terms }
 import ./items { Item }
 import ./units { Cents, Day, Price }
 
@@ -8,6 +9,11 @@ pub data Line { isbn: Text, price: Price, quantity: Size }
 pub fn cost(lines: [Line]) -> Cents { lines.sum(line => line.price * line.quantity) }
 
 pub spec fn exact_cost(lines: [Line]) -> Int { lines.sum(line => line.price * line.quantity) }
+
+// Adds up what some lines count toward their supplier's minimum.
+pub spec fn counted_lines(lines: [Line], terms: Terms) -> Int {
+  lines.sum(line => terms.counted(line.isbn) * line.quantity)
+}
 
 pub spec fn copies_of(lines: [Line], isbn: Text) -> Int {
   lines.sum(line => if line.isbn == isbn { line.quantity } else { 0 })
@@ -22,12 +28,30 @@ pub spec fn basket_value(items: [Item], supplier: Str) -> Int {
   })
 }
 
+// Adds up what the copies in a supplier's basket count toward its minimum.
+pub spec fn counted_copies(items: [Item], supplier: Str, terms: Terms) -> Int {
+  items.sum(item => if item.waits_for(supplier) { terms.counted(item.isbn) } else { 0 })
+}
+
+// `subtotal` is what's charged, and `shortfall` is how much more has to count for it to ship free.
 // `send_by` is the last day that keeps every promise in the basket.
-pub data Basket { supplier: Text, lines: List<Line>, subtotal: Cents, minimum: Cents, send_by: Int }
+pub data Basket {
+  supplier: Text,
+  lines: List<Line>,
+  subtotal: Cents,
+  minimum: Cents,
+  shortfall: Cents,
+  send_by: Int,
+}
 
 // Returns a supplier's basket, or none if it's empty.
-pub fn basket_for(items: [Item], supplier: Str, minimum: Cents) -> Basket? {
-  claim if result is some(basket) { basket.supplier == supplier and basket.minimum == minimum }
+pub fn basket_for(items: [Item], supplier: Str, terms: Terms) -> Basket? {
+  claim if result is some(basket) {
+    basket.supplier == supplier
+      and basket.minimum == terms.minimum
+      and basket.shortfall == max(terms.minimum - counted_copies(items, supplier, terms), 0)
+      and counted_lines(basket.lines, terms) == counted_copies(items, supplier, terms)
+  }
 
   // A basket lists each of its copies once, and nothing else.
   claim every isbn: Text {
@@ -63,7 +87,7 @@ pub fn basket_for(items: [Item], supplier: Str, minimum: Cents) -> Basket? {
     any item in items { item.is_due_on(basket.send_by, supplier) }
   }
 
-  var lines = List<Line>(), subtotal: Cents = 0, send_by = Int.max_value()
+  var lines = List<Line>(), subtotal: Cents = 0, counted: Cents = 0, send_by = Int.max_value()
   for done, item in items {
     invariant if lines.is_empty() {
       send_by == Int.max_value()
@@ -74,12 +98,14 @@ pub fn basket_for(items: [Item], supplier: Str, minimum: Cents) -> Basket? {
     if item.place is :in_basket(quote) and quote.supplier == supplier {
       add_copy(edit lines, item.isbn, quote.price)
       subtotal += quote.price
+      counted += terms.prices[item.isbn].counted
       send_by = min(send_by, item.promised - quote.lead_days)
     }
   }
 
   if lines.is_empty() { return none }
-  Basket { supplier, lines, subtotal, minimum, send_by }
+  minimum = terms.minimum
+  Basket { supplier, lines, subtotal, minimum, shortfall: max(minimum - counted, 0), send_by }
 }
 
 fn add_copy(edit lines: List<Line>, isbn: Str, price: Price) {
@@ -89,7 +115,7 @@ fn add_copy(edit lines: List<Line>, isbn: Str, price: Price) {
   }
 }
 
-pub fn Basket.ships_free(self) -> Bool { @subtotal >= @minimum }
+pub fn Basket.ships_free(self) -> Bool { @shortfall == 0 }
 
 // Says whether the basket has to go now, if the next chance to send it is on `next_day`.
 pub fn Basket.is_due(self, next_day: Day) -> Bool { @ships_free() or @send_by < next_day }

@@ -1,12 +1,45 @@
 // Which suppliers carry which titles, and which of them a copy should come from.
 
+import json { Json }
 import ./units { Cents, Day, Discount, LeadDays, Price, PromisedDay }
 
-// What it takes to get one copy of a title from one supplier.
+// One copy's price after its discount. Suppliers round differently, so it's rounded down where it
+// counts toward a minimum, and up where it's charged.
+pub data NetPrice { counted: Price, charged: Price } where counted <= charged <= counted + 1
+
+// Prices are much of a save, so each is written as just a pair.
+pub NetPrice is StandIn {
+  fn stand_in(self) -> (Price, Price) { (@counted, @charged) }
+
+  rejection = "must be a price rounded down and then up"
+
+  fn from_stand_in(take pair: (Price, Price)) -> NetPrice? {
+    (counted, charged) = pair
+    if counted <= charged <= counted + 1 { NetPrice { counted, charged } } else { none }
+  }
+}
+
+// What it takes to get one copy of a title from one supplier. `price` is what's charged.
 pub data Quote { supplier: Text, price: Price, lead_days: LeadDays }
 
 // A supplier's terms, and its prices by ISBN after the discount.
-pub data Terms { minimum: Cents, lead_days: LeadDays, prices: Map<Text, Price> = Map() }
+pub data Terms { minimum: Cents, lead_days: LeadDays, prices: Map<Text, NetPrice> = Map() }
+
+pub Terms is Json {
+  version = 2
+
+  // An older save has only the rounded-up prices, so they count in full.
+  fn upgrade(take old: TermsV1) -> Terms {
+    var prices = Map<Text, NetPrice>()
+    for isbn, price in old.prices { prices[isbn] = NetPrice { counted: price, charged: price } }
+    Terms { minimum: old.minimum, lead_days: old.lead_days, prices }
+  }
+}
+
+data TermsV1 { minimum: Cents, lead_days: LeadDays, prices: Map<Text, Price> = Map() }
+pub TermsV1 is Json
+
+pub spec fn Terms.counted(self, isbn: Str) -> Int { @prices.get(isbn)?.counted else 0 }
 
 pub data Catalog { suppliers: Map<Text, Terms> = Map() }
 
@@ -21,7 +54,7 @@ pub fn Catalog.withdraw(edit self, supplier: Str, isbn: Str) {
   _ = @suppliers[supplier].prices.swap_remove(isbn)
 }
 
-pub spec fn Catalog.price(self, supplier: Str, isbn: Str) -> Price? {
+pub spec fn Catalog.price(self, supplier: Str, isbn: Str) -> NetPrice? {
   if @suppliers.get(supplier) is some(terms) { terms.prices.get(isbn) } else { none }
 }
 
@@ -47,7 +80,7 @@ pub spec fn Catalog.is_without(self, was: Catalog, supplier: Str, isbn: Str) -> 
 pub spec fn Catalog.is_current(self, isbn: Str, quote: Quote) -> Bool {
   @suppliers.get(quote.supplier) is some(terms)
     and terms.lead_days == quote.lead_days
-    and terms.prices.get(isbn) == quote.price
+    and terms.prices.get(isbn)?.charged == quote.price
 }
 
 pub spec fn Catalog.carries(self, isbn: Str) -> Bool {
@@ -63,15 +96,17 @@ pub fn Catalog.quotes(self, isbn: Str) -> List<Quote> {
   }
 
   @suppliers.filter_map((supplier, terms) => {
-    Quote { supplier, price: try terms.prices.get(isbn), lead_days: terms.lead_days }
+    price = try terms.prices.get(isbn)
+    Quote { supplier, price: price.charged, lead_days: terms.lead_days }
   })
 }
 
-// A fraction of a cent is rounded up, so that the budget holds however the supplier rounds.
-pub fn net_price(list_price: Price, discount: Discount) -> Price {
-  claim 0 <= result * 10_000 - list_price * (10_000 - discount) < 10_000
+pub fn net_price(list_price: Price, discount: Discount) -> NetPrice {
+  claim 0 <= list_price * (10_000 - discount) - result.counted * 10_000 < 10_000
+  claim 0 <= result.charged * 10_000 - list_price * (10_000 - discount) < 10_000
 
-  (list_price * (10_000 - discount)).ceil_div(10_000)
+  exact = list_price * (10_000 - discount)
+  NetPrice { counted: exact / 10_000, charged: exact.ceil_div(10_000) }
 }
 
 pub data Choice { quote: Quote, promised: PromisedDay }

@@ -1,7 +1,7 @@
-expect net_price(2000, 4000) == 1200
-expect net_price(999, 4250) == 575  // It's 574.425 exactly.
-expect net_price(999, 0) == 999
-expect net_price(999, 10_000) == 0
+expect net_price(2000, 4000) == NetPrice { counted: 1200, charged: 1200 }
+expect net_price(999, 4250) == NetPrice { counted: 574, charged: 575 }  // It's 574.425 exactly.
+expect net_price(999, 0) == NetPrice { counted: 999, charged: 999 }
+expect net_price(999, 10_000) == NetPrice { counted: 0, charged: 0 }
 
 const slow = Quote { supplier: "Slow", price: 600, lead_days: 7 }
 const quick = Quote { supplier: "Quick", price: 800, lead_days: 2 }
@@ -25,7 +25,7 @@ test "a tie goes to the faster supplier, and then to the first" {
 test "new terms keep a supplier's prices" {
   var catalog = Catalog {}
   catalog.put_supplier("Slow", 5000, 3)
-  catalog.suppliers["Slow"].prices["emma"] = 600
+  catalog.suppliers["Slow"].prices["emma"] = net_price(600, 0)
   catalog.put_supplier("Slow", 5000, 7)
   expect catalog.quotes("emma") == [slow]
   expect catalog.quotes("dune").is_empty()

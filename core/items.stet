@@ -65,7 +65,7 @@ pub spec fn Item.is_best_from(
     and every _, terms in catalog.suppliers {
       if terms.prices.get(@isbn) is some(price) {
         (@promised == asked or @promised <= today + terms.lead_days)
-          and (paid <= price or @promised < today + terms.lead_days)
+          and (paid.charged <= price.charged or @promised < today + terms.lead_days)
       }
     }
 }

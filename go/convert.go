@@ -61,11 +61,12 @@ func goStockLine(stock *C.pooler_StockLine) StockLine {
 
 func goBasket(basket *C.pooler_Basket) Basket {
 	return Basket{
-		Supplier: goString(&basket.supplier),
-		Lines:    goSlice(&basket.lines.data, basket.lines.size, goLine),
-		Subtotal: Cents(basket.subtotal),
-		Minimum:  Cents(basket.minimum),
-		SendBy:   Day(basket.send_by),
+		Supplier:  goString(&basket.supplier),
+		Lines:     goSlice(&basket.lines.data, basket.lines.size, goLine),
+		Subtotal:  Cents(basket.subtotal),
+		Minimum:   Cents(basket.minimum),
+		Shortfall: Cents(basket.shortfall),
+		SendBy:    Day(basket.send_by),
 	}
 }
 

@@ -133,7 +133,7 @@ func TestAnOrderFromBasketToShelf(t *testing.T) {
 	ok(pool.SetStockBudget(2500))
 	ok(pool.Request(Request{"a", "Ann", "dune", 1, 12}, 0))
 	dune := []Line{{"dune", 900, 1}}
-	equal(t, must(pool.Baskets()), []Basket{{"Slow", dune, 900, 3000, 5}})
+	equal(t, must(pool.Baskets()), []Basket{{"Slow", dune, 900, 3000, 2100, 5}})
 
 	// The shop dispatches a day late.
 	orders, notices, err := pool.Dispatch(6, 7)

@@ -98,3 +98,23 @@ func TestTheSlowestKindOfTopUp(t *testing.T) {
 	ok(err)
 	equal(t, orders[0].Total, 50_002)
 }
+
+// Every price is rounded, and each title is better value than the last, so it betters most choices.
+func TestATopUpOfRoundedPricesNeedsLittleMemory(t *testing.T) {
+	pool := must(New())
+	defer pool.Close()
+	pool.heap.limit = 32 << 20
+	must(pool.PutSupplier(Supplier{"Slow", 50_501, 0}, 0))
+	for title := range 2000 {
+		must(pool.PutOffers([]Offer{{"Slow", fmt.Sprint(title), Cents(501 + title), 1}}, 0))
+		ok(pool.WantStock(fmt.Sprint(title), 5))
+	}
+	ok(pool.SetStockBudget(100_000))
+	ok(pool.Request(Request{"a", "Ann", "0", 1, 0}, 0))
+	equal(t, must(pool.Baskets())[0].Shortfall, 50_001)
+
+	// No 20 copies count for the gap, and each copy is charged a cent more than it counts.
+	orders, _, err := pool.Dispatch(0, 1)
+	ok(err)
+	equal(t, orders[0].Total, 501+50_001+21)
+}

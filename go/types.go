@@ -34,7 +34,7 @@ func (c Cents) String() string {
 // A Supplier is someone that the shop orders from.
 type Supplier struct {
 	Name     string
-	Minimum  Cents // What an order has to come to, after discounts, to ship free.
+	Minimum  Cents // What an order has to come to, at rounded-down prices, to ship free.
 	LeadDays int   // The calendar days from sending an order to having its books.
 }
 
@@ -85,7 +85,7 @@ type Notice struct {
 	WasPromised Day
 }
 
-// A Line is some copies of a title, at the price of one after the discount.
+// A Line is some copies of a title, at the price of one after the discount, rounded up.
 type Line struct {
 	ISBN     string
 	Price    Cents
@@ -94,11 +94,12 @@ type Line struct {
 
 // A Basket is the customers' copies that are waiting for one supplier.
 type Basket struct {
-	Supplier string
-	Lines    []Line
-	Subtotal Cents
-	Minimum  Cents
-	SendBy   Day // The last day that keeps all its promises.
+	Supplier  string
+	Lines     []Line
+	Subtotal  Cents // At rounded-up prices.
+	Minimum   Cents
+	Shortfall Cents // How far it is below Minimum at rounded-down prices, or 0 if it ships free.
+	SendBy    Day   // The last day that keeps all its promises.
 }
 
 // A StockLine is shelf stock on an order, and how much of it the supplier has answered for.

@@ -262,6 +262,7 @@ fn Shop.audit(self) {
   }
 
   for basket in baskets {
+    expect basket.shortfall == @shortfall(basket.supplier, basket.lines)
     for line in basket.lines {
       by_paper.grow_by(line.quantity, "{line.isbn} at {line.price} in {basket.supplier}")
     }

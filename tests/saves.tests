@@ -5,8 +5,14 @@ import /pooler { Pool, Reply }
 // This was written before `load` tested orders and waiting copies. It has a copy in each place.
 const first_layout: [u8] = embed "first_layout.json"
 
+fn first_save() -> Text { first_layout.trim().utf8() else panic("a save is text") }
+
 test "a save from the first version loads as it was" {
-  expect Pool.load(first_layout).save().bytes == first_layout.trim()
+  upgraded = first_save()
+    .replace(`{"minimum"`, `{"stet_version":2,"minimum"`)
+    .replace(`"dune":900`, `"dune":[900,900]`)
+    .replace(`"emma":800`, `"emma":[800,800]`)
+  expect Pool.load(first_layout).save() == upgraded
 }
 
 const replacements: List<Text> = [
@@ -65,7 +71,7 @@ fn Pool.wind_up(edit self, has_arrived: Bool) {
 
 test "a changed save is either refused, or is a pool that can close every copy" {
   set_time_limit(120s)
-  saved = first_layout.utf8() else panic("a save is text")
+  saved = each(first_save(), Pool.load(first_layout).save())
   has_arrived = each(true, false)
   var loaded = 0
   for changed in replacements.flat_map(replacement => with_one_change(saved, replacement)) {

@@ -347,6 +347,86 @@ test "a copy that nobody else carries is closed, with a notice" {
   expect news(pool.report_unavailable(emma(3), 1)) == "patient unobtainable"
 }
 
+// A is the cheaper and faster for x.
+fn rivals(minimum: Int) -> Pool {
+  var pool = Pool.new()
+  _ = pool.put_supplier(Supplier { name: "A", minimum, lead_days: 2 }, 0)
+  _ = pool.put_supplier(Supplier { name: "B", minimum, lead_days: 3 }, 0)
+  _ = pool.put_offers([offer("A", "x", 1000), offer("B", "x", 1200)], 0)
+  pool
+}
+
+const one_x = Reply { order: 1, isbn: "x", quantity: 1 }
+
+// Offers x from A, and returns the earliest day for it.
+fn Pool.offer_x(edit self, today: Int) -> Int {
+  _ = @put_offers([offer("A", "x", 1000)], today)
+  @earliest("x", today)
+}
+
+test "a price list doesn't undo a report for seven days, even across a save" {
+  var pool = rivals(5000)
+  pool.ask("a", "x", 2)
+  expect pool.dispatch(0, 1).orders is [Order { number: 1, supplier: "A", .. }]
+  expect news(pool.report_unavailable(one_x, 1)) == "a in B for 4"
+  expect news(pool.put_offers([offer("A", "x", 1000), offer("A", "y", 500)], 1)) == ""
+  expect pool.earliest("y", 1) == 3
+  expect pool.dispatch(1, 2).orders is [Order { supplier: "B", total: 1200, .. }]
+
+  pool = Pool.load(pool.save())
+  expect pool.offer_x(7) == 10
+  expect pool.earliest("x", 8) == 11
+  expect pool.offer_x(8) == 10
+}
+
+// Order 1 has two copies of x from A.
+fn awaiting_two_x() -> Pool {
+  var pool = rivals(0)
+  pool.ask("a", "x", 9, quantity: 2)
+  expect pool.dispatch(0, 1).orders is [Order { number: 1, supplier: "A", .. }]
+  pool
+}
+
+test "the wait runs from the greatest day of a report, whichever came last" {
+  var pool = awaiting_two_x()
+  for day in each([1, 5], [5, 1]) { _ = pool.report_unavailable(one_x, day) }
+  expect pool.offer_x(0) == 3
+  expect pool.offer_x(11) == 14
+  expect pool.offer_x(12) == 14
+}
+
+test "a wait outlasts new terms, a withdrawal and an offer from after its end" {
+  var pool = awaiting_two_x()
+  _ = pool.report_unavailable(one_x, 1)
+  expect pool.offer_x(8) == 10
+  _ = pool.put_supplier(Supplier { name: "A", minimum: 1, lead_days: 2 }, 8)
+  _ = pool.withdraw("A", "x", 8)
+  expect pool.offer_x(7) == 10
+}
+
+test "a withdrawal starts no wait, and nor does a refused report" {
+  var pool = awaiting_two_x()
+  _ = pool.withdraw("A", "x", 1)
+  expect pool.report_unavailable(Reply { ..one_x, quantity: 3 }, 1) fails :not_awaited("x")
+  expect pool.offer_x(1) == 3
+}
+
+test "a malformed offer refuses its batch, even if it would be skipped" {
+  var pool = awaiting_two_x()
+  _ = pool.report_unavailable(one_x, 1)
+  before = pool
+  expect pool.put_offers([offer("A", "y", 500), offer("A", "x", -1)], 1) fails :out_of_range(_)
+  expect pool == before
+}
+
+test "a report on the last day can be saved, and its wait never ends" {
+  last_day = 2_932_896
+  var pool = awaiting_two_x()
+  _ = pool.report_unavailable(one_x, last_day)
+  pool = Pool.load(pool.save())
+  expect pool.offer_x(last_day) == last_day + 3
+}
+
 test "a reply that doesn't fit its order changes nothing" {
   reply =
     each(emma(6), emma(0), emma(1, 2), emma(1, Int.min_value()), Reply { ..emma(1), isbn: "dune" })

@@ -15,6 +15,7 @@ type Tenths = Int where 0 <= it <= 10
 type Event =
   | terms(Firm, Some, Some)
   | offer(Firm, Title, Some, Tenths)
+  | price_list(Firm, Some, Tenths)
   | withdraw(Firm, Title)
   | want(Title, Some)
   | budget(Some)
@@ -30,6 +31,8 @@ type Shop {
   suppliers: Map<Text, Supplier> = Map(),
   // These are after the discount, in tenths of a cent, so they haven't been rounded.
   prices: Map<(Text, Text), Int> = Map(),
+  // Every report of unavailability, by its supplier, title and day.
+  reports: List<(Text, Text, Int)> = [],
   wishes: Map<Text, Int> = Map(),
   budget: Int = 0,
   spent: Int = 0,
@@ -78,11 +81,8 @@ fn Shop.act(edit self, event: Event) {
       @suppliers[firm.name] = supplier
       @tell(@pool.put_supplier(supplier, @today))
     }
-    :offer(firm, title, list_price, off) => {
-      @prices[(firm.name, title.name)] = list_price * (10 - off)
-      offer = Offer { supplier: firm.name, isbn: title.name, list_price, discount: off * 1000 }
-      @tell(@pool.put_offers([offer], @today))
-    }
+    :offer(firm, title, list_price, off) => @offer(firm, [title], list_price, off)
+    :price_list(firm, list_price, off) => @offer(firm, Title.all, list_price, off)
     :withdraw(firm, title) => {
       _ = @prices.swap_remove((firm.name, title.name))
       @tell(@pool.withdraw(firm.name, title.name, @today))
@@ -107,6 +107,24 @@ fn Shop.act(edit self, event: Event) {
     :oversleep(days) => @today += days
     :reply(pick, share, has_arrived) => @take_reply(pick, share, has_arrived)
   }
+}
+
+fn Shop.offer(edit self, firm: Firm, titles: [Title], list_price: Int, off: Tenths) {
+  for title in titles {
+    is_stale = @reports.any(
+      ((supplier, isbn, day)) => supplier == firm.name and isbn == title.name and @today - day < 7
+    )
+    if not is_stale { @prices[(firm.name, title.name)] = list_price * (10 - off) }
+  }
+
+  offers = titles.map(title => Offer {
+    supplier: firm.name,
+    isbn: title.name,
+    list_price,
+    discount: off * 1000,
+  })
+
+  @tell(@pool.put_offers(offers, @today))
 }
 
 fn Shop.close_until(edit self, next_day: Int) {
@@ -193,6 +211,7 @@ fn Shop.take_reply(edit self, pick: Int, share: Int, has_arrived: Bool) {
     @tell(@pool.receive(reply))
   } else {
     _ = @prices.swap_remove((about.supplier, about.isbn))
+    @reports.push((about.supplier, about.isbn, @today))
     @tell(@pool.report_unavailable(reply, @today))
   }
 
@@ -244,12 +263,20 @@ fn Shop.audit(self) {
     expect @pool.copies(id).map(item => Int(item.promised)).sorted() == dates.sorted()
   }
 
+  for title in Title.all {
+    match @fastest(title.name) {
+      some(day) => expect @pool.earliest(title.name, @today) == day
+      none => expect @pool.earliest(title.name, @today) fails :not_carried(_)
+    }
+  }
+
   // The open copies are exactly what's in the baskets and what suppliers still owe to customers.
   var by_copy = List<Text>(), by_paper = List<Text>()
   baskets = @pool.baskets()
   for item in @copies() {
     match item.place {
       :in_basket(quote) => {
+        expect @prices.has((quote.supplier, item.isbn))
         by_copy.push("{item.isbn} at {@charged(quote.supplier, item.isbn)} in {quote.supplier}")
         last_day = item.promised - @suppliers[quote.supplier].lead_days
         expect baskets.any(

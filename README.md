@@ -73,6 +73,7 @@ func check(err error) {
 - Store what `Save` returns after each change, and before you send an order. After a crash, `Load` it, and `OrdersAfter` the last number that you sent gives the orders still to go.
 - Once you've dispatched for the day, or while the shop is shut, pass the next dispatch day as `today`. Otherwise a call may give a basket a last day that comes before your next dispatch.
 - Pass each reply once. A repeat is taken as news of more copies, if the order still awaits them.
+- For seven days after a supplier reports a title unavailable, its offers of that title are skipped and forgotten, since its price list may be stale. A title that really comes back sooner has to wait too, and be offered again afterward.
 - Suppliers round discounts differently, so a copy *counts* toward the minimum at its price rounded down, and is *charged* rounded up. Five books at $9.99 less 40% have a `Subtotal` of $30, and a `Shortfall` of 5 cents from a $30 minimum. An older save's prices count in full until they're offered again, so pass your price lists again after you upgrade.
 
 NOTES.md has the finer rules, and the open questions. The library is pooler.stet and core/.
@@ -82,11 +83,12 @@ These hold for every call into the library that returns. The caller's `today` is
 - **Each copy is in one basket, on one order or closed.** An accepted request adds exactly its copies, to a basket. Each copy has one place: the basket of a supplier that carries it, an order that exists, or closed. None is ever removed or reopened, and only a supplier's reply takes one off its order. A new order lists for customers exactly the copies that were put on it, and none joins it later. `Baskets` shows every waiting copy, and each basket's minimum, shortfall and last day.
 - **No basket is held too long.** `Dispatch` accepts any two valid days in order. Each copy that it leaves in a basket could be ordered on `nextDay` and still arrive as promised, by its supplier's lead time. It doesn't close or put off a copy that's still in time. Calling it again by `nextDay`, and sending the orders, is up to you.
 - **A basket goes when it ships free or has to, and not before.** `Dispatch` leaves no basket that meets its minimum. Each order takes a whole basket, which either meets the minimum without shelf stock or has a copy that can't wait for `nextDay`. No other call makes an order.
-- **An order that's said to ship free does.** Each accepted offer's price is kept rounded both down and up, and a "minimum met" or "topped up" order reaches the minimum at the lower ones.
+- **An order that's said to ship free does.** Each offer's price is kept rounded both down and up, and a "minimum met" or "topped up" order reaches the minimum at the lower ones.
 - **Top-ups never cost more than the stock budget,** adding up all the orders' stock, less what was reported unavailable. An order's lines are at its supplier's prices, after the discount and rounded up, and its total is their cost. The budget is charged for all of the total that isn't for customers, and only `ReportUnavailable` gives money back.
 - **A top-up has only wanted stock,** which comes off the wishes copy for copy, and goes back if it's unavailable. It's only added to a short basket, and makes it ship free.
 - **A reply answers for exactly the copies that it names,** of that title and on that order. It's accepted if the order awaits that many. A customer who still wants a copy gets a notice when it arrives.
 - **An unavailable book goes to another supplier's basket,** with a notice, and is only closed if it was canceled or nobody else carries it.
+- **No price list undoes a report for seven days,** counted from the greatest day on which that supplier reported that title. Every other offer is taken, and no other call starts or ends a wait. That a wait survives `Save` and `Load` is only tested.
 - **A waiting copy is only closed if its own request is canceled, or if nobody carries it,** and in that case there's a notice. A change to suppliers or offers changes only the terms and prices that it names.
 - **A copy goes to the cheapest supplier that's in time,** whenever it's requested, moved or ordered. Its date is only put off if nobody can keep it, by no more than it has to be, and with a notice of the old date and the new.
 - **A notice shows its copy as the call left it,** and is never about a canceled copy. `Dispatch`, or a change to suppliers or offers, gives one for each waiting copy that's closed or gets another supplier or date.

@@ -89,6 +89,14 @@ pub type Pool {
   claim every method except [put_supplier, put_offers, withdraw, report_unavailable] {
     identical(@catalog, old @catalog)
   }
+  // Only a report of unavailability starts or changes a wait.
+  claim every method except [report_unavailable] {
+    every name: Text {
+      every isbn: Text {
+        @catalog.reported_on(name, isbn) == (old @catalog).reported_on(name, isbn)
+      }
+    }
+  }
   // Unless it's canceled, a waiting copy is only closed if nobody carries its title.
   claim every method except [cancel] {
     every at, was in old @items {
@@ -186,7 +194,8 @@ export fn Pool.put_supplier(edit self, supplier: Supplier, today: Int) -> List<N
   reroute(edit @items, @catalog, day)
 }
 
-// Adds titles to suppliers' lists, or changes their prices.
+// Adds titles to suppliers' lists, or changes their prices. An offer is skipped for seven days
+// after its supplier reported that title unavailable.
 export fn Pool.put_offers(edit self, offers: [Offer], today: Int) -> List<Notice> fails Refusal {
   claim succeeds
     == (is_day(today) and every offer in offers {
@@ -201,15 +210,22 @@ export fn Pool.put_offers(edit self, offers: [Offer], today: Int) -> List<Notice
   claim if succeeds { announces_new_dates(result, old @items, @items) }
   claim if succeeds { is_true_news(result, old @items, @items) }
 
-  // Each title is now carried, and each price is either as it was or an offer's, less its discount.
+  // Each title that isn't skipped is now carried, at an offer's price less its discount. Every
+  // other price is as it was, so no title goes back to a supplier that has just reported it
+  // unavailable.
   claim @catalog.has_terms_of(old @catalog)
   claim if succeeds {
-    every offer in offers { @catalog.price(offer.supplier, offer.isbn) is not none }
+    every offer in offers {
+      (old @catalog).skips(offer.supplier, offer.isbn, today)
+        or @catalog.price(offer.supplier, offer.isbn) is not none
+    }
   }
 
   claim every name: Text {
     every isbn: Text {
-      if succeeds and any offer in offers { offer.supplier == name and offer.isbn == isbn } {
+      if succeeds
+          and not (old @catalog).skips(name, isbn, today)
+          and any offer in offers { offer.supplier == name and offer.isbn == isbn } {
         any offer in offers {
           offer.supplier == name
             and offer.isbn == isbn
@@ -227,7 +243,8 @@ export fn Pool.put_offers(edit self, offers: [Offer], today: Int) -> List<Notice
   for at, offer in offers {
     invariant every name: Text {
       every isbn: Text {
-        if any done in offers[..at] { done.supplier == name and done.isbn == isbn } {
+        if not (old @catalog).skips(name, isbn, today)
+            and any done in offers[..at] { done.supplier == name and done.isbn == isbn } {
           any i, done in offers[..at] {
             done.supplier == name and done.isbn == isbn and @catalog.price(name, isbn) == prices[i]
           }
@@ -237,7 +254,7 @@ export fn Pool.put_offers(edit self, offers: [Offer], today: Int) -> List<Notice
       }
     }
 
-    @catalog.suppliers[offer.supplier].prices[offer.isbn] = prices[at]
+    @catalog.put_offer(offer.supplier, offer.isbn, prices[at], day)
   }
 
   reroute(edit @items, @catalog, day)
@@ -746,6 +763,20 @@ export fn Pool.report_unavailable(edit self, reply: Reply, today: Int) -> List<N
     @catalog.is_without(old @catalog, @orders[reply.order - 1].supplier, reply.isbn)
   }
 
+  // That title's wait runs from the greatest day of its reports, and no other wait changes.
+  claim if succeeds {
+    every name: Text {
+      every isbn: Text {
+        if name == @orders[reply.order - 1].supplier and isbn == reply.isbn {
+          @catalog.reported_on(name, isbn) is some(greatest)
+            and greatest == max(today, (old @catalog).reported_on(name, isbn) else today)
+        } else {
+          @catalog.reported_on(name, isbn) == (old @catalog).reported_on(name, isbn)
+        }
+      }
+    }
+  }
+
   // Each customer's copy that it takes off the order goes where it belongs, with a notice. So does
   // each one that was waiting.
   claim if succeeds {
@@ -764,7 +795,7 @@ export fn Pool.report_unavailable(edit self, reply: Reply, today: Int) -> List<N
   queue = @checked_queue(reply)
 
   edit order = @orders[reply.order - 1]
-  @catalog.withdraw(order.supplier, reply.isbn)
+  @catalog.report_unavailable(order.supplier, reply.isbn, day)
   var notices = reroute(edit @items, @catalog, day)
   spec rerouted = @items
   for done, awaited in queue.last_items(reply.quantity) {

@@ -263,7 +263,10 @@ test "a save keeps both roundings, and an older one's prices count in full until
     expect Pool.load(pool.save().replace("[599,600]", wrong)) fails :bad_save(_)
   }
 
-  var older = Pool.load(pool.save().replace("[599,600]", "600").replace(`"stet_version":2,`, ""))
+  var older = Pool.load(
+    `{"catalog":{"suppliers":{"A":{"minimum":3000,"lead_days":2,"prices":{"x":600}}}},"items":[],"orders":[],"wishes":{},"budget":0}`
+  )
+  older.ask("a", "x", 9, quantity: 5)
   expect older.baskets() is [Basket { subtotal: 3000, shortfall: 0, .. }]
   expect older.put_offers([Offer { ..offer("A", "x", 999), discount: 4000 }], 0).is_empty()
   expect older == pool
@@ -540,12 +543,13 @@ test "a wish that unavailable stock has taken past the largest quantity can be s
   pool.set_stock_budget(1_000_000)
   pool.want_stock("emma", 65_535)
   for order in 1..=2 {
-    _ = pool.put_supplier(Supplier { name: "Slow", minimum: 65_535 * order, lead_days: 0 }, 0)
-    _ = pool.put_offers([offer("Slow", "emma", 1), offer("Slow", "dune", 0)], 0)
-    pool.ask("{order}", "dune", 0)
-    _ = pool.dispatch(0, 1)
+    today = 7 * order
+    _ = pool.put_supplier(Supplier { name: "Slow", minimum: 65_535 * order, lead_days: 0 }, today)
+    _ = pool.put_offers([offer("Slow", "emma", 1), offer("Slow", "dune", 0)], today)
+    pool.ask("{order}", "dune", today)
+    _ = pool.dispatch(today, today + 1)
     pool.want_stock("emma", 65_535)
-    _ = pool.report_unavailable(emma(65_535 * order, order), 0)
+    _ = pool.report_unavailable(emma(65_535 * order, order), today)
   }
 
   expect pool.wanted_stock("emma") == 3 * 65_535

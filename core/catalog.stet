@@ -22,8 +22,14 @@ pub NetPrice is StandIn {
 // What it takes to get one copy of a title from one supplier. `price` is what's charged.
 pub data Quote { supplier: Text, price: Price, lead_days: LeadDays }
 
-// A supplier's terms, and its prices by ISBN after the discount.
-pub data Terms { minimum: Cents, lead_days: LeadDays, prices: Map<Text, NetPrice> = Map() }
+// A supplier's terms, and its prices by ISBN after the discount. `reported` has the greatest day on
+// which it reported each title unavailable. That's never dropped, since `today` needn't rise.
+pub data Terms {
+  minimum: Cents,
+  lead_days: LeadDays,
+  prices: Map<Text, NetPrice> = Map(),
+  reported: Map<Text, Day> = Map(),
+}
 
 pub Terms is Json {
   version = 2
@@ -50,8 +56,32 @@ pub fn Catalog.put_supplier(edit self, name: Str, minimum: Cents, lead_days: Lea
   terms.lead_days = lead_days
 }
 
+// For this many days after a report, a price list that still has the title is taken to be stale.
+const days_stale = 7
+
+// Sets a supplier's price for a title, unless it has lately reported that title unavailable.
+pub fn Catalog.put_offer(edit self, supplier: Str, isbn: Str, price: NetPrice, today: Day) {
+  edit terms = @suppliers[supplier]
+  if terms.reported.get(isbn) is some(day) and today < day + days_stale { return }
+  terms.prices[isbn] = price
+}
+
 pub fn Catalog.withdraw(edit self, supplier: Str, isbn: Str) {
   _ = @suppliers[supplier].prices.swap_remove(isbn)
+}
+
+pub fn Catalog.report_unavailable(edit self, supplier: Str, isbn: Str, today: Day) {
+  @withdraw(supplier, isbn)
+  edit greatest = @suppliers[supplier].reported.get_or_insert(isbn, today)
+  greatest = max(greatest, today)
+}
+
+pub spec fn Catalog.reported_on(self, supplier: Str, isbn: Str) -> Day? {
+  if @suppliers.get(supplier) is some(terms) { terms.reported.get(isbn) } else { none }
+}
+
+pub spec fn Catalog.skips(self, supplier: Str, isbn: Str, today: Int) -> Bool {
+  @reported_on(supplier, isbn) is some(day) and today < day + 7
 }
 
 pub spec fn Catalog.price(self, supplier: Str, isbn: Str) -> NetPrice? {

@@ -10,8 +10,8 @@ fn first_save() -> Text { first_layout.trim().utf8() else panic("a save is text"
 test "a save from the first version loads as it was" {
   upgraded = first_save()
     .replace(`{"minimum"`, `{"stet_version":2,"minimum"`)
-    .replace(`"dune":900`, `"dune":[900,900]`)
-    .replace(`"emma":800`, `"emma":[800,800]`)
+    .replace(`"dune":900}`, `"dune":[900,900]},"reported":{}`)
+    .replace(`"emma":800}`, `"emma":[800,800]},"reported":{}`)
   expect Pool.load(first_layout).save() == upgraded
 }
 

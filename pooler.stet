@@ -29,8 +29,9 @@ pub data Offer { supplier: Text, isbn: Text, list_price: Int, discount: Int }
 // `id` is the shop's own name for the request, such as the number on its slip.
 pub data Request { id: Text, customer: Text, isbn: Text, quantity: Int, promised: Int }
 
-// Some copies of one title on an order, which have arrived or can't be supplied.
-pub data Reply { order: Int, isbn: Text, quantity: Int }
+// Some copies of one title on an order, which have arrived or can't be supplied. `reference` tells
+// a repeat from a new reply, and may be a delivery note's number. An empty one is never a repeat.
+pub data Reply { order: Int, isbn: Text, quantity: Int, reference: Text = "" }
 
 // The orders to send today, and news of any copy whose last day had already gone by.
 pub data Dispatch { orders: List<Order>, notices: List<Notice> }

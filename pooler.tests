@@ -430,6 +430,53 @@ test "a report on the last day can be saved, and its wait never ends" {
   expect pool.offer_x(last_day) == last_day + 3
 }
 
+const n7 = Reply { ..one_x, reference: "N7" }
+
+test "a reply with a reference takes effect once, even across a save" {
+  var pool = awaiting_two_x()
+  expect pool.report_unavailable(Reply { ..n7, quantity: 3 }, 1) fails :not_awaited("x")
+  expect news(pool.report_unavailable(n7, 1)) == "a in B for 9"
+
+  pool = Pool.load(pool.save())
+  expect pool.report_unavailable(n7, 1) fails :duplicate_reply("N7")
+  expect pool.story("a") == "a on order 1 for 9, a in B for 9"
+  expect news(pool.receive(n7)) == "a received"
+  expect pool.receive(n7) fails :duplicate_reply("N7")
+}
+
+test "a repeat is a duplicate whatever its quantity or day, and changes nothing" {
+  var pool = awaiting_two_x()
+  _ = pool.report_unavailable(n7, 1)
+  _ = pool.receive(n7)
+  before = pool
+  again = Reply { ..n7, quantity: each(-1, 0, 1, 2, Int.max_value()) }
+  expect pool.receive(again) fails :duplicate_reply("N7")
+  expect pool.report_unavailable(again, each(5, Int.max_value())) fails :duplicate_reply("N7")
+  expect pool == before
+}
+
+test "references are compared exactly, and an empty one is never a repeat" {
+  (first, second) = each(("N7", "n7"), ("N7", "N7 "), (" ", "  "), ("N7", ""), ("", ""))
+  var pool = awaiting_two_x()
+  _ = pool.receive(Reply { ..one_x, reference: first })
+  if first != "" {
+    expect pool.receive(Reply { ..one_x, reference: first }) fails :duplicate_reply(_)
+  }
+
+  expect news(pool.receive(Reply { ..one_x, reference: second })) == "a received"
+}
+
+test "one reference can cover several titles and orders" {
+  var pool = awaiting_two_x()
+  _ = pool.put_offers([offer("A", "y", 500)], 0)
+  pool.ask("b", "x", 9)
+  pool.ask("c", "y", 9)
+  _ = pool.dispatch(0, 1)
+  expect news(pool.receive(n7)) == "a received"
+  expect news(pool.receive(Reply { ..n7, order: 2 })) == "b received"
+  expect news(pool.receive(Reply { ..n7, order: 2, isbn: "y" })) == "c received"
+}
+
 test "a reply that doesn't fit its order changes nothing" {
   reply =
     each(emma(6), emma(0), emma(1, 2), emma(1, Int.min_value()), Reply { ..emma(1), isbn: "dune" })

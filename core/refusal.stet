@@ -11,6 +11,7 @@ pub type Refusal =
   | already_spent(Int)
   | unknown_order(Int)
   | not_awaited(Text)
+  | duplicate_reply(Text)
   | bad_save(Text)
 
 pub Refusal is Shown {
@@ -26,6 +27,7 @@ pub Refusal is Shown {
       :already_spent(cents) => "{cents} cents of the stock budget are already spent"
       :unknown_order(number) => "there's no order {number}"
       :not_awaited(isbn) => "the order isn't waiting for that many copies of {isbn}"
+      :duplicate_reply(reference) => "reply {reference} has already been taken"
       :bad_save(why) => "the saved pool can't be read: {why}"
     }
   }

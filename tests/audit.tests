@@ -23,7 +23,7 @@ type Event =
   | cancel(u8)
   | close(Few)
   | oversleep(Few)
-  | reply(u8, u8, Bool)
+  | reply(u8, u8, Bool, Few)
 
 type Shop {
   pool: Pool,
@@ -39,6 +39,8 @@ type Shop {
   // For each request, the date that the customer last heard for each copy.
   told: Map<Text, List<Int>> = Map(),
   awaited: List<Ordered> = [],
+  // The accepted replies that had a reference, and whether each was an arrival.
+  referenced: List<(Reply, Bool)> = [],
 }
 
 // One copy that a supplier hasn't answered for. Only shelf stock has a price.
@@ -105,7 +107,8 @@ fn Shop.act(edit self, event: Event) {
     :cancel(pick) => if @told.size > 0 { @pool.cancel("{Int(pick) % @told.size}") }
     :close(days) => @close_until(@today + days)
     :oversleep(days) => @today += days
-    :reply(pick, share, has_arrived) => @take_reply(pick, share, has_arrived)
+    :reply(pick, share, has_arrived, note) =>
+      @take_reply(pick, share, has_arrived, if note == 1 { "" } else { "N{note}" })
   }
 }
 
@@ -198,13 +201,20 @@ fn Shop.cheapest_top_up(self, supplier: Text, gap: Int) -> Int? {
   totals.map(((_, charged)) => charged).min()
 }
 
-fn Shop.take_reply(edit self, pick: Int, share: Int, has_arrived: Bool) {
+fn Shop.take_reply(edit self, pick: Int, share: Int, has_arrived: Bool, reference: Text) {
   if @awaited.is_empty() { return }
   about = @awaited[pick % @awaited.size]
   var same = @awaited.filter(other => other.order == about.order and other.isbn == about.isbn)
-  @awaited.retain(other => not same.has(other))
-  reply = Reply { order: about.order, isbn: about.isbn, quantity: 1 + share % same.size }
+  reply = Reply { order: about.order, isbn: about.isbn, quantity: 1 + share % same.size, reference }
+  if @referenced.any(
+    ((was, had_arrived)) => Reply { ..was, quantity: reply.quantity } == reply
+      and had_arrived == has_arrived
+  ) {
+    return expect_duplicate(edit @pool, reply, has_arrived, @today)
+  }
 
+  if reference != "" { @referenced.push((reply, has_arrived)) }
+  @awaited.retain(other => not same.has(other))
   before = @count_on_order(about)
   needs = @needs(about)
   if has_arrived {
@@ -232,6 +242,25 @@ fn Shop.take_reply(edit self, pick: Int, share: Int, has_arrived: Bool) {
   }
 
   @awaited.append(same)
+}
+
+fn expect_duplicate(edit pool: Pool, reply: Reply, has_arrived: Bool, today: Int) {
+  if has_arrived {
+    expect pool.receive(reply) fails :duplicate_reply(_)
+  } else {
+    expect pool.report_unavailable(reply, today) fails :duplicate_reply(_)
+  }
+}
+
+// Loads the pool's save, as after a crash, and passes every reply that had a reference again.
+fn Shop.restart(edit self) {
+  saved = @pool.save()
+  @pool = Pool.load(saved)
+  for (reply, has_arrived) in @referenced {
+    expect_duplicate(edit @pool, reply, has_arrived, @today)
+  }
+
+  expect @pool.save() == saved
 }
 
 // Ranks what an order awaits of a title: customers' copies by date, the shelf's, and canceled ones.
@@ -329,6 +358,7 @@ data Round {
   pick: u8,
   share: u8,
   has_arrived: Bool,
+  note: Few,
   other: Event,
 }
 
@@ -339,13 +369,13 @@ test "the rules hold through any run of events" (rounds: List<Round>, events: Li
     run.push(:request(round.title, round.quantity, round.slack))
     run.push(round.other)
     run.push(:close(round.days))
-    run.push(:reply(round.pick, round.share, round.has_arrived))
+    run.push(:reply(round.pick, round.share, round.has_arrived, round.note))
   }
 
   var shop = open_shop()
   for event in run + events {
     shop.act(event)
     shop.audit()
-    expect Pool.load(shop.pool.save()).save() == shop.pool.save()
+    shop.restart()
   }
 }

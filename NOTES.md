@@ -5,7 +5,6 @@
 - **Does the stock budget have a period?** Here it's one total for the life of the pool, which the shop can raise, or lower as far as what's spent. For a monthly allowance, set it each month to what's spent plus the allowance.
 - **Should shipping fees affect the choice of supplier?** Here they don't. A copy goes to the cheapest supplier that keeps its promise, even if a dearer one's basket is about to ship free.
 - **Who pays for a copy that's canceled after it was ordered?** Here it still comes, and it isn't charged to the stock budget, since it wasn't a top-up.
-- **Can a reply be passed twice?** Here a repeat counts as more copies, so a repeated shortage reorders a book that's still coming, and its delivery is then refused. The alternative is for each reply to have an id.
 - **Should the pool doubt `today`?** Here one call with a year that's too late puts off every waiting copy's date for good, with notices, and the baskets are then held to those dates. The alternative is to remember the next dispatch day, and refuse a day that's before it or long after it.
 - **May a customer have a copy that was ordered for the shelf?** Here only if their own copy is on that order. So a waiting copy can close as unobtainable while shelf copies of its title are on their way.
 - **Does a save need a checksum, or the notices that haven't been sent?** Here it has neither, so guarding it against edits, and keeping notices through a crash, are up to the caller.
@@ -22,6 +21,7 @@
 9. Whatever the pool saves can be loaded, and a save whose parts contradict each other in a way that README.md lists is refused.
 10. An order that's said to ship free meets the minimum even at rounded-down prices, and top-ups stay within the budget at rounded-up ones.
 11. For seven days, no price list puts a title back with the supplier that reported it unavailable, even across a save and load.
+12. A reply with a reference takes effect at most once, even across a save and load.
 
 ## Other rules
 - A request is refused if its id has been used, if nobody carries its title, or if nobody can keep its promise.
@@ -38,6 +38,7 @@
 - A cancellation covers all of a request's open copies, and can be repeated.
 - A part delivery goes to customers with the earliest dates, then the shelf, and then canceled copies. Among customers with one date, the first to ask comes first. A shortage falls in the opposite order.
 - A reply about more copies than its order awaits is refused.
+- A reply is a duplicate if an accepted one had the same reference, compared exactly, and the same order, title and kind. That refusal comes before any other, so it's given whatever the quantity or the day. A refused reply doesn't use up its reference.
 - A title that's reported unavailable stays off that supplier's list until it's offered again. After a report on day d, such offers are skipped while `today` is before d + 7, and with several reports the greatest d counts. Its other copies that are on order stay there.
 - A skipped offer is forgotten, and the rest of its batch is taken. A malformed one still refuses its batch. Withdrawing a title starts no wait, and nor does a report that an older save didn't record.
 - A waiting copy that nobody carries any more is closed as unobtainable, and doesn't reopen if the title comes back.

@@ -72,7 +72,7 @@ func check(err error) {
 - Any call that can move a copy returns notices for its customers. The pool doesn't keep them, so store them with the save, or a crash will lose them.
 - Store what `Save` returns after each change, and before you send an order. After a crash, `Load` it, and `OrdersAfter` the last number that you sent gives the orders still to go.
 - Once you've dispatched for the day, or while the shop is shut, pass the next dispatch day as `today`. Otherwise a call may give a basket a last day that comes before your next dispatch.
-- Pass each reply once. A repeat is taken as news of more copies, if the order still awaits them.
+- Give each reply a `Reference`, such as its delivery note's number. If an accepted reply had the same reference, order, title and kind (arrived or unavailable), you get `ErrDuplicateReply`, so it's safe to pass replies again after a crash. **A reply with an empty reference isn't protected:** a repeat is taken as news of more copies, if the order still awaits them.
 - For seven days after a supplier reports a title unavailable, its offers of that title are skipped and forgotten, since its price list may be stale. A title that really comes back sooner has to wait too, and be offered again afterward.
 - Suppliers round discounts differently, so a copy *counts* toward the minimum at its price rounded down, and is *charged* rounded up. Five books at $9.99 less 40% have a `Subtotal` of $30, and a `Shortfall` of 5 cents from a $30 minimum. An older save's prices count in full until they're offered again, so pass your price lists again after you upgrade.
 
@@ -86,7 +86,8 @@ These hold for every call into the library that returns. The caller's `today` is
 - **An order that's said to ship free does.** Each offer's price is kept rounded both down and up, and a "minimum met" or "topped up" order reaches the minimum at the lower ones.
 - **Top-ups never cost more than the stock budget,** adding up all the orders' stock, less what was reported unavailable. An order's lines are at its supplier's prices, after the discount and rounded up, and its total is their cost. The budget is charged for all of the total that isn't for customers, and only `ReportUnavailable` gives money back.
 - **A top-up has only wanted stock,** which comes off the wishes copy for copy, and goes back if it's unavailable. It's only added to a short basket, and makes it ship free.
-- **A reply answers for exactly the copies that it names,** of that title and on that order. It's accepted if the order awaits that many. A customer who still wants a copy gets a notice when it arrives.
+- **A reply answers for exactly the copies that it names,** of that title and on that order. It's accepted if it isn't a duplicate, and the order awaits that many. A customer who still wants a copy gets a notice when it arrives.
+- **A reply with a reference is taken at most once.** Each accepted reply is recorded, and no call removes one. That the record survives `Save` and `Load` is only tested.
 - **An unavailable book goes to another supplier's basket,** with a notice, and is only closed if it was canceled or nobody else carries it.
 - **No price list undoes a report for seven days,** counted from the greatest day on which that supplier reported that title. Every other offer is taken, and no other call starts or ends a wait. That a wait survives `Save` and `Load` is only tested.
 - **A waiting copy is only closed if its own request is canceled, or if nobody carries it,** and in that case there's a notice. A change to suppliers or offers changes only the terms and prices that it names.

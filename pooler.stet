@@ -15,7 +15,7 @@ import ./core/items {
 }
 import ./core/orders { Order, StockLine, exact_stock_spent, stock_spent }
 import ./core/refusal { Refusal }
-import ./core/replies { Awaited, copies_awaited, queue_for }
+import ./core/replies { Answer, Awaited, Kind, copies_awaited, queue_for }
 import ./core/saves
 import ./core/top_up { cheapest_top_up, wanted_lines }
 import ./core/units { Cents, Day, Discount, LeadDays, Price, Quantity, is_day }
@@ -39,12 +39,14 @@ pub data Dispatch { orders: List<Order>, notices: List<Notice> }
 pub data StockBudget { limit: Cents, spent: Cents }
 
 // `wishes` has the copies of each title that the shop wants for its shelves and hasn't yet ordered.
+// `answers` has every reply that was accepted.
 pub type Pool {
   catalog: Catalog,
   items: List<Item>,
   orders: List<Order>,
   wishes: Map<Text, Size>,
   budget: Cents,
+  answers: List<Answer> = [],
 }
   // Top-ups never cost more than the stock budget, leaving out copies that were unavailable.
   claim exact_stock_spent(@orders) <= @budget, "has spent more than its stock budget"
@@ -132,6 +134,9 @@ pub type Pool {
   claim every pub method except [want_stock, dispatch, report_unavailable] {
     identical(@wishes, old @wishes)
   }
+  // No reply is forgotten, and no other call uses up a reference.
+  claim every method { (old @answers).is_prefix_of(@answers) }
+  claim every pub method except [receive, report_unavailable] { @answers == old @answers }
   // A refused call changes nothing.
   claim every pub method {
     if fails { identical(self, old self) }
@@ -681,6 +686,25 @@ spec fn Reply.covers_changes(self, before: [Order], after: [Order]) -> Bool {
 
 spec fn Reply.is_about(self, item: Item) -> Bool { item.isbn == @isbn and item.is_on_order(@order) }
 
+// Says whether an answer has this reply's order, title and reference, and is of that kind.
+spec fn Reply.matches(self, answer: Answer, kind: Kind) -> Bool {
+  answer.order == @order
+    and answer.isbn == @isbn
+    and answer.kind == kind
+    and answer.reference == @reference
+}
+
+spec fn Reply.repeats(self, answers: [Answer], kind: Kind) -> Bool {
+  @reference != "" and any answer in answers { @matches(answer, kind) }
+}
+
+// Says whether these are the answers from `before`, and then this reply's.
+spec fn Reply.is_added(self, before: [Answer], after: [Answer], kind: Kind) -> Bool {
+  after.size == before.size + 1
+    and @matches(after[before.size], kind)
+    and after[before.size].quantity == @quantity
+}
+
 // Records that copies have arrived. Returns a notice for each one that a customer is waiting for.
 export fn Pool.receive(edit self, reply: Reply) -> List<Notice> fails Refusal {
   // A delivery only closes ordered copies, so it can't cause one to be ordered again.
@@ -689,13 +713,18 @@ export fn Pool.receive(edit self, reply: Reply) -> List<Notice> fails Refusal {
   }
 
   // It answers for just as many copies as it names, of that title and on that order.
-  claim succeeds == (1 <= reply.quantity <= (old self).awaited(reply))
+  claim succeeds
+    == (not reply.repeats(old @answers, :arrived)
+      and 1 <= reply.quantity <= (old self).awaited(reply))
   claim if succeeds {
     @awaited(reply) == (old self).awaited(reply) - reply.quantity
   }
 
   claim reply.covers_changes(old @orders, @orders)
   claim every at, was in old @items { @items[at] == was or reply.is_about(was) }
+
+  // If it has a reference, it can't be taken again.
+  claim if succeeds { reply.is_added(old @answers, @answers, :arrived) }
 
   // It changes no date, and refunds nothing.
   claim every at, was in old @items { @items[at].promised == was.promised }
@@ -711,8 +740,10 @@ export fn Pool.receive(edit self, reply: Reply) -> List<Notice> fails Refusal {
     }
   }
 
+  @check_is_new(reply, :arrived)
   queue = @checked_queue(reply)
 
+  @answers.push(reply.answer(:arrived))
   edit order = @orders[reply.order - 1]
   var notices = List<Notice>()
   for done, awaited in queue.first_items(reply.quantity) {
@@ -735,7 +766,10 @@ export fn Pool.report_unavailable(edit self, reply: Reply, today: Int) -> List<N
   claim if succeeds { is_true_news(result, old @items, @items) }
 
   // It answers for just as many copies as it names, of that title and on that order.
-  claim succeeds == (is_day(today) and 1 <= reply.quantity <= (old self).awaited(reply))
+  claim succeeds
+    == (not reply.repeats(old @answers, :unavailable)
+      and is_day(today)
+      and 1 <= reply.quantity <= (old self).awaited(reply))
   claim if succeeds {
     @awaited(reply) == (old self).awaited(reply) - reply.quantity
   }
@@ -744,6 +778,9 @@ export fn Pool.report_unavailable(edit self, reply: Reply, today: Int) -> List<N
   claim every at, was in old @items {
     @items[at] == was or reply.is_about(was) or was.place is :in_basket(_)
   }
+
+  // If it has a reference, it can't be taken again.
+  claim if succeeds { reply.is_added(old @answers, @answers, :unavailable) }
 
   // Shelf stock that it marks unavailable is wanted again, copy for copy.
   claim every at, was in old @orders { @orders[at].stock_received() == was.stock_received() }
@@ -792,9 +829,11 @@ export fn Pool.report_unavailable(edit self, reply: Reply, today: Int) -> List<N
     }
   }
 
+  @check_is_new(reply, :unavailable)
   day = checked_day(today)
   queue = @checked_queue(reply)
 
+  @answers.push(reply.answer(:unavailable))
   edit order = @orders[reply.order - 1]
   @catalog.report_unavailable(order.supplier, reply.isbn, day)
   var notices = reroute(edit @items, @catalog, day)
@@ -832,6 +871,22 @@ export fn Pool.report_unavailable(edit self, reply: Reply, today: Int) -> List<N
   }
 
   notices
+}
+
+fn Pool.check_is_new(self, reply: Reply, kind: Kind) fails Refusal {
+  if reply.reference.is_empty() { return }
+  for answer in @answers {
+    if answer.order == reply.order
+        and answer.kind == kind
+        and answer.isbn == reply.isbn
+        and answer.reference == reply.reference {
+      fail :duplicate_reply(reply.reference)
+    }
+  }
+}
+
+fn Reply.answer(self, kind: Kind) -> Answer {
+  Answer { order: @order, isbn: @isbn, kind, reference: @reference, quantity: @quantity }
 }
 
 fn Pool.checked_queue(self, reply: Reply) -> List<Awaited> fails Refusal {

@@ -1,7 +1,13 @@
-// Decides whose copies a supplier's reply is about, since it only gives a title and a number.
+// What's kept of a supplier's reply, and whose copies it's about, since it only gives a title and a
+// number.
 
 import ./items { Item }
 import ./orders { Order }
+
+pub type Kind = arrived | unavailable
+
+// A reply that was accepted.
+pub data Answer { order: Size, isbn: Text, kind: Kind, reference: Text, quantity: Size }
 
 // A copy that's still to come, by its position among the items or in its order's stock.
 pub type Awaited = item(Size) | stock(Size)

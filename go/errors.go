@@ -16,6 +16,7 @@ var (
 	ErrAlreadySpent     = errors.New("more than that is already spent")
 	ErrUnknownOrder     = errors.New("unknown order")
 	ErrNotAwaited       = errors.New("the order isn't waiting for those copies")
+	ErrDuplicateReply   = errors.New("duplicate reply")
 	ErrBadSave          = errors.New("the saved pool can't be read")
 )
 
@@ -37,6 +38,7 @@ var reasons = map[C.uint8_t]error{
 	C.pooler_Refusal_already_spent:     ErrAlreadySpent,
 	C.pooler_Refusal_unknown_order:     ErrUnknownOrder,
 	C.pooler_Refusal_not_awaited:       ErrNotAwaited,
+	C.pooler_Refusal_duplicate_reply:   ErrDuplicateReply,
 	C.pooler_Refusal_bad_save:          ErrBadSave,
 }
 

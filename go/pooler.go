@@ -229,8 +229,9 @@ func (p *Pool) ReportUnavailable(reply Reply, today Day) (notices []Notice, err 
 
 func (c *call) reply(reply Reply) *C.pooler_Reply {
 	return &C.pooler_Reply{
-		order:    C.int64_t(reply.Order),
-		isbn:     c.text(reply.ISBN),
-		quantity: C.int64_t(reply.Quantity),
+		order:     C.int64_t(reply.Order),
+		isbn:      c.text(reply.ISBN),
+		quantity:  C.int64_t(reply.Quantity),
+		reference: c.text(reply.Reference),
 	}
 }

@@ -146,16 +146,16 @@ func TestAnOrderFromBasketToShelf(t *testing.T) {
 
 	pool = must(Load(must(pool.Save())))
 	defer pool.Close()
-	must(pool.ReportUnavailable(Reply{1, "emma", 1}, 8))
-	must(pool.Receive(Reply{1, "emma", 3}))
+	must(pool.ReportUnavailable(Reply{1, "emma", 1, ""}, 8))
+	must(pool.Receive(Reply{1, "emma", 3, ""}))
 	equal(t, must(pool.OrdersAfter(0))[0].Stock, []StockLine{{emma, 3, 1}})
 	equal(t, must(pool.StockBudget()), Budget{2500, 1800})
 	equal(t, must(pool.WantedStock("emma")), 2)
 
 	book.State, book.Supplier, book.Order = Received, "", 0
-	equal(t, must(pool.Receive(Reply{1, "dune", 1})), []Notice{{book, 13}})
-	refused(t, errorOf(pool.Receive(Reply{1, "dune", 1})), ErrNotAwaited)
-	refused(t, errorOf(pool.Receive(Reply{2, "dune", 1})), ErrUnknownOrder)
+	equal(t, must(pool.Receive(Reply{1, "dune", 1, ""})), []Notice{{book, 13}})
+	refused(t, errorOf(pool.Receive(Reply{1, "dune", 1, ""})), ErrNotAwaited)
+	refused(t, errorOf(pool.Receive(Reply{2, "dune", 1, ""})), ErrUnknownOrder)
 	refused(t, pool.SetStockBudget(1799), ErrAlreadySpent)
 }
 
@@ -167,7 +167,7 @@ func TestCancelingAnOrderedCopy(t *testing.T) {
 	equal(t, orders[0].Reason, PromiseDue)
 	ok(pool.Cancel("a"))
 	equal(t, must(pool.Copies("a")), []Copy{{"a", "Ann", "dune", 7, OnOrder, "Slow", 1, true}})
-	equal(t, must(pool.Receive(Reply{1, "dune", 1})), nil)
+	equal(t, must(pool.Receive(Reply{1, "dune", 1, ""})), nil)
 	equal(t, must(pool.Copies("a"))[0].State, Canceled)
 }
 
@@ -190,4 +190,32 @@ func TestTillsShareAPool(t *testing.T) {
 	}
 	tills.Wait()
 	equal(t, ordered.Load(), 8*100*5)
+}
+
+func TestTillsThatPassOneReplyTakeItOnce(t *testing.T) {
+	pool := shop(t)
+	ok(pool.Request(Request{"a", "Ann", "emma", 10, 30}, 0))
+	_, _, err := pool.Dispatch(0, 1)
+	ok(err)
+
+	reply := Reply{1, "emma", 1, "N7"}
+	var tills sync.WaitGroup
+	var taken atomic.Int64
+	for range 8 {
+		tills.Go(func() {
+			if notices, err := pool.ReportUnavailable(reply, 1); err == nil {
+				taken.Add(int64(len(notices)))
+			} else {
+				refused(t, err, ErrDuplicateReply)
+			}
+		})
+	}
+	tills.Wait()
+	equal(t, taken.Load(), 1)
+
+	loaded := must(Load(must(pool.Save())))
+	defer loaded.Close()
+	refused(t, errorOf(loaded.ReportUnavailable(reply, 1)), ErrDuplicateReply)
+	equal(t, len(must(loaded.Receive(reply))), 1)
+	equal(t, errorOf(loaded.Receive(reply)).Error(), "reply N7 has already been taken")
 }

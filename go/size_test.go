@@ -21,7 +21,7 @@ func TestTheLargestNumbers(t *testing.T) {
 	orders, _, err := pool.Dispatch(lastDay-1, lastDay)
 	ok(err)
 	equal(t, orders[0].Total, price*copies)
-	notices := must(pool.ReportUnavailable(Reply{1, "folio", copies}, lastDay-1))
+	notices := must(pool.ReportUnavailable(Reply{1, "folio", copies, ""}, lastDay-1))
 	equal(t, notices[copies-1].Promised, lastDay-1+math.MaxUint16)
 	orders, _, err = pool.Dispatch(lastDay-1, lastDay)
 	ok(err)
@@ -29,7 +29,7 @@ func TestTheLargestNumbers(t *testing.T) {
 
 	loaded := must(Load(must(pool.Save())))
 	defer loaded.Close()
-	equal(t, len(must(loaded.Receive(Reply{2, "folio", 2 * copies}))), copies)
+	equal(t, len(must(loaded.Receive(Reply{2, "folio", 2 * copies, ""}))), copies)
 }
 
 // Ten suppliers with 10,000 titles each, 1,000 wishes, and 20 requests a day for 1,000 days.
@@ -63,7 +63,7 @@ func TestYearsOfTrade(t *testing.T) {
 		equal(t, notices, nil)
 		for _, order := range orders {
 			for _, line := range order.Requested {
-				for _, notice := range must(pool.Receive(Reply{order.Number, line.ISBN, line.Quantity})) {
+				for _, notice := range must(pool.Receive(Reply{order.Number, line.ISBN, line.Quantity, "note"})) {
 					equal(t, order.Expected <= notice.Promised, true)
 					received++
 				}

@@ -135,6 +135,9 @@ type Reply struct {
 	Order    int
 	ISBN     string
 	Quantity int
+	// Reference tells a repeat from a new reply, and may be a delivery note's number. A reply without
+	// one isn't protected from being taken twice.
+	Reference string
 }
 
 // A Budget is the most that top-ups may cost in all, and what they have cost.

@@ -12,6 +12,7 @@ test "a save from the first version loads as it was" {
     .replace(`{"minimum"`, `{"stet_version":2,"minimum"`)
     .replace(`"dune":900}`, `"dune":[900,900]},"reported":{}`)
     .replace(`"emma":800}`, `"emma":[800,800]},"reported":{}`)
+    .replace(`"budget":2500`, `"budget":2500,"answers":[]`)
   expect Pool.load(first_layout).save() == upgraded
 }
 

@@ -42,15 +42,15 @@ func main() {
 		case 3:
 			s.request("slip-4", "the book club", stoner, 4, 4)
 		case 5:
-			s.tell(must(s.pool.Receive(pooler.Reply{Order: 1, ISBN: stoner, Quantity: 4})))
+			s.tell(must(s.pool.Receive(pooler.Reply{Order: 1, ISBN: stoner, Quantity: 4, Reference: "S-81"})))
 		case 10:
-			s.tell(must(s.pool.Receive(pooler.Reply{Order: 2, ISBN: middlemarch, Quantity: 1})))
-			s.tell(must(s.pool.Receive(pooler.Reply{Order: 2, ISBN: emma, Quantity: 3})))
+			s.tell(must(s.pool.Receive(pooler.Reply{Order: 2, ISBN: middlemarch, Quantity: 1, Reference: "H-17"})))
+			s.tell(must(s.pool.Receive(pooler.Reply{Order: 2, ISBN: emma, Quantity: 3, Reference: "H-17"})))
 			s.say("Harbor has run out of %s", piranesi)
-			shortage := pooler.Reply{Order: 2, ISBN: piranesi, Quantity: 1}
+			shortage := pooler.Reply{Order: 2, ISBN: piranesi, Quantity: 1, Reference: "H-17"}
 			s.tell(must(s.pool.ReportUnavailable(shortage, s.today)))
 		case 12:
-			s.tell(must(s.pool.Receive(pooler.Reply{Order: 3, ISBN: piranesi, Quantity: 1})))
+			s.tell(must(s.pool.Receive(pooler.Reply{Order: 3, ISBN: piranesi, Quantity: 1, Reference: "S-94"})))
 		}
 		s.closeForTheDay()
 	}

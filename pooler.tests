@@ -585,6 +585,26 @@ test "a save is refused if its copies, names or stock couldn't have come from an
   expect complaint(was, now).contains(why)
 }
 
+// Returns the text of the copies in a save.
+fn copies_in(saved: Str) -> Text {
+  after = saved.cut_text(`"items":`).1 else panic("a save has copies")
+  after.cut_text(`,"orders":`).0
+}
+
+test "a save is refused if an ordered copy was put back in its basket" {
+  var pool = Pool.new()
+  _ = pool.put_supplier(Supplier { name: "A", minimum: 0, lead_days: 2 }, 0)
+  _ = pool.put_offers([offer("A", "x", 1000)], 0)
+  pool.ask("a", "x", 9)
+  first = pool.save()
+  _ = pool.dispatch(0, 1)
+  if each(false, true) { _ = pool.receive(one_x) }
+  second = pool.save()
+
+  expect Pool.load(second.replace(copies_in(second), copies_in(first))) fails :bad_save(_)
+  expect Pool.load(first).save() == first and Pool.load(second).save() == second
+}
+
 test "a wish that unavailable stock has taken past the largest quantity can be saved" {
   var pool = Pool.new()
   pool.set_stock_budget(1_000_000)

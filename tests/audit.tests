@@ -1,8 +1,10 @@
 // Runs a shop on generated events, and audits the pool against the shop's own paperwork, which has
 // only what was passed to the exports and what they returned.
 
+import json { Json }
 import /core/baskets { Line }
-import /core/items { Item, Notice }
+import /core/catalog { Quote }
+import /core/items { Item, Notice, Outcome, Place }
 import /core/orders { Order }
 import /pooler { Offer, Pool, Reply, Request, Supplier }
 
@@ -335,6 +337,43 @@ fn Shop.audit(self) {
   }
 }
 
+// Gives each copy that has been ordered another place in the save, and claims that each waiting one
+// has arrived. The orders and replies then say otherwise, so none of those saves may load.
+fn Shop.forge_saves(self) {
+  saved = @pool.save()
+  for item in @copies() {
+    was = saved_copy(item, item.place)
+    expect saved.contains(was)
+    for place in @false_places(item) {
+      expect Pool.load(saved.replace(was, saved_copy(item, place))) fails :bad_save(_)
+    }
+  }
+}
+
+fn Shop.false_places(self, item: Item) -> List<Place> {
+  if item.place is :in_basket(_) { return [:closed(:received)] }
+  if item.place is :closed(:canceled) | :closed(:unobtainable) { return [] }
+
+  var places = Outcome.all.map(outcome => Place.closed(outcome))
+  for name, supplier in @suppliers {
+    if @prices.has((name, item.isbn)) {
+      places.push(:in_basket(Quote {
+        supplier: name,
+        price: @charged(name, item.isbn),
+        lead_days: supplier.lead_days,
+      }))
+    }
+  }
+
+  places.filter(place => place != item.place)
+}
+
+data SavedCopy is Json { item: Item }
+
+fn saved_copy(item: Item, place: Place) -> Text {
+  json.encode(SavedCopy { item: Item { ..item, place } }).trim_prefix(`{"item":`).trim_suffix("}")
+}
+
 fn open_shop() -> Shop {
   var shop = Shop { pool: Pool.new() }
   shop.act(:budget(12))
@@ -378,4 +417,6 @@ test "the rules hold through any run of events" (rounds: List<Round>, events: Li
     shop.audit()
     shop.restart()
   }
+
+  shop.forge_saves()
 }

@@ -18,7 +18,7 @@
 6. A book that's reported unavailable moves to another basket if anyone carries it, and a customer's date never changes without a notice. A notice shows its copy as the call left it.
 7. A reply answers for just the copies that it names, and only a reply gives money back to the stock budget.
 8. A waiting copy is only closed if its request is canceled, or, with a notice, if nobody carries it.
-9. Whatever the pool saves can be loaded, and a save whose parts contradict each other in a way that README.md lists is refused.
+9. Whatever the pool saves can be loaded, and a save whose parts contradict each other is refused. Each customer's copy that an order lists is either still on it or answered for by a reply. Older saves load, and what they didn't record isn't checked.
 10. An order that's said to ship free meets the minimum even at rounded-down prices, and top-ups stay within the budget at rounded-up ones.
 11. For seven days, no price list puts a title back with the supplier that reported it unavailable, even across a save and load.
 12. A reply with a reference takes effect at most once, even across a save and load.

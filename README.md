@@ -112,8 +112,11 @@ Indexes and sums are checked on every call, and so is that a reply doesn't answe
 `Load` refuses a save that's malformed, or that breaks one of these rules:
 - It's within its budget, each order has a known supplier and adds up to its total, each ordered copy is on an order of its supplier's, and each waiting copy has its supplier's current terms. Every pool is proved to keep these.
 - Each order lists the copies that are on it, and no more of a title than were requested. Each request has one customer and one title, no id, supplier's name or ISBN is blank, and the shelf quantities are ones that wishes could reach. That every pool keeps these is only tested.
+- Each copy that an order lists is either still on it or answered for by a reply, so an ordered copy can't be put back in a basket. The replies agree with the received and canceled copies, with the orders' shelf stock, and with the titles reported unavailable, and none is a duplicate. That every pool keeps these is only tested too.
 
-A save has no checksum, so a change that breaks none of them still loads. That may be another date, an order's price changed along with its total, or an ordered copy put back in a basket, which would then be ordered twice.
+A save has no checksum, so a change that contradicts nothing else in it still loads. That may be another date or reference, or an order's price changed along with its total.
+
+An older save has no record of replies, so `Load` takes any copy that had left its order as answered for, without knowing whether it arrived. From then on, that order's other copies are checked like any others, but for that title, the count of received copies only has to be one that those replies could explain. An older version can't load a newer save.
 
 ## Size
 A pool keeps its whole history. With 100,000 offers, a run of 20,000 requests over 1,000 days takes about 12 seconds, most of it in 600 top-ups from 1,000 wanted titles, and its save is 7 MB. The search for a top-up takes time in proportion to the gap in cents times the wanted titles, and keeps a choice for each cent of the gap. A gap of $500 with 2,000 titles takes up to a second. At worst, $2,500 with 5,000 titles takes about ten, and $30,000 takes minutes, while other calls on the pool wait.

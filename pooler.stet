@@ -39,7 +39,8 @@ pub data Dispatch { orders: List<Order>, notices: List<Notice> }
 pub data StockBudget { limit: Cents, spent: Cents }
 
 // `wishes` has the copies of each title that the shop wants for its shelves and hasn't yet ordered.
-// `answers` has every reply that was accepted.
+// `answers` has every reply that was accepted. `has_answers` is only false in an older save, until
+// `load` has filled them in.
 pub type Pool {
   catalog: Catalog,
   items: List<Item>,
@@ -47,6 +48,7 @@ pub type Pool {
   wishes: Map<Text, Size>,
   budget: Cents,
   answers: List<Answer> = [],
+  has_answers: Bool = false,
 }
   // Top-ups never cost more than the stock budget, leaving out copies that were unavailable.
   claim exact_stock_spent(@orders) <= @budget, "has spent more than its stock budget"
@@ -148,7 +150,7 @@ export fn Pool.new() -> Pool {
   // Nothing can be bought for the shelves until the shop has asked for it, and set a budget.
   claim result.budget == 0 and result.wishes.is_empty()
 
-  Pool { catalog: Catalog {}, items: [], orders: [], wishes: Map(), budget: 0 }
+  Pool { catalog: Catalog {}, items: [], orders: [], wishes: Map(), budget: 0, has_answers: true }
 }
 
 // Returns the whole pool as JSON, for the caller to keep.
@@ -156,11 +158,19 @@ export fn Pool.save(self) -> Text { json.encode(self) }
 
 // Reads what `save` returned. The reader tests it against the claims on a Pool's fields.
 export fn Pool.load(saved: [u8]) -> Pool fails Refusal {
-  pool = json.decode_strict<Pool>(saved) catch e { fail Refusal.bad_save("{e}") }
+  var pool = json.decode_strict<Pool>(saved) catch e { fail Refusal.bad_save("{e}") }
   saves.check_names(pool.catalog, pool.wishes)
   saves.check_requests(pool.items)
   saves.check_ordered_copies(pool.items, pool.orders)
   saves.check_stock(pool.orders, pool.wishes)
+  if not pool.has_answers {
+    pool.answers += saves.unrecorded_answers(pool.items, pool.orders)
+    pool.has_answers = true
+  }
+
+  saves.check_answers(pool.answers, pool.items, pool.orders)
+  saves.check_outcomes(pool.answers, pool.items, pool.orders)
+  saves.check_reports(pool.answers, pool.orders, pool.catalog)
   pool
 }
 
@@ -743,10 +753,11 @@ export fn Pool.receive(edit self, reply: Reply) -> List<Notice> fails Refusal {
   @check_is_new(reply, :arrived)
   queue = @checked_queue(reply)
 
-  @answers.push(reply.answer(:arrived))
+  arrived = queue.first_items(reply.quantity)
+  @answers.push(reply.answer(:arrived, arrived, @items))
   edit order = @orders[reply.order - 1]
   var notices = List<Notice>()
-  for done, awaited in queue.first_items(reply.quantity) {
+  for done, awaited in arrived {
     invariant copies_awaited(@items, order, reply.isbn) == queue.size - done
 
     match awaited {
@@ -833,12 +844,13 @@ export fn Pool.report_unavailable(edit self, reply: Reply, today: Int) -> List<N
   day = checked_day(today)
   queue = @checked_queue(reply)
 
-  @answers.push(reply.answer(:unavailable))
+  missing = queue.last_items(reply.quantity)
+  @answers.push(reply.answer(:unavailable, missing, @items))
   edit order = @orders[reply.order - 1]
   @catalog.report_unavailable(order.supplier, reply.isbn, day)
   var notices = reroute(edit @items, @catalog, day)
   spec rerouted = @items
-  for done, awaited in queue.last_items(reply.quantity) {
+  for done, awaited in missing {
     invariant order.number == reply.order
     invariant copies_awaited(@items, order, reply.isbn) == queue.size - done
     invariant every i, was in old @items {
@@ -885,8 +897,16 @@ fn Pool.check_is_new(self, reply: Reply, kind: Kind) fails Refusal {
   }
 }
 
-fn Reply.answer(self, kind: Kind) -> Answer {
-  Answer { order: @order, isbn: @isbn, kind, reference: @reference, quantity: @quantity }
+fn Reply.answer(self, kind: Kind, copies: [Awaited], items: [Item]) -> Answer {
+  canceled = copies.count(awaited => awaited is :item(at) and items[at].is_canceled_on_order())
+  Answer {
+    order: @order,
+    isbn: @isbn,
+    kind,
+    reference: @reference,
+    quantity: copies.size,
+    canceled,
+  }
 }
 
 fn Pool.checked_queue(self, reply: Reply) -> List<Awaited> fails Refusal {

@@ -605,6 +605,34 @@ test "a save is refused if an ordered copy was put back in its basket" {
   expect Pool.load(first).save() == first and Pool.load(second).save() == second
 }
 
+test "a save is refused if its replies don't agree with its orders, copies or waits" {
+  var pool = awaiting_emma()
+  pool.cancel("fickle")
+  _ = pool.receive(Reply { ..emma(1), reference: "N1" })
+  _ = pool.receive(Reply { ..emma(2), reference: "N2" })
+  _ = pool.report_unavailable(Reply { ..emma(2), reference: "N3" }, 3)
+  saved = pool.save()
+  expect Pool.load(saved) == pool
+
+  first = `{"order":1,"isbn":"emma","kind":"arrived","reference":"N1","quantity":1,"canceled":0},`
+  (was, now, why) = each(
+    (first, "", "neither on it nor answered for"),
+    (first, first + first.replace("N1", ""), "didn't await"),
+    (`{"order":1,"isbn":"emma"`, `{"order":2,"isbn":"emma"`, "didn't await"),
+    (`"has_answers":true`, `"has_answers":false`, "didn't await"),
+    (`"N2"`, `"N1"`, "taken twice"),
+    (`"arrived","reference":"N1"`, `"unavailable","reference":"N1"`, "as their replies left"),
+    (`"received":1,"unavailable":1`, `"received":2,"unavailable":0`, "as their replies left"),
+    (`"received":1,"unavailable":1`, `"received":0,"unavailable":1`, "didn't await"),
+    (`"unavailable","reference":"N3"`, `"arrived","reference":"N3"`, "stock of emma"),
+    (`{"closed":"canceled"}`, `{"closed":"unobtainable"}`, "as their replies left"),
+    (`"reported":{"emma":3}`, `"reported":{}`, "reported unavailable"),
+    (`"reported":{}`, `"reported":{"emma":3}`, "reported unavailable"),
+  )
+  expect saved.contains(was)
+  expect Pool.load(saved.replace(was, now)) fails :bad_save(message) and message.contains(why)
+}
+
 test "a wish that unavailable stock has taken past the largest quantity can be saved" {
   var pool = Pool.new()
   pool.set_stock_budget(1_000_000)

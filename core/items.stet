@@ -156,7 +156,7 @@ pub fn Item.is_in_basket(self, supplier: Str) -> Bool {
   @place is :in_basket(quote) and quote.supplier == supplier
 }
 
-fn Item.is_canceled_on_order(self) -> Bool {
+pub fn Item.is_canceled_on_order(self) -> Bool {
   @place is :on_order(placement) and placement.is_canceled
 }
 

@@ -4,10 +4,18 @@
 import ./items { Item }
 import ./orders { Order }
 
-pub type Kind = arrived | unavailable
+// An `unrecorded` answer stands for the replies that came before a save had any record of them.
+pub type Kind = arrived | unavailable | unrecorded
 
-// A reply that was accepted.
-pub data Answer { order: Size, isbn: Text, kind: Kind, reference: Text, quantity: Size }
+// A reply that was accepted. `canceled` is how many of its copies their customers had canceled.
+pub data Answer {
+  order: Size,
+  isbn: Text,
+  kind: Kind,
+  reference: Text,
+  quantity: Size,
+  canceled: Size,
+} where quantity > 0 and canceled <= quantity
 
 // A copy that's still to come, by its position among the items or in its order's stock.
 pub type Awaited = item(Size) | stock(Size)

@@ -7,6 +7,7 @@ import ./catalog { Catalog }
 import ./items { Item }
 import ./orders { Order }
 import ./refusal { Refusal }
+import ./replies { Answer, Kind }
 import ./units { Quantity, max_quantity }
 
 pub fn check_names(catalog: Catalog, wishes: Map<Text, Size>) fails Refusal {
@@ -96,5 +97,120 @@ pub fn check_stock(orders: [Order], wishes: Map<Text, Size>) fails Refusal {
     if quantity > max_quantity * (orders.size + 1) {
       fail :bad_save("too many copies of {isbn} are wanted")
     }
+  }
+}
+
+// Counts the copies that each order lists and no longer awaits, by its number and their title.
+fn copies_gone(items: [Item], orders: [Order]) -> Map<(Size, Text), Int> {
+  var gone = Map<(Size, Text), Int>()
+  for order in orders {
+    for line in order.requested {
+      gone.get_or_insert((order.number, line.isbn), 0) += line.quantity
+    }
+
+    for stock in order.stock {
+      gone.get_or_insert((order.number, stock.line.isbn), 0) += stock.received + stock.unavailable
+    }
+  }
+
+  for item in items {
+    if item.place is :on_order(placement) { gone[(placement.order, item.isbn)] -= 1 }
+  }
+
+  gone
+}
+
+// An older save has no answers, so whatever has left its orders is taken to have been answered for.
+// Call this after `check_ordered_copies`.
+pub fn unrecorded_answers(items: [Item], orders: [Order]) -> List<Answer> {
+  copies_gone(items, orders).filter_map((key, quantity) => {
+    if quantity == 0 { return none }
+    Answer { order: key.0, isbn: key.1, kind: :unrecorded, reference: "", quantity, canceled: 0 }
+  })
+}
+
+// Each copy that an order lists is either still on it or answered for, by one reply. The checks
+// after this one rely on it for the answers' orders and quantities.
+pub fn check_answers(answers: [Answer], items: [Item], orders: [Order]) fails Refusal {
+  var unanswered = copies_gone(items, orders), references = Set<(Size, Text, Kind, Text)>()
+  for answer in answers {
+    edit left = unanswered.get_or_insert((answer.order, answer.isbn), 0)
+    if answer.quantity > left {
+      fail :bad_save("order {answer.order} has a reply about {answer.isbn} that it didn't await")
+    }
+
+    left -= answer.quantity
+    if answer.reference.is_empty() { continue }
+    if not references.add((answer.order, answer.isbn, answer.kind, answer.reference)) {
+      fail :bad_save("reply {answer.reference} was taken twice")
+    }
+  }
+
+  for (order, isbn), left in unanswered {
+    if left > 0 {
+      fail :bad_save("order {order} lists a copy of {isbn} that's neither on it nor answered for")
+    }
+  }
+}
+
+// What the copies of a title say has become of them, less what the answers say.
+type Balance { received: Int = 0, canceled: Int = 0, unrecorded: Int = 0 }
+
+// A copy has been received just if it arrived and was wanted, and a canceled one that was answered
+// for is closed. A closed copy doesn't name its order, so those are compared title by title.
+pub fn check_outcomes(answers: [Answer], items: [Item], orders: [Order]) fails Refusal {
+  var balances = Map<Text, Balance>(), answered = Map<(Size, Text, Kind), Int>()
+  for answer in answers {
+    answered.get_or_insert((answer.order, answer.isbn, answer.kind), 0) += answer.quantity
+    edit balance = balances.get_or_insert(answer.isbn, Balance {})
+    balance.canceled -= answer.canceled
+    match answer.kind {
+      :arrived => balance.received -= answer.quantity - answer.canceled
+      :unavailable => {}
+      :unrecorded => balance.unrecorded += answer.quantity
+    }
+  }
+
+  for item in items {
+    edit balance = balances.get_or_insert(item.isbn, Balance {})
+    if item.place is :closed(:received) { balance.received += 1 }
+    if item.place is :closed(:canceled) { balance.canceled += 1 }
+  }
+
+  for order in orders {
+    for stock in order.stock {
+      isbn = stock.line.isbn
+      balances.get_or_insert(isbn, Balance {}).received += stock.received
+      unrecorded = answered.get((order.number, isbn, :unrecorded)) else 0
+      if stock.received > unrecorded + (answered.get((order.number, isbn, :arrived)) else 0)
+          or stock.unavailable
+            > unrecorded + (answered.get((order.number, isbn, :unavailable)) else 0) {
+        fail :bad_save("order {order.number}'s stock of {isbn} isn't as its replies left it")
+      }
+    }
+  }
+
+  for isbn, balance in balances {
+    if balance.canceled < 0 or not 0 <= balance.received <= balance.unrecorded {
+      fail :bad_save("the copies of {isbn} aren't as their replies left them")
+    }
+  }
+}
+
+// A supplier has the day of a report for just the titles that it has reported unavailable.
+pub fn check_reports(answers: [Answer], orders: [Order], catalog: Catalog) fails Refusal {
+  var reports = Set<(Text, Text)>(), dated = Set<(Text, Text)>()
+  for answer in answers {
+    if answer.kind is :unavailable {
+      reports.add((orders[answer.order - 1].supplier, answer.isbn))
+    }
+  }
+
+  for supplier, terms in catalog.suppliers {
+    for isbn, _ in terms.reported { dated.add((supplier, isbn)) }
+  }
+
+  if reports != dated {
+    fail :bad_save("the titles reported unavailable aren't those of the replies")
   }
 }

@@ -115,6 +115,7 @@ func TestAChangedSaveIsRefused(t *testing.T) {
 		`"total":900`:                   `"total":901`,
 		`"quantity":1`:                  `"quantity":2`,
 		`"request":"b"`:                 `"request":"a"`,
+		`{"on_order":{"order":1,"supplier":"Slow","is_canceled":false}}`: `{"in_basket":{"supplier":"Slow","price":900,"lead_days":7}}`,
 	} {
 		refused(t, errorOf(Load([]byte(strings.Replace(saved, was, now, 1)))), ErrBadSave)
 	}

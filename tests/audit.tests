@@ -265,6 +265,22 @@ fn Shop.restart(edit self) {
   expect @pool.save() == saved
 }
 
+// Loads the pool as if an older version had saved it, with no record of replies or waits.
+fn Shop.forget_replies(edit self) {
+  var older = "\{"
+  for part in @pool.save()[1..].cut_text(`,"answers":`).0.split_text(`,"reported":`) {
+    older += if part.starts_with("\{") {
+      part.cut('}').1 else panic("the reports end")
+    } else {
+      part
+    }
+  }
+
+  @pool = Pool.load(older + "}")
+  @referenced.clear()
+  @reports.clear()
+}
+
 // Ranks what an order awaits of a title: customers' copies by date, the shelf's, and canceled ones.
 fn Shop.needs(self, like: Ordered) -> List<(Int, Int)> {
   var needs = List<(Int, Int)>()
@@ -401,8 +417,9 @@ data Round {
   other: Event,
 }
 
-test "the rules hold through any run of events" (rounds: List<Round>, events: List<Event>) {
-  set_time_limit(120s)
+type FewRounds = List<Round> where it.size <= 12
+
+fn Shop.play(edit self, rounds: [Round], events: [Event] = []) {
   var run = List<Event>()
   for round in rounds {
     run.push(:request(round.title, round.quantity, round.slack))
@@ -411,12 +428,28 @@ test "the rules hold through any run of events" (rounds: List<Round>, events: Li
     run.push(:reply(round.pick, round.share, round.has_arrived, round.note))
   }
 
-  var shop = open_shop()
   for event in run + events {
-    shop.act(event)
-    shop.audit()
-    shop.restart()
+    @act(event)
+    @audit()
+    @restart()
   }
+}
 
+test "the rules hold through any run of events" (rounds: List<Round>, events: List<Event>) {
+  set_time_limit(120s)
+  var shop = open_shop()
+  shop.play(rounds, events)
+}
+
+test "no save loads with a copy out of its place" (rounds: FewRounds) {
+  var shop = open_shop()
+  shop.play(rounds)
   shop.forge_saves()
+}
+
+test "a shop can go on from a save that has no replies" (before: FewRounds, after: FewRounds) {
+  var shop = open_shop()
+  shop.play(before)
+  shop.forget_replies()
+  shop.play(after)
 }

@@ -1,6 +1,6 @@
 // Loads saves that the pool didn't just write.
 
-import /pooler { Pool, Reply }
+import /pooler { Offer, Pool, Reply }
 
 // This was written before `load` tested orders and waiting copies. It has a copy in each place.
 const first_layout: [u8] = embed "first_layout.json"
@@ -8,12 +8,38 @@ const first_layout: [u8] = embed "first_layout.json"
 fn first_save() -> Text { first_layout.trim().utf8() else panic("a save is text") }
 
 test "a save from the first version loads as it was" {
+  answer = `{"order":1,"isbn":"emma","kind":"unrecorded","reference":"","quantity":4,"canceled":0}`
   upgraded = first_save()
     .replace(`{"minimum"`, `{"stet_version":2,"minimum"`)
     .replace(`"dune":900}`, `"dune":[900,900]},"reported":{}`)
     .replace(`"emma":800}`, `"emma":[800,800]},"reported":{}`)
-    .replace(`"budget":2500`, `"budget":2500,"answers":[]`)
+    .replace(`"budget":2500`, `"budget":2500,"answers":[` + answer + `],"has_answers":true`)
   expect Pool.load(first_layout).save() == upgraded
+}
+
+test "an older save's open orders are checked from then on" {
+  on_order = `{"on_order":{"order":1,"supplier":"Slow","is_canceled":true}}`
+  waiting = `{"in_basket":{"supplier":"Slow","price":900,"lead_days":7}}`
+  saved = Pool.load(first_layout).save()
+  expect Pool.load(saved.replace(on_order, waiting)) fails :bad_save(why)
+    and why.contains("neither on it nor answered for")
+}
+
+// Goes on from the first save to one that has a rounded price, and an answer of each kind.
+fn later_save() -> Text {
+  var pool = Pool.load(first_layout)
+  _ = pool.put_offers(
+    [Offer { supplier: "Quick", isbn: "emma", list_price: 1299, discount: 4000 }],
+    0,
+  )
+  _ = pool.dispatch(5, 6)
+  _ = pool.receive(Reply { order: 1, isbn: "dune", quantity: 1, reference: "a" })
+  _ = pool.report_unavailable(Reply { order: 2, isbn: "emma", quantity: 1, reference: "b" }, 6)
+  _ = pool.put_offers(
+    [Offer { supplier: "Slow", isbn: "emma", list_price: 999, discount: 4000 }],
+    6,
+  )
+  pool.save()
 }
 
 const replacements: List<Text> = [
@@ -72,7 +98,7 @@ fn Pool.wind_up(edit self, has_arrived: Bool) {
 
 test "a changed save is either refused, or is a pool that can close every copy" {
   set_time_limit(120s)
-  saved = each(first_save(), Pool.load(first_layout).save())
+  saved = each(first_save(), later_save())
   has_arrived = each(true, false)
   var loaded = 0
   for changed in replacements.flat_map(replacement => with_one_change(saved, replacement)) {

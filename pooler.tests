@@ -605,6 +605,32 @@ test "a save is refused if an ordered copy was put back in its basket" {
   expect Pool.load(first).save() == first and Pool.load(second).save() == second
 }
 
+test "a save is refused if an order is late for its copies, or has stock that doesn't fit it" {
+  (was, now, why) = each(
+    (`"expected":7`, `"expected":8`, "after its date"),
+    (`"promised":7`, `"promised":6`, "after its date"),
+    (`"price":600,"quantity":2`, `"price":400,"quantity":3`, "no top-up"),
+    (
+      `"quantity":2}`,
+      `"quantity":1}},{"line":{"isbn":"emma","price":600,"quantity":1}`,
+      "no top-up",
+    ),
+    (`"emma":0`, `"dune":0`, "no top-up"),
+  )
+  expect complaint(was, now).contains(why)
+}
+
+test "a save is refused if a request is canceled but has a copy that's still wanted" {
+  var pool = awaiting_two_x()
+  _ = pool.report_unavailable(one_x, 1)
+  (was, now) = each(
+    (`"is_canceled":false`, `"is_canceled":true`),
+    (`{"in_basket":{"supplier":"B","price":1200,"lead_days":3}}`, `{"closed":"canceled"}`),
+  )
+  expect Pool.load(pool.save().replace(was, now)) fails :bad_save(why)
+    and why.contains("partly canceled")
+}
+
 test "a save is refused if its replies don't agree with its orders, copies or waits" {
   var pool = awaiting_emma()
   pool.cancel("fickle")

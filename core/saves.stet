@@ -20,6 +20,7 @@ pub fn check_names(catalog: Catalog, wishes: Map<Text, Size>) fails Refusal {
 }
 
 // A request's copies are added together, for one customer and one title, under an id of their own.
+// A cancellation covers all that are open.
 pub fn check_requests(items: [Item]) fails Refusal {
   var ids = Set<Text>()
   for copies in items.chunks_by(item => item.request[..]) {
@@ -30,6 +31,11 @@ pub fn check_requests(items: [Item]) fails Refusal {
         or Quantity.of(copies.size) is none
         or copies.any(item => item.customer != first.customer or item.isbn != first.isbn) {
       fail :bad_save("the copies of request {first.request} aren't one request's")
+    }
+
+    if copies.any(item => item.place is :closed(:canceled) or item.is_canceled_on_order())
+        and copies.any(item => item.place is not :closed(_) and not item.is_canceled_on_order()) {
+      fail :bad_save("request {first.request} is only partly canceled")
     }
 
     ids.add(first.request)
@@ -71,6 +77,15 @@ pub fn check_ordered_copies(items: [Item], orders: [Order]) fails Refusal {
   }
 }
 
+// A copy is only ordered if it would come in time, and its date stays while it's on order.
+pub fn check_dates(items: [Item], orders: [Order]) fails Refusal {
+  for item in items {
+    if item.place is :on_order(placement) and orders[placement.order - 1].expected > item.promised {
+      fail :bad_save("request {item.request} has a copy that's expected after its date")
+    }
+  }
+}
+
 // Takes one from a key's count, or returns false if it has none left.
 fn use_one<K: Key>(edit counts: Map<K, Int>, key: K) -> Bool {
   edit count = counts.get(key) else return false
@@ -79,13 +94,19 @@ fn use_one<K: Key>(edit counts: Map<K, Int>, key: K) -> Bool {
   true
 }
 
+// A top-up has one line for a title that was wished for, at the price of any customer's copy.
+//
 // Unavailable stock is added to its wish, so a wish can be above a Quantity. But the shop's wishes
 // only add one Quantity between an order and the next.
 pub fn check_stock(orders: [Order], wishes: Map<Text, Size>) fails Refusal {
   for order in orders {
+    prices = Map.of(order.requested, line => (line.isbn, line.price))
+    var titles = Set<Text>()
     for stock in order.stock {
       line = stock.line
-      if line.isbn.is_blank()
+      if not wishes.has(line.isbn)
+          or not titles.add(line.isbn)
+          or (prices.get(line.isbn) is some(price) and price != line.price)
           or line.price == 0
           or not 1 <= line.quantity <= max_quantity * order.number {
         fail :bad_save("order {order.number} has stock that no top-up would buy")

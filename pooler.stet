@@ -639,6 +639,12 @@ fn Pool.order_if_due(edit self, supplier: Str, today: Day, next_day: Day) {
     @wishes[line.isbn] -= line.quantity
   }
 
+  stock = top_up.map(line => StockLine { line })
+
+  // The order's stock counts for just what the top-up does.
+  prove stock.sum(each => terms.counted(each.line.isbn) * each.line.quantity)
+    == counted_lines(top_up, terms)
+
   number = @orders.size + 1
   @orders.push(Order {
     number,
@@ -653,7 +659,7 @@ fn Pool.order_if_due(edit self, supplier: Str, today: Day, next_day: Day) {
       :topped_up
     },
     requested: basket.lines,
-    stock: top_up.map(line => StockLine { line }),
+    stock,
     total: basket.subtotal + cost(top_up),
   })
 

@@ -251,8 +251,8 @@ fn add_steps(edit steps: List<Step>, edit choices: [Choice], candidate: Size) {
 }
 
 // What the candidates from some point on have to offer: the value of the copies whose prices
-// weren't rounded, and the most that any other copy counts for.
-type Outlook { unrounded: i128 = 0, dearest: Price = 0 }
+// weren't rounded, what the others count for, and the most that one of those does.
+type Outlook { unrounded: i128 = 0, rounded: i128 = 0, dearest: Price = 0 }
 
 fn outlooks_for(candidates: [Line], terms: Terms) -> List<Outlook> {
   var outlooks = List<Outlook>(), outlook = Outlook {}
@@ -261,6 +261,7 @@ fn outlooks_for(candidates: [Line], terms: Terms) -> List<Outlook> {
     if counted == line.price {
       outlook.unrounded += i128(counted) * line.quantity
     } else {
+      outlook.rounded += i128(counted) * line.quantity
       outlook.dearest = max(outlook.dearest, counted)
     }
 
@@ -273,7 +274,7 @@ fn outlooks_for(candidates: [Line], terms: Terms) -> List<Outlook> {
 // Returns false if there can't be copies that count for `gap` and are charged at most `allowance`.
 // Each rounded copy is charged a cent more than it counts, which limits how many there can be.
 fn Outlook.may_close(self, gap: Int, allowance: Int) -> Bool {
-  allowance >= max(gap, 0) and gap <= @unrounded + i128(allowance - gap) * @dearest
+  allowance >= max(gap, 0) and gap <= @unrounded + min(@rounded, i128(allowance - gap) * @dearest)
 }
 
 // Follows the steps from number `last` back to the first.

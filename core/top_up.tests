@@ -37,6 +37,13 @@ test "nothing is bought if the gap can't be closed" {
   expect top_up([line("a", 400)], Int.max_value(), Int.max_value()).is_empty()
 }
 
+test "a gap that all the stock together can't close is given up at once" {
+  // No two choices of these have the same total, so there are too many to try.
+  candidates =
+    List.filled_by(4, at => Line { isbn: "{at}", price: 2 + 1000.pow(at), quantity: 300 })
+  expect top_up(candidates, 400_000_000_000, Int.max_value(), ["0", "1", "2", "3"]).is_empty()
+}
+
 test "a later choice can close a gap for less than an earlier one that counts the same" {
   candidates = [line("a", 501, 2), line("b", 1001), line("c", 1000)]
   expect top_up(candidates[..2], 1000, 5000, ["a", "b"]) == [line("b", 1001)]

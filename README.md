@@ -103,7 +103,7 @@ These hold for every call into the library that returns. The caller's `today` is
 - How a tie is broken, between suppliers or between top-ups, and which of a batch's offers stands if it repeats a title.
 - How many notices a reply gives, and how many of a call's notices go to each request, since the proofs don't tell its identical copies apart.
 - Which error a refusal gives, and what `Copies` returns.
-- That what `Save` returns loads as it was.
+- That what `Save` returns loads as it was, and that older saves load.
 - All of the Go package, including `ErrStopped` and its use from several goroutines.
 
 ## What's checked at run time
@@ -119,4 +119,4 @@ A save has no checksum, so a change that contradicts nothing else in it still lo
 An older save has no record of replies, so `Load` takes any copy that had left its order as answered for, without knowing whether it arrived. From then on, that order's other copies are checked like any others, but for that title, the count of received copies only has to be one that those replies could explain. An older version can't load a newer save.
 
 ## Size
-A pool keeps its whole history. With 100,000 offers, a run of 20,000 requests over 1,000 days takes about 12 seconds, most of it in 600 top-ups from 1,000 wanted titles, and its save is 7 MB. The search for a top-up takes time in proportion to the gap in cents times the wanted titles, and keeps a choice for each cent of the gap. A gap of $500 with 2,000 titles takes up to a second. At worst, $2,500 with 5,000 titles takes about ten, and $30,000 takes minutes, while other calls on the pool wait.
+A pool keeps its whole history. With 100,000 offers, a run of 20,000 requests over 1,000 days takes about 12 seconds, most of it in 600 top-ups from 1,000 wanted titles, and its save is 8 MB. The search for a top-up takes time in proportion to the gap in cents times the wanted titles, and keeps a choice for each cent of the gap. A gap of $500 with 2,000 titles takes up to a second. At worst, $2,500 with 5,000 titles takes 10 to 20, and $30,000 takes minutes, while other calls on the pool wait.

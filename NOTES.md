@@ -24,7 +24,7 @@
 - If a batch has several offers of one title from one supplier, the last stands.
 - Every waiting copy's supplier is chosen afresh at each change to the suppliers or their titles, and at each dispatch.
 - A date is only revised if nobody can keep it, and then to the earliest that anyone can, which makes that basket due at once. A date is never brought forward.
-- The caller's `today` is trusted, and needn't rise from call to call. So one that's too late puts off waiting copies' dates for good, and in a report, makes that title's wait as much longer.
+- The caller's `today` is trusted, and needn't rise from call to call. So one that's too late puts off waiting copies' dates for good, and a report with such a day keeps the title off that supplier's list until a week after it.
 - Lead times are in calendar days, and belong to the supplier. Discounts belong to the offer.
 - A copy *counts* toward the minimum at its discounted price rounded down. It's *charged* rounded up, in lines, subtotals, totals, the budget and the choice of supplier. An older save's prices count in full until they're offered again.
 - Shipping fees aren't counted in an order's total or in the stock budget.

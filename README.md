@@ -76,14 +76,14 @@ func check(err error) {
 - For seven days after a supplier reports a title unavailable, its offers of that title are skipped and forgotten, since its price list may be stale. A title that really comes back sooner has to wait too, and be offered again afterward.
 - Suppliers round discounts differently, so a copy *counts* toward the minimum at its price rounded down, and is *charged* rounded up. Five books at $9.99 less 40% have a `Subtotal` of $30, and a `Shortfall` of 5 cents from a $30 minimum. An older save's prices count in full until they're offered again, so pass your price lists again after you upgrade.
 
-NOTES.md has the finer rules, and the open questions. The library is pooler.stet and core/.
+NOTES.md has the finer rules, and the open question. The library is pooler.stet and core/.
 
 ## What's proved
 These hold for every call into the library that returns. The caller's `today` is trusted, and "ships free" means that an order meets the minimum with each copy's price rounded down.
 - **Each copy is in one basket, on one order or closed.** An accepted request adds exactly its copies, to a basket. Each copy has one place: the basket of a supplier that carries it, an order that exists, or closed. None is ever removed or reopened, and only a supplier's reply takes one off its order. A new order lists for customers exactly the copies that were put on it, and none joins it later. `Baskets` shows every waiting copy, and each basket's minimum, shortfall and last day.
 - **No basket is held too long.** `Dispatch` accepts any two valid days in order. Each copy that it leaves in a basket could be ordered on `nextDay` and still arrive as promised, by its supplier's lead time. It doesn't close or put off a copy that's still in time. Calling it again by `nextDay`, and sending the orders, is up to you.
 - **A basket goes when it ships free or has to, and not before.** `Dispatch` leaves no basket that meets its minimum. Each order takes a whole basket, which either meets the minimum without shelf stock or has a copy that can't wait for `nextDay`. No other call makes an order.
-- **An order that's said to ship free does.** Each offer's price is kept rounded both down and up, and a "minimum met" or "topped up" order reaches the minimum at the lower ones.
+- **An order that's said to ship free meets the minimum at rounded-down prices.** Each offer's price is kept rounded both down and up, and a "minimum met" or "topped up" order gets there at the lower ones. A price from an older save counts in full, so it isn't covered until it's offered again.
 - **Top-ups never cost more than the stock budget,** adding up all the orders' stock, less what was reported unavailable. An order's lines are at its supplier's prices, after the discount and rounded up, and its total is their cost. The budget is charged for all of the total that isn't for customers, and only `ReportUnavailable` gives money back.
 - **A top-up has only wanted stock,** which comes off the wishes copy for copy, and goes back if it's unavailable. It's only added to a short basket, and makes it ship free.
 - **A reply answers for exactly the copies that it names,** of that title and on that order. It's accepted if it isn't a duplicate, and the order awaits that many. A customer who still wants a copy gets a notice when it arrives.
@@ -116,7 +116,7 @@ Indexes and sums are checked on every call, and so is that a reply doesn't answe
 
 A save has no checksum, so a change that contradicts nothing else in it still loads. That may be another date or reference, or an order's price changed along with its total.
 
-An older save has no record of replies, so `Load` takes any copy that had left its order as answered for, without knowing whether it arrived. From then on, that order's other copies are checked like any others, but for that title, the count of received copies only has to be one that those replies could explain. An older version can't load a newer save.
+An older save has no record of replies, so `Load` takes any copy that had left its order as answered for, without knowing whether it arrived. Copies that were still on order are checked from then on. But for a title that had such replies, a later save's count of received copies only has to be one that they could explain. An older version can't load a newer save.
 
 ## Size
 A pool keeps its whole history. With 100,000 offers, a run of 20,000 requests over 1,000 days takes about 12 seconds, most of it in 600 top-ups from 1,000 wanted titles, and its save is 8 MB. The search for a top-up takes time in proportion to the gap in cents times the wanted titles, and keeps a choice for each cent of the gap. A gap of $500 with 2,000 titles takes up to a second. At worst, $2,500 with 5,000 titles takes 10 to 20, and $30,000 takes minutes, while other calls on the pool wait.

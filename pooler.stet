@@ -664,6 +664,12 @@ fn Pool.order_if_due(edit self, supplier: Str, today: Day, next_day: Day) {
   })
 
   put_on_order(edit @items, supplier, number)
+
+  // The new order has just the copies that were in the basket.
+  prove every isbn: Text {
+    @items.count(item => item.isbn == isbn and item.is_on_order(number))
+      == (old @items).count(item => item.isbn == isbn and item.is_in_basket(supplier))
+  }
 }
 
 // Returns the wanted stock that makes a basket ship free, if it's short and the budget allows.

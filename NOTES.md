@@ -1,7 +1,7 @@
 # Notes
 
 ## Open questions
-- **Should shipping fees affect the choice of supplier?** Here they don't. A copy goes to the cheapest supplier that keeps its promise, even if a dearer one's basket is about to ship free.
+- **May a basket with no fee join another?** Here it does if its extra is below 0, which takes a copy that has just been handed over to it. Its other copies go too, perhaps to a dearer supplier, so that join avoids no fee of its own. But it does lower the books' cost.
 
 ## Rules that must always hold
 1. Each requested copy is in exactly one basket, on one order or closed. None is lost or ordered twice.
@@ -16,18 +16,26 @@
 10. An order that's said to ship free meets the minimum even at rounded-down prices, and top-ups stay within the budget at rounded-up ones.
 11. For seven days, no price list puts a title back with the supplier that reported it unavailable, even across a save and load.
 12. A reply with a reference takes effect at most once, even across a save and load.
+13. A dispatch only orders a copy from, or leaves it with, a supplier dearer than its cheapest in time to avoid a fee. Each hand-over or join adds less to the books' cost than the fee of the basket that gives them up.
+14. Pooling never changes a customer's date, makes a copy late, or loses or doubles one.
+15. While every fee is 0, pooling moves nothing.
+16. An order's shipping is that day's fee if it's "promise due", and otherwise 0. It never changes afterward.
 
 ## Other rules
 - A request is refused if its id has been used, if nobody carries its title, or if nobody can keep its promise.
 - Ids, suppliers' names and ISBNs are compared exactly, and can't be blank. An ISBN's form isn't checked.
 - Among equally cheap suppliers, the faster is chosen, and then the one that was added first.
 - If a batch has several offers of one title from one supplier, the last stands.
-- Every waiting copy's supplier is chosen afresh at each change to the suppliers or their titles, and at each dispatch.
+- Every waiting copy's supplier is chosen afresh at each change to the suppliers or their titles, and at each dispatch. That takes no account of fees, or of where pooling last left it.
+- Only a dispatch pools, after that choice and before any top-up. It hands over, and then joins, each in one pass over the suppliers in the order that they were added. Only a short basket gives up copies.
+- A hand-over counts the fee of each alternative whose basket is empty, even if the copies would make it ship free, or only a copy that stays has that alternative.
+- A dispatch gives one notice for each copy whose supplier or date ends up other than it began, however often it moved.
 - A date is only revised if nobody can keep it, and then to the earliest that anyone can, which makes that basket due at once. A date is never brought forward.
 - The caller's `today` is trusted, and needn't rise from call to call. So one that's too late puts off waiting copies' dates for good, and a report with such a day keeps the title off that supplier's list until a week after it.
 - Lead times are in calendar days, and belong to the supplier. Discounts belong to the offer.
 - A copy *counts* toward the minimum at its discounted price rounded down. It's *charged* rounded up, in lines, subtotals, totals, the budget and the choice of supplier. An older save's prices count in full until they're offered again.
-- Shipping fees aren't counted in an order's total or in the stock budget.
+- A supplier's fee is 0 if it isn't given, even if it had one before, and so are an older save's fees and shipping. A basket shows the fee as its shipping if it's short, and otherwise 0.
+- Shipping isn't counted in a subtotal, a total or the stock budget.
 - The stock budget is one running total, which the shop can raise, or lower as far as what's spent. A copy that's canceled after it was ordered still comes, and isn't charged to it.
 - A basket is only topped up when a promise forces it out, and only if that makes it ship free.
 - Shelf stock is never ordered without a customer's copy. A top-up is the cheapest, as charged, that counts for the shortfall. Among equally cheap ones, the one that reaches least far down the wishes is chosen, and then the one with fewer of its last title. A title keeps the place that it got when it was first named in a wish, even one for no copies.
@@ -41,4 +49,4 @@
 - Unavailable shelf stock is refunded to the budget, and is wanted again, even if its wish has since been set to 0.
 - An order that's overdue stays open, with its dates unchanged, until the supplier replies.
 - A save has no checksum and no unsent notices. Both are the caller's job.
-- Days are in the years 0 to 9999. To keep totals and dates from overflowing, a list price is at most 4,294,967,295 cents, and a request's or a wish's quantity and a lead time are at most 65,535.
+- Days are in the years 0 to 9999. To keep totals and dates from overflowing, a list price or a fee is at most 4,294,967,295 cents, and a request's or a wish's quantity and a lead time are at most 65,535.

@@ -18,10 +18,11 @@ import ./core/refusal { Refusal }
 import ./core/replies { Answer, Awaited, Kind, copies_awaited, queue_for }
 import ./core/saves
 import ./core/top_up { cheapest_top_up, wanted_lines }
-import ./core/units { Cents, Day, Discount, LeadDays, Price, Quantity, is_day }
+import ./core/units { Cents, Day, Discount, Fee, LeadDays, Price, Quantity, is_day }
 
-// `minimum` is what an order has to come to, at rounded-down prices, to ship free.
-pub data Supplier { name: Text, minimum: Int, lead_days: Int }
+// `minimum` is what an order has to come to, at rounded-down prices, to ship free. Any other
+// pays the `fee`.
+pub data Supplier { name: Text, minimum: Int, lead_days: Int, fee: Int = 0 }
 
 // A title that a supplier has. `discount` is in hundredths of a percent.
 pub data Offer { supplier: Text, isbn: Text, list_price: Int, discount: Int }
@@ -182,7 +183,8 @@ export fn Pool.put_supplier(edit self, supplier: Supplier, today: Int) -> List<N
     == (is_day(today)
       and not supplier.name.is_blank()
       and supplier.minimum >= 0
-      and 0 <= supplier.lead_days <= 65_535)
+      and 0 <= supplier.lead_days <= 65_535
+      and 0 <= supplier.fee <= 4_294_967_295)
   claim if succeeds { is_rerouted(old @items, @items, @catalog, today) }
   claim if succeeds { announces_moves(result, old @items, @items) }
   claim if succeeds { announces_new_dates(result, old @items, @items) }
@@ -193,6 +195,7 @@ export fn Pool.put_supplier(edit self, supplier: Supplier, today: Int) -> List<N
     @catalog.suppliers.get(supplier.name) is some(terms)
       and terms.minimum == supplier.minimum
       and terms.lead_days == supplier.lead_days
+      and terms.fee == supplier.fee
   }
 
   claim every name: Text {
@@ -206,8 +209,9 @@ export fn Pool.put_supplier(edit self, supplier: Supplier, today: Int) -> List<N
   if supplier.name.is_blank() { fail :blank("supplier's name") }
   minimum = Cents.of(supplier.minimum) else fail :out_of_range("minimum")
   lead_days = LeadDays.of(supplier.lead_days) else fail :out_of_range("lead time")
+  fee = Fee.of(supplier.fee) else fail :out_of_range("shipping fee")
 
-  @catalog.put_supplier(supplier.name, minimum, lead_days)
+  @catalog.put_supplier(supplier.name, minimum, lead_days, fee)
   reroute(edit @items, @catalog, day)
 }
 
@@ -453,6 +457,10 @@ export fn Pool.dispatch(edit self, today: Int, next_day: Int) -> Dispatch fails 
     }
   }
 
+  claim if succeeds {
+    every order in result.orders { records_its_shipping(order, @catalog) }
+  }
+
   // Shelf stock is only bought to make a short basket ship free. It's wanted stock, which comes off
   // the wishes, and the budget is charged for all of it at the supplier's prices.
   claim if succeeds {
@@ -572,6 +580,12 @@ spec fn is_fairly_topped_up(order: Order, catalog: Catalog) -> Bool {
     }
 }
 
+// Says whether a new order has its supplier's fee if it went short, and otherwise no shipping.
+spec fn records_its_shipping(order: Order, catalog: Catalog) -> Bool {
+  catalog.suppliers.get(order.supplier) is some(terms)
+    and order.shipping == (if order.reason is :promise_due { terms.fee } else { 0 })
+}
+
 spec fn lists_its_copies(order: Order, items: [Item]) -> Bool {
   every isbn: Text {
     copies_of(order.requested, isbn)
@@ -618,6 +632,7 @@ fn Pool.order_if_due(edit self, supplier: Str, today: Day, next_day: Day) {
   }
 
   claim every order in @orders[old @orders.size..] { is_fairly_topped_up(order, @catalog) }
+  claim every order in @orders[old @orders.size..] { records_its_shipping(order, @catalog) }
   claim every isbn: Text {
     @orders[old @orders.size..].sum(order => order.stock_of(isbn))
       == (old self).wanted_stock(isbn) - @wanted_stock(isbn)
@@ -661,6 +676,7 @@ fn Pool.order_if_due(edit self, supplier: Str, today: Day, next_day: Day) {
     requested: basket.lines,
     stock,
     total: basket.subtotal + cost(top_up),
+    shipping: if top_up.is_empty() { basket.shipping } else { 0 },
   })
 
   put_on_order(edit @items, supplier, number)
@@ -955,10 +971,11 @@ export fn Pool.baskets(self) -> List<Basket> {
       }
   }
 
-  // It says how far it is from shipping free.
+  // It says how far it is from shipping free, and what it would pay as it is.
   claim every basket in result {
     @catalog.suppliers.get(basket.supplier) is some(terms)
       and basket.shortfall == max(terms.minimum - counted_lines(basket.lines, terms), 0)
+      and basket.shipping == (if basket.shortfall > 0 { terms.fee } else { 0 })
   }
 
   @catalog.suppliers.filter_map((supplier, terms) => basket_for(@items, supplier, terms))

@@ -124,6 +124,7 @@ test "a basket adds up its copies, and goes by its tightest promise" {
       minimum: 3000,
       shortfall: 900,
       send_by: 5,
+      shipping: 0,
     },
   ]
 }
@@ -212,6 +213,47 @@ test "the budget can't be lowered past what's spent" {
   _ = pool.dispatch(5, 6)
   expect pool.set_stock_budget(1199) fails :already_spent(1200)
   pool.set_stock_budget(1200)
+}
+
+fn Pool.set_slow_fee(edit self, fee: Int) {
+  _ = @put_supplier(Supplier { name: "Slow", minimum: 3000, lead_days: 7, fee }, 0)
+}
+
+test "a fee that's out of range is refused, and one that isn't given is 0" {
+  var pool = short_basket(0)
+  pool.set_slow_fee(4_294_967_295)
+  expect pool.set_slow_fee(each(-1, 4_294_967_296)) fails :out_of_range("shipping fee")
+  expect pool.baskets() is [Basket { shipping: 4_294_967_295, .. }]
+  _ = pool.put_supplier(Supplier { name: "Slow", minimum: 3000, lead_days: 7 }, 0)
+  expect pool.baskets() is [Basket { shipping: 0, .. }]
+}
+
+test "a basket shows shipping while it's short, outside its subtotal" {
+  var pool = short_basket(0)
+  pool.set_slow_fee(1400)
+  expect pool.baskets() is [Basket { subtotal: 1800, shortfall: 1200, shipping: 1400, .. }]
+  pool.ask("b", "emma", 30, quantity: 2)
+  expect pool.baskets() is [Basket { subtotal: 3000, shortfall: 0, shipping: 0, .. }]
+  expect pool.dispatch(0, 1).orders is [Order { reason: :minimum_met, shipping: 0, .. }]
+}
+
+test "an order that goes short keeps that day's fee, outside its total and the budget" {
+  var pool = short_basket(1199)
+  pool.set_slow_fee(1400)
+  orders = pool.dispatch(5, 6).orders
+  expect orders is [Order { reason: :promise_due, total: 1800, shipping: 1400, .. }]
+  expect pool.stock_budget().spent == 0
+
+  pool.set_slow_fee(1500)
+  expect Pool.load(pool.save()) == pool and pool.orders_after(0) == orders
+}
+
+test "an order that's topped up has no shipping, and a save that gives it some is refused" {
+  var pool = short_basket(1200)
+  pool.set_slow_fee(1400)
+  expect pool.dispatch(5, 6).orders is [Order { reason: :topped_up, shipping: 0, .. }]
+  (was, now) = each((`"shipping":0`, `"shipping":1400`), (`"fee":1400`, `"fee":-1`))
+  expect Pool.load(pool.save().replace(was, now)) fails :bad_save(_)
 }
 
 // A copy of x is 599.4 cents, so it's charged at 600, and counts 599 toward A's minimum of 3000.

@@ -2,7 +2,7 @@
 
 import ./catalog { Terms }
 import ./items { Item }
-import ./units { Cents, Day, Price }
+import ./units { Cents, Day, Fee, Price }
 
 pub data Line { isbn: Text, price: Price, quantity: Size }
 
@@ -34,7 +34,8 @@ pub spec fn counted_copies(items: [Item], supplier: Str, terms: Terms) -> Int {
 }
 
 // `subtotal` is what's charged, and `shortfall` is how much more has to count for it to ship free.
-// `send_by` is the last day that keeps every promise in the basket.
+// `send_by` is the last day that keeps every promise in the basket. `shipping` is the supplier's
+// fee while the basket is short.
 pub data Basket {
   supplier: Text,
   lines: List<Line>,
@@ -42,6 +43,7 @@ pub data Basket {
   minimum: Cents,
   shortfall: Cents,
   send_by: Int,
+  shipping: Fee,
 }
 
 // Returns a supplier's basket, or none if it's empty.
@@ -50,6 +52,7 @@ pub fn basket_for(items: [Item], supplier: Str, terms: Terms) -> Basket? {
     basket.supplier == supplier
       and basket.minimum == terms.minimum
       and basket.shortfall == max(terms.minimum - counted_copies(items, supplier, terms), 0)
+      and basket.shipping == (if basket.shortfall > 0 { terms.fee } else { 0 })
       and counted_lines(basket.lines, terms) == counted_copies(items, supplier, terms)
   }
 
@@ -104,8 +107,9 @@ pub fn basket_for(items: [Item], supplier: Str, terms: Terms) -> Basket? {
   }
 
   if lines.is_empty() { return none }
-  minimum = terms.minimum
-  Basket { supplier, lines, subtotal, minimum, shortfall: max(minimum - counted, 0), send_by }
+  shortfall = max(terms.minimum - counted, 0)
+  shipping = if shortfall > 0 { terms.fee } else { 0 }
+  Basket { supplier, lines, subtotal, minimum: terms.minimum, shortfall, send_by, shipping }
 }
 
 fn add_copy(edit lines: List<Line>, isbn: Str, price: Price) {

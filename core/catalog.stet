@@ -1,7 +1,7 @@
 // Which suppliers carry which titles, and which of them a copy should come from.
 
 import json { Json }
-import ./units { Cents, Day, Discount, LeadDays, Price, PromisedDay }
+import ./units { Cents, Day, Discount, Fee, LeadDays, Price, PromisedDay }
 
 // One copy's price after its discount. Suppliers round differently, so it's rounded down where it
 // counts toward a minimum, and up where it's charged.
@@ -27,6 +27,7 @@ pub data Quote { supplier: Text, price: Price, lead_days: LeadDays }
 pub data Terms {
   minimum: Cents,
   lead_days: LeadDays,
+  fee: Fee = 0,
   prices: Map<Text, NetPrice> = Map(),
   reported: Map<Text, Day> = Map(),
 }
@@ -50,10 +51,11 @@ pub spec fn Terms.counted(self, isbn: Str) -> Int { @prices.get(isbn)?.counted e
 pub data Catalog { suppliers: Map<Text, Terms> = Map() }
 
 // Adds a supplier, or changes its terms and keeps its prices.
-pub fn Catalog.put_supplier(edit self, name: Str, minimum: Cents, lead_days: LeadDays) {
+pub fn Catalog.put_supplier(edit self, name: Str, minimum: Cents, lead_days: LeadDays, fee: Fee) {
   edit terms = @suppliers.get_or_insert(name, Terms { minimum, lead_days })
   terms.minimum = minimum
   terms.lead_days = lead_days
+  terms.fee = fee
 }
 
 // For this many days after a report, a price list that still has the title is taken to be stale.
@@ -88,11 +90,12 @@ pub spec fn Catalog.price(self, supplier: Str, isbn: Str) -> NetPrice? {
   if @suppliers.get(supplier) is some(terms) { terms.prices.get(isbn) } else { none }
 }
 
-// Says whether the suppliers are those of `was`, with the same minimums and lead times.
+// Says whether the suppliers are those of `was`, with the same minimums, lead times and fees.
 pub spec fn Catalog.has_terms_of(self, was: Catalog) -> Bool {
   every name: Text {
     @suppliers.get(name)?.minimum == was.suppliers.get(name)?.minimum
       and @suppliers.get(name)?.lead_days == was.suppliers.get(name)?.lead_days
+      and @suppliers.get(name)?.fee == was.suppliers.get(name)?.fee
   }
 }
 

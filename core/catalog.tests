@@ -24,9 +24,9 @@ test "a tie goes to the faster supplier, and then to the first" {
 
 test "new terms keep a supplier's prices" {
   var catalog = Catalog {}
-  catalog.put_supplier("Slow", 5000, 3)
+  catalog.put_supplier("Slow", 5000, 3, 0)
   catalog.suppliers["Slow"].prices["emma"] = net_price(600, 0)
-  catalog.put_supplier("Slow", 5000, 7)
+  catalog.put_supplier("Slow", 5000, 7, 0)
   expect catalog.quotes("emma") == [slow]
   expect catalog.quotes("dune").is_empty()
 }

@@ -1,7 +1,7 @@
 // What has been ordered from suppliers.
 
 import ./baskets { Line, exact_cost }
-import ./units { Cents, Day, PromisedDay }
+import ./units { Cents, Day, Fee, PromisedDay }
 
 // Why an order went. Only a `promise_due` order pays for shipping.
 pub type Reason = minimum_met | topped_up | promise_due
@@ -13,7 +13,7 @@ pub data StockLine { line: Line, received: Size = 0, unavailable: Size = 0 }
 pub fn StockLine.awaited(self) -> Size { @line.quantity - @received - @unavailable }
 
 // Orders are numbered from 1. `requested` is for customers, and `stock` is the top-up, so a title
-// can be in both. `total` is the price of the books, without shipping.
+// can be in both. `total` is the price of the books, without `shipping`.
 pub data Order {
   number: Size,
   supplier: Text,
@@ -23,6 +23,7 @@ pub data Order {
   requested: List<Line>,
   stock: List<StockLine>,
   total: Cents,
+  shipping: Fee = 0,
 }
 
 // What an order's top-up cost when it was placed.
@@ -36,11 +37,13 @@ pub spec fn Order.stock_of(self, isbn: Text) -> Int {
 
 pub spec fn Order.adds_up(self) -> Bool { @total == exact_cost(@requested) + @top_up_cost() }
 
-// Every order has a customer's copy, and only one that was topped up has shelf stock.
+// Every order has a customer's copy. Only one that was topped up has shelf stock, and only one that
+// went short has shipping.
 pub spec fn Order.is_well_formed(self) -> Bool {
   @requested.size > 0
     and every line in @requested { line.quantity > 0 }
     and (@reason is :topped_up) == (@stock.size > 0)
+    and (@reason is :promise_due or @shipping == 0)
     and @placed <= @expected <= @placed + 65_535
 }
 

@@ -20,5 +20,8 @@ pub type Price = Int where 0 <= it <= 4_294_967_295
 pub type Quantity = Int where 1 <= it <= max_quantity
 pub const max_quantity = 65_535
 
+// What a supplier charges, in cents, to ship an order that's below its minimum.
+pub type Fee = Int where 0 <= it <= 4_294_967_295
+
 // Hundredths of a percent, so 4250 is 42.5% off.
 pub type Discount = Int where 0 <= it <= 10_000

@@ -67,6 +67,7 @@ func goBasket(basket *C.pooler_Basket) Basket {
 		Minimum:   Cents(basket.minimum),
 		Shortfall: Cents(basket.shortfall),
 		SendBy:    Day(basket.send_by),
+		Shipping:  Cents(basket.shipping),
 	}
 }
 
@@ -86,5 +87,6 @@ func goOrder(order *C.pooler_Order) Order {
 		Requested: goSlice(&order.requested.data, order.requested.size, goLine),
 		Stock:     goSlice(&order.stock.data, order.stock.size, goStockLine),
 		Total:     Cents(order.total),
+		Shipping:  Cents(order.shipping),
 	}
 }

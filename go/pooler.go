@@ -43,6 +43,7 @@ func (p *Pool) PutSupplier(supplier Supplier, today Day) (notices []Notice, err 
 			name:      c.text(supplier.Name),
 			minimum:   C.int64_t(supplier.Minimum),
 			lead_days: C.int64_t(supplier.LeadDays),
+			fee:       C.int64_t(supplier.Fee),
 		}
 		var r C.pooler_NoticeListOrRefusal
 		c.check(C.pooler_try_Pool_put_supplier(c.heap, c.handle, &in, C.int64_t(today), &r))

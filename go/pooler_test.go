@@ -58,8 +58,8 @@ func TestOpenSaveAndClose(t *testing.T) {
 func shop(t *testing.T) *Pool {
 	pool := must(New())
 	t.Cleanup(pool.Close)
-	must(pool.PutSupplier(Supplier{"Slow", 3000, 7}, 0))
-	must(pool.PutSupplier(Supplier{"Quick", 5000, 2}, 0))
+	must(pool.PutSupplier(Supplier{"Slow", 3000, 7, 0}, 0))
+	must(pool.PutSupplier(Supplier{"Quick", 5000, 2, 0}, 0))
 	must(pool.PutOffers([]Offer{
 		{"Slow", "emma", 1000, 4000},
 		{"Quick", "emma", 1000, 2000},
@@ -134,7 +134,7 @@ func TestAnOrderFromBasketToShelf(t *testing.T) {
 	ok(pool.SetStockBudget(2500))
 	ok(pool.Request(Request{"a", "Ann", "dune", 1, 12}, 0))
 	dune := []Line{{"dune", 900, 1}}
-	equal(t, must(pool.Baskets()), []Basket{{"Slow", dune, 900, 3000, 2100, 5}})
+	equal(t, must(pool.Baskets()), []Basket{{"Slow", dune, 900, 3000, 2100, 5, 0}})
 
 	// The shop dispatches a day late.
 	orders, notices, err := pool.Dispatch(6, 7)
@@ -142,7 +142,7 @@ func TestAnOrderFromBasketToShelf(t *testing.T) {
 	book := Copy{Request: "a", Customer: "Ann", ISBN: "dune", Promised: 13, State: OnOrder, Supplier: "Slow", Order: 1}
 	equal(t, notices, []Notice{{book, 12}})
 	emma := Line{"emma", 600, 4}
-	equal(t, orders, []Order{{1, "Slow", 6, 13, ToppedUp, dune, []StockLine{{emma, 0, 0}}, 3300}})
+	equal(t, orders, []Order{{1, "Slow", 6, 13, ToppedUp, dune, []StockLine{{emma, 0, 0}}, 3300, 0}})
 	equal(t, must(pool.Baskets()), nil)
 
 	pool = must(Load(must(pool.Save())))
@@ -158,6 +158,23 @@ func TestAnOrderFromBasketToShelf(t *testing.T) {
 	refused(t, errorOf(pool.Receive(Reply{1, "dune", 1, ""})), ErrNotAwaited)
 	refused(t, errorOf(pool.Receive(Reply{2, "dune", 1, ""})), ErrUnknownOrder)
 	refused(t, pool.SetStockBudget(1799), ErrAlreadySpent)
+}
+
+func TestAShortOrderKeepsItsShipping(t *testing.T) {
+	pool := shop(t)
+	refused(t, errorOf(pool.PutSupplier(Supplier{"Slow", 3000, 7, -1}, 0)), ErrInvalid)
+	must(pool.PutSupplier(Supplier{"Slow", 3000, 7, 1400}, 0))
+	ok(pool.Request(Request{"a", "Ann", "dune", 1, 7}, 0))
+	dune := []Line{{"dune", 900, 1}}
+	equal(t, must(pool.Baskets()), []Basket{{"Slow", dune, 900, 3000, 2100, 0, 1400}})
+	orders, _, err := pool.Dispatch(0, 1)
+	ok(err)
+	equal(t, orders, []Order{{1, "Slow", 0, 7, PromiseDue, dune, nil, 900, 1400}})
+
+	must(pool.PutSupplier(Supplier{"Slow", 3000, 7, 1500}, 0))
+	loaded := must(Load(must(pool.Save())))
+	defer loaded.Close()
+	equal(t, must(loaded.OrdersAfter(0)), orders)
 }
 
 func TestCancelingAnOrderedCopy(t *testing.T) {

@@ -11,8 +11,8 @@ func TestTheLargestNumbers(t *testing.T) {
 	const price, copies, lastDay = math.MaxUint32, math.MaxUint16, 2_932_896
 	pool := must(New())
 	defer pool.Close()
-	must(pool.PutSupplier(Supplier{"Now", math.MaxInt64, 0}, lastDay))
-	must(pool.PutSupplier(Supplier{"Never", 2 * price * copies, math.MaxUint16}, lastDay))
+	must(pool.PutSupplier(Supplier{"Now", math.MaxInt64, 0, 0}, lastDay))
+	must(pool.PutSupplier(Supplier{"Never", 2 * price * copies, math.MaxUint16, 0}, lastDay))
 	must(pool.PutOffers([]Offer{{"Now", "folio", price, 0}, {"Never", "folio", price, 0}}, lastDay))
 	ok(pool.WantStock("folio", copies))
 	ok(pool.SetStockBudget(math.MaxInt64))
@@ -40,7 +40,7 @@ func TestYearsOfTrade(t *testing.T) {
 	defer pool.Close()
 	for n := range 10 {
 		name := fmt.Sprint("supplier ", n)
-		must(pool.PutSupplier(Supplier{name, 25_000, 2 + n}, 0))
+		must(pool.PutSupplier(Supplier{name, 25_000, 2 + n, 0}, 0))
 		var offers []Offer
 		for title := range 10_000 {
 			offers = append(offers, Offer{name, isbn(title), Cents(899 + title%20*100), 3000 + random.Intn(1500)})
@@ -87,7 +87,7 @@ func TestYearsOfTrade(t *testing.T) {
 func TestTheSlowestKindOfTopUp(t *testing.T) {
 	pool := must(New())
 	defer pool.Close()
-	must(pool.PutSupplier(Supplier{"Slow", 50_001, 0}, 0))
+	must(pool.PutSupplier(Supplier{"Slow", 50_001, 0, 0}, 0))
 	for title := range 2000 {
 		must(pool.PutOffers([]Offer{{"Slow", fmt.Sprint(title), Cents(500 + 2*title), 0}}, 0))
 		ok(pool.WantStock(fmt.Sprint(title), 5))
@@ -104,7 +104,7 @@ func TestATopUpOfRoundedPricesNeedsLittleMemory(t *testing.T) {
 	pool := must(New())
 	defer pool.Close()
 	pool.heap.limit = 32 << 20
-	must(pool.PutSupplier(Supplier{"Slow", 50_501, 0}, 0))
+	must(pool.PutSupplier(Supplier{"Slow", 50_501, 0, 0}, 0))
 	for title := range 2000 {
 		must(pool.PutOffers([]Offer{{"Slow", fmt.Sprint(title), Cents(501 + title), 1}}, 0))
 		ok(pool.WantStock(fmt.Sprint(title), 5))

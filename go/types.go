@@ -36,6 +36,7 @@ type Supplier struct {
 	Name     string
 	Minimum  Cents // What an order has to come to, at rounded-down prices, to ship free.
 	LeadDays int   // The calendar days from sending an order to having its books.
+	Fee      Cents // What it charges to ship an order that's below Minimum.
 }
 
 // An Offer is a title that a supplier has.
@@ -100,6 +101,7 @@ type Basket struct {
 	Minimum   Cents
 	Shortfall Cents // How far it is below Minimum at rounded-down prices, or 0 if it ships free.
 	SendBy    Day   // The last day that keeps all its promises.
+	Shipping  Cents // The supplier's Fee if it's short, and otherwise 0.
 }
 
 // A StockLine is shelf stock on an order, and how much of it the supplier has answered for.
@@ -128,6 +130,7 @@ type Order struct {
 	Requested []Line
 	Stock     []StockLine
 	Total     Cents // Without shipping.
+	Shipping  Cents // The supplier's Fee on the day that it was placed if it's PromiseDue, and otherwise 0.
 }
 
 // A Reply is some copies of one title on an order, which have arrived or can't be supplied.

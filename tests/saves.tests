@@ -11,6 +11,8 @@ test "a save from the first version loads as it was" {
   answer = `{"order":1,"isbn":"emma","kind":"unrecorded","reference":"","quantity":4,"canceled":0}`
   upgraded = first_save()
     .replace(`{"minimum"`, `{"stet_version":2,"minimum"`)
+    .replace(`,"prices"`, `,"fee":0,"prices"`)
+    .replace(`"total":3300`, `"total":3300,"shipping":0`)
     .replace(`"dune":900}`, `"dune":[900,900]},"reported":{}`)
     .replace(`"emma":800}`, `"emma":[800,800]},"reported":{}`)
     .replace(`"budget":2500`, `"budget":2500,"answers":[` + answer + `],"has_answers":true`)

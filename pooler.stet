@@ -11,7 +11,7 @@ import ./core/baskets {
 import ./core/catalog { Catalog, NetPrice, Terms, choose, net_price }
 import ./core/items {
   Item, Notice, announces, announces_moves, announces_new_dates, is_rerouted, is_true_news,
-  move_waiting, notices_of, put_on_order, reroute,
+  move_waiting, notices_since, put_on_order, reroute, starts_of,
 }
 import ./core/orders { Order, StockLine, exact_stock_spent, stock_spent }
 import ./core/refusal { Refusal }
@@ -512,8 +512,10 @@ export fn Pool.dispatch(edit self, today: Int, next_day: Int) -> Dispatch fails 
   next = checked_day(next_day)
   if next <= day { fail :out_of_range("next day") }
 
+  starts = starts_of(@items)
+
   // If the shop has missed a day, a faster supplier may still keep the promise.
-  moves = move_waiting(edit @items, @catalog, day)
+  move_waiting(edit @items, @catalog, day)
   spec rerouted = @items
   earlier = @orders.size
   suppliers = @catalog.suppliers.keys()
@@ -539,7 +541,7 @@ export fn Pool.dispatch(edit self, today: Int, next_day: Int) -> Dispatch fails 
     @order_if_due(supplier, day, next)
   }
 
-  Dispatch { orders: @orders[earlier..], notices: notices_of(moves, @items) }
+  Dispatch { orders: @orders[earlier..], notices: notices_since(starts, @items) }
 }
 
 spec fn is_short_or_empty(items: [Item], supplier: Str, terms: Terms) -> Bool {

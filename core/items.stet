@@ -156,6 +156,14 @@ pub fn Item.is_in_basket(self, supplier: Str) -> Bool {
   @place is :in_basket(quote) and quote.supplier == supplier
 }
 
+fn Item.supplier(self) -> Str? {
+  match @place {
+    :in_basket(quote) => quote.supplier
+    :on_order(placement) => placement.supplier
+    :closed(_) => none
+  }
+}
+
 pub fn Item.is_canceled_on_order(self) -> Bool {
   @place is :on_order(placement) and placement.is_canceled
 }
@@ -195,12 +203,28 @@ pub fn Item.cancel(edit self) {
   }
 }
 
-// A waiting copy that has left its basket or got a new date, by its position among the items.
-pub type Move { at: Size, was_promised: PromisedDay }
+// Where a waiting copy was when a call began. `at` is its position among the items.
+pub type Start { at: Size, supplier: Text, promised: PromisedDay }
 
-// A notice gives its copy as it stands, so call this after the last change to the items.
-pub fn notices_of(moves: [Move], items: [Item]) -> List<Notice> {
-  moves.map(move => Notice { item: items[move.at], was_promised: move.was_promised })
+pub fn starts_of(items: [Item]) -> List<Start> {
+  var starts = List<Start>()
+  for at, item in items {
+    if item.place is :in_basket(quote) {
+      starts.push(Start { at, supplier: quote.supplier, promised: item.promised })
+    }
+  }
+
+  starts
+}
+
+// Returns a notice for each copy that has ended up with another supplier or date, however it got
+// there. A notice gives its copy as it stands, so call this after the last change to the items.
+pub fn notices_since(starts: [Start], items: [Item]) -> List<Notice> {
+  starts.filter_map(start => {
+    item = items[start.at]
+    if item.promised == start.promised and item.supplier() == start.supplier { return none }
+    Notice { item, was_promised: start.promised }
+  })
 }
 
 // Routes each item that's in a basket afresh. Returns a notice for each one that moved.
@@ -209,27 +233,14 @@ pub fn reroute(edit items: [Item], catalog: Catalog, today: Day) -> List<Notice>
   claim announces_new_dates(result, old items, items)
   claim is_true_news(result, old items, items)
 
-  moves = move_waiting(edit items, catalog, today)
-  notices_of(moves, items)
+  starts = starts_of(items)
+  move_waiting(edit items, catalog, today)
+  notices_since(starts, items)
 }
 
 // Does the work of `reroute`, for a caller that has more to change before it gives the notices.
-pub fn move_waiting(edit items: [Item], catalog: Catalog, today: Day) -> List<Move> {
+pub fn move_waiting(edit items: [Item], catalog: Catalog, today: Day) {
   claim is_rerouted(old items, items, catalog, today)
-  claim result.size
-    == range_list(0, items.size).count(at => items[at].has_moved_from((old items)[at]))
-  claim every at, was in old items {
-    if items[at].has_moved_from(was) {
-      any move in result { move.at == at }
-    }
-  }
-
-  claim every move in result {
-    (old items).get(move.at) is some(was)
-      and items[move.at].has_moved_from(was)
-      and move.was_promised == was.promised
-  }
-
   claim every at, was in old items {
     items[at].follows(was)
       and if was.place is :in_basket(_) {
@@ -249,18 +260,9 @@ pub fn move_waiting(edit items: [Item], catalog: Catalog, today: Day) -> List<Mo
     }
   }
 
-  var moves = List<Move>()
-  for at, edit item in items {
-    :in_basket(quote) = item.place else continue
-    routed = item.routed(catalog, today)
-    if not routed.is_in_basket(quote.supplier) or routed.promised != item.promised {
-      moves.push(Move { at, was_promised: item.promised })
-    }
-
-    item = routed
+  for edit item in items {
+    if item.place is :in_basket(_) { item = item.routed(catalog, today) }
   }
-
-  moves
 }
 
 // Moves everything in a supplier's basket to an order.

@@ -14,6 +14,7 @@ import ./core/items {
   move_waiting, notices_since, put_on_order, reroute, starts_of,
 }
 import ./core/orders { Order, StockLine, exact_stock_spent, stock_spent }
+import ./core/pooling { pool_baskets }
 import ./core/refusal { Refusal }
 import ./core/replies { Answer, Awaited, Kind, copies_awaited, queue_for }
 import ./core/saves
@@ -34,7 +35,7 @@ pub data Request { id: Text, customer: Text, isbn: Text, quantity: Int, promised
 // a repeat from a new reply, and may be a delivery note's number. An empty one is never a repeat.
 pub data Reply { order: Int, isbn: Text, quantity: Int, reference: Text = "" }
 
-// The orders to send today, and news of any copy whose last day had already gone by.
+// The orders to send today, and news of each copy that ended up with another supplier or date.
 pub data Dispatch { orders: List<Order>, notices: List<Notice> }
 
 pub data StockBudget { limit: Cents, spent: Cents }
@@ -426,8 +427,9 @@ export fn Pool.cancel(edit self, request: Str) fails Refusal {
   }
 }
 
-// Turns each basket that ships free, or that can't wait for `next_day`, into an order to send
-// today. `next_day` is the next day on which the shop will dispatch.
+// Pools short baskets to avoid their fees. Then turns each basket that ships free, or that can't
+// wait for `next_day`, into an order to send today. `next_day` is the next day on which the shop
+// will dispatch.
 export fn Pool.dispatch(edit self, today: Int, next_day: Int) -> Dispatch fails Refusal {
   claim succeeds == (is_day(today) and is_day(next_day) and today < next_day)
   claim if succeeds { announces_moves(result.notices, old @items, @items) }
@@ -479,13 +481,14 @@ export fn Pool.dispatch(edit self, today: Int, next_day: Int) -> Dispatch fails 
       == exact_stock_spent(@orders) - exact_stock_spent(old @orders)
   }
 
-  // Each copy that was waiting is left with, or is ordered from, the cheapest supplier that's in
-  // time.
+  // Each copy that was waiting is left with, or is ordered from, a supplier that's in time. That's
+  // the cheapest, unless there are fees to avoid.
   claim if succeeds {
     every at, was in old @items {
       if was.place is :in_basket(_) {
-        if @items[at].place is :on_order(placement) {
-          @items[at].is_best_from(placement.supplier, was.promised, @catalog, today)
+        if @items[at].supplier() is some(supplier) {
+          @items[at].is_in_time_from(supplier, was.promised, @catalog, today)
+            and (@catalog.has_fees() or @items[at].is_cheapest_from(supplier, @catalog, today))
         } else {
           @items[at].is_well_placed(was.promised, @catalog, today)
         }
@@ -516,7 +519,8 @@ export fn Pool.dispatch(edit self, today: Int, next_day: Int) -> Dispatch fails 
 
   // If the shop has missed a day, a faster supplier may still keep the promise.
   move_waiting(edit @items, @catalog, day)
-  spec rerouted = @items
+  pool_baskets(edit @items, @catalog, next)
+  spec pooled = @items
   earlier = @orders.size
   suppliers = @catalog.suppliers.keys()
   for done, supplier in suppliers {
@@ -529,7 +533,7 @@ export fn Pool.dispatch(edit self, today: Int, next_day: Int) -> Dispatch fails 
       }
     }
 
-    invariant every at, was in rerouted {
+    invariant every at, was in pooled {
       @items[at] == was
         or (was.place is :in_basket(quote)
           and @items[at].promised == was.promised

@@ -116,6 +116,10 @@ pub spec fn Catalog.is_current(self, isbn: Str, quote: Quote) -> Bool {
     and terms.prices.get(isbn)?.charged == quote.price
 }
 
+pub spec fn Catalog.has_fees(self) -> Bool {
+  any _, terms in @suppliers { terms.fee > 0 }
+}
+
 pub spec fn Catalog.carries(self, isbn: Str) -> Bool {
   any _, terms in @suppliers { terms.prices.has(isbn) }
 }

@@ -49,9 +49,9 @@ pub spec fn Item.can_wait_until(self, day: Int, catalog: Catalog) -> Bool {
     and day + quote.lead_days <= @promised
 }
 
-// Says whether a supplier is the cheapest that can deliver a copy in time, if it's ordered today,
-// and whether the copy's date is `asked`, or has been put off only as far as it had to be.
-pub spec fn Item.is_best_from(
+// Says whether a supplier can deliver a copy in time, if it's ordered today, and whether the copy's
+// date is `asked`, or has been put off only as far as it had to be.
+pub spec fn Item.is_in_time_from(
   self,
   supplier: Str,
   asked: Int,
@@ -59,23 +59,31 @@ pub spec fn Item.is_best_from(
   today: Int,
 ) -> Bool {
   catalog.suppliers.get(supplier) is some(chosen)
-    and chosen.prices.get(@isbn) is some(paid)
+    and chosen.prices.has(@isbn)
     and today + chosen.lead_days <= @promised
     and @promised >= asked
     and every _, terms in catalog.suppliers {
-      if terms.prices.get(@isbn) is some(price) {
-        (@promised == asked or @promised <= today + terms.lead_days)
-          and (paid.charged <= price.charged or @promised < today + terms.lead_days)
-      }
+      if terms.prices.has(@isbn) { @promised == asked or @promised <= today + terms.lead_days }
     }
+}
+
+// Says whether nobody who would deliver a copy in time, if it were ordered on `day`, charges less
+// than a supplier does.
+pub spec fn Item.is_cheapest_from(self, supplier: Str, catalog: Catalog, day: Int) -> Bool {
+  catalog.price(supplier, @isbn) is some(paid) and every _, terms in catalog.suppliers {
+    if terms.prices.get(@isbn) is some(price) {
+      paid.charged <= price.charged or @promised < day + terms.lead_days
+    }
+  }
 }
 
 // Says whether a copy that was promised for `asked` is in the best basket for it today, or has been
 // closed because nobody carries its title.
 pub spec fn Item.is_well_placed(self, asked: Int, catalog: Catalog, today: Int) -> Bool {
   match @place {
-    :in_basket(quote) =>
-      catalog.is_current(@isbn, quote) and @is_best_from(quote.supplier, asked, catalog, today)
+    :in_basket(quote) => catalog.is_current(@isbn, quote)
+      and @is_in_time_from(quote.supplier, asked, catalog, today)
+      and @is_cheapest_from(quote.supplier, catalog, today)
     :closed(:unobtainable) => not catalog.carries(@isbn) and @promised == asked
     else => false
   }
@@ -156,7 +164,13 @@ pub fn Item.is_in_basket(self, supplier: Str) -> Bool {
   @place is :in_basket(quote) and quote.supplier == supplier
 }
 
-fn Item.supplier(self) -> Str? {
+// Says whether a copy is in a basket, and would still be in time if that were ordered on
+// `next_day`.
+pub fn Item.can_wait(self, next_day: Day) -> Bool {
+  @place is :in_basket(quote) and next_day + quote.lead_days <= @promised
+}
+
+pub fn Item.supplier(self) -> Str? {
   match @place {
     :in_basket(quote) => quote.supplier
     :on_order(placement) => placement.supplier

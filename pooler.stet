@@ -519,7 +519,7 @@ export fn Pool.dispatch(edit self, today: Int, next_day: Int) -> Dispatch fails 
 
   // If the shop has missed a day, a faster supplier may still keep the promise.
   move_waiting(edit @items, @catalog, day)
-  pool_baskets(edit @items, @catalog, next)
+  pool_baskets(edit @items, @catalog, day, next)
   spec pooled = @items
   earlier = @orders.size
   suppliers = @catalog.suppliers.keys()

@@ -155,3 +155,105 @@ test "another call chooses by price alone, and so undoes a hand-over until the n
   expect pool.put_offers([], 0).map(describe_notice) == ["x in A for 5"]
   expect pool.send(1, 2) == ["x in B for 5"]
 }
+
+// x and y can wait at A, and B's basket has to go.
+fn urgent_w(quantity: Int, fee: Int) -> Pool {
+  var pool = shop([Supplier { ..a, fee }, b])
+  pool.ask("x", 20)
+  pool.ask("y", 20)
+  pool.ask("w", 2, quantity)
+  pool
+}
+
+test "a short basket joins one that's going, whose reason is judged afterward" {
+  (quantity, order) = each((1, "B promise_due 4400 + 600"), (2, "B minimum_met 6400 + 0"))
+  var pool = urgent_w(quantity, 900)
+  expect pool.send() == [order, "x on order 1 for 20", "y on order 1 for 20"]
+}
+
+test "a basket doesn't join if that saves nothing" {
+  var pool = urgent_w(1, 400)
+  expect pool.send() == ["B promise_due 2000 + 600"]
+}
+
+test "a basket doesn't join if one of its copies would be left behind" {
+  var pool = urgent_w(1, 900)
+  pool.ask("z", 20)
+  expect pool.send() == ["B promise_due 2000 + 600"]
+}
+
+test "a top-up is judged on what has joined" {
+  var pool = urgent_w(1, 900)
+  pool.offer("B", "v", 700)
+  pool.want_stock("v", 1)
+  pool.set_stock_budget(1000)
+  expect pool.send() == ["B topped_up 5100 + 0", "x on order 1 for 20", "y on order 1 for 20"]
+  expect pool.stock_budget().spent == 700 and pool.wanted_stock("v") == 0
+}
+
+test "of two baskets that could join each other, the first added gives way" {
+  fast_a = Supplier { ..a, lead_days: 2 }
+  (suppliers, sent) = each(
+    ([fast_a, b], "B promise_due 3200 + 600; x on order 1 for 2"),
+    ([b, fast_a], "A promise_due 3100 + 900; w on order 1 for 2"),
+  )
+  var pool = shop(suppliers)
+  pool.offer("A", "w", 2100)
+  pool.ask("x", 2)
+  pool.ask("w", 2)
+  expect pool.send().join("; ") == sent
+}
+
+test "a copy that's handed over and then joins has one notice" {
+  var pool = shop([a, b, c])
+  pool.offer("C", "x", 1250)
+  pool.offer("C", "w", 2300)
+  pool.offer("C", "u", 500)
+  pool.ask("x", 5)
+  pool.ask("w", 20)
+  pool.ask("u", 1)
+  expect pool.send() == ["C promise_due 4050 + 100", "x on order 1 for 5", "w on order 1 for 20"]
+}
+
+test "a basket can join several, and a tie goes to the faster and then the first added" {
+  (lead_days, sent) = each(
+    (1, "B promise_due 3100 + 600; C promise_due 1700 + 100"),
+    (2, "B promise_due 4300 + 600; C promise_due 500 + 100"),
+  )
+  var pool = urgent_w(1, 900)
+  _ = pool.put_supplier(Supplier { ..c, lead_days }, 0)
+  pool.offer("B", "y", 1100)
+  pool.offer("C", "x", 1200)
+  pool.offer("C", "u", 500)
+  pool.ask("u", lead_days)
+  expect pool.send()[..2].join("; ") == sent
+}
+
+test "a copy doesn't join a basket that would make it late" {
+  var pool = shop()
+  pool.ask("z", 5)
+  pool.ask("x", 4)
+  expect pool.send() == ["A promise_due 1000 + 900"]
+}
+
+test "a copy that's put off and then joins has one notice, with the date that it had" {
+  var pool = shop([Supplier { ..a, lead_days: 2 }, b])
+  pool.ask("x", 2)
+  pool.ask("w", 5)
+  expect pool.send(3, 4) == ["B promise_due 3200 + 600", "x on order 1 for 5, not 2"]
+}
+
+test "a basket with no fee joins only if that lowers the books' cost" {
+  (price, sent) = each(
+    (2149, "C promise_due 3699 + 100; x on order 1 for 5; w on order 1 for 20"),
+    (2150, "C promise_due 500 + 100; x in B for 5"),
+  )
+  var pool = shop([a, Supplier { ..b, fee: 0 }, Supplier { ..c, lead_days: 5 }])
+  pool.offer("C", "x", 1050)
+  pool.offer("C", "w", price)
+  pool.offer("C", "u", 500)
+  pool.ask("x", 5)
+  pool.ask("w", 20)
+  pool.ask("u", 5)
+  expect pool.send().join("; ") == sent
+}

@@ -7,6 +7,7 @@ import /core/catalog { Quote }
 import /core/items { Item, Notice, Outcome, Place }
 import /core/orders { Order }
 import /pooler { Offer, Pool, Reply, Request, Supplier }
+import ./pooling_model { Market, checked_dispatch }
 
 type Title = emma | dune | kim
 type Firm = ash | birch | cedar
@@ -15,7 +16,7 @@ type Some = Int where 0 <= it <= 12
 type Tenths = Int where 0 <= it <= 10
 
 type Event =
-  | terms(Firm, Some, Some)
+  | terms(Firm, Some, Some, Some)
   | offer(Firm, Title, Some, Tenths)
   | price_list(Firm, Some, Tenths)
   | withdraw(Firm, Title)
@@ -80,8 +81,8 @@ fn Shop.tell(edit self, notices: [Notice]) {
 
 fn Shop.act(edit self, event: Event) {
   match event {
-    :terms(firm, size, lead_days) => {
-      supplier = Supplier { name: firm.name, minimum: size * 4, lead_days }
+    :terms(firm, size, lead_days, fee) => {
+      supplier = Supplier { name: firm.name, minimum: size * 4, lead_days, fee }
       @suppliers[firm.name] = supplier
       @tell(@pool.put_supplier(supplier, @today))
     }
@@ -133,7 +134,8 @@ fn Shop.offer(edit self, firm: Firm, titles: [Title], list_price: Int, off: Tent
 }
 
 fn Shop.close_until(edit self, next_day: Int) {
-  dispatch = @pool.dispatch(@today, next_day)
+  market = Market { suppliers: @suppliers.values(), prices: @prices }
+  dispatch = checked_dispatch(edit @pool, @told.keys(), market, @today, next_day).dispatch
   @tell(dispatch.notices)
   for order in dispatch.orders { @send(order, next_day) }
 
@@ -155,6 +157,7 @@ fn Shop.send(edit self, order: Order, next_day: Int) {
   gap = @shortfall(supplier.name, order.requested)
   is_forced = copies.any(item => next_day + supplier.lead_days > item.promised)
   expect order.total == subtotal + top_up
+  expect order.shipping == if order.reason is :promise_due { supplier.fee } else { 0 }
   expect match order.reason {
     :minimum_met => gap == 0 and stock.is_empty()
     :topped_up => is_forced and gap > 0 and @shortfall(supplier.name, order.requested + stock) == 0
@@ -337,6 +340,7 @@ fn Shop.audit(self) {
 
   for basket in baskets {
     expect basket.shortfall == @shortfall(basket.supplier, basket.lines)
+    expect basket.shipping == if basket.shortfall > 0 { @suppliers[basket.supplier].fee } else { 0 }
     for line in basket.lines {
       by_paper.grow_by(line.quantity, "{line.isbn} at {line.price} in {basket.supplier}")
     }
@@ -390,11 +394,11 @@ fn saved_copy(item: Item, place: Place) -> Text {
   json.encode(SavedCopy { item: Item { ..item, place } }).trim_prefix(`{"item":`).trim_suffix("}")
 }
 
-fn open_shop() -> Shop {
+fn open_shop(fee: Some) -> Shop {
   var shop = Shop { pool: Pool.new() }
   shop.act(:budget(12))
   for at, firm in Firm.all {
-    shop.act(:terms(firm, 6, 7 - 3 * at))
+    shop.act(:terms(firm, 6, 7 - 3 * at, fee))
     for title in Title.all {
       shop.act(:offer(firm, title, 4 + at + 2 * Int(title), at))
       shop.act(:want(title, 2))
@@ -435,20 +439,24 @@ fn Shop.play(edit self, rounds: [Round], events: [Event] = []) {
   }
 }
 
-test "the rules hold through any run of events" (rounds: List<Round>, events: List<Event>) {
+test "the rules hold through any run of events" (
+  rounds: List<Round>,
+  events: List<Event>,
+  fee: Some,
+) {
   set_time_limit(120s)
-  var shop = open_shop()
+  var shop = open_shop(fee)
   shop.play(rounds, events)
 }
 
-test "no save loads with a copy out of its place" (rounds: FewRounds) {
-  var shop = open_shop()
+test "no save loads with a copy out of its place" (rounds: FewRounds, fee: Some) {
+  var shop = open_shop(fee)
   shop.play(rounds)
   shop.forge_saves()
 }
 
 test "a shop can go on from a save that has no replies" (before: FewRounds, after: FewRounds) {
-  var shop = open_shop()
+  var shop = open_shop(0)
   shop.play(before)
   shop.forget_replies()
   shop.play(after)

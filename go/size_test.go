@@ -32,15 +32,33 @@ func TestTheLargestNumbers(t *testing.T) {
 	equal(t, len(must(loaded.Receive(Reply{2, "folio", 2 * copies, ""}))), copies)
 }
 
-// Ten suppliers with 10,000 titles each, 1,000 wishes, and 20 requests a day for 1,000 days.
 func TestYearsOfTrade(t *testing.T) {
+	equal(t, tradeForYears(t, 0, 10_000_000).moved, 0)
+}
+
+// There's no stock budget here, since top-ups are what take the time.
+func TestYearsOfTradeWithFees(t *testing.T) {
+	const fee = 1400
+	plain, pooled := tradeForYears(t, 0, 0), tradeForYears(t, fee, 0)
+	t.Logf("without pooling %+v, and with it %+v", plain, pooled)
+	equal(t, pooled.paid < plain.paid+fee*Cents(plain.shortOrders), true)
+}
+
+type trade struct {
+	paid        Cents // For books and shipping.
+	shortOrders int
+	moved       int
+}
+
+// Ten suppliers with 10,000 titles each, 1,000 wishes, and 20 requests a day for 1,000 days.
+func tradeForYears(t *testing.T, fee, budget Cents) (result trade) {
 	random := rand.New(rand.NewSource(1))
 	isbn := func(n int) string { return fmt.Sprintf("978%010d", n) }
 	pool := must(New())
 	defer pool.Close()
 	for n := range 10 {
 		name := fmt.Sprint("supplier ", n)
-		must(pool.PutSupplier(Supplier{name, 25_000, 2 + n, 0}, 0))
+		must(pool.PutSupplier(Supplier{name, 25_000, 2 + n, fee}, 0))
 		var offers []Offer
 		for title := range 10_000 {
 			offers = append(offers, Offer{name, isbn(title), Cents(899 + title%20*100), 3000 + random.Intn(1500)})
@@ -50,7 +68,7 @@ func TestYearsOfTrade(t *testing.T) {
 	for title := range 1000 {
 		ok(pool.WantStock(isbn(title), 20))
 	}
-	ok(pool.SetStockBudget(10_000_000))
+	ok(pool.SetStockBudget(budget))
 
 	received, spent := 0, Cents(0)
 	for today := range Day(1030) {
@@ -60,8 +78,15 @@ func TestYearsOfTrade(t *testing.T) {
 		}
 		orders, notices, err := pool.Dispatch(today, today+1)
 		ok(err)
-		equal(t, notices, nil)
+		for _, notice := range notices {
+			equal(t, notice.Promised, notice.WasPromised)
+			result.moved++
+		}
 		for _, order := range orders {
+			result.paid += order.Total + order.Shipping
+			if order.Reason == PromiseDue {
+				result.shortOrders++
+			}
 			for _, line := range order.Requested {
 				for _, notice := range must(pool.Receive(Reply{order.Number, line.ISBN, line.Quantity, "note"})) {
 					equal(t, order.Expected <= notice.Promised, true)
@@ -74,13 +99,14 @@ func TestYearsOfTrade(t *testing.T) {
 		}
 	}
 	equal(t, received, 20_000)
-	equal(t, spent <= 10_000_000, true)
+	equal(t, spent <= budget, true)
 
 	saved := must(pool.Save())
 	t.Logf("the save is %d bytes", len(saved))
 	loaded := must(Load(saved))
 	defer loaded.Close()
 	equal(t, must(loaded.StockBudget()).Spent, spent)
+	return result
 }
 
 // Even prices never add up to an odd gap, so the search can't stop early.
@@ -117,4 +143,30 @@ func TestATopUpOfRoundedPricesNeedsLittleMemory(t *testing.T) {
 	orders, _, err := pool.Dispatch(0, 1)
 	ok(err)
 	equal(t, orders[0].Total, 501+50_001+21)
+}
+
+// Each basket joins the next, so the first supplier's copies move 99 times.
+func TestTheLongestChainOfJoins(t *testing.T) {
+	const suppliers, copies = 100, 50
+	pool := must(New())
+	defer pool.Close()
+	for n := range suppliers {
+		name := fmt.Sprint(n)
+		must(pool.PutSupplier(Supplier{name, math.MaxInt64, 0, math.MaxUint32}, 0))
+		var offers []Offer
+		for title := range n + 1 {
+			offers = append(offers, Offer{name, fmt.Sprint(title), Cents(1000 + n), 0})
+		}
+		must(pool.PutOffers(offers, 0))
+	}
+	for title := range suppliers {
+		ok(pool.Request(Request{fmt.Sprint(title), "Ann", fmt.Sprint(title), copies, 0}, 0))
+	}
+
+	orders, notices, err := pool.Dispatch(0, 1)
+	ok(err)
+	equal(t, len(orders), 1)
+	equal(t, orders[0].Total, suppliers*copies*(1000+suppliers-1))
+	equal(t, orders[0].Shipping, math.MaxUint32)
+	equal(t, len(notices), (suppliers-1)*copies)
 }

@@ -127,10 +127,17 @@ pub spec fn announces(notices: [Notice], item: Item, was: Item) -> Bool {
   any notice in notices { notice.item == item and notice.was_promised == was.promised }
 }
 
+// Counts the copies that have moved, among the first `count`.
+pub spec fn moves_among(count: Int, before: [Item], after: [Item]) -> Int {
+  range_list(0, count).count(
+    at => after.get(at) is some(item) and before.get(at) is some(was) and item.has_moved_from(was)
+  )
+}
+
 // Says whether each waiting copy that has moved has a notice, and there are no more than that.
 pub spec fn announces_moves(notices: [Notice], before: [Item], after: [Item]) -> Bool {
   before.size == after.size
-    and notices.size == range_list(0, before.size).count(at => after[at].has_moved_from(before[at]))
+    and notices.size == moves_among(before.size, before, after)
     and every at, was in before {
       if after[at].has_moved_from(was) { announces(notices, after[at], was) }
     }
@@ -220,9 +227,34 @@ pub fn Item.cancel(edit self) {
 // Where a waiting copy was when a call began. `at` is its position among the items.
 pub type Start { at: Size, supplier: Text, promised: PromisedDay }
 
+spec fn Start.is_left(self, items: [Item]) -> Bool {
+  items.get(@at) is some(item) and (item.promised != @promised or not item.comes_from(@supplier))
+}
+
 pub fn starts_of(items: [Item]) -> List<Start> {
+  claim every start in result {
+    items.get(start.at) is some(item)
+      and item.waits_for(start.supplier)
+      and item.promised == start.promised
+  }
+
+  claim every at, item in items {
+    if item.place is :in_basket(_) {
+      any start in result { start.at == at }
+    }
+  }
+
+  // No copy is listed twice, so whatever becomes of them, each move is counted once.
+  claim every after: [Item] {
+    result.count(start => start.is_left(after)) == moves_among(items.size, items, after)
+  }
+
   var starts = List<Start>()
   for at, item in items {
+    invariant every after: [Item] {
+      starts.count(start => start.is_left(after)) == moves_among(at, items, after)
+    }
+
     if item.place is :in_basket(quote) {
       starts.push(Start { at, supplier: quote.supplier, promised: item.promised })
     }
@@ -234,11 +266,32 @@ pub fn starts_of(items: [Item]) -> List<Start> {
 // Returns a notice for each copy that has ended up with another supplier or date, however it got
 // there. A notice gives its copy as it stands, so call this after the last change to the items.
 pub fn notices_since(starts: [Start], items: [Item]) -> List<Notice> {
-  starts.filter_map(start => {
+  claim result.size == starts.count(start => start.is_left(items))
+  claim every start in starts {
+    if start.is_left(items) {
+      any notice in result {
+        notice.item == items[start.at] and notice.was_promised == start.promised
+      }
+    }
+  }
+
+  claim every notice in result {
+    any start in starts {
+      start.is_left(items)
+        and notice.item == items[start.at]
+        and notice.was_promised == start.promised
+    }
+  }
+
+  var notices = List<Notice>()
+  for start in starts {
     item = items[start.at]
-    if item.promised == start.promised and item.supplier() == start.supplier { return none }
-    Notice { item, was_promised: start.promised }
-  })
+    if item.promised != start.promised or item.supplier() != start.supplier {
+      notices.push(Notice { item, was_promised: start.promised })
+    }
+  }
+
+  notices
 }
 
 // Routes each item that's in a basket afresh. Returns a notice for each one that moved.

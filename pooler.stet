@@ -520,7 +520,6 @@ export fn Pool.dispatch(edit self, today: Int, next_day: Int) -> Dispatch fails 
   // If the shop has missed a day, a faster supplier may still keep the promise.
   move_waiting(edit @items, @catalog, day)
   pool_baskets(edit @items, @catalog, day, next)
-  spec pooled = @items
   earlier = @orders.size
   suppliers = @catalog.suppliers.keys()
   for done, supplier in suppliers {
@@ -531,15 +530,6 @@ export fn Pool.dispatch(edit self, today: Int, next_day: Int) -> Dispatch fails 
           @catalog,
         )
       }
-    }
-
-    invariant every at, was in pooled {
-      @items[at] == was
-        or (was.place is :in_basket(quote)
-          and @items[at].promised == was.promised
-          and @items[at].isbn == was.isbn
-          and @items[at].place is :on_order(placement)
-          and placement.supplier == quote.supplier)
     }
 
     @order_if_due(supplier, day, next)

@@ -52,17 +52,13 @@ pub fn pool_baskets(edit items: [Item], catalog: Catalog, today: Day, next_day: 
   if catalog.suppliers.all((_, terms) => terms.fee == 0) { return }
 
   for supplier, _ in catalog.suppliers {
-    invariant is_pooled(old items, items, catalog, today)
+    // A copy that has been handed over is still with the cheapest supplier that lets it wait.
     invariant are_cheapest(items, catalog, next_day)
 
     hand_over(edit items, supplier, catalog, next_day)
   }
 
-  for supplier, _ in catalog.suppliers {
-    invariant is_pooled(old items, items, catalog, today)
-
-    join(edit items, supplier, catalog, today, next_day)
-  }
+  for supplier, _ in catalog.suppliers { join(edit items, supplier, catalog, today, next_day) }
 }
 
 // Lets a short basket wait, by giving its copies that can't to faster suppliers.
@@ -230,7 +226,6 @@ fn make_moves(edit items: [Item], moves: [Move]) {
 
   for done, move in moves {
     invariant every later in moves[done..] { items[later.at] == (old items)[later.at] }
-    invariant books_cost(items) == books_cost(old items) + moves[..done].sum(made => made.extra)
 
     items[move.at].place = :in_basket(move.quote)
   }

@@ -11,7 +11,7 @@ import ./core/baskets {
 import ./core/catalog { Catalog, NetPrice, Terms, choose, net_price }
 import ./core/items {
   Item, Notice, announces, announces_moves, announces_new_dates, is_rerouted, is_true_news,
-  move_waiting, notices_since, put_on_order, reroute, starts_of,
+  notices_since, put_on_order, reroute, starts_of,
 }
 import ./core/orders { Order, StockLine, exact_stock_spent, stock_spent }
 import ./core/pooling { pool_baskets }
@@ -515,10 +515,11 @@ export fn Pool.dispatch(edit self, today: Int, next_day: Int) -> Dispatch fails 
   next = checked_day(next_day)
   if next <= day { fail :out_of_range("next day") }
 
+  // A copy may move several times, so the notices are left until the end.
   starts = starts_of(@items)
 
   // If the shop has missed a day, a faster supplier may still keep the promise.
-  move_waiting(edit @items, @catalog, day)
+  _ = reroute(edit @items, @catalog, day)
   pool_baskets(edit @items, @catalog, day, next)
   earlier = @orders.size
   suppliers = @catalog.suppliers.keys()

@@ -224,7 +224,7 @@ pub fn Item.cancel(edit self) {
   }
 }
 
-// Where a waiting copy was when a call began. `at` is its position among the items.
+// Where a waiting copy was when a dispatch began. `at` is its position among the items.
 pub type Start { at: Size, supplier: Text, promised: PromisedDay }
 
 spec fn Start.is_left(self, items: [Item]) -> Bool {
@@ -299,14 +299,6 @@ pub fn reroute(edit items: [Item], catalog: Catalog, today: Day) -> List<Notice>
   claim announces_moves(result, old items, items)
   claim announces_new_dates(result, old items, items)
   claim is_true_news(result, old items, items)
-
-  starts = starts_of(items)
-  move_waiting(edit items, catalog, today)
-  notices_since(starts, items)
-}
-
-// Does the work of `reroute`, for a caller that has more to change before it gives the notices.
-pub fn move_waiting(edit items: [Item], catalog: Catalog, today: Day) {
   claim is_rerouted(old items, items, catalog, today)
   claim every at, was in old items {
     items[at].follows(was)
@@ -327,9 +319,18 @@ pub fn move_waiting(edit items: [Item], catalog: Catalog, today: Day) {
     }
   }
 
+  var notices = List<Notice>()
   for edit item in items {
-    if item.place is :in_basket(_) { item = item.routed(catalog, today) }
+    :in_basket(quote) = item.place else continue
+    routed = item.routed(catalog, today)
+    if not routed.is_in_basket(quote.supplier) or routed.promised != item.promised {
+      notices.push(Notice { item: routed, was_promised: item.promised })
+    }
+
+    item = routed
   }
+
+  notices
 }
 
 // Moves everything in a supplier's basket to an order.

@@ -1,5 +1,5 @@
 # Bookshop special order pooler
-A library, written in Stet and called from Go, that holds customers' book requests in a basket for each supplier. A basket becomes an order when it meets the supplier's free shipping minimum, or on the last day that keeps its promises. If it's short on that day, it's topped up with the cheapest wanted shelf stock that makes it ship free. A book that turns out to be unavailable moves to another basket, with a notice of its date.
+A library, written in Stet and called from Go, that holds customers' book requests in a basket for each supplier. A basket becomes an order when it meets the supplier's free shipping minimum, or on the last day that keeps its promises. To avoid a shipping fee, a short basket's copies may move to other suppliers. If it still has to go short, it's topped up with the cheapest wanted shelf stock that makes it ship free. A book that turns out to be unavailable moves to another basket, with a notice of its date.
 
 Your program keeps the calendar, sends the orders and stores the pool.
 
@@ -33,7 +33,7 @@ func main() {
 	today := pooler.DayOf(time.Now())
 
 	// Money is in cents, and a discount of 4000 is 40%.
-	_, err = pool.PutSupplier(pooler.Supplier{Name: "Harbor", Minimum: 3500, LeadDays: 5}, today)
+	_, err = pool.PutSupplier(pooler.Supplier{Name: "Harbor", Minimum: 3500, LeadDays: 5, Fee: 900}, today)
 	check(err)
 	const emma = "9780141439587"
 	_, err = pool.PutOffers([]pooler.Offer{{Supplier: "Harbor", ISBN: emma, ListPrice: 2000, Discount: 4000}}, today)
@@ -74,16 +74,38 @@ func check(err error) {
 - Once you've dispatched for the day, or while the shop is shut, pass the next dispatch day as `today`. Otherwise a call may give a basket a last day that comes before your next dispatch.
 - Give each reply a `Reference`, such as its delivery note's number. If an accepted reply had the same reference, order, title and kind (arrived or unavailable), you get `ErrDuplicateReply`, so it's safe to pass replies again after a crash. **A reply with an empty reference isn't protected:** a repeat is taken as news of more copies, if the order still awaits them.
 - For seven days after a supplier reports a title unavailable, its offers of that title are skipped and forgotten, since its price list may be stale. A title that really comes back sooner has to wait too, and be offered again afterward.
+- A short basket's `Shipping` is its supplier's `Fee`, and a "promise due" order keeps that day's. It isn't in a `Subtotal`, a `Total` or the stock budget. An older save's fees are 0, so pass your terms again after you upgrade, and give the fee each time that you do.
 - Suppliers round discounts differently, so a copy *counts* toward the minimum at its price rounded down, and is *charged* rounded up. Five books at $9.99 less 40% have a `Subtotal` of $30, and a `Shortfall` of 5 cents from a $30 minimum. An older save's prices count in full until they're offered again, so pass your price lists again after you upgrade.
 
 NOTES.md has the finer rules, and the open question. The library is pooler.stet and core/.
 
+## Pooling
+`Dispatch` first puts each copy with the cheapest supplier that's in time. Then it makes two passes over the suppliers, in the order that they were added, and only then tops up and orders. Only a short basket gives up copies.
+
+A copy *can't wait* if it would be late when ordered on `nextDay`. A basket is *going* if it has copies, and ships free or has one that can't wait. Its *extra* is how much more all its copies would be charged at their alternatives. An alternative is the cheapest of the suppliers allowed, then the faster, then the first added.
+
+1. **Hand over.** This is for a basket with a copy that can't wait. Every copy in it needs another supplier that's in time if it's ordered on `nextDay`. If the extra, plus the fee of each alternative whose basket is empty, is less than this basket's fee, the copies that can't wait move, and the rest stay.
+2. **Join.** Every copy needs another supplier whose basket is going, and that's in time today. If the extra is less than this basket's fee, they all move.
+
+Say that it's day 0, each minimum is $50, and three books have been requested:
+
+| Supplier | Lead time | Fee | x, for day 5 | w, for day 20 | u, for day 1 |
+|-|-|-|-|-|-|
+| A | 5 | $9 | **$10** | | |
+| B | 2 | $6 | $12 | **$20** | |
+| C | 1 | $1 | $12.50 | $23 | **$5** |
+
+Each starts at its price in bold. A would have to send x today, so it hands x over to B, since $2 is less than $9. C has to send u today, so B's basket then joins C's, since $3.50 is less than $6. There's one order, of $40.50 and $1 of shipping, where three would have come to $35 and $16. There's one notice for x, and one for w.
+
+**These passes needn't find the cheapest plan.** Each supplier is visited once in a pass, so the order that they were added in matters. They take no account of top-ups or of later requests, so a basket may give up copies that would have shipped free. No other call pools, so a change to suppliers or offers may move a copy back, with a notice, until the next dispatch.
+
 ## What's proved
 These hold for every call into the library that returns. The caller's `today` is trusted, and "ships free" means that an order meets the minimum with each copy's price rounded down.
-- **Each copy is in one basket, on one order or closed.** An accepted request adds exactly its copies, to a basket. Each copy has one place: the basket of a supplier that carries it, an order that exists, or closed. None is ever removed or reopened, and only a supplier's reply takes one off its order. A new order lists for customers exactly the copies that were put on it, and none joins it later. `Baskets` shows every waiting copy, and each basket's minimum, shortfall and last day.
+- **Each copy is in one basket, on one order or closed.** An accepted request adds exactly its copies, to a basket. Each copy has one place: the basket of a supplier that carries it, an order that exists, or closed. None is ever removed or reopened, and only a supplier's reply takes one off its order. A new order lists for customers exactly the copies that were put on it, and none joins it later. `Baskets` shows every waiting copy, and each basket's minimum, shortfall, shipping and last day.
 - **No basket is held too long.** `Dispatch` accepts any two valid days in order. Each copy that it leaves in a basket could be ordered on `nextDay` and still arrive as promised, by its supplier's lead time. It doesn't close or put off a copy that's still in time. Calling it again by `nextDay`, and sending the orders, is up to you.
 - **A basket goes when it ships free or has to, and not before.** `Dispatch` leaves no basket that meets its minimum. Each order takes a whole basket, which either meets the minimum without shelf stock or has a copy that can't wait for `nextDay`. No other call makes an order.
 - **An order that's said to ship free meets the minimum at rounded-down prices.** Each offer's price is kept rounded both down and up, and a "minimum met" or "topped up" order gets there at the lower ones. A price from an older save counts in full, so it isn't covered until it's offered again.
+- **An order's shipping is that day's fee if it's "promise due",** and otherwise 0. No call changes it afterward.
 - **Top-ups never cost more than the stock budget,** adding up all the orders' stock, less what was reported unavailable. An order's lines are at its supplier's prices, after the discount and rounded up, and its total is their cost. The budget is charged for all of the total that isn't for customers, and only `ReportUnavailable` gives money back.
 - **A top-up has only wanted stock,** which comes off the wishes copy for copy, and goes back if it's unavailable. It's only added to a short basket, and makes it ship free.
 - **A reply answers for exactly the copies that it names,** of that title and on that order. It's accepted if it isn't a duplicate, and the order awaits that many. A customer who still wants a copy gets a notice when it arrives.
@@ -91,13 +113,16 @@ These hold for every call into the library that returns. The caller's `today` is
 - **An unavailable book goes to another supplier's basket,** with a notice, and is only closed if it was canceled or nobody else carries it.
 - **No price list undoes a report for seven days,** counted from the greatest day on which that supplier reported that title. Every other offer is taken, and no other call starts or ends a wait. That a wait survives `Save` and `Load` is only tested.
 - **A waiting copy is only closed if its own request is canceled, or if nobody carries it,** and in that case there's a notice. A change to suppliers or offers changes only the terms and prices that it names.
-- **A copy goes to the cheapest supplier that's in time,** whenever it's requested, moved or ordered. Its date is only put off if nobody can keep it, by no more than it has to be, and with a notice of the old date and the new.
-- **A notice shows its copy as the call left it,** and is never about a canceled copy. `Dispatch`, or a change to suppliers or offers, gives one for each waiting copy that's closed or gets another supplier or date.
+- **A copy goes to the cheapest supplier that's in time,** whenever it's requested or moved, except by pooling. While every fee is 0, pooling moves nothing. A copy's date is only put off if nobody can keep it, by no more than it has to be, and with a notice of the old date and the new.
+- **Each hand-over or join adds less to the books' cost than the fee of the basket that gives them up,** and that basket is short. A hand-over only moves copies that can't wait, to where they can, and a join leaves the basket empty.
+- **Pooling never changes a date, makes a copy late, or loses or doubles one.**
+- **A notice shows its copy as the call left it,** and is never about a canceled copy. `Dispatch`, or a change to suppliers or offers, gives one for each waiting copy that ends up closed, or with another supplier or date.
 - A well-formed request is accepted if its id is new and someone can deliver in time, and `Earliest` gives the first day that anyone can. Well-formed terms, offers and wishes are accepted too.
 - `StockBudget` reports the budget as it stands, and `OrdersAfter` the orders, in sequence. A new pool's budget is zero.
 - A refused call changes nothing.
 
 ## What's only tested
+- That pooling makes just the moves described above: that it moves copies whenever it should, counts empty baskets' fees, and only joins baskets that are going. Each dispatch in the generated tests is compared with a plain model.
 - That a top-up is the cheapest, and is found if there is one.
 - Whose copies a reply falls on, when it's about only some of those that the order awaits.
 - How a tie is broken, between suppliers or between top-ups, and which of a batch's offers stands if it repeats a title.
@@ -110,13 +135,15 @@ These hold for every call into the library that returns. The caller's `today` is
 Indexes and sums are checked on every call, and so is that a reply doesn't answer for one copy twice. Nothing proves that those checks pass. If one failed, or the library were refused memory, the call would return `ErrStopped` and close the pool. A pool has no memory limit of its own, so the system may end the process first.
 
 `Load` refuses a save that's malformed, or that breaks one of these rules:
-- It's within its budget, each order has a known supplier and adds up to its total, each ordered copy is on an order of its supplier's, and each waiting copy has its supplier's current terms. Every pool is proved to keep these.
+- It's within its budget, each order has a known supplier and adds up to its total, only a "promise due" order has shipping, each ordered copy is on an order of its supplier's, and each waiting copy has its supplier's current terms. Every pool is proved to keep these.
 - Each order lists the copies that are on it, and no more of a title than were requested. It's expected by their dates, and has one price for a title. Each request has one customer and one title, and isn't partly canceled. No id, supplier's name or ISBN is blank, and the shelf's titles and quantities are ones that wishes could reach. That every pool keeps these is only tested.
 - Each copy that an order lists is either still on it or answered for by a reply, so an ordered copy can't be put back in a basket. The replies agree with the received and canceled copies, with the orders' shelf stock, and with the titles reported unavailable, and none is a duplicate. That every pool keeps these is only tested too.
 
-A save has no checksum, so a change that contradicts nothing else in it still loads. That may be another date or reference, or an order's price changed along with its total.
+A save has no checksum, so a change that contradicts nothing else in it still loads. That may be another date, reference or fee, or an order's price changed along with its total.
 
 An older save has no record of replies, so `Load` takes any copy that had left its order as answered for, without knowing whether it arrived. Copies that were still on order are checked from then on. But for a title that had such replies, a later save's count of received copies only has to be one that they could explain. An older version can't load a newer save.
 
 ## Size
 A pool keeps its whole history. With 100,000 offers, a run of 20,000 requests over 1,000 days takes about 12 seconds, most of it in 600 top-ups from 1,000 wanted titles, and its save is 8 MB. The search for a top-up takes time in proportion to the gap in cents times the wanted titles, and keeps a choice for each cent of the gap. A gap of $500 with 2,000 titles takes up to a second. At worst, $2,500 with 5,000 titles takes 10 to 20, and $30,000 takes minutes, while other calls on the pool wait.
+
+Pooling goes through the copies again for each supplier, unless every fee is 0. With 20,000 copies waiting and every supplier carrying every title, a dispatch takes about 0.06 seconds with 10 suppliers, 0.7 with 100 and 15 with 1,000. A long chain of joins is slower: 200 baskets of 100 copies, each joining the next, take 15.

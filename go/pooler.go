@@ -180,9 +180,10 @@ func (p *Pool) Baskets() (baskets []Basket, err error) {
 	return
 }
 
-// Dispatch turns each basket that ships free, or can't wait for nextDay, into an order to send
-// today. Call it after the day's other calls, and then again by nextDay. If that day is missed, the
-// notices say which copies had to move or get a new date.
+// Dispatch pools short baskets to avoid their fees, and then turns each basket that ships free, or
+// can't wait for nextDay, into an order to send today. Call it after the day's other calls, and then
+// again by nextDay. The notices say which copies ended up with another supplier, or with a new date
+// because a day was missed.
 func (p *Pool) Dispatch(today, nextDay Day) (orders []Order, notices []Notice, err error) {
 	err = p.run(func(c *call) {
 		var r C.pooler_DispatchOrRefusal

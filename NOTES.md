@@ -1,7 +1,7 @@
 # Notes
 
 ## Open questions
-- **May a basket with no fee join another?** Here it does if its extra is below 0, which takes a copy that has just been handed over to it. Its other copies go too, perhaps to a dearer supplier, so that join avoids no fee of its own. But it does lower the books' cost.
+- **Should a date be refused if it's before a copy's order is expected?** Here it's accepted, even if it has passed, since only a waiting copy's date is said to be refused. The copy stays on its order and moves up the queue for a part delivery, but it comes no sooner, and nothing warns of that.
 
 ## Rules that must always hold
 1. Each requested copy is in exactly one basket, on one order or closed. None is lost or ordered twice.
@@ -16,10 +16,12 @@
 10. An order that's said to ship free meets the minimum even at rounded-down prices, and top-ups stay within the budget at rounded-up ones.
 11. For seven days, no price list puts a title back with the supplier that reported it unavailable, even across a save and load.
 12. A reply with a reference takes effect at most once, even across a save and load.
-13. A dispatch only orders a copy from, or leaves it with, a supplier dearer than its cheapest in time to avoid a fee. Each hand-over or join adds less to the books' cost than the fee of the basket that gives them up.
+13. A dispatch only orders a copy from, or leaves it with, a supplier dearer than its cheapest in time to avoid a fee, or to lower the books' cost in all. Each hand-over or join adds less to the books' cost than the fee of the basket that gives them up.
 14. Pooling never changes a customer's date, makes a copy late, or loses or doubles one.
 15. While every fee is 0, pooling moves nothing.
 16. An order's shipping is that day's fee if it's "promise due", and otherwise 0. It never changes afterward.
+17. After an accepted change of date, each of the request's open copies that isn't canceled has exactly the date that was given.
+18. Changing a date never changes an order, or another request's copies.
 
 ## Other rules
 - A request is refused if its id has been used, if nobody carries its title, or if nobody can keep its promise.
@@ -28,10 +30,15 @@
 - If a batch has several offers of one title from one supplier, the last stands.
 - Every waiting copy's supplier is chosen afresh at each change to the suppliers or their titles, and at each dispatch. That takes no account of fees, or of where pooling last left it.
 - Only a dispatch pools, after that choice and before any top-up. It hands over, and then joins, each in one pass over the suppliers in the order that they were added. Only a short basket gives up copies.
+- A basket with no fee joins others if its extra is below 0, which lowers the books' cost. All its copies go, even those that go to a dearer supplier.
 - A hand-over counts the fee of each alternative whose basket is empty, even if the copies would make it ship free, or only a copy that stays has that alternative.
 - A dispatch gives one notice for each copy whose supplier or date ends up other than it began, however often it moved.
-- A date is only revised if nobody can keep it, and then to the earliest that anyone can, which makes that basket due at once. A date is never brought forward.
-- The caller's `today` is trusted, and needn't rise from call to call. So one that's too late puts off waiting copies' dates for good, and a report with such a day keeps the title off that supplier's list until a week after it.
+- Unless the shop changes it, a date is only revised if nobody can keep it, and then to the earliest that anyone can, which makes that basket due at once. Only the shop brings a date forward.
+- A change of date may be earlier or later, and leaves closed and canceled copies as they are. If there are no others, it's accepted and does nothing.
+- A change of date chooses a supplier afresh for just that request's waiting copies, even if the date is the same, so it can undo their pooling. It's refused whole if nobody can meet the date for one of them.
+- A copy that's on an order stays on it whatever its new date. That date counts in a part delivery, in a shortage and in where it goes next, and its customer is still taken to have asked when they first did.
+- A change of date gives one notice for each copy whose date or supplier it changes.
+- The caller's `today` is trusted, and needn't rise from call to call. So one that's too late puts off waiting copies' dates until the shop changes them, and a report with such a day keeps the title off that supplier's list until a week after it.
 - Lead times are in calendar days, and belong to the supplier. Discounts belong to the offer.
 - A copy *counts* toward the minimum at its discounted price rounded down. It's *charged* rounded up, in lines, subtotals, totals, the budget and the choice of supplier. An older save's prices count in full until they're offered again.
 - A supplier's fee is 0 if it isn't given, even if it had one before, and so are an older save's fees and shipping. A basket shows the fee as its shipping if it's short, and otherwise 0.

@@ -164,7 +164,6 @@ export fn Pool.load(saved: [u8]) -> Pool fails Refusal {
   saves.check_names(pool.catalog, pool.wishes)
   saves.check_requests(pool.items)
   saves.check_ordered_copies(pool.items, pool.orders)
-  saves.check_dates(pool.items, pool.orders)
   saves.check_stock(pool.orders, pool.wishes)
   if not pool.has_answers {
     pool.answers += saves.unrecorded_answers(pool.items, pool.orders)

@@ -647,10 +647,14 @@ test "a save is refused if an ordered copy was put back in its basket" {
   expect Pool.load(first).save() == first and Pool.load(second).save() == second
 }
 
-test "a save is refused if an order is late for its copies, or has stock that doesn't fit it" {
+test "a save loads if an order is late for a copy, whose date may have been brought forward" {
+  (was, now) = each((`"expected":7`, `"expected":8`), (`"promised":7`, `"promised":6`))
+  saved = saved_shop().replace(was, now)
+  expect saved != saved_shop() and Pool.load(saved).save() == saved
+}
+
+test "a save is refused if an order has stock that doesn't fit it" {
   (was, now, why) = each(
-    (`"expected":7`, `"expected":8`, "after its date"),
-    (`"promised":7`, `"promised":6`, "after its date"),
     (`"price":600,"quantity":2`, `"price":400,"quantity":3`, "no top-up"),
     (
       `"quantity":2}`,

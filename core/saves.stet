@@ -77,15 +77,6 @@ pub fn check_ordered_copies(items: [Item], orders: [Order]) fails Refusal {
   }
 }
 
-// A copy is only ordered if it would come in time, and its date stays while it's on order.
-pub fn check_dates(items: [Item], orders: [Order]) fails Refusal {
-  for item in items {
-    if item.place is :on_order(placement) and orders[placement.order - 1].expected > item.promised {
-      fail :bad_save("request {item.request} has a copy that's expected after its date")
-    }
-  }
-}
-
 // Takes one from a key's count, or returns false if it has none left.
 fn use_one<K: Key>(edit counts: Map<K, Int>, key: K) -> Bool {
   edit count = counts.get(key) else return false

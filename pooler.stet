@@ -11,7 +11,7 @@ import ./core/baskets {
 import ./core/catalog { Catalog, NetPrice, Terms, choose, net_price }
 import ./core/items {
   Item, Notice, announces, announces_moves, announces_new_dates, is_rerouted, is_true_news,
-  notices_since, put_on_order, reroute, starts_of,
+  notices_since, put_on_order, redate, reroute, starts_of,
 }
 import ./core/orders { Order, StockLine, exact_stock_spent, stock_spent }
 import ./core/pooling { pool_baskets }
@@ -118,6 +118,7 @@ pub type Pool {
     put_offers,
     withdraw,
     cancel,
+    change_date,
     dispatch,
     receive,
     report_unavailable,
@@ -424,6 +425,25 @@ export fn Pool.cancel(edit self, request: Str) fails Refusal {
   for edit item in @items {
     if item.request == request { item.cancel() }
   }
+}
+
+// Gives a new date, earlier or later, to each copy of a request that's open and isn't canceled. A
+// waiting copy's supplier is chosen afresh. An ordered one stays on its order, even if that's
+// expected after the new date.
+export fn Pool.change_date(edit self, request: Str, promised: Int, today: Int) -> List<Notice>
+    fails Refusal {
+  day = checked_day(today)
+  date = checked_day(promised)
+  if not @has_request(request) { fail :unknown_request(request) }
+  for item in @items {
+    if item.request == request
+        and item.place is :in_basket(_)
+        and date < @earliest(item.isbn, day) {
+      fail :too_soon(item.isbn)
+    }
+  }
+
+  redate(edit @items, request, date, @catalog, day)
 }
 
 // Pools short baskets to avoid their fees. Then turns each basket that ships free, or that can't

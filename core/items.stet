@@ -333,6 +333,33 @@ pub fn reroute(edit items: [Item], catalog: Catalog, today: Day) -> List<Notice>
   notices
 }
 
+// Gives a date to each of a request's copies that's still wanted, and routes those that are waiting
+// afresh. Returns a notice for each one whose date or supplier has changed.
+pub fn redate(
+  edit items: [Item],
+  request: Str,
+  promised: Day,
+  catalog: Catalog,
+  today: Day,
+) -> List<Notice> {
+  var notices = List<Notice>()
+  for edit item in items {
+    if item.request != request or item.place is :closed(_) or item.is_canceled_on_order() {
+      continue
+    }
+
+    var dated = Item { ..item, promised }
+    if dated.place is :in_basket(_) { dated = dated.routed(catalog, today) }
+    if dated != item {
+      notices.push(Notice { item: dated, was_promised: item.promised })
+    }
+
+    item = dated
+  }
+
+  notices
+}
+
 // Moves everything in a supplier's basket to an order.
 pub fn put_on_order(edit items: [Item], supplier: Str, order: Size) {
   claim every at, was in old items {

@@ -2,6 +2,7 @@
 // only what was passed to the exports and what they returned.
 
 import json { Json }
+import random
 import /core/baskets { Line }
 import /core/catalog { Quote }
 import /core/items { Item, Notice, Outcome, Place }
@@ -24,6 +25,7 @@ type Event =
   | budget(Some)
   | request(Title, Few, Some)
   | cancel(u8)
+  | change_date(u8, Some)
   | close(Few)
   | oversleep(Few)
   | reply(u8, u8, Bool, Few)
@@ -108,6 +110,9 @@ fn Shop.act(edit self, event: Event) {
       @told[id] = List.filled(quantity, promised)
     }
     :cancel(pick) => if @told.size > 0 { @pool.cancel("{Int(pick) % @told.size}") }
+    :change_date(pick, days) => if @told.size > 0 {
+      @change_date("{Int(pick) % @told.size}", @today - 2 + days)
+    }
     :close(days) => @close_until(@today + days)
     :oversleep(days) => @today += days
     :reply(pick, share, has_arrived, note) =>
@@ -131,6 +136,45 @@ fn Shop.offer(edit self, firm: Firm, titles: [Title], list_price: Int, off: Tent
   })
 
   @tell(@pool.put_offers(offers, @today))
+}
+
+fn Shop.change_date(edit self, id: Text, date: Int) {
+  before = @pool
+  copies = @copies()
+  var expected = List<Item>(), notices = List<Notice>()
+  for was in copies {
+    now = (if was.request == id { @with_date(was, date) } else { was }) else {
+      expect @pool.change_date(id, date, @today) fails :too_soon(_)
+      expect @pool == before
+      return
+    }
+
+    expected.push(now)
+    if now.promised != was.promised or now.supplier() != was.supplier() {
+      notices.push(Notice { item: now, was_promised: was.promised })
+    }
+  }
+
+  expect @pool.change_date(id, date, @today) == notices
+  expect @copies() == expected and @pool.orders_after(0) == before.orders_after(0)
+  @told[id] = expected.filter(item => item.request == id).map(item => Int(item.promised))
+}
+
+// Returns a copy as a new date should leave it, or none if it's waiting and nobody can meet that.
+fn Shop.with_date(self, item: Item, promised: Int) -> Item? {
+  match item.place {
+    :closed(_) => item
+    :on_order(on) => if on.is_canceled { item } else { Item { ..item, promised } }
+    :in_basket(_) => {
+      in_time = @suppliers.values()
+        .filter(each => @prices.has((each.name, item.isbn)) and @today + each.lead_days <= promised)
+      ranked = in_time.sorted_by(each => (@charged(each.name, item.isbn), each.lead_days))
+      best = try ranked.first()
+      price = @charged(best.name, item.isbn)
+      quote = Quote { supplier: best.name, price, lead_days: best.lead_days }
+      Item { ..item, promised, place: :in_basket(quote) }
+    }
+  }
 }
 
 fn Shop.close_until(edit self, next_day: Int) {
@@ -447,6 +491,19 @@ test "the rules hold through any run of events" (
   set_time_limit(120s)
   var shop = open_shop(fee)
   shop.play(rounds, events)
+}
+
+test "the rules hold when customers keep changing their dates" (
+  rounds: FewRounds,
+  seed: u64,
+  fee: Some,
+) {
+  set_time_limit(120s)
+  var shop = open_shop(fee), rng = random.new(seed)
+  for round in rounds {
+    changes = List.filled_by(3, _ => Event.change_date(u8(rng.below(256)), rng.below(13)))
+    shop.play([round], changes)
+  }
 }
 
 test "no save loads with a copy out of its place" (rounds: FewRounds, fee: Some) {

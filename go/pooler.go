@@ -119,6 +119,19 @@ func (p *Pool) Cancel(request string) error {
 	})
 }
 
+// ChangeDate gives a new date, earlier or later, to each copy of a request that's open and isn't
+// canceled. A waiting copy's supplier is chosen afresh, and ErrTooSoon means that none can meet the
+// date. A copy that's on an order stays on it, even if the order is expected after the new date.
+func (p *Pool) ChangeDate(request string, promised, today Day) (notices []Notice, err error) {
+	err = p.run(func(c *call) {
+		var r C.pooler_NoticeListOrRefusal
+		c.check(C.pooler_try_Pool_change_date(
+			c.heap, c.handle, c.str(request), C.int64_t(promised), C.int64_t(today), &r))
+		notices = c.takeNotices(&r)
+	})
+	return
+}
+
 // Copies returns each copy of a request, with its place and its date.
 func (p *Pool) Copies(request string) (copies []Copy, err error) {
 	err = p.run(func(c *call) {

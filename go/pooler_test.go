@@ -5,6 +5,7 @@ import (
 	"fmt"
 	"math"
 	"reflect"
+	"slices"
 	"strings"
 	"sync"
 	"sync/atomic"
@@ -187,6 +188,57 @@ func TestCancelingAnOrderedCopy(t *testing.T) {
 	equal(t, must(pool.Copies("a")), []Copy{{"a", "Ann", "dune", 7, OnOrder, "Slow", 1, true}})
 	equal(t, must(pool.Receive(Reply{1, "dune", 1, ""})), nil)
 	equal(t, must(pool.Copies("a"))[0].State, Canceled)
+}
+
+func TestChangingADate(t *testing.T) {
+	pool := shop(t)
+	ok(pool.Request(Request{"a", "Ann", "emma", 1, 20}, 0))
+	book := Copy{Request: "a", Customer: "Ann", ISBN: "emma", Promised: 4, State: InBasket, Supplier: "Quick"}
+	equal(t, must(pool.ChangeDate("a", 4, 1)), []Notice{{book, 20}})
+	equal(t, must(pool.ChangeDate("a", 4, 1)), nil)
+
+	before := must(pool.Save())
+	year10000 := DayOf(time.Date(10000, 1, 1, 0, 0, 0, 0, time.UTC))
+	refused(t, errorOf(pool.ChangeDate("a", 2, 1)), ErrTooSoon)
+	refused(t, errorOf(pool.ChangeDate("b", 9, 1)), ErrUnknownRequest)
+	refused(t, errorOf(pool.ChangeDate("a", year10000, 1)), ErrInvalid)
+	refused(t, errorOf(pool.ChangeDate("a", 9, math.MinInt64)), ErrInvalid)
+	equal(t, must(pool.Save()), before)
+
+	// The order is expected on day 4, after the copy's next date.
+	orders, _, err := pool.Dispatch(2, 3)
+	ok(err)
+	book.Promised, book.State, book.Order = 3, OnOrder, 1
+	equal(t, must(pool.ChangeDate("a", 3, 3)), []Notice{{book, 4}})
+	loaded := must(Load(must(pool.Save())))
+	defer loaded.Close()
+	equal(t, must(loaded.Copies("a")), []Copy{book})
+	equal(t, must(loaded.OrdersAfter(0)), orders)
+}
+
+// Whether the copies are waiting or ordered, each date that's given is replaced just once.
+func TestTillsThatChangeOneDateTakeTurns(t *testing.T) {
+	pool := shop(t)
+	ok(pool.Request(Request{"a", "Ann", "emma", 5, 99}, 0))
+	var tills sync.WaitGroup
+	var replaced sync.Map
+	for till := range Day(8) {
+		tills.Go(func() {
+			for date := 100 + till; date < 900; date += 8 {
+				notices := must(pool.ChangeDate("a", date, 0))
+				equal(t, notices, slices.Repeat(notices[:1], 5))
+				equal(t, notices[0].Promised, date)
+				_, isRepeat := replaced.LoadOrStore(notices[0].WasPromised, true)
+				equal(t, isRepeat, false)
+				if date >= 500 {
+					_, _, err := pool.Dispatch(0, 1)
+					ok(err)
+				}
+			}
+		})
+	}
+	tills.Wait()
+	equal(t, len(must(pool.OrdersAfter(0))), 1)
 }
 
 func TestTillsShareAPool(t *testing.T) {

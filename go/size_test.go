@@ -4,6 +4,7 @@ import (
 	"fmt"
 	"math"
 	"math/rand"
+	"slices"
 	"testing"
 )
 
@@ -30,6 +31,26 @@ func TestTheLargestNumbers(t *testing.T) {
 	loaded := must(Load(must(pool.Save())))
 	defer loaded.Close()
 	equal(t, len(must(loaded.Receive(Reply{2, "folio", 2 * copies, ""}))), copies)
+}
+
+func TestChangingTheLargestRequest(t *testing.T) {
+	const suppliers, copies, firstDay, lastDay = 100, math.MaxUint16, -719_528, 2_932_896
+	pool := must(New())
+	defer pool.Close()
+	for n := range suppliers {
+		name := fmt.Sprint(n)
+		must(pool.PutSupplier(Supplier{name, 0, n, 0}, 0))
+		must(pool.PutOffers([]Offer{{name, "folio", Cents(1000 - n), 0}}, 0))
+	}
+	ok(pool.Request(Request{"a", "Ann", "folio", copies, 0}, 0))
+
+	book := Copy{Request: "a", Customer: "Ann", ISBN: "folio", Promised: lastDay, State: InBasket, Supplier: "99"}
+	equal(t, must(pool.ChangeDate("a", lastDay, firstDay)), slices.Repeat([]Notice{{book, 0}}, copies))
+	refused(t, errorOf(pool.ChangeDate("a", firstDay, lastDay)), ErrTooSoon)
+	_, _, err := pool.Dispatch(0, 1)
+	ok(err)
+	book.Promised, book.State, book.Order = firstDay, OnOrder, 1
+	equal(t, must(pool.ChangeDate("a", firstDay, lastDay)), slices.Repeat([]Notice{{book, lastDay}}, copies))
 }
 
 func TestYearsOfTrade(t *testing.T) {

@@ -10,8 +10,8 @@ import ./core/baskets {
 }
 import ./core/catalog { Catalog, NetPrice, Terms, choose, net_price }
 import ./core/items {
-  Item, Notice, announces, announces_moves, announces_new_dates, is_rerouted, is_true_news,
-  notices_since, put_on_order, redate, reroute, starts_of,
+  Item, Notice, announces, announces_changes, announces_moves, announces_new_dates, is_rerouted,
+  is_true_news, notices_since, put_on_order, redate, reroute, starts_of,
 }
 import ./core/orders { Order, StockLine, exact_stock_spent, stock_spent }
 import ./core/pooling { pool_baskets }
@@ -124,6 +124,10 @@ pub type Pool {
     report_unavailable,
   ] {
     every at, was in old @items { @items[at] == was }
+  }
+  // Only the shop brings a date forward.
+  claim every method except [change_date] {
+    every at, was in old @items { @items[at].promised >= was.promised }
   }
   // Only a cancellation marks a copy as canceled.
   claim every method except [cancel] {
@@ -432,6 +436,45 @@ export fn Pool.cancel(edit self, request: Str) fails Refusal {
 // expected after the new date.
 export fn Pool.change_date(edit self, request: Str, promised: Int, today: Int) -> List<Notice>
     fails Refusal {
+  // A well-formed change is accepted if someone can meet the date for each waiting copy.
+  claim succeeds
+    == (is_day(today)
+      and is_day(promised)
+      and any item in old @items { item.request == request }
+      and every item in old @items {
+        if item.request == request and item.place is :in_basket(_) {
+          any _, terms in @catalog.suppliers {
+            terms.prices.has(item.isbn) and today + terms.lead_days <= promised
+          }
+        }
+      })
+
+  // The request's open copies that aren't canceled have exactly that date.
+  claim if succeeds {
+    every item in @items {
+      if item.is_wanted_by(request) { item.promised == promised }
+    }
+  }
+
+  // No order changes, and nor does any other copy.
+  claim @orders == old @orders
+  claim every at, was in old @items { was.is_wanted_by(request) or @items[at] == was }
+
+  // A waiting copy is with the cheapest supplier that's in time, and any other stays where it was.
+  claim if succeeds {
+    every at, was in old @items {
+      if was.request == request and was.place is :in_basket(_) {
+        @items[at].can_wait_until(today, @catalog)
+          and @items[at].is_well_placed(promised, @catalog, today)
+      } else {
+        @items[at].place == was.place
+      }
+    }
+  }
+
+  claim if succeeds { announces_changes(result, old @items, @items) }
+  claim if succeeds { is_true_news(result, old @items, @items) }
+
   day = checked_day(today)
   date = checked_day(promised)
   if not @has_request(request) { fail :unknown_request(request) }

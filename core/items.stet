@@ -41,6 +41,11 @@ pub spec fn Item.is_canceled(self) -> Bool {
   @place is :closed(:canceled) or (@place is :on_order(placement) and placement.is_canceled)
 }
 
+// Says whether this is one of a request's copies, and is open and isn't canceled.
+pub spec fn Item.is_wanted_by(self, request: Str) -> Bool {
+  @request == request and @place is not :closed(_) and not @is_canceled()
+}
+
 // Says whether a copy is in the basket of a supplier that has it, and would deliver it as promised
 // if it were ordered on `day`.
 pub spec fn Item.can_wait_until(self, day: Int, catalog: Catalog) -> Bool {
@@ -152,6 +157,13 @@ pub spec fn announces_new_dates(notices: [Notice], before: [Item], after: [Item]
         and notice.item.promised == after[at].promised
     }
   }
+}
+
+// Says whether each copy that has changed at all has a notice, and there are no more than that.
+pub spec fn announces_changes(notices: [Notice], before: [Item], after: [Item]) -> Bool {
+  before.size == after.size
+    and notices.size == range_list(0, before.size).count(at => after.get(at) != before.get(at))
+    and every at, was in before { after[at] == was or announces(notices, after[at], was) }
 }
 
 // Returns the item in the best basket for it today, or closed if nobody carries its title.

@@ -65,6 +65,7 @@ func check(err error) {
 | A supplier's terms or titles change | `PutSupplier`, `PutOffers`, `Withdraw` |
 | The shop plans its shelves | `WantStock`, `SetStockBudget` |
 | A customer comes in | `Earliest`, `Request`, `Cancel`, `Copies` |
+| A customer needs a book sooner, or later | `ChangeDate(id, date, today)` |
 | A supplier replies | `Receive`, `ReportUnavailable` |
 | The shop closes | `Dispatch(today, nextDay)`, with the next day that it will dispatch |
 | You want to look | `Baskets`, `OrdersAfter`, `WantedStock`, `StockBudget` |
@@ -72,6 +73,8 @@ func check(err error) {
 - Any call that can move a copy returns notices for its customers. The pool doesn't keep them, so store them with the save, or a crash will lose them.
 - Store what `Save` returns after each change, and before you send an order. After a crash, `Load` it, and `OrdersAfter` the last number that you sent gives the orders still to go.
 - Once you've dispatched for the day, or while the shop is shut, pass the next dispatch day as `today`. Otherwise a call may give a basket a last day that comes before your next dispatch.
+- `ChangeDate` gives its date to all of a request's open copies that aren't canceled, with a notice for each whose date or supplier changes. A waiting copy's supplier is chosen afresh, and if nobody can meet the date you get `ErrTooSoon` and nothing changes. Nothing is pooled or ordered until the next dispatch.
+- A copy that's on an order stays on it, and its new date counts in a part delivery, or if it's reported unavailable. **An earlier date doesn't hurry the order,** and isn't refused, so look at the order's `Expected` before you promise it.
 - Give each reply a `Reference`, such as its delivery note's number. If an accepted reply had the same reference, order, title and kind (arrived or unavailable), you get `ErrDuplicateReply`, so it's safe to pass replies again after a crash. **A reply with an empty reference isn't protected:** a repeat is taken as news of more copies, if the order still awaits them.
 - For seven days after a supplier reports a title unavailable, its offers of that title are skipped and forgotten, since its price list may be stale. A title that really comes back sooner has to wait too, and be offered again afterward.
 - A short basket's `Shipping` is its supplier's `Fee`, and a "promise due" order keeps that day's. It isn't in a `Subtotal`, a `Total` or the stock budget. An older save's fees are 0, so pass your terms again after you upgrade, and give the fee each time that you do.
@@ -85,7 +88,7 @@ NOTES.md has the finer rules, and the open question. The library is pooler.stet 
 A copy *can't wait* if it would be late when ordered on `nextDay`. A basket is *going* if it has copies, and ships free or has one that can't wait. Its *extra* is how much more all its copies would be charged at their alternatives. An alternative is the cheapest of the suppliers allowed, then the faster, then the first added.
 
 1. **Hand over.** This is for a basket with a copy that can't wait. Every copy in it needs another supplier that's in time if it's ordered on `nextDay`. If the extra, plus the fee of each alternative whose basket is empty, is less than this basket's fee, the copies that can't wait move, and the rest stay.
-2. **Join.** Every copy needs another supplier whose basket is going, and that's in time today. If the extra is less than this basket's fee, they all move.
+2. **Join.** Every copy needs another supplier whose basket is going, and that's in time today. If the extra is less than this basket's fee, they all move. So a basket with no fee joins only if that lowers the books' cost.
 
 Say that it's day 0, each minimum is $50, and three books have been requested:
 
@@ -97,7 +100,7 @@ Say that it's day 0, each minimum is $50, and three books have been requested:
 
 Each starts at its price in bold. A would have to send x today, so it hands x over to B, since $2 is less than $9. C has to send u today, so B's basket then joins C's, since $3.50 is less than $6. There's one order, of $40.50 and $1 of shipping, where three would have come to $35 and $16. There's one notice for x, and one for w.
 
-**These passes needn't find the cheapest plan.** Each supplier is visited once in a pass, so the order that they were added in matters. They take no account of top-ups or of later requests, so a basket may give up copies that would have shipped free. No other call pools, so a change to suppliers or offers may move a copy back, with a notice, until the next dispatch.
+**These passes needn't find the cheapest plan.** Each supplier is visited once in a pass, so the order that they were added in matters. They take no account of top-ups or of later requests, so a basket may give up copies that would have shipped free. No other call pools, so a change to suppliers, offers or its date may move a copy back, with a notice, until the next dispatch.
 
 ## What's proved
 These hold for every call into the library that returns. The caller's `today` is trusted, and "ships free" means that an order meets the minimum with each copy's price rounded down.
@@ -113,7 +116,9 @@ These hold for every call into the library that returns. The caller's `today` is
 - **An unavailable book goes to another supplier's basket,** with a notice, and is only closed if it was canceled or nobody else carries it.
 - **No price list undoes a report for seven days,** counted from the greatest day on which that supplier reported that title. Every other offer is taken, and no other call starts or ends a wait. That a wait survives `Save` and `Load` is only tested.
 - **A waiting copy is only closed if its own request is canceled, or if nobody carries it,** and in that case there's a notice. A change to suppliers or offers changes only the terms and prices that it names.
-- **A copy goes to the cheapest supplier that's in time,** whenever it's requested or moved, except by pooling. While every fee is 0, pooling moves nothing. A copy's date is only put off if nobody can keep it, by no more than it has to be, and with a notice of the old date and the new.
+- **A copy goes to the cheapest supplier that's in time,** whenever it's requested or moved, except by pooling. While every fee is 0, pooling moves nothing. Unless you change it, a copy's date is never brought forward, and is only put off if nobody can keep it, by no more than it has to be, and with a notice of the old date and the new.
+- **After an accepted `ChangeDate`, each of the request's open copies that isn't canceled has exactly that date.** A waiting copy is then with the cheapest supplier that's in time, and an ordered one is still on its order. There's a notice, with the old date, for each copy that changed, and no more. A change is accepted just if the id is known, both days are valid, and someone can meet the date for each waiting copy.
+- **Changing a date never changes an order, or another request's copies,** or a copy that's closed or canceled.
 - **Each hand-over or join adds less to the books' cost than the fee of the basket that gives them up,** and that basket is short. A hand-over only moves copies that can't wait, to where they can, and a join leaves the basket empty.
 - **Pooling never changes a date, makes a copy late, or loses or doubles one.**
 - **A notice shows its copy as the call left it,** and is never about a canceled copy. `Dispatch`, or a change to suppliers or offers, gives one for each waiting copy that ends up closed, or with another supplier or date.
@@ -124,7 +129,7 @@ These hold for every call into the library that returns. The caller's `today` is
 ## What's only tested
 - That pooling makes just the moves described above: that it moves copies whenever it should, counts empty baskets' fees, and only joins baskets that are going. Each dispatch in the generated tests is compared with a plain model.
 - That a top-up is the cheapest, and is found if there is one.
-- Whose copies a reply falls on, when it's about only some of those that the order awaits.
+- Whose copies a reply falls on, when it's about only some of those that the order awaits, and that a changed date counts in that.
 - How a tie is broken, between suppliers or between top-ups, and which of a batch's offers stands if it repeats a title.
 - How many notices a reply gives, and how many of a call's notices go to each request, since the proofs don't tell its identical copies apart.
 - Which error a refusal gives, and what `Copies` returns.
@@ -139,7 +144,7 @@ Indexes and sums are checked on every call, and so is that a reply doesn't answe
 - Each order lists the copies that are on it, and no more of a title than were requested. It has one price for a title. Each request has one customer and one title, and isn't partly canceled. No id, supplier's name or ISBN is blank, and the shelf's titles and quantities are ones that wishes could reach. That every pool keeps these is only tested.
 - Each copy that an order lists is either still on it or answered for by a reply, so an ordered copy can't be put back in a basket. The replies agree with the received and canceled copies, with the orders' shelf stock, and with the titles reported unavailable, and none is a duplicate. That every pool keeps these is only tested too.
 
-A save has no checksum, so a change that contradicts nothing else in it still loads. That may be another date, reference or fee, or an order's price changed along with its total.
+A save has no checksum, so a change that contradicts nothing else in it still loads. That may be another date, reference or fee, or an order's price changed along with its total. An order may be expected after its copies' dates, since `ChangeDate` can bring those forward.
 
 An older save has no record of replies, so `Load` takes any copy that had left its order as answered for, without knowing whether it arrived. Copies that were still on order are checked from then on. But for a title that had such replies, a later save's count of received copies only has to be one that they could explain. An older version can't load a newer save.
 
@@ -147,3 +152,5 @@ An older save has no record of replies, so `Load` takes any copy that had left i
 A pool keeps its whole history. With 100,000 offers, a run of 20,000 requests over 1,000 days takes about 12 seconds, most of it in 600 top-ups from 1,000 wanted titles, and its save is 8 MB. The search for a top-up takes time in proportion to the gap in cents times the wanted titles, and keeps a choice for each cent of the gap. A gap of $500 with 2,000 titles takes up to a second. At worst, $2,500 with 5,000 titles takes 10 to 20, and $30,000 takes minutes, while other calls on the pool wait.
 
 Pooling goes through the copies again for each supplier, unless every fee is 0. With 20,000 copies waiting and every supplier carrying every title, a dispatch takes about 0.06 seconds with 10 suppliers, 0.7 with 100 and 15 with 1,000. A long chain of joins is slower: 200 baskets of 100 copies, each joining the next, take 15.
+
+Changing the date of the largest request, 65,535 waiting copies, takes about 0.15 seconds if 10 suppliers carry its title, 0.7 if 100 do and 5 if 1,000 do. Changing one copy's among a million takes 0.04.

@@ -103,23 +103,29 @@ Each starts at its price in bold. A would have to send x today, so it hands x ov
 **These passes needn't find the cheapest plan.** Each supplier is visited once in a pass, so the order that they were added in matters. They take no account of top-ups or of later requests, so a basket may give up copies that would have shipped free. No other call pools, so a change to suppliers, offers or its date may move a copy back, with a notice, until the next dispatch.
 
 ## What's proved
-These hold for every call into the library that returns. The caller's `today` is trusted, and "ships free" means that an order meets the minimum with each copy's price rounded down.
+These hold for every call into the library that returns. "Ships free" means that an order meets the minimum with each copy's price rounded down. They share three limits:
+- Days are counted by the `today` that you pass, and by suppliers' lead times. Nothing notices a wrong day or an overdue order.
+- That a pool is the same after `Save` and `Load` is only tested, and so is the Go package that carries your calls.
+- Where a copy is said to get a notice, it's proved that its request gets one with that news. That each of several identical copies gets its own is only tested.
+
+The rules are:
 - **Each copy is in one basket, on one order or closed.** An accepted request adds exactly its copies, to a basket. Each copy has one place: the basket of a supplier that carries it, an order that exists, or closed. None is ever removed or reopened, and only a supplier's reply takes one off its order. A new order lists for customers exactly the copies that were put on it, and none joins it later. `Baskets` shows every waiting copy, and each basket's minimum, shortfall, shipping and last day.
 - **No basket is held too long.** `Dispatch` accepts any two valid days in order. Each copy that it leaves in a basket could be ordered on `nextDay` and still arrive as promised, by its supplier's lead time. It doesn't close or put off a copy that's still in time. Calling it again by `nextDay`, and sending the orders, is up to you.
-- **A basket goes when it ships free or has to, and not before.** `Dispatch` leaves no basket that meets its minimum. Each order takes a whole basket, which either meets the minimum without shelf stock or has a copy that can't wait for `nextDay`. No other call makes an order.
+- **A basket goes when it ships free or has to, and not before.** `Dispatch` leaves no basket that meets its minimum. Each order takes a whole basket, as pooling left it, which either meets the minimum without shelf stock or has a copy that can't wait for `nextDay`. So a copy that could wait may go early, with others. No other call makes an order.
 - **An order that's said to ship free meets the minimum at rounded-down prices.** Each offer's price is kept rounded both down and up, and a "minimum met" or "topped up" order gets there at the lower ones. A price from an older save counts in full, so it isn't covered until it's offered again.
 - **An order's shipping is that day's fee if it's "promise due",** and otherwise 0. No call changes it afterward.
 - **Top-ups never cost more than the stock budget,** adding up all the orders' stock, less what was reported unavailable. An order's lines are at its supplier's prices, after the discount and rounded up, and its total is their cost. The budget is charged for all of the total that isn't for customers, and only `ReportUnavailable` gives money back.
 - **A top-up has only wanted stock,** which comes off the wishes copy for copy, and goes back if it's unavailable. It's only added to a short basket, and makes it ship free.
-- **A reply answers for exactly the copies that it names,** of that title and on that order. It's accepted if it isn't a duplicate, and the order awaits that many. A customer who still wants a copy gets a notice when it arrives.
-- **A reply with a reference is taken at most once.** Each accepted reply is recorded, and no call removes one. That the record survives `Save` and `Load` is only tested.
+- **A reply answers for exactly as many copies as it says,** of that title and on that order. It's accepted if it isn't a duplicate, and the order awaits that many. A customer who still wants a copy gets a notice when it arrives.
+- **A reply with a reference is taken at most once.** Another with the same reference, order, title and kind is refused, even if it's about other copies. So add up a delivery note's lines for each title, and pass them as one reply.
 - **An unavailable book goes to another supplier's basket,** with a notice, and is only closed if it was canceled or nobody else carries it.
-- **No price list undoes a report for seven days,** counted from the greatest day on which that supplier reported that title. Every other offer is taken, and no other call starts or ends a wait. That a wait survives `Save` and `Load` is only tested.
+- **No price list undoes a report until its `today` is seven days after the report's.** With several reports of a title by one supplier, the greatest day counts. Every other offer is taken, and no other call starts or ends a wait. **That can be less than seven real days:** passing the next dispatch day as a price list's `today` shortens the wait, and if you dispatch weekly, it can leave none.
 - **A waiting copy is only closed if its own request is canceled, or if nobody carries it,** and in that case there's a notice. A change to suppliers or offers changes only the terms and prices that it names.
-- **A copy goes to the cheapest supplier that's in time,** whenever it's requested or moved, except by pooling. While every fee is 0, pooling moves nothing. Unless you change it, a copy's date is never brought forward, and is only put off if nobody can keep it, by no more than it has to be, and with a notice of the old date and the new.
-- **After an accepted `ChangeDate`, each of the request's open copies that isn't canceled has exactly that date.** A waiting copy is then with the cheapest supplier that's in time, and an ordered one is still on its order. There's a notice, with the old date, for each copy that changed, and no more. A change is accepted just if the id is known, both days are valid, and someone can meet the date for each waiting copy.
+- **A copy goes to the cheapest supplier that's in time,** whenever it's requested or moved, except by pooling. While every fee is 0, pooling moves nothing.
+- **Unless you change it, a copy's date is only put off if nobody can keep it,** by no more than it has to be, and with a notice of the old date and the new. Only you can bring it forward.
+- **After an accepted `ChangeDate`, each of the request's open copies that isn't canceled has exactly that date.** A waiting copy is then with the cheapest supplier that's in time, and an ordered one is still on its order, which may be expected after the new date. There's a notice, with the old date, for each copy that changed, and no more. A change is only refused if the id is unknown, a day is invalid, or nobody can meet the date for a waiting copy.
 - **Changing a date never changes an order, or another request's copies,** or a copy that's closed or canceled.
-- **Each hand-over or join adds less to the books' cost than the fee of the basket that gives them up,** and that basket is short. A hand-over only moves copies that can't wait, to where they can, and a join leaves the basket empty.
+- **Each hand-over or join adds less to the books' cost than the fee of the basket that gives them up,** and that basket is short. A hand-over only moves copies that can't wait, to where they can, and a join leaves the basket empty. That's proved of each move by itself, and doesn't mean that the whole bill is lower. That pooling makes no other moves is only tested.
 - **Pooling never changes a date, makes a copy late, or loses or doubles one.**
 - **A notice shows its copy as the call left it,** and is never about a canceled copy. `Dispatch`, or a change to suppliers or offers, gives one for each waiting copy that ends up closed, or with another supplier or date.
 - A well-formed request is accepted if its id is new and someone can deliver in time, and `Earliest` gives the first day that anyone can. Well-formed terms, offers and wishes are accepted too.
@@ -131,10 +137,10 @@ These hold for every call into the library that returns. The caller's `today` is
 - That a top-up is the cheapest, and is found if there is one.
 - Whose copies a reply falls on, when it's about only some of those that the order awaits, and that a changed date counts in that.
 - How a tie is broken, between suppliers or between top-ups, and which of a batch's offers stands if it repeats a title.
-- How many notices a reply gives, and how many of a call's notices go to each request, since the proofs don't tell its identical copies apart.
+- That a reply gives no notice twice.
 - Which error a refusal gives, and what `Copies` returns.
-- That what `Save` returns loads as it was, and that older saves load.
-- All of the Go package, including `ErrStopped` and its use from several goroutines.
+- That older saves load.
+- `ErrStopped`, and the use of a pool from several goroutines.
 
 ## What's checked at run time
 Indexes and sums are checked on every call, and so is that a reply doesn't answer for one copy twice. Nothing proves that those checks pass. If one failed, or the library were refused memory, the call would return `ErrStopped` and close the pool. A pool has no memory limit of its own, so the system may end the process first.

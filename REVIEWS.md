@@ -36,3 +36,44 @@ All of it went through the Go package, on a release build.
 - A save cut at every byte, doubled, or with any one or two of its numbers changed, and deeply nested JSON. None stopped the pool.
 - Three million offers and two million copies, whose 373 MB save loaded in 2 seconds.
 - 32 goroutines on one pool, 20,000 pools at once, memory over 300,000 rounds of calls, and overwriting the caller's strings after a call.
+
+## 2027-01-08, at 3d6c928
+A second review, of what the first didn't try. No new bug was found. The code hasn't changed, so the bug above is still open.
+
+Money is in cents, each case starts from a new pool on day 0, and suppliers are added in the order given. Dispatches are daily, and `today` is the true day.
+
+### For the owner to decide
+Each of these was seen, and follows the rules as they're written. The first three matter most.
+
+1. **A hand-over can pay more for a book, and then pay the fee anyway.** It takes no later request, unlike item 3 above. x is requested for day 5 and y for day 30, with these suppliers:
+
+   | Supplier | Minimum | Lead time | Fee | Offers |
+   |-|-|-|-|-|
+   | A | 5000 | 5 | 900 | x and y at 1000 |
+   | B | 5000 | 2 | 0 | x at 1700 |
+   | C | 0 | 5 | 0 | y at 1100 |
+
+   On day 0, x is handed over to B, because y has an alternative in C. But C is no faster than A, so on day 25 it's too late to hand y over, and A's fee is paid. The bill is 3600, against 2900 unpooled. These are the steps that README.md gives, but NOTES.md's rule 13 allows a dearer supplier only "to avoid a fee", and this one was just put off.
+2. **A fee is paid though another supplier has the book at the same price, as fast, with free shipping.** Take A and C from that table, with y at 1000 from both, and request just y, for day 30. On day 25 it was ordered from A for 1900, where C would have cost 1000. A copy is only handed over to a faster supplier, and only joins a basket that's going.
+3. **A list that stays stale outlasts the seven-day wait, and the customer's date is missed.** Mending the bug above won't stop this. A (minimum 1000, lead time 2) lists x at 1000 every day, and reports each order unavailable two days later. B (minimum 5000, lead time 3) has it all along, at 1200. A copy for day 30 was ordered from A on days 0, 9, 18 and 27, and only then from B, for day 32.
+4. **A shortage of shelf stock can close a customer's request.** Only A carries x, an order has three for the shelf, and a customer then asks for one for day 90. A reported one of the three unavailable, and the request was closed as unobtainable. The other two arrived, with no notice. Changing the request's date was accepted, and did nothing.
+5. **A top-up that saves nothing can use up the budget for one that would.** A (no fee) and Z (fee 900) are both due and 1000 short, and the budget is 1000. With A first, A was topped up and Z's fee was paid. With Z first, no shipping was paid.
+6. **A save depends on the order of its JSON keys, and README.md doesn't say so.** Item 5's pool, with Z first, was saved and passed through a Go map and `encoding/json`, which sorts keys. It loaded with no error, but now A was first, and the dispatch paid 900 that the original didn't. Any store that reorders keys would do the same.
+7. **Stock can be bought after its wish was set to 0.** Two x were on an order when the shop set that wish to 0. They were reported unavailable, and the next top-up bought two from another supplier, for 2400.
+8. **Some slips outlast their correction.**
+   - A lead time of 50, typed for 5 and corrected at once, put a copy off from day 10 to day 50, with a notice. The correction gave no notice, and the copy was held until day 45. Each such request needs a `ChangeDate`. The correction also left out the fee, so the order showed no shipping.
+   - A report with `today` 366, typed for 1, kept the title off that supplier's list until day 373. Its offers were skipped with no sign, and no call ends a wait.
+   - A copy that was reported unavailable and then arrived couldn't be received, and was ordered again from another supplier.
+9. **One ISBN with and without hyphens is two titles.** A's offer at 500, with hyphens, was passed over for B's at 1200. When B withdrew it, the copy was closed as unobtainable.
+10. **A refused price list doesn't say which offer is wrong.** One negative price refuses the whole batch, with just "the list price is out of range".
+
+### What else was tried, with nothing found
+All of it went through the Go package, on a release build, from a separate module that was set up as README.md says.
+- Every Unicode character in names, ISBNs, ids and references, names that look like a save's own keys, a 10 MB name, and the largest minimum, budget, price and day, through a save and load.
+- 300,000 saves with fields deleted, or parts repeated, shuffled or copied from elsewhere. None stopped the pool, and each of the 49,000 that loaded was traded on, saved and loaded again.
+- Arguments and saves that end at an unreadable page, and that become unreadable after the call.
+- 40,000 short-lived threads, each loading a pool, with the profiler on. Memory stayed level. That also ran under the race detector, and under `cgocheck2` with constant garbage collection.
+- Ties among 200 suppliers, and among up to 5,000 customers on one order, with changed dates, in a part delivery and a shortage.
+- 4,000 top-ups from up to 70 titles against a separate table search, including their ties, and budgets within a cent of the answer.
+- 270 shop-like wish lists of 2,000 titles, sorted and unsorted, for a gap of about $490. The slowest took 0.2 seconds.
+- An order of 40,000 titles, received line by line in 4 seconds, and 100,000 titles withdrawn one at a time in 13.

@@ -104,6 +104,10 @@ pub type Pool {
       }
     }
   }
+  // No report of a copy is forgotten, and no other call counts as one.
+  claim every method except [report_unavailable] {
+    every at, was in old @items { @items[at].reported_by == was.reported_by }
+  }
   // Unless it's canceled, a waiting copy is only closed if nobody carries its title.
   claim every method except [cancel] {
     every at, was in old @items {
@@ -387,6 +391,7 @@ export fn Pool.request(edit self, request: Request, today: Int) fails Refusal {
       and item.isbn == request.isbn
       and item.customer == request.customer
       and item.promised == request.promised
+      and item.reported_by.is_empty()
       and item.can_wait_until(today, @catalog)
   }
 
@@ -556,6 +561,16 @@ export fn Pool.dispatch(edit self, today: Int, next_day: Int) -> Dispatch fails 
         }
       } else {
         @items[at] == was
+      }
+    }
+  }
+
+  // Even pooling sends no copy back to a supplier that reported it unavailable, while one that
+  // hasn't can keep its date.
+  claim if succeeds {
+    every at, was in old @items {
+      if was.place is :in_basket(_) and @items[at].supplier() is some(supplier) {
+        @items[at].may_go_to(supplier, @catalog, today)
       }
     }
   }
@@ -914,6 +929,15 @@ export fn Pool.report_unavailable(edit self, reply: Reply, today: Int) -> List<N
     }
   }
 
+  // It counts against that supplier for just the copies that it takes off the order.
+  claim every at, was in old @items {
+    if was.place is :on_order(placement) and @items[at].place is not :on_order(_) {
+      @items[at].reported_by == was.reported_by + [placement.supplier]
+    } else {
+      @items[at].reported_by == was.reported_by
+    }
+  }
+
   // Each customer's copy that it takes off the order goes where it belongs, with a notice. So does
   // each one that was waiting.
   claim if succeeds {
@@ -962,7 +986,9 @@ export fn Pool.report_unavailable(edit self, reply: Reply, today: Int) -> List<N
     }
 
     match awaited {
-      :item(at) => if @items[at].take_back(@catalog, day) is some(notice) { notices.push(notice) }
+      :item(at) => if @items[at].take_back(order.supplier, @catalog, day) is some(notice) {
+        notices.push(notice)
+      }
       :stock(at) => {
         order.stock[at].unavailable += 1
         @wishes.get_or_insert(reply.isbn, 0) += 1

@@ -4,8 +4,16 @@ import ./catalog { Catalog, Quote, choose }
 import ./units { Day, PromisedDay }
 
 // One requested copy. It has one place, and a basket is just the items that name its supplier, so a
-// copy can't be in two places or in none.
-pub data Item { request: Text, customer: Text, isbn: Text, promised: PromisedDay, place: Place }
+// copy can't be in two places or in none. `reported_by` has the supplier of each order that it was
+// taken off as unavailable.
+pub data Item {
+  request: Text,
+  customer: Text,
+  isbn: Text,
+  promised: PromisedDay,
+  place: Place,
+  reported_by: List<Text> = [],
+}
 
 pub type Place = in_basket(Quote) | on_order(Placement) | closed(Outcome)
 pub type Outcome = received | canceled | unobtainable
@@ -72,14 +80,26 @@ pub spec fn Item.is_in_time_from(
     }
 }
 
-// Says whether nobody who would deliver a copy in time, if it were ordered on `day`, charges less
-// than a supplier does.
-pub spec fn Item.is_cheapest_from(self, supplier: Str, catalog: Catalog, day: Int) -> Bool {
-  catalog.price(supplier, @isbn) is some(paid) and every _, terms in catalog.suppliers {
-    if terms.prices.get(@isbn) is some(price) {
-      paid.charged <= price.charged or @promised < day + terms.lead_days
-    }
+// Says whether a supplier has never reported a copy unavailable, or else everyone has who would
+// deliver it in time, if it were ordered on `day`.
+pub spec fn Item.may_go_to(self, supplier: Text, catalog: Catalog, day: Int) -> Bool {
+  not @reported_by.has(supplier) or every name, terms in catalog.suppliers {
+    if terms.prices.has(@isbn) { @reported_by.has(name) or @promised < day + terms.lead_days }
   }
+}
+
+// Says whether a supplier is the cheapest that a copy may go to, of those that would deliver it in
+// time if it were ordered on `day`.
+pub spec fn Item.is_cheapest_from(self, supplier: Text, catalog: Catalog, day: Int) -> Bool {
+  @may_go_to(supplier, catalog, day)
+    and catalog.price(supplier, @isbn) is some(paid)
+    and every name, terms in catalog.suppliers {
+      if terms.prices.get(@isbn) is some(price) {
+        paid.charged <= price.charged
+          or @promised < day + terms.lead_days
+          or (@reported_by.has(name) and not @reported_by.has(supplier))
+      }
+    }
 }
 
 // Says whether a copy that was promised for `asked` is in the best basket for it today, or has been
@@ -175,8 +195,8 @@ pub fn Item.routed(self, catalog: Catalog, today: Day) -> Item {
   }
 
   choice = choose(catalog.quotes(@isbn), @promised, today)
-    else return Item { ..self, place: :closed(:unobtainable) }
-  Item { ..self, promised: choice.promised, place: :in_basket(choice.quote) }
+    else return Item { ..copy self, place: :closed(:unobtainable) }
+  Item { ..copy self, promised: choice.promised, place: :in_basket(choice.quote) }
 }
 
 pub fn Item.is_in_basket(self, supplier: Str) -> Bool {
@@ -214,10 +234,12 @@ pub fn Item.receive(edit self) -> Notice? {
   Notice { item: self, was_promised: @promised }
 }
 
-// Takes a copy off an order that won't supply it, and finds it a basket if it's still wanted.
-pub fn Item.take_back(edit self, catalog: Catalog, today: Day) -> Notice? {
+// Takes a copy off its order, which `supplier` can't fill, and finds it a basket if it's still
+// wanted.
+pub fn Item.take_back(edit self, supplier: Str, catalog: Catalog, today: Day) -> Notice? {
   require @place is :on_order(_)
 
+  @reported_by.push(supplier)
   if @is_canceled_on_order() {
     @place = :closed(:canceled)
     return none

@@ -6,13 +6,16 @@ import ./items { Item }
 import ./units { Cents, Day }
 
 // Says whether these are the copies from `before`, with the same dates, and any that has changed
-// has gone from one basket to another that would deliver it in time if it were ordered on `day`.
+// has gone from one basket to another that would deliver it in time if it were ordered on `day`,
+// and whose supplier has never reported it unavailable.
 pub spec fn is_pooled(before: [Item], after: [Item], catalog: Catalog, day: Int) -> Bool {
   before.size == after.size and every at, was in before {
     after[at] == was
       or (was.place is :in_basket(_)
         and after[at] == Item { ..was, place: after[at].place }
-        and after[at].can_wait_until(day, catalog))
+        and after[at].can_wait_until(day, catalog)
+        and after[at].place is :in_basket(quote)
+        and not was.reported_by.has(quote.supplier))
   }
 }
 
@@ -32,7 +35,8 @@ spec fn price_of(item: Item) -> Int {
   if item.place is :in_basket(quote) { quote.price } else { 0 }
 }
 
-// Says whether no waiting copy could be had in time for less, if it were ordered on `day`.
+// Says whether each waiting copy is with the cheapest supplier that it may go to, if it were
+// ordered on `day`.
 pub spec fn are_cheapest(items: [Item], catalog: Catalog, day: Int) -> Bool {
   every item in items {
     if item.place is :in_basket(quote) {

@@ -38,6 +38,8 @@ type Shop {
   prices: Map<(Text, Text), Int> = Map(),
   // Every report of unavailability, by its supplier, title and day.
   reports: List<(Text, Text, Int)> = [],
+  // The suppliers that have reported each copy unavailable, by its position among the copies.
+  reporters: Map<Int, List<Text>> = Map(),
   wishes: Map<Text, Int> = Map(),
   budget: Int = 0,
   spent: Int = 0,
@@ -65,6 +67,20 @@ fn Shop.shortfall(self, supplier: Text, lines: [Line]) -> Int {
 fn Shop.fastest(self, isbn: Str) -> Int? {
   carriers = @suppliers.values().filter(supplier => @prices.has((supplier.name, Text(isbn))))
   carriers.map(supplier => @today + supplier.lead_days).min()
+}
+
+// Returns the suppliers that could keep a copy's date, if it were ordered today.
+fn Shop.in_time(self, item: Item) -> List<Supplier> {
+  @suppliers.values().filter(
+    each => @prices.has((each.name, item.isbn)) and @today + each.lead_days <= item.promised
+  )
+}
+
+// A copy is only with a supplier that reported it unavailable if no other could keep its date.
+fn Shop.expect_no_needless_return(self, item: Item, supplier: Text) {
+  if item.reported_by.has(supplier) {
+    expect @in_time(item).all(each => item.reported_by.has(each.name))
+  }
 }
 
 fn Shop.tell(edit self, notices: [Notice]) {
@@ -166,10 +182,10 @@ fn Shop.with_date(self, item: Item, promised: Int) -> Item? {
     :closed(_) => item
     :on_order(on) => if on.is_canceled { item } else { Item { ..item, promised } }
     :in_basket(_) => {
-      in_time = @suppliers.values()
-        .filter(each => @prices.has((each.name, item.isbn)) and @today + each.lead_days <= promised)
-      ranked = in_time.sorted_by(each => (@charged(each.name, item.isbn), each.lead_days))
-      best = try ranked.first()
+      ranked = @in_time(Item { ..item, promised })
+        .sorted_by(each => (@charged(each.name, item.isbn), each.lead_days))
+      best =
+        try (ranked.first_where(each => not item.reported_by.has(each.name)) else ranked.first())
       price = @charged(best.name, item.isbn)
       quote = Quote { supplier: best.name, price, lead_days: best.lead_days }
       Item { ..item, promised, place: :in_basket(quote) }
@@ -194,6 +210,7 @@ fn Shop.send(edit self, order: Order, next_day: Int) {
   supplier = @suppliers[order.supplier]
   copies = @copies().filter(item => item.place is :on_order(on) and on.order == order.number)
   expect copies.size > 0 and copies.all(item => @today + supplier.lead_days <= item.promised)
+  for item in copies { @expect_no_needless_return(item, supplier.name) }
 
   subtotal = copies.sum(item => @charged(supplier.name, item.isbn))
   stock = order.stock.map(each => each.line)
@@ -271,7 +288,13 @@ fn Shop.take_reply(edit self, pick: Int, share: Int, has_arrived: Bool, referenc
   } else {
     _ = @prices.swap_remove((about.supplier, about.isbn))
     @reports.push((about.supplier, about.isbn, @today))
+    copies = @copies()
     @tell(@pool.report_unavailable(reply, @today))
+    for at, item in @copies() {
+      if copies[at].place is :on_order(_) and item.place is not :on_order(_) {
+        @reporters.get_or_insert(at, []).push(about.supplier)
+      }
+    }
   }
 
   // Deliveries go to the copies that are most needed, and shortages fall on the least.
@@ -323,9 +346,14 @@ fn Shop.forget_replies(edit self) {
     }
   }
 
+  for item in @copies() {
+    older = older.replace(`,"reported_by":` + json.encode(item.reported_by), "")
+  }
+
   @pool = Pool.load(older + "}")
   @referenced.clear()
   @reports.clear()
+  @reporters.clear()
 }
 
 // Ranks what an order awaits of a title: customers' copies by date, the shelf's, and canceled ones.
@@ -367,10 +395,12 @@ fn Shop.audit(self) {
   // The open copies are exactly what's in the baskets and what suppliers still owe to customers.
   var by_copy = List<Text>(), by_paper = List<Text>()
   baskets = @pool.baskets()
-  for item in @copies() {
+  for at, item in @copies() {
+    expect item.reported_by == (@reporters.get(at) else [])
     match item.place {
       :in_basket(quote) => {
         expect @prices.has((quote.supplier, item.isbn))
+        @expect_no_needless_return(item, quote.supplier)
         by_copy.push("{item.isbn} at {@charged(quote.supplier, item.isbn)} in {quote.supplier}")
         last_day = item.promised - @suppliers[quote.supplier].lead_days
         expect baskets.any(
@@ -503,6 +533,20 @@ test "the rules hold when customers keep changing their dates" (
   for round in rounds {
     changes = List.filled_by(3, _ => Event.change_date(u8(rng.below(256)), rng.below(13)))
     shop.play([round], changes)
+  }
+}
+
+test "the rules hold when nothing arrives, and price lists stay stale" (
+  rounds: FewRounds,
+  seed: u64,
+  fee: Some,
+) {
+  set_time_limit(120s)
+  var shop = open_shop(fee), rng = random.new(seed)
+  for round in rounds {
+    lists = Firm.all.map(firm => Event.price_list(firm, 4 + rng.below(4), rng.below(2)))
+    change = Event.change_date(u8(rng.below(256)), rng.below(13))
+    shop.play([Round { ..round, has_arrived: false }], lists + [change])
   }
 }
 

@@ -9,7 +9,7 @@ import /pooler { Dispatch, Offer, Pool, Request, Supplier }
 // tenths of a cent, so they haven't been rounded.
 pub data Market { suppliers: List<Supplier>, prices: Map<(Text, Text), Int> }
 
-data Book { request: Text, isbn: Text, promised: Int, supplier: Text }
+data Book { request: Text, isbn: Text, promised: Int, supplier: Text, reported_by: List<Text> }
 
 type Model {
   market: Market,
@@ -41,19 +41,25 @@ fn Model.is_going(self, supplier: Supplier) -> Bool {
   basket.size > 0 and (not @is_short(supplier) or basket.any(book => @cant_wait(supplier, book)))
 }
 
-fn Model.best(self, book: Book, allowed: [Supplier], day: Int) -> Supplier? {
+// Returns the allowed suppliers that are in time, with the cheapest first.
+fn Model.ranked(self, book: Book, allowed: [Supplier], day: Int) -> List<Supplier> {
   allowed
     .filter(
       each => @market.prices.has((each.name, book.isbn)) and day + each.lead_days <= book.promised
     )
     .sorted_by(each => (@charged(each.name, book), each.lead_days))
-    .first()
+}
+
+// Returns the best of them that has never reported the copy unavailable.
+fn Model.best(self, book: Book, allowed: [Supplier], day: Int) -> Supplier? {
+  @ranked(book, allowed, day).first_where(each => not book.reported_by.has(each.name))
 }
 
 fn Model.add(edit self, item: Item) {
-  var book = Book { request: item.request, isbn: item.isbn, promised: item.promised, supplier: "" }
-  while @best(book, @market.suppliers, @today) is none { book.promised += 1 }
-  book.supplier = @best(book, @market.suppliers, @today)?.name else panic("someone is in time")
+  var book = book_of(item)
+  while @ranked(book, @market.suppliers, @today).is_empty() { book.promised += 1 }
+  book.supplier = @best(book, @market.suppliers, @today)?.name
+    else @ranked(book, @market.suppliers, @today)[0].name
   @books.push(book)
 }
 
@@ -112,7 +118,13 @@ fn book_of(item: Item) -> Book {
     :closed(_) => ""
   }
 
-  Book { request: item.request, isbn: item.isbn, promised: item.promised, supplier }
+  Book {
+    request: item.request,
+    isbn: item.isbn,
+    promised: item.promised,
+    supplier,
+    reported_by: item.reported_by,
+  }
 }
 
 // A dispatch's result, and how many times the model says that it pooled.

@@ -12,6 +12,8 @@ test "a save from the first version loads as it was" {
   upgraded = first_save()
     .replace(`{"minimum"`, `{"stet_version":2,"minimum"`)
     .replace(`,"prices"`, `,"fee":0,"prices"`)
+    .replace(`}},{"request"`, `},"reported_by":[]},{"request"`)
+    .replace(`}}],"orders"`, `},"reported_by":[]}],"orders"`)
     .replace(`"total":3300`, `"total":3300,"shipping":0`)
     .replace(`"dune":900}`, `"dune":[900,900]},"reported":{}`)
     .replace(`"emma":800}`, `"emma":[800,800]},"reported":{}`)

@@ -14,19 +14,22 @@
 8. A waiting copy is only closed if its request is canceled, or, with a notice, if nobody carries it.
 9. Whatever the pool saves can be loaded, and a save whose parts contradict each other is refused. Each customer's copy that an order lists is either still on it or answered for by a reply. Older saves load, and what they didn't record isn't checked.
 10. An order that's said to ship free meets the minimum even at rounded-down prices, and top-ups stay within the budget at rounded-up ones.
-11. For seven days, no price list puts a title back with the supplier that reported it unavailable, even across a save and load.
+11. For seven days, counted in the days that the shop passes as `today`, no price list puts a title back with the supplier that reported it unavailable, even across a save and load.
 12. A reply with a reference takes effect at most once, even across a save and load.
-13. A dispatch only orders a copy from, or leaves it with, a supplier dearer than its cheapest in time to avoid a fee, or to lower the books' cost in all. Each hand-over or join adds less to the books' cost than the fee of the basket that gives them up.
+13. A dispatch only orders a copy from, or leaves it with, a supplier dearer than its cheapest in time to avoid a fee, to lower the books' cost in all, or to avoid one that reported it unavailable. Each hand-over or join adds less to the books' cost than the fee of the basket that gives them up.
 14. Pooling never changes a customer's date, makes a copy late, or loses or doubles one.
 15. While every fee is 0, pooling moves nothing.
 16. An order's shipping is that day's fee if it's "promise due", and otherwise 0. It never changes afterward.
 17. After an accepted change of date, each of the request's open copies that isn't canceled has exactly the date that was given.
 18. Changing a date never changes an order, or another request's copies.
+19. A copy never goes back to a supplier that reported it unavailable while one that hasn't can keep its date.
 
 ## Other rules
 - A request is refused if its id has been used, if nobody carries its title, or if nobody can keep its promise.
 - Ids, suppliers' names and ISBNs are compared exactly, and can't be blank. An ISBN's form isn't checked.
 - Among equally cheap suppliers, the faster is chosen, and then the one that was added first.
+- Suppliers that have ever reported a copy unavailable come after all the others that are in time for it, and in the usual order among themselves. Pooling never gives it to one. They still count when its date is revised, so it isn't put off further to avoid them.
+- A report only counts against its supplier for the customers' copies that it takes off the order, and not for others of that title or request. A report from an older save counts for none.
 - If a batch has several offers of one title from one supplier, the last stands.
 - Every waiting copy's supplier is chosen afresh at each change to the suppliers or their titles, and at each dispatch. That takes no account of fees, or of where pooling last left it.
 - Only a dispatch pools, after that choice and before any top-up. It hands over, and then joins, each in one pass over the suppliers in the order that they were added. Only a short basket gives up copies.
@@ -38,7 +41,7 @@
 - A change of date chooses a supplier afresh for just that request's waiting copies, even if the date is the same, so it can undo their pooling. It's refused whole if nobody can meet the date for one of them.
 - A copy that's on an order stays on it whatever its new date. That date counts in a part delivery, in a shortage and in where it goes next, and its customer is still taken to have asked when they first did.
 - A change of date gives one notice for each copy whose date or supplier it changes.
-- The caller's `today` is trusted, and needn't rise from call to call. So one that's too late puts off waiting copies' dates until the shop changes them, and a report with such a day keeps the title off that supplier's list until a week after it.
+- The caller's `today` is trusted, and needn't rise from call to call. So one that's too late puts off waiting copies' dates until the shop changes them, and a report with such a day keeps the title off that supplier's list until `today` is a week after it.
 - Lead times are in calendar days, and belong to the supplier. Discounts belong to the offer.
 - A copy *counts* toward the minimum at its discounted price rounded down. It's *charged* rounded up, in lines, subtotals, totals, the budget and the choice of supplier. An older save's prices count in full until they're offered again.
 - A supplier's fee is 0 if it isn't given, even if it had one before, and so are an older save's fees and shipping. A basket shows the fee as its shipping if it's short, and otherwise 0.

@@ -76,16 +76,17 @@ func check(err error) {
 - `ChangeDate` gives its date to all of a request's open copies that aren't canceled, with a notice for each whose date or supplier changes. A waiting copy's supplier is chosen afresh, and if nobody can meet the date you get `ErrTooSoon` and nothing changes. Nothing is pooled or ordered until the next dispatch.
 - A copy that's on an order stays on it, and its new date counts in a part delivery, or if it's reported unavailable. **An earlier date doesn't hurry the order,** and isn't refused, so look at the order's `Expected` before you promise it.
 - Give each reply a `Reference`, such as its delivery note's number. If an accepted reply had the same reference, order, title and kind (arrived or unavailable), you get `ErrDuplicateReply`, so it's safe to pass replies again after a crash. **A reply with an empty reference isn't protected:** a repeat is taken as news of more copies, if the order still awaits them.
-- For seven days after a supplier reports a title unavailable, its offers of that title are skipped and forgotten, since its price list may be stale. A title that really comes back sooner has to wait too, and be offered again afterward.
+- For seven days after a supplier reports a title unavailable, counted in the days that you pass as `today`, its offers of that title are skipped and forgotten, since its price list may be stale. A title that really comes back sooner has to wait too, and be offered again afterward.
+- A customer's copy that was reported unavailable only goes back to that supplier if nobody else can keep its date, whatever the prices and however long ago that was. Other copies of the title aren't affected, and reports in an older save don't count.
 - A short basket's `Shipping` is its supplier's `Fee`, and a "promise due" order keeps that day's. It isn't in a `Subtotal`, a `Total` or the stock budget. An older save's fees are 0, so pass your terms again after you upgrade, and give the fee each time that you do.
 - Suppliers round discounts differently, so a copy *counts* toward the minimum at its price rounded down, and is *charged* rounded up. Five books at $9.99 less 40% have a `Subtotal` of $30, and a `Shortfall` of 5 cents from a $30 minimum. An older save's prices count in full until they're offered again, so pass your price lists again after you upgrade.
 
 NOTES.md has the finer rules, and the open question. The library is pooler.stet and core/.
 
 ## Pooling
-`Dispatch` first puts each copy with the cheapest supplier that's in time. Then it makes two passes over the suppliers, in the order that they were added, and only then tops up and orders. Only a short basket gives up copies.
+`Dispatch` first puts each copy with the cheapest supplier that's in time, with any that has reported it unavailable coming last. Then it makes two passes over the suppliers, in the order that they were added, and only then tops up and orders. Only a short basket gives up copies.
 
-A copy *can't wait* if it would be late when ordered on `nextDay`. A basket is *going* if it has copies, and ships free or has one that can't wait. Its *extra* is how much more all its copies would be charged at their alternatives. An alternative is the cheapest of the suppliers allowed, then the faster, then the first added.
+A copy *can't wait* if it would be late when ordered on `nextDay`. A basket is *going* if it has copies, and ships free or has one that can't wait. Its *extra* is how much more all its copies would be charged at their alternatives. An alternative is the cheapest of the suppliers allowed, then the faster, then the first added. It's never one that has reported that copy unavailable.
 
 1. **Hand over.** This is for a basket with a copy that can't wait. Every copy in it needs another supplier that's in time if it's ordered on `nextDay`. If the extra, plus the fee of each alternative whose basket is empty, is less than this basket's fee, the copies that can't wait move, and the rest stay.
 2. **Join.** Every copy needs another supplier whose basket is going, and that's in time today. If the extra is less than this basket's fee, they all move. So a basket with no fee joins only if that lowers the books' cost.

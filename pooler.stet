@@ -224,8 +224,8 @@ export fn Pool.put_supplier(edit self, supplier: Supplier, today: Int) -> List<N
   reroute(edit @items, @catalog, day)
 }
 
-// Adds titles to suppliers' lists, or changes their prices. An offer is skipped for seven days
-// after its supplier reported that title unavailable.
+// Adds titles to suppliers' lists, or changes their prices. An offer is skipped until `today` is
+// seven days after the `today` of its supplier's report that the title was unavailable.
 export fn Pool.put_offers(edit self, offers: [Offer], today: Int) -> List<Notice> fails Refusal {
   claim succeeds
     == (is_day(today) and every offer in offers {

@@ -58,7 +58,8 @@ pub fn Catalog.put_supplier(edit self, name: Str, minimum: Cents, lead_days: Lea
   terms.fee = fee
 }
 
-// For this many days after a report, a price list that still has the title is taken to be stale.
+// Until its `today` is this many days after a report's, a price list that still has the title is
+// taken to be stale.
 const days_stale = 7
 
 // Sets a supplier's price for a title, unless it has lately reported that title unavailable.
@@ -149,8 +150,14 @@ pub fn net_price(list_price: Price, discount: Discount) -> NetPrice {
 pub data Choice { quote: Quote, promised: PromisedDay }
 
 // Chooses the cheapest quote that keeps a promise, after putting the promise off if none can. A tie
-// goes to the faster supplier, and then to the earlier quote.
-pub fn choose(quotes: [Quote], promised: PromisedDay, today: Day) -> Choice? {
+// goes to the faster supplier, and then to the earlier quote. The suppliers in `last_resorts` come
+// after all the others, whatever their prices.
+pub fn choose(
+  quotes: [Quote],
+  promised: PromisedDay,
+  today: Day,
+  last_resorts: [Text] = [],
+) -> Choice? {
   claim (result is none) == quotes.is_empty()
   claim if result is some(choice) {
     quotes.has(choice.quote)
@@ -163,17 +170,24 @@ pub fn choose(quotes: [Quote], promised: PromisedDay, today: Day) -> Choice? {
     every quote in quotes { choice.promised <= today + quote.lead_days }
   }
 
-  // Nobody who could deliver by that date is cheaper.
+  // Of those who could deliver by that date, it's only a last resort if they all are, and none of
+  // its own kind is cheaper.
   claim if result is some(choice) {
     every quote in quotes {
-      if today + quote.lead_days <= choice.promised { choice.quote.price <= quote.price }
+      if today + quote.lead_days <= choice.promised {
+        if last_resorts.has(choice.quote.supplier) {
+          last_resorts.has(quote.supplier) and choice.quote.price <= quote.price
+        } else {
+          last_resorts.has(quote.supplier) or choice.quote.price <= quote.price
+        }
+      }
     }
   }
 
   fastest = try quotes.min_by(quote => quote.lead_days)
   deadline = max(promised, today + fastest.lead_days)
   in_time = quotes.filter(quote => today + quote.lead_days <= deadline)
-  cheapest = in_time.min_by(quote => (quote.price, quote.lead_days))
+  best = in_time.min_by(quote => (last_resorts.has(quote.supplier), quote.price, quote.lead_days))
     else panic("the fastest quote is in time")
-  Choice { quote: cheapest, promised: deadline }
+  Choice { quote: best, promised: deadline }
 }

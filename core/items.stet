@@ -194,7 +194,7 @@ pub fn Item.routed(self, catalog: Catalog, today: Day) -> Item {
     result.promised == @promised and result.place is :in_basket(_)
   }
 
-  choice = choose(catalog.quotes(@isbn), @promised, today)
+  choice = choose(catalog.quotes(@isbn), @promised, today, @reported_by)
     else return Item { ..copy self, place: :closed(:unobtainable) }
   Item { ..copy self, promised: choice.promised, place: :in_basket(choice.quote) }
 }

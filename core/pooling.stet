@@ -167,7 +167,7 @@ spec fn are_moves_of(moves: [Move], items: [Item]) -> Bool {
 fn extra(moves: [Move]) -> Int { moves.sum(move => move.extra) }
 
 // Finds each copy in a basket another allowed supplier that keeps its date if it's ordered on
-// `day`. Returns none if any copy has no such supplier.
+// `day`, and has never reported it unavailable. Returns none if any copy has no such supplier.
 fn alternatives(
   items: [Item],
   supplier: Str,
@@ -180,6 +180,7 @@ fn alternatives(
       item = items[move.at]
       item.waits_for(supplier)
         and move.quote.supplier != supplier
+        and not item.reported_by.has(move.quote.supplier)
         and catalog.is_current(item.isbn, move.quote)
         and day + move.quote.lead_days <= item.promised
     }
@@ -196,6 +197,7 @@ fn alternatives(
       every name, terms in catalog.suppliers {
         if name != supplier
             and is_allowed(name)
+            and not items[move.at].reported_by.has(name)
             and terms.prices.get(items[move.at].isbn) is some(price) {
           move.quote.price <= price.charged or items[move.at].promised < day + terms.lead_days
         }
@@ -206,8 +208,11 @@ fn alternatives(
   var moves = List<Move>()
   for at, item in items {
     if item.place is :in_basket(quote) and quote.supplier == supplier {
-      others = catalog.quotes(item.isbn)
-        .filter(other => other.supplier != supplier and is_allowed(other.supplier))
+      others = catalog.quotes(item.isbn).filter(
+        other => other.supplier != supplier
+          and is_allowed(other.supplier)
+          and not item.reported_by.has(other.supplier)
+      )
       choice = try choose(others, item.promised, day)
       if choice.promised != item.promised { return none }
       moves.push(Move { at, quote: choice.quote, extra: choice.quote.price - quote.price })

@@ -53,7 +53,8 @@ func (p *Pool) PutSupplier(supplier Supplier, today Day) (notices []Notice, err 
 }
 
 // PutOffers adds titles to suppliers' lists, or changes their prices, which may move waiting copies.
-// An offer is skipped for seven days after its supplier reported that title unavailable.
+// An offer is skipped until today is seven days after the today of its supplier's report that the
+// title was unavailable.
 func (p *Pool) PutOffers(offers []Offer, today Day) (notices []Notice, err error) {
 	err = p.run(func(c *call) {
 		list := make([]C.pooler_Offer, len(offers))
@@ -231,7 +232,8 @@ func (p *Pool) Receive(reply Reply) (notices []Notice, err error) {
 }
 
 // ReportUnavailable records that a supplier can't send some copies, and takes the title off its
-// list for at least seven days. The notices give each customer's new basket and date.
+// list for at least seven days, counted in the days that you pass. Those copies only go back to that
+// supplier if no other can keep their dates. The notices give each customer's new basket and date.
 func (p *Pool) ReportUnavailable(reply Reply, today Day) (notices []Notice, err error) {
 	err = p.run(func(c *call) {
 		var r C.pooler_NoticeListOrRefusal

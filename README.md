@@ -149,7 +149,7 @@ Indexes and sums are checked on every call, and so is that a reply doesn't answe
 `Load` refuses a save that's malformed, or that breaks one of these rules:
 - It's within its budget, each order has a known supplier and adds up to its total, only a "promise due" order has shipping, each ordered copy is on an order of its supplier's, and each waiting copy has its supplier's current terms. Every pool is proved to keep these.
 - Each order lists the copies that are on it, and no more of a title than were requested. It has one price for a title. Each request has one customer and one title, and isn't partly canceled. No id, supplier's name or ISBN is blank, and the shelf's titles and quantities are ones that wishes could reach. That every pool keeps these is only tested.
-- Each copy that an order lists is either still on it or answered for by a reply, so an ordered copy can't be put back in a basket. The replies agree with the received and canceled copies, with the orders' shelf stock, and with the titles reported unavailable, and none is a duplicate. That every pool keeps these is only tested too.
+- Each copy that an order lists is either still on it or answered for by a reply, so an ordered copy can't be put back in a basket. The replies agree with the received and canceled copies, with the orders' shelf stock, and with the titles and copies reported unavailable, and none is a duplicate. That every pool keeps these is only tested too.
 
 A save has no checksum, so a change that contradicts nothing else in it still loads. That may be another date, reference or fee, or an order's price changed along with its total. An order may be expected after its copies' dates, since `ChangeDate` can bring those forward.
 

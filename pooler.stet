@@ -181,7 +181,7 @@ export fn Pool.load(saved: [u8]) -> Pool fails Refusal {
 
   saves.check_answers(pool.answers, pool.items, pool.orders)
   saves.check_outcomes(pool.answers, pool.items, pool.orders)
-  saves.check_reports(pool.answers, pool.orders, pool.catalog)
+  saves.check_reports(pool.answers, pool.items, pool.orders, pool.catalog)
   pool
 }
 

@@ -209,12 +209,14 @@ pub fn check_outcomes(answers: [Answer], items: [Item], orders: [Order]) fails R
   }
 }
 
-// A supplier has the day of a report for just the titles that it has reported unavailable.
-pub fn check_reports(answers: [Answer], orders: [Order], catalog: Catalog) fails Refusal {
-  var reports = Set<(Text, Text)>(), dated = Set<(Text, Text)>()
+// A supplier has the day of a report for just the titles that it has reported unavailable. No more
+// copies name it than it reported, but there may be fewer, since an older save's name nobody.
+pub fn check_reports(answers: [Answer], items: [Item], orders: [Order], catalog: Catalog)
+    fails Refusal {
+  var reports = Map<(Text, Text), Int>(), dated = Set<(Text, Text)>()
   for answer in answers {
     if answer.kind is :unavailable {
-      reports.add((orders[answer.order - 1].supplier, answer.isbn))
+      reports.get_or_insert((orders[answer.order - 1].supplier, answer.isbn), 0) += answer.quantity
     }
   }
 
@@ -222,7 +224,15 @@ pub fn check_reports(answers: [Answer], orders: [Order], catalog: Catalog) fails
     for isbn, _ in terms.reported { dated.add((supplier, isbn)) }
   }
 
-  if reports != dated {
+  if Set.of(reports.keys()) != dated {
     fail :bad_save("the titles reported unavailable aren't those of the replies")
+  }
+
+  for item in items {
+    for supplier in item.reported_by {
+      if not use_one(edit reports, (supplier, item.isbn)) {
+        fail :bad_save("request {item.request} has a report that {supplier} didn't make")
+      }
+    }
   }
 }

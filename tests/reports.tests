@@ -116,3 +116,14 @@ test "a copy isn't pooled into the going basket of a supplier that reported it" 
   expect pool.dispatch(10, 11).orders is [Order { supplier: "A", total: 1000, .. }]
   expect pool.story("a") == "a in B for 30"
 }
+
+test "a save is refused if a copy has a report that no reply made" {
+  reporters = each(`["B"]`, `["Nobody"]`, `["A","A"]`)
+  saved = stale_list_until(10).save().replace(`"reported_by":["A"]`, `"reported_by":` + reporters)
+  expect Pool.load(saved) fails :bad_save(why) and why.contains("didn't make")
+}
+
+test "a save from before copies had reports loads, and its reports don't count" {
+  var pool = Pool.load(stale_list_until(10).save().replace(`,"reported_by":["A"]`, ""))
+  expect news(pool.offer("A", 1000, 10)) == "a in A for 30"
+}

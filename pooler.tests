@@ -647,10 +647,9 @@ test "a save is refused if an ordered copy was put back in its basket" {
   expect Pool.load(first).save() == first and Pool.load(second).save() == second
 }
 
-test "a save loads if an order is late for a copy, whose date may have been brought forward" {
+test "a save is refused if an order is expected after one of its copies' dates" {
   (was, now) = each((`"expected":7`, `"expected":8`), (`"promised":7`, `"promised":6`))
-  saved = saved_shop().replace(was, now)
-  expect saved != saved_shop() and Pool.load(saved).save() == saved
+  expect complaint(was, now).contains("after its date")
 }
 
 test "a save is refused if an order has stock that doesn't fit it" {

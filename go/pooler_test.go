@@ -205,11 +205,13 @@ func TestChangingADate(t *testing.T) {
 	refused(t, errorOf(pool.ChangeDate("a", 9, math.MinInt64)), ErrInvalid)
 	equal(t, must(pool.Save()), before)
 
-	// The order is expected on day 4, after the copy's next date.
+	// The order is expected on day 4.
 	orders, _, err := pool.Dispatch(2, 3)
 	ok(err)
-	book.Promised, book.State, book.Order = 3, OnOrder, 1
-	equal(t, must(pool.ChangeDate("a", 3, 3)), []Notice{{book, 4}})
+	refused(t, errorOf(pool.ChangeDate("a", 3, 3)), ErrTooSoon)
+	refused(t, errorOf(pool.ChangeDate("a", 5, 6)), ErrTooSoon)
+	book.Promised, book.State, book.Order = 6, OnOrder, 1
+	equal(t, must(pool.ChangeDate("a", 6, 6)), []Notice{{book, 4}})
 	loaded := must(Load(must(pool.Save())))
 	defer loaded.Close()
 	equal(t, must(loaded.Copies("a")), []Copy{book})

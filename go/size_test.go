@@ -49,8 +49,9 @@ func TestChangingTheLargestRequest(t *testing.T) {
 	refused(t, errorOf(pool.ChangeDate("a", firstDay, lastDay)), ErrTooSoon)
 	_, _, err := pool.Dispatch(0, 1)
 	ok(err)
-	book.Promised, book.State, book.Order = firstDay, OnOrder, 1
-	equal(t, must(pool.ChangeDate("a", firstDay, lastDay)), slices.Repeat([]Notice{{book, lastDay}}, copies))
+	refused(t, errorOf(pool.ChangeDate("a", firstDay, lastDay)), ErrTooSoon)
+	book.Promised, book.State, book.Order = 99, OnOrder, 1
+	equal(t, must(pool.ChangeDate("a", 99, firstDay)), slices.Repeat([]Notice{{book, lastDay}}, copies))
 }
 
 func TestYearsOfTrade(t *testing.T) {

@@ -125,16 +125,70 @@ test "a request that was closed in its basket takes any date, and keeps its own"
   expect pool.change_date("Ada", each(0, 20), 1).is_empty() and pool == before
 }
 
-test "an ordered copy takes a date before its order is expected, and the save still loads" {
-  date = each(4, 1, -3)
+// Ada's and Ben's copies are on an order that's expected on day 5.
+fn awaiting_two_y() -> Pool {
   var pool = shop()
   pool.ask("Ada", "y", 5)
   pool.ask("Ben", "y", 9)
   pool.order_from_a()
-  expect news(pool.change_date("Ben", date, 1)) == ["Ben's y on order 1 for {date}, was 9"]
-  expect pool.orders_after(0) is [Order { expected: 5, .. }]
-  expect Pool.load(pool.save()) == pool
-  expect news(pool.receive(reply("y"))) == ["Ben's y received for {date}, was {date}"]
+  pool
+}
+
+test "an ordered copy can't be given a date before its order is expected, or before today" {
+  var pool = awaiting_two_y()
+  expect pool.change_date("Ben", each(4, 1, -3), 1) fails :too_soon("y")
+  expect pool == awaiting_two_y()
+  expect news(pool.change_date("Ben", 5, 1)) == ["Ben's y on order 1 for 5, was 9"]
+
+  pool = Pool.load(pool.save())
+  expect pool.change_date("Ben", 7, 8) fails :too_soon("y")
+  expect pool.change_date("Ben", 5, 8) fails :too_soon("y")
+  expect news(pool.change_date("Ben", 8, 8)) == ["Ben's y on order 1 for 8, was 5"]
+  expect news(pool.receive(reply("y"))) == ["Ada's y received for 5, was 5"]
+}
+
+test "a date that only a request's waiting copies could meet is refused whole" {
+  var pool = shop()
+  pool.ask("Ada", "x", 5, quantity: 5)
+  pool.order_from_a()
+  _ = pool.report_unavailable(reply("x"), 1)
+  before = pool
+  expect pool.change_date("Ada", 4, 1) fails :too_soon("x")
+  expect pool == before
+}
+
+test "a date is never too soon for a canceled copy, since it isn't given it" {
+  var pool = awaiting_two_y()
+  pool.cancel("Ben")
+  before = pool
+  expect pool.change_date("Ben", 2, 8).is_empty() and pool == before
+}
+
+test "a save is refused if Ben's date was altered to before his order is expected" {
+  saved = awaiting_two_y().save().replace(`"promised":9`, `"promised":2`)
+  expect Pool.load(saved) fails :bad_save(why) and why.contains("after its date")
+}
+
+// A version that allowed it wrote this, after Ben's date had been changed to day 2.
+const early_date: [u8] = embed "early_date.json"
+
+test "an older save's early date loads unchanged, however often it's saved again" {
+  var pool = Pool.load(early_date)
+  if each(false, true) { pool.cancel("Ben") }
+  for _ in 0..3 {
+    expect pool.story("Ben") == ["Ben's y on order 1 for 2"]
+    pool = Pool.load(pool.save())
+  }
+}
+
+test "an older save's early date excuses no other date, and can't be given again" {
+  var pool = Pool.load(early_date)
+  (was, now) = each((`"promised":5`, `"promised":2`), (`"promised":2`, `"promised":1`))
+  expect Pool.load(pool.save().replace(was, now)) fails :bad_save(_)
+  expect pool.change_date("Ben", 2, 1) fails :too_soon("y")
+
+  expect news(pool.change_date("Ben", 6, 1)) == ["Ben's y on order 1 for 6, was 2"]
+  expect Pool.load(pool.save().replace(`"promised":6`, `"promised":2`)) fails :bad_save(_)
 }
 
 test "a request with copies on order and waiting is changed whole or not at all" {

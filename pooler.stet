@@ -133,6 +133,15 @@ pub type Pool {
   claim every method except [change_date] {
     every at, was in old @items { @items[at].promised >= was.promised }
   }
+  // No call orders a copy too late for its date, or gives it a date before its order is expected.
+  claim every method {
+    every at, was in old @items {
+      if @items[at].place is :on_order(placement) {
+        @orders[placement.order - 1].expected <= @items[at].promised
+          or (was.is_on_order(placement.order) and @items[at].promised == was.promised)
+      }
+    }
+  }
   // Only a cancellation marks a copy as canceled.
   claim every method except [cancel] {
     every at, was in old @items { @items[at].is_canceled() == was.is_canceled() }
@@ -441,7 +450,8 @@ export fn Pool.cancel(edit self, request: Str) fails Refusal {
 // expected after the new date.
 export fn Pool.change_date(edit self, request: Str, promised: Int, today: Int) -> List<Notice>
     fails Refusal {
-  // A well-formed change is accepted if someone can meet the date for each waiting copy.
+  // A well-formed change is accepted if someone can meet the date for each waiting copy, and it's
+  // no earlier than today, or than the order of any other copy that would be given it.
   claim succeeds
     == (is_day(today)
       and is_day(promised)
@@ -451,6 +461,8 @@ export fn Pool.change_date(edit self, request: Str, promised: Int, today: Int) -
           any _, terms in @catalog.suppliers {
             terms.prices.has(item.isbn) and today + terms.lead_days <= promised
           }
+        } else if item.is_wanted_by(request) and item.place is :on_order(placement) {
+          today <= promised and @orders[placement.order - 1].expected <= promised
         }
       })
 

@@ -45,6 +45,8 @@ type Shop {
   spent: Int = 0,
   // For each request, the date that the customer last heard for each copy.
   told: Map<Text, List<Int>> = Map(),
+  // The day that each order should come, by its number.
+  expected: Map<Int, Int> = Map(),
   awaited: List<Ordered> = [],
   // The accepted replies that had a reference, and whether each was an arrival.
   referenced: List<(Reply, Bool)> = [],
@@ -176,11 +178,13 @@ fn Shop.change_date(edit self, id: Text, date: Int) {
   @told[id] = expected.filter(item => item.request == id).map(item => Int(item.promised))
 }
 
-// Returns a copy as a new date should leave it, or none if it's waiting and nobody can meet that.
+// Returns a copy as a new date should leave it, or none if that's too soon for it.
 fn Shop.with_date(self, item: Item, promised: Int) -> Item? {
   match item.place {
     :closed(_) => item
-    :on_order(on) => if on.is_canceled { item } else { Item { ..item, promised } }
+    :on_order(on) if on.is_canceled => item
+    :on_order(on) if promised < @today or promised < @expected[on.order] => none
+    :on_order(_) => Item { ..item, promised }
     :in_basket(_) => {
       ranked = @in_time(Item { ..item, promised })
         .sorted_by(each => (@charged(each.name, item.isbn), each.lead_days))
@@ -227,6 +231,7 @@ fn Shop.send(edit self, order: Order, next_day: Int) {
 
   expect top_up == (@cheapest_top_up(supplier.name, gap) else 0)
   @spent += top_up
+  @expected[order.number] = @today + supplier.lead_days
   for line in order.requested {
     ordered = Ordered {
       order: order.number,
@@ -431,15 +436,21 @@ fn Shop.audit(self) {
   }
 }
 
-// Gives each copy that has been ordered another place in the save, and claims that each waiting one
-// has arrived. The orders and replies then say otherwise, so none of those saves may load.
+// Gives each copy that has been ordered another place in the save, or a date that its order won't
+// meet, and claims that each waiting one has arrived. The orders and replies then say otherwise, so
+// none of those saves may load.
 fn Shop.forge_saves(self) {
   saved = @pool.save()
   for item in @copies() {
-    was = saved_copy(item, item.place)
+    was = saved_copy(item)
     expect saved.contains(was)
-    for place in @false_places(item) {
-      expect Pool.load(saved.replace(was, saved_copy(item, place))) fails :bad_save(_)
+    var forgeries = @false_places(item).map(place => Item { ..item, place })
+    if item.place is :on_order(on) {
+      forgeries.push(Item { ..item, promised: @expected[on.order] - 1 })
+    }
+
+    for forged in forgeries {
+      expect Pool.load(saved.replace(was, saved_copy(forged))) fails :bad_save(_)
     }
   }
 }
@@ -464,8 +475,8 @@ fn Shop.false_places(self, item: Item) -> List<Place> {
 
 data SavedCopy is Json { item: Item }
 
-fn saved_copy(item: Item, place: Place) -> Text {
-  json.encode(SavedCopy { item: Item { ..item, place } }).trim_prefix(`{"item":`).trim_suffix("}")
+fn saved_copy(item: Item) -> Text {
+  json.encode(SavedCopy { item }).trim_prefix(`{"item":`).trim_suffix("}")
 }
 
 fn open_shop(fee: Some) -> Shop {
@@ -550,7 +561,10 @@ test "the rules hold when nothing arrives, and price lists stay stale" (
   }
 }
 
-test "no save loads with a copy out of its place" (rounds: FewRounds, fee: Some) {
+test "no save loads with a copy out of its place, or due before its order" (
+  rounds: FewRounds,
+  fee: Some,
+) {
   var shop = open_shop(fee)
   shop.play(rounds)
   shop.forge_saves()

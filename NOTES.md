@@ -1,7 +1,7 @@
 # Notes
 
 ## Open questions
-- **Should a date be refused if it's before a copy's order is expected?** Here it's accepted, even if it has passed, since only a waiting copy's date is said to be refused. The copy stays on its order and moves up the queue for a part delivery, but it comes no sooner, and nothing warns of that.
+None.
 
 ## Rules that must always hold
 1. Each requested copy is in exactly one basket, on one order or closed. None is lost or ordered twice.
@@ -23,6 +23,7 @@
 17. After an accepted change of date, each of the request's open copies that isn't canceled has exactly the date that was given.
 18. Changing a date never changes an order, or another request's copies.
 19. A copy never goes back to a supplier that reported it unavailable while one that hasn't can keep its date.
+20. No change of date gives a copy a date before its order is expected.
 
 ## Other rules
 - A request is refused if its id has been used, if nobody carries its title, or if nobody can keep its promise.
@@ -38,8 +39,9 @@
 - A dispatch gives one notice for each copy whose supplier or date ends up other than it began, however often it moved.
 - Unless the shop changes it, a date is only revised if nobody can keep it, and then to the earliest that anyone can, which makes that basket due at once. Only the shop brings a date forward.
 - A change of date may be earlier or later, and leaves closed and canceled copies as they are. If there are no others, it's accepted and does nothing.
-- A change of date chooses a supplier afresh for just that request's waiting copies, even if the date is the same, so it can undo their pooling. It's refused whole if nobody can meet the date for one of them.
+- A change of date chooses a supplier afresh for just that request's waiting copies, even if the date is the same, so it can undo their pooling. It's refused whole if nobody can meet the date for one of them, or if an ordered copy that isn't canceled would have a date before today, or before its order is expected. That holds even if the copy has that date already.
 - A copy that's on an order stays on it whatever its new date. That date counts in a part delivery, in a shortage and in where it goes next, and its customer is still taken to have asked when they first did.
+- A save whose order is expected after one of its copies' dates is refused, unless it's an older save. Such a copy keeps its date in later saves, and in a part delivery, until the shop changes it or it leaves the order. No other date is excused.
 - A change of date gives one notice for each copy whose date or supplier it changes.
 - The caller's `today` is trusted, and needn't rise from call to call. So one that's too late puts off waiting copies' dates until the shop changes them, and a report with such a day keeps the title off that supplier's list until `today` is a week after it.
 - Lead times are in calendar days, and belong to the supplier. Discounts belong to the offer.

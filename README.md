@@ -74,14 +74,14 @@ func check(err error) {
 - Store what `Save` returns after each change, and before you send an order. After a crash, `Load` it, and `OrdersAfter` the last number that you sent gives the orders still to go.
 - Once you've dispatched for the day, or while the shop is shut, pass the next dispatch day as `today`. Otherwise a call may give a basket a last day that comes before your next dispatch.
 - `ChangeDate` gives its date to all of a request's open copies that aren't canceled, with a notice for each whose date or supplier changes. A waiting copy's supplier is chosen afresh, and if nobody can meet the date you get `ErrTooSoon` and nothing changes. Nothing is pooled or ordered until the next dispatch.
-- A copy that's on an order stays on it, and its new date counts in a part delivery, or if it's reported unavailable. **An earlier date doesn't hurry the order,** and isn't refused, so look at the order's `Expected` before you promise it.
+- A copy that's on an order stays on it, and its new date counts in a part delivery, or if it's reported unavailable. An earlier date doesn't hurry the order, so one that's before the order's `Expected`, or before the `today` that you pass, is refused whole with `ErrTooSoon`. An older save may have such dates, and they stay until you change them.
 - Give each reply a `Reference`, such as its delivery note's number. If an accepted reply had the same reference, order, title and kind (arrived or unavailable), you get `ErrDuplicateReply`, so it's safe to pass replies again after a crash. **A reply with an empty reference isn't protected:** a repeat is taken as news of more copies, if the order still awaits them.
 - For seven days after a supplier reports a title unavailable, counted in the days that you pass as `today`, its offers of that title are skipped and forgotten, since its price list may be stale. A title that really comes back sooner has to wait too, and be offered again afterward.
 - A customer's copy that was reported unavailable only goes back to that supplier if nobody else can keep its date, whatever the prices and however long ago that was. Other copies of the title aren't affected, and reports in an older save don't count.
 - A short basket's `Shipping` is its supplier's `Fee`, and a "promise due" order keeps that day's. It isn't in a `Subtotal`, a `Total` or the stock budget. An older save's fees are 0, so pass your terms again after you upgrade, and give the fee each time that you do.
 - Suppliers round discounts differently, so a copy *counts* toward the minimum at its price rounded down, and is *charged* rounded up. Five books at $9.99 less 40% have a `Subtotal` of $30, and a `Shortfall` of 5 cents from a $30 minimum. An older save's prices count in full until they're offered again, so pass your price lists again after you upgrade.
 
-NOTES.md has the finer rules, and the open question. The library is pooler.stet and core/.
+NOTES.md has the finer rules. The library is pooler.stet and core/.
 
 ## Pooling
 `Dispatch` first puts each copy with the cheapest supplier that's in time, with any that has reported it unavailable coming last. Then it makes two passes over the suppliers, in the order that they were added, and only then tops up and orders. Only a short basket gives up copies.
@@ -148,12 +148,12 @@ Indexes and sums are checked on every call, and so is that a reply doesn't answe
 
 `Load` refuses a save that's malformed, or that breaks one of these rules:
 - It's within its budget, each order has a known supplier and adds up to its total, only a "promise due" order has shipping, each ordered copy is on an order of its supplier's, and each waiting copy has its supplier's current terms. Every pool is proved to keep these.
-- Each order lists the copies that are on it, and no more of a title than were requested. It has one price for a title. Each request has one customer and one title, and isn't partly canceled. No id, supplier's name or ISBN is blank, and the shelf's titles and quantities are ones that wishes could reach. That every pool keeps these is only tested.
+- Each order lists the copies that are on it, and no more of a title than were requested. It's expected by their dates, and has one price for a title. Each request has one customer and one title, and isn't partly canceled. No id, supplier's name or ISBN is blank, and the shelf's titles and quantities are ones that wishes could reach. That every pool keeps these is only tested.
 - Each copy that an order lists is either still on it or answered for by a reply, so an ordered copy can't be put back in a basket. The replies agree with the received and canceled copies, with the orders' shelf stock, and with the titles and copies reported unavailable, and none is a duplicate. That every pool keeps these is only tested too.
 
-A save has no checksum, so a change that contradicts nothing else in it still loads. That may be another date, reference or fee, or an order's price changed along with its total. An order may be expected after its copies' dates, since `ChangeDate` can bring those forward.
+A save has no checksum, so a change that contradicts nothing else in it still loads. That may be another date, reference or fee, or an order's price changed along with its total.
 
-An older save has no record of replies, so `Load` takes any copy that had left its order as answered for, without knowing whether it arrived. Copies that were still on order are checked from then on. But for a title that had such replies, a later save's count of received copies only has to be one that they could explain. An older version can't load a newer save.
+An older save has no record of replies, so `Load` takes any copy that had left its order as answered for, without knowing whether it arrived. Copies that were still on order are checked from then on. But for a title that had such replies, a later save's count of received copies only has to be one that they could explain. An older save's copy may have a date before its order is expected, which `ChangeDate` used to allow. It keeps that date, and later saves excuse just that one. An older version can't load a newer save.
 
 ## Size
 A pool keeps its whole history. With 100,000 offers, a run of 20,000 requests over 1,000 days takes about 12 seconds, most of it in 600 top-ups from 1,000 wanted titles, and its save is 8 MB. The search for a top-up takes time in proportion to the gap in cents times the wanted titles, and keeps a choice for each cent of the gap. A gap of $500 with 2,000 titles takes up to a second. At worst, $2,500 with 5,000 titles takes 10 to 20, and $30,000 takes minutes, while other calls on the pool wait.

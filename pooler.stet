@@ -10,8 +10,8 @@ import ./core/baskets {
 }
 import ./core/catalog { Catalog, NetPrice, Terms, choose, net_price }
 import ./core/items {
-  Item, Notice, announces, announces_changes, announces_moves, announces_new_dates, is_rerouted,
-  is_true_news, notices_since, put_on_order, redate, reroute, starts_of,
+  Item, Notice, Placement, announces, announces_changes, announces_moves, announces_new_dates,
+  is_rerouted, is_true_news, notices_since, put_on_order, redate, reroute, starts_of,
 }
 import ./core/orders { Order, StockLine, exact_stock_spent, stock_spent }
 import ./core/pooling { pool_baskets }
@@ -42,7 +42,8 @@ pub data StockBudget { limit: Cents, spent: Cents }
 
 // `wishes` has the copies of each title that the shop wants for its shelves and hasn't yet ordered.
 // `answers` has every reply that was accepted. `has_answers` is only false in an older save, until
-// `load` has filled them in.
+// `load` has filled them in. So is `has_excused_dates`, until `load` has excused any dates that
+// need it.
 pub type Pool {
   catalog: Catalog,
   items: List<Item>,
@@ -51,6 +52,7 @@ pub type Pool {
   budget: Cents,
   answers: List<Answer> = [],
   has_answers: Bool = false,
+  has_excused_dates: Bool = false,
 }
   // Top-ups never cost more than the stock budget, leaving out copies that were unavailable.
   claim exact_stock_spent(@orders) <= @budget, "has spent more than its stock budget"
@@ -170,7 +172,15 @@ export fn Pool.new() -> Pool {
   // Nothing can be bought for the shelves until the shop has asked for it, and set a budget.
   claim result.budget == 0 and result.wishes.is_empty()
 
-  Pool { catalog: Catalog {}, items: [], orders: [], wishes: Map(), budget: 0, has_answers: true }
+  Pool {
+    catalog: Catalog {},
+    items: [],
+    orders: [],
+    wishes: Map(),
+    budget: 0,
+    has_answers: true,
+    has_excused_dates: true,
+  }
 }
 
 // Returns the whole pool as JSON, for the caller to keep.
@@ -183,6 +193,12 @@ export fn Pool.load(saved: [u8]) -> Pool fails Refusal {
   saves.check_requests(pool.items)
   saves.check_ordered_copies(pool.items, pool.orders)
   saves.check_stock(pool.orders, pool.wishes)
+  if not pool.has_excused_dates {
+    saves.excuse_dates(edit pool.items, pool.orders)
+    pool.has_excused_dates = true
+  }
+
+  saves.check_dates(pool.items, pool.orders)
   if not pool.has_answers {
     pool.answers += saves.unrecorded_answers(pool.items, pool.orders)
     pool.has_answers = true
@@ -446,8 +462,7 @@ export fn Pool.cancel(edit self, request: Str) fails Refusal {
 }
 
 // Gives a new date, earlier or later, to each copy of a request that's open and isn't canceled. A
-// waiting copy's supplier is chosen afresh. An ordered one stays on its order, even if that's
-// expected after the new date.
+// waiting copy's supplier is chosen afresh. An ordered one stays on its order.
 export fn Pool.change_date(edit self, request: Str, promised: Int, today: Int) -> List<Notice>
     fails Refusal {
   // A well-formed change is accepted if someone can meet the date for each waiting copy, and it's
@@ -483,6 +498,8 @@ export fn Pool.change_date(edit self, request: Str, promised: Int, today: Int) -
       if was.request == request and was.place is :in_basket(_) {
         @items[at].can_wait_until(today, @catalog)
           and @items[at].is_well_placed(promised, @catalog, today)
+      } else if was.is_wanted_by(request) and was.place is :on_order(placement) {
+        @items[at].place == :on_order(Placement { ..placement, excused_date: none })
       } else {
         @items[at].place == was.place
       }
@@ -496,11 +513,15 @@ export fn Pool.change_date(edit self, request: Str, promised: Int, today: Int) -
   date = checked_day(promised)
   if not @has_request(request) { fail :unknown_request(request) }
   for item in @items {
-    if item.request == request
-        and item.place is :in_basket(_)
-        and date < @earliest(item.isbn, day) {
-      fail :too_soon(item.isbn)
+    if item.request != request { continue }
+    is_too_soon = match item.place {
+      :in_basket(_) => date < @earliest(item.isbn, day)
+      :on_order(placement) =>
+        not placement.is_canceled and date < max(day, @orders[placement.order - 1].expected)
+      :closed(_) => false
     }
+
+    if is_too_soon { fail :too_soon(item.isbn) }
   }
 
   redate(edit @items, request, date, @catalog, day)

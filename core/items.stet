@@ -19,7 +19,14 @@ pub type Place = in_basket(Quote) | on_order(Placement) | closed(Outcome)
 pub type Outcome = received | canceled | unobtainable
 
 // An order can't be called back, so a copy that's canceled stays on it until the supplier replies.
-pub data Placement { order: Size, supplier: Text, is_canceled: Bool = false }
+// `excused_date` is a date before the order is expected, which the copy had in an older save and
+// has kept since. No other such date may be loaded.
+pub data Placement {
+  order: Size,
+  supplier: Text,
+  is_canceled: Bool = false,
+  excused_date: PromisedDay? = none,
+}
 
 // News of one copy: how it stands now, and the day that its customer had been promised.
 pub data Notice { item: Item, was_promised: PromisedDay }
@@ -383,6 +390,7 @@ pub fn redate(
     }
 
     var dated = Item { ..item, promised }
+    if edit dated.place is :on_order(placement) { placement.excused_date = none }
     if dated.place is :in_basket(_) { dated = dated.routed(catalog, today) }
     if dated != item {
       notices.push(Notice { item: dated, was_promised: item.promised })

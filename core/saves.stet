@@ -77,6 +77,32 @@ pub fn check_ordered_copies(items: [Item], orders: [Order]) fails Refusal {
   }
 }
 
+// An older version let a copy's date be brought forward to before its order is expected.
+pub fn excuse_dates(edit items: [Item], orders: [Order]) {
+  for edit item in items {
+    promised = item.promised
+    if edit item.place is :on_order(placement) and promised < orders[placement.order - 1].expected {
+      placement.excused_date = promised
+    }
+  }
+}
+
+// A copy is only ordered if it would come in time, and is never given a date that its order won't
+// meet.
+pub fn check_dates(items: [Item], orders: [Order]) fails Refusal {
+  for item in items {
+    :on_order(placement) = item.place else continue
+    is_late = item.promised < orders[placement.order - 1].expected
+    if is_late and placement.excused_date != item.promised {
+      fail :bad_save("request {item.request} has a copy that's expected after its date")
+    }
+
+    if not is_late and placement.excused_date is not none {
+      fail :bad_save("request {item.request} has a copy with an excuse that it doesn't need")
+    }
+  }
+}
+
 // Takes one from a key's count, or returns false if it has none left.
 fn use_one<K: Key>(edit counts: Map<K, Int>, key: K) -> Bool {
   edit count = counts.get(key) else return false

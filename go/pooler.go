@@ -121,8 +121,9 @@ func (p *Pool) Cancel(request string) error {
 }
 
 // ChangeDate gives a new date, earlier or later, to each copy of a request that's open and isn't
-// canceled. A waiting copy's supplier is chosen afresh, and ErrTooSoon means that none can meet the
-// date. A copy that's on an order stays on it, even if the order is expected after the new date.
+// canceled. A waiting copy's supplier is chosen afresh, and a copy that's on an order stays on it.
+// ErrTooSoon means that no supplier can meet the date for a waiting copy, or that an ordered copy
+// would have a date before today, or before its order is expected.
 func (p *Pool) ChangeDate(request string, promised, today Day) (notices []Notice, err error) {
 	err = p.run(func(c *call) {
 		var r C.pooler_NoticeListOrRefusal

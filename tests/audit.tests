@@ -5,7 +5,7 @@ import json { Json }
 import random
 import /core/baskets { Line }
 import /core/catalog { Quote }
-import /core/items { Item, Notice, Outcome, Place }
+import /core/items { Item, Notice, Outcome, Place, Placement }
 import /core/orders { Order }
 import /pooler { Offer, Pool, Reply, Request, Supplier }
 import ./pooling_model { Market, checked_dispatch }
@@ -184,7 +184,11 @@ fn Shop.with_date(self, item: Item, promised: Int) -> Item? {
     :closed(_) => item
     :on_order(on) if on.is_canceled => item
     :on_order(on) if promised < @today or promised < @expected[on.order] => none
-    :on_order(_) => Item { ..item, promised }
+    :on_order(on) => Item {
+      ..item,
+      promised,
+      place: :on_order(Placement { ..on, excused_date: none }),
+    }
     :in_basket(_) => {
       ranked = @in_time(Item { ..item, promised })
         .sorted_by(each => (@charged(each.name, item.isbn), each.lead_days))
@@ -359,6 +363,23 @@ fn Shop.forget_replies(edit self) {
   @referenced.clear()
   @reports.clear()
   @reporters.clear()
+}
+
+// Loads the pool as if an older version had saved it, after bringing each ordered copy's date
+// forward to before its order is expected.
+fn Shop.promise_too_soon(edit self, days: Few) {
+  var older = @pool.save().replace(`,"has_excused_dates":true`, "")
+  for id, _ in copy @told {
+    for at, item in @pool.copies(id) {
+      :on_order(on) = item.place else continue
+      promised = @expected[on.order] - days
+      older = older.replace(saved_copy(item), saved_copy(Item { ..item, promised }))
+      edit dates = @told[id]
+      dates[dates.find(item.promised) else panic("the customer heard that date")] = promised
+    }
+  }
+
+  @pool = Pool.load(older)
 }
 
 // Ranks what an order awaits of a title: customers' copies by date, the shelf's, and canceled ones.
@@ -574,5 +595,17 @@ test "a shop can go on from a save that has no replies" (before: FewRounds, afte
   var shop = open_shop(0)
   shop.play(before)
   shop.forget_replies()
+  shop.play(after)
+}
+
+test "a shop can go on from a save whose orders won't meet their dates" (
+  before: FewRounds,
+  days: Few,
+  after: FewRounds,
+) {
+  var shop = open_shop(0)
+  shop.play(before)
+  shop.promise_too_soon(days)
+  shop.audit()
   shop.play(after)
 }

@@ -183,7 +183,11 @@ test "an older save's early date loads unchanged, however often it's saved again
 
 test "an older save's early date excuses no other date, and can't be given again" {
   var pool = Pool.load(early_date)
-  (was, now) = each((`"promised":5`, `"promised":2`), (`"promised":2`, `"promised":1`))
+  (was, now) = each(
+    (`"promised":5`, `"promised":2`),
+    (`"promised":2`, `"promised":1`),
+    (`"promised":2`, `"promised":9`),
+  )
   expect Pool.load(pool.save().replace(was, now)) fails :bad_save(_)
   expect pool.change_date("Ben", 2, 1) fails :too_soon("y")
 

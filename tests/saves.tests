@@ -17,7 +17,10 @@ test "a save from the first version loads as it was" {
     .replace(`"total":3300`, `"total":3300,"shipping":0`)
     .replace(`"dune":900}`, `"dune":[900,900]},"reported":{}`)
     .replace(`"emma":800}`, `"emma":[800,800]},"reported":{}`)
-    .replace(`"budget":2500`, `"budget":2500,"answers":[` + answer + `],"has_answers":true`)
+    .replace(
+      `"budget":2500`,
+      `"budget":2500,"answers":[` + answer + `],"has_answers":true,"has_excused_dates":true`,
+    )
   expect Pool.load(first_layout).save() == upgraded
 }
 

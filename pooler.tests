@@ -486,15 +486,34 @@ test "a reply with a reference takes effect once, even across a save" {
   expect pool.receive(n7) fails :duplicate_reply("N7")
 }
 
-test "a repeat is a duplicate whatever its quantity or day, and changes nothing" {
+test "a repeat is a duplicate whatever its day, or a conflict if its quantity differs" {
   var pool = awaiting_two_x()
   _ = pool.report_unavailable(n7, 1)
   _ = pool.receive(n7)
   before = pool
   again = Reply { ..n7, quantity: each(-1, 0, 1, 2, Int.max_value()) }
-  expect pool.receive(again) fails :duplicate_reply("N7")
-  expect pool.report_unavailable(again, each(5, Int.max_value())) fails :duplicate_reply("N7")
+  refusal: Refusal = if again == n7 { :duplicate_reply("N7") } else { :conflicting_reply("N7", 1) }
+  expect pool.receive(again) fails why and why == refusal
+  expect pool.report_unavailable(again, each(5, Int.max_value())) fails why and why == refusal
   expect pool == before
+}
+
+test "a note's second line for a title isn't mistaken for a repeat of its first" {
+  var pool = rivals(5000)
+  _ = pool.put_supplier(Supplier { name: "A", minimum: 3000, lead_days: 2 }, 0)
+  pool.want_stock("x", 2)
+  pool.set_stock_budget(2000)
+  pool.ask("a", "x", 2)
+  expect pool.dispatch(0, 1).orders is [Order { supplier: "A", total: 3000, .. }]
+  expect pool.report_unavailable(n7, 1).is_empty()
+
+  if each(false, true) { pool = Pool.load(pool.save()) }
+  second_line = Reply { ..n7, quantity: 2 }
+  expect pool.report_unavailable(second_line, 1) fails why
+    and why.message() == "conflicting reply: N7 has already been taken with a quantity of 1"
+  expect pool.report_unavailable(n7, 1) fails :duplicate_reply("N7")
+  expect news(pool.report_unavailable(Reply { ..second_line, reference: "N7b" }, 1))
+    == "a in B for 4"
 }
 
 test "references are compared exactly, and an empty one is never a repeat" {

@@ -844,6 +844,10 @@ spec fn Reply.repeats(self, answers: [Answer], kind: Kind) -> Bool {
   @reference != "" and any answer in answers { @matches(answer, kind) }
 }
 
+spec fn Reply.was_taken_for(self, quantity: Int, answers: [Answer], kind: Kind) -> Bool {
+  any answer in answers { @matches(answer, kind) and answer.quantity == quantity }
+}
+
 // Says whether these are the answers from `before`, and then this reply's.
 spec fn Reply.is_added(self, before: [Answer], after: [Answer], kind: Kind) -> Bool {
   after.size == before.size + 1
@@ -871,6 +875,14 @@ export fn Pool.receive(edit self, reply: Reply) -> List<Notice> fails Refusal {
 
   // If it has a reference, it can't be taken again.
   claim if succeeds { reply.is_added(old @answers, @answers, :arrived) }
+
+  // A repeat is refused as one before anything else, and the refusal is true of what was taken.
+  claim reply.repeats(old @answers, :arrived)
+    == (fails :duplicate_reply(_) or fails :conflicting_reply(_, _))
+  claim if fails :duplicate_reply(_) { reply.was_taken_for(reply.quantity, old @answers, :arrived) }
+  claim if fails :conflicting_reply(_, taken) {
+    taken != reply.quantity and reply.was_taken_for(taken, old @answers, :arrived)
+  }
 
   // It changes no date, and refunds nothing.
   claim every at, was in old @items { @items[at].promised == was.promised }
@@ -928,6 +940,17 @@ export fn Pool.report_unavailable(edit self, reply: Reply, today: Int) -> List<N
 
   // If it has a reference, it can't be taken again.
   claim if succeeds { reply.is_added(old @answers, @answers, :unavailable) }
+
+  // A repeat is refused as one before anything else, and the refusal is true of what was taken.
+  claim reply.repeats(old @answers, :unavailable)
+    == (fails :duplicate_reply(_) or fails :conflicting_reply(_, _))
+  claim if fails :duplicate_reply(_) {
+    reply.was_taken_for(reply.quantity, old @answers, :unavailable)
+  }
+
+  claim if fails :conflicting_reply(_, taken) {
+    taken != reply.quantity and reply.was_taken_for(taken, old @answers, :unavailable)
+  }
 
   // Shelf stock that it marks unavailable is wanted again, copy for copy.
   claim every at, was in old @orders { @orders[at].stock_received() == was.stock_received() }

@@ -29,7 +29,8 @@ pub Refusal is Shown {
       :unknown_order(number) => "there's no order {number}"
       :not_awaited(isbn) => "the order isn't waiting for that many copies of {isbn}"
       :duplicate_reply(reference) => "reply {reference} has already been taken"
-      :conflicting_reply(reference, taken) => "conflicting reply: {reference} has already been taken with a quantity of {taken}"
+      :conflicting_reply(reference, taken) =>
+        "conflicting reply: {reference} has already been taken with a quantity of {taken}"
       :bad_save(why) => "the saved pool can't be read: {why}"
     }
   }

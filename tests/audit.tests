@@ -7,6 +7,7 @@ import /core/baskets { Line }
 import /core/catalog { Quote }
 import /core/items { Item, Notice, Outcome, Place, Placement }
 import /core/orders { Order }
+import /core/refusal { Refusal }
 import /pooler { Offer, Pool, Reply, Request, Supplier }
 import ./pooling_model { Market, checked_dispatch }
 
@@ -281,11 +282,10 @@ fn Shop.take_reply(edit self, pick: Int, share: Int, has_arrived: Bool, referenc
   about = @awaited[pick % @awaited.size]
   var same = @awaited.filter(other => other.order == about.order and other.isbn == about.isbn)
   reply = Reply { order: about.order, isbn: about.isbn, quantity: 1 + share % same.size, reference }
-  if @referenced.any(
-    ((was, had_arrived)) => Reply { ..was, quantity: reply.quantity } == reply
-      and had_arrived == has_arrived
-  ) {
-    return expect_duplicate(edit @pool, reply, has_arrived, @today)
+  for (was, had_arrived) in @referenced {
+    if (Reply { ..was, quantity: reply.quantity }) == reply and had_arrived == has_arrived {
+      return expect_repeat(edit @pool, reply, was.quantity, has_arrived, @today)
+    }
   }
 
   if reference != "" { @referenced.push((reply, has_arrived)) }
@@ -325,20 +325,30 @@ fn Shop.take_reply(edit self, pick: Int, share: Int, has_arrived: Bool, referenc
   @awaited.append(same)
 }
 
-fn expect_duplicate(edit pool: Pool, reply: Reply, has_arrived: Bool, today: Int) {
-  if has_arrived {
-    expect pool.receive(reply) fails :duplicate_reply(_)
+// Passes a reply whose reference has been taken already, for `taken` copies.
+fn expect_repeat(edit pool: Pool, reply: Reply, taken: Int, has_arrived: Bool, today: Int) {
+  refusal: Refusal = if reply.quantity == taken {
+    :duplicate_reply(reply.reference)
   } else {
-    expect pool.report_unavailable(reply, today) fails :duplicate_reply(_)
+    :conflicting_reply(reply.reference, taken)
+  }
+
+  if has_arrived {
+    expect pool.receive(reply) fails why and why == refusal
+  } else {
+    expect pool.report_unavailable(reply, today) fails why and why == refusal
   }
 }
 
-// Loads the pool's save, as after a crash, and passes every reply that had a reference again.
+// Loads the pool's save, as after a crash, and passes every reply that had a reference again, both
+// as it was and for one more copy.
 fn Shop.restart(edit self) {
   saved = @pool.save()
   @pool = Pool.load(saved)
   for (reply, has_arrived) in @referenced {
-    expect_duplicate(edit @pool, reply, has_arrived, @today)
+    for quantity in [reply.quantity, reply.quantity + 1] {
+      expect_repeat(edit @pool, Reply { ..reply, quantity }, reply.quantity, has_arrived, @today)
+    }
   }
 
   expect @pool.save() == saved

@@ -24,6 +24,7 @@ None.
 18. Changing a date never changes an order, or another request's copies.
 19. A copy never goes back to a supplier that reported it unavailable while one that hasn't can keep its date.
 20. No change of date gives a copy a date before its order is expected.
+21. A reply that's refused as a duplicate has been taken already, for exactly that quantity.
 
 ## Other rules
 - A request is refused if its id has been used, if nobody carries its title, or if nobody can keep its promise.
@@ -54,7 +55,7 @@ None.
 - A cancellation covers all of a request's open copies, and can be repeated.
 - A part delivery goes to customers with the earliest dates, then the shelf, and then canceled copies. Among customers with one date, the first to ask comes first. A shortage falls in the opposite order.
 - A reply about more copies than its order awaits is refused.
-- A reply is a duplicate if an accepted one had the same reference, compared exactly, and the same order, title and kind. That refusal comes before any other, so it's given whatever the quantity or the day. A refused reply doesn't use up its reference.
+- A reply is a duplicate if an accepted one had the same reference, compared exactly, and the same order, title, kind and quantity. If just the quantity differs, it's a conflicting reply, and the message gives the quantity that was taken. Those refusals come before any other, so they're given even if the quantity or the day is out of range. A refused reply doesn't use up its reference.
 - A title that's reported unavailable stays off that supplier's list until it's offered again. After a report on day d, such offers are skipped while `today` is before d + 7, and with several reports the greatest d counts. Its other copies that are on order stay there.
 - A skipped offer is forgotten, and the rest of its batch is taken. A malformed one still refuses its batch. Withdrawing a title starts no wait, and nor does a report that an older save didn't record.
 - A waiting copy that nobody carries any more is closed as unobtainable, and doesn't reopen if the title comes back. Shelf copies on another order aren't given to customers.

@@ -75,7 +75,9 @@ func check(err error) {
 - Once you've dispatched for the day, or while the shop is shut, pass the next dispatch day as `today`. Otherwise a call may give a basket a last day that comes before your next dispatch.
 - `ChangeDate` gives its date to all of a request's open copies that aren't canceled, with a notice for each whose date or supplier changes. A waiting copy's supplier is chosen afresh, and if nobody can meet the date you get `ErrTooSoon` and nothing changes. Nothing is pooled or ordered until the next dispatch.
 - A copy that's on an order stays on it, and its new date counts in a part delivery, or if it's reported unavailable. An earlier date doesn't hurry the order, so one that's before the order's `Expected`, or before the `today` that you pass, is refused whole with `ErrTooSoon`. An older save may have such dates, and they stay until you change them.
-- Give each reply a `Reference`, such as its delivery note's number. If an accepted reply had the same reference, order, title and kind (arrived or unavailable), you get `ErrDuplicateReply`, so it's safe to pass replies again after a crash. **A reply with an empty reference isn't protected:** a repeat is taken as news of more copies, if the order still awaits them.
+- Give each reply a `Reference`, such as its delivery note's number. If an accepted reply had the same reference, order, title, kind (arrived or unavailable) and quantity, you get `ErrDuplicateReply`, so it's safe to pass replies again after a crash. If just the quantity differs, you get `ErrConflictingReply`, whose message gives the quantity that was taken, and the new reply hasn't been. There are two limits:
+  - **Two equal lines can't be told from a repeat,** so the second is refused as a duplicate. If a note has several lines for one title, add them up and pass one reply, or give each line its own reference.
+  - **A reply with an empty reference isn't protected:** a repeat is taken as news of more copies, if the order still awaits them.
 - For seven days after a supplier reports a title unavailable, counted in the days that you pass as `today`, its offers of that title are skipped and forgotten, since its price list may be stale. A title that really comes back sooner has to wait too, and be offered again afterward.
 - A customer's copy that was reported unavailable only goes back to that supplier if nobody else can keep its date, whatever the prices and however long ago that was. Other copies of the title aren't affected, and reports in an older save don't count.
 - A short basket's `Shipping` is its supplier's `Fee`, and a "promise due" order keeps that day's. It isn't in a `Subtotal`, a `Total` or the stock budget. An older save's fees are 0, so pass your terms again after you upgrade, and give the fee each time that you do.

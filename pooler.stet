@@ -1062,7 +1062,8 @@ fn Pool.check_is_new(self, reply: Reply, kind: Kind) fails Refusal {
         and answer.kind == kind
         and answer.isbn == reply.isbn
         and answer.reference == reply.reference {
-      fail :duplicate_reply(reply.reference)
+      if answer.quantity == reply.quantity { fail :duplicate_reply(reply.reference) }
+      fail :conflicting_reply(reply.reference, answer.quantity)
     }
   }
 }

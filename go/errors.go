@@ -17,6 +17,7 @@ var (
 	ErrUnknownOrder     = errors.New("unknown order")
 	ErrNotAwaited       = errors.New("the order isn't waiting for those copies")
 	ErrDuplicateReply   = errors.New("duplicate reply")
+	ErrConflictingReply = errors.New("conflicting reply")
 	ErrBadSave          = errors.New("the saved pool can't be read")
 )
 
@@ -39,6 +40,7 @@ var reasons = map[C.uint8_t]error{
 	C.pooler_Refusal_unknown_order:     ErrUnknownOrder,
 	C.pooler_Refusal_not_awaited:       ErrNotAwaited,
 	C.pooler_Refusal_duplicate_reply:   ErrDuplicateReply,
+	C.pooler_Refusal_conflicting_reply: ErrConflictingReply,
 	C.pooler_Refusal_bad_save:          ErrBadSave,
 }
 

@@ -291,3 +291,18 @@ func TestTillsThatPassOneReplyTakeItOnce(t *testing.T) {
 	equal(t, len(must(loaded.Receive(reply))), 1)
 	equal(t, errorOf(loaded.Receive(reply)).Error(), "reply N7 has already been taken")
 }
+
+func TestAReplyWithAnotherQuantityConflicts(t *testing.T) {
+	pool := shop(t)
+	ok(pool.Request(Request{"a", "Ann", "emma", 10, 30}, 0))
+	_, _, err := pool.Dispatch(0, 1)
+	ok(err)
+	must(pool.Receive(Reply{1, "emma", 3, "N7"}))
+	must(pool.ReportUnavailable(Reply{1, "emma", 1, "N7"}, 1))
+
+	refused(t, errorOf(pool.ReportUnavailable(Reply{1, "emma", 3, "N7"}, 1)), ErrConflictingReply)
+	err = errorOf(pool.Receive(Reply{1, "emma", 2, "N7"}))
+	refused(t, err, ErrConflictingReply)
+	equal(t, errors.Is(err, ErrDuplicateReply), false)
+	equal(t, err.Error(), "conflicting reply: N7 has already been taken with a quantity of 3")
+}

@@ -139,7 +139,8 @@ type Reply struct {
 	ISBN     string
 	Quantity int
 	// Reference tells a repeat from a new reply, and may be a delivery note's number. A reply without
-	// one isn't protected from being taken twice.
+	// one isn't protected from being taken twice. A repeat gives ErrDuplicateReply, or
+	// ErrConflictingReply if just its Quantity differs, so two lines for a title can't share one.
 	Reference string
 }
 

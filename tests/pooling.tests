@@ -257,3 +257,57 @@ test "a basket with no fee joins only if that lowers the books' cost" {
   pool.ask("u", 5)
   expect pool.send().join("; ") == sent
 }
+
+// C is as fast as A, and never charges shipping, since it has no minimum.
+const free_c = Supplier { name: "C", minimum: 0, lead_days: 5, fee: 700 }
+
+// A has x and y at 1000, and nobody else has anything yet.
+fn only_a_stocked(suppliers: [Supplier]) -> Pool {
+  var pool = Pool.new()
+  for supplier in suppliers { _ = pool.put_supplier(supplier, 0) }
+  for isbn in ["x", "y"] { pool.offer("A", isbn, 1000) }
+  pool
+}
+
+// Dispatches daily for a month, with a save and load each day, and describes the orders.
+fn Pool.month(edit self) -> List<Text> {
+  for today in 0..31 {
+    _ = @dispatch(today, today + 1)
+    self = Pool.load(@save())
+  }
+
+  @orders_after(0).map(order => "day {order.placed}: {describe_order(order)}")
+}
+
+test "a basket that can't wait joins a supplier that never charges shipping, if that costs less" {
+  (other, price, order) = each(
+    (free_c, 1000, "C minimum_met 1000 + 0"),
+    (Supplier { ..free_c, minimum: 5000, fee: 0 }, 1000, "C promise_due 1000 + 0"),
+    (free_c, 1899, "C minimum_met 1899 + 0"),
+    (free_c, 1900, "A promise_due 1000 + 900"),
+    (Supplier { ..free_c, lead_days: 6 }, 1000, "A promise_due 1000 + 900"),
+    (Supplier { ..free_c, minimum: 1 }, 1000, "A promise_due 1000 + 900"),
+  )
+  var pool = only_a_stocked([a, other])
+  pool.offer("C", "y", price)
+  pool.ask("y", 30)
+  expect pool.month() == ["day 25: {order}"]
+}
+
+test "a fee that a hand-over put off isn't paid later, if the copy that stayed can ship free" {
+  var pool = only_a_stocked([a, Supplier { ..b, fee: 0 }, Supplier { ..free_c, fee: 0 }])
+  pool.offer("B", "x", 1700)
+  pool.offer("C", "y", 1100)
+  pool.ask("x", 5)
+  pool.ask("y", 30)
+  expect pool.month() == ["day 3: B promise_due 1700 + 0", "day 25: C minimum_met 1100 + 0"]
+}
+
+test "a copy that joins a basket with no fee waits there if it can" {
+  var pool = only_a_stocked([a, Supplier { ..b, fee: 0 }, free_c])
+  pool.offer("B", "y", 1100)
+  pool.offer("C", "x", 1100)
+  pool.ask("x", 5)
+  pool.ask("y", 30)
+  expect pool.send() == ["C minimum_met 1100 + 0", "x on order 1 for 5", "y in B for 30"]
+}

@@ -3,6 +3,7 @@
 
 import random
 import /core/items { Item }
+import /core/orders { Order }
 import /pooler { Dispatch, Offer, Pool, Request, Supplier }
 
 // The suppliers are in the order that they were added. Prices are by supplier and title, and are in
@@ -86,11 +87,29 @@ fn Model.join(edit self, giver: Supplier) {
   basket = @basket(giver)
   if basket.is_empty() or not @is_short(giver) { return }
 
-  others = @market.suppliers.filter(other => other != giver and @is_going(other))
+  is_urgent = basket.any(book => @cant_wait(giver, book))
+  others = @market.suppliers.filter(
+    other => other != giver and (@is_going(other) or (is_urgent and never_charges_shipping(other)))
+  )
   if basket.any(book => @best(book, others, @today) is none) { return }
   if @extra(basket, others, @today) >= giver.fee { return }
   @move(giver, basket, others, @today)
   @joins += 1
+}
+
+fn never_charges_shipping(supplier: Supplier) -> Bool { supplier.fee == 0 or supplier.minimum == 0 }
+
+// Whatever the steps, shipping is never paid on an order whose copies could all have come in time,
+// for no more, from suppliers that never charge it.
+fn Model.expect_fee_was_needed(self, order: Order, copies: [Item]) {
+  if order.shipping == 0 { return }
+  free = @market.suppliers.filter(never_charges_shipping)
+  books =
+    copies.filter(item => item.place is :on_order(on) and on.order == order.number).map(book_of)
+  expect not books.all(
+    book => @best(book, free, @today) is some(other)
+      and @charged(other.name, book) <= @charged(order.supplier, book)
+  )
 }
 
 fn Model.alternative(self, book: Book, allowed: [Supplier], day: Int) -> Text {
@@ -149,6 +168,7 @@ pub fn checked_dispatch(
 
   dispatch = pool.dispatch(today, next_day)
   after = requests.flat_map(id => pool.copies(id))
+  for order in dispatch.orders { model.expect_fee_was_needed(order, after) }
   expect waiting.map(at => book_of(after[at])) == model.books
   expect dispatch.orders.map(order => order.supplier)
     == market.suppliers.filter(supplier => model.is_going(supplier)).map(supplier => supplier.name)

@@ -35,6 +35,7 @@ None.
 - If a batch has several offers of one title from one supplier, the last stands.
 - Every waiting copy's supplier is chosen afresh at each change to the suppliers or their titles, and at each dispatch. That takes no account of fees, or of where pooling last left it.
 - Only a dispatch pools, after that choice and before any top-up. It hands over, and then joins, each in one pass over the suppliers in the order that they were added. Only a short basket gives up copies.
+- A short basket with a copy that can't wait may also join suppliers whose fee or minimum is 0, even if their baskets aren't going. They have no preference over those that are, and a copy that can wait in its new basket isn't ordered until that's due.
 - A basket with no fee joins others if its extra is below 0, which lowers the books' cost. All its copies go, even those that go to a dearer supplier.
 - A hand-over counts the fee of each alternative whose basket is empty, even if the copies would make it ship free, or only a copy that stays has that alternative.
 - A dispatch gives one notice for each copy whose supplier or date ends up other than it began, however often it moved.

@@ -91,7 +91,7 @@ NOTES.md has the finer rules. The library is pooler.stet and core/.
 A copy *can't wait* if it would be late when ordered on `nextDay`. A basket is *going* if it has copies, and ships free or has one that can't wait. Its *extra* is how much more all its copies would be charged at their alternatives. An alternative is the cheapest of the suppliers allowed, then the faster, then the first added. It's never one that has reported that copy unavailable.
 
 1. **Hand over.** This is for a basket with a copy that can't wait. Every copy in it needs another supplier that's in time if it's ordered on `nextDay`. If the extra, plus the fee of each alternative whose basket is empty, is less than this basket's fee, the copies that can't wait move, and the rest stay.
-2. **Join.** Every copy needs another supplier whose basket is going, and that's in time today. If the extra is less than this basket's fee, they all move. So a basket with no fee joins only if that lowers the books' cost.
+2. **Join.** Every copy needs another supplier whose basket is going, and that's in time today. If this basket has a copy that can't wait, a supplier that never charges shipping, because its fee or its minimum is 0, will do even if its basket isn't going. If the extra is less than this basket's fee, they all move. So a basket with no fee joins only if that lowers the books' cost.
 
 Say that it's day 0, each minimum is $50, and three books have been requested:
 
@@ -136,7 +136,7 @@ The rules are:
 - A refused call changes nothing.
 
 ## What's only tested
-- That pooling makes just the moves described above: that it moves copies whenever it should, counts empty baskets' fees, and only joins baskets that are going. Each dispatch in the generated tests is compared with a plain model.
+- That pooling makes just the moves described above: that it moves copies whenever it should, counts empty baskets' fees, and only joins the suppliers that it may. Each dispatch in the generated tests is compared with a plain model. None may pay shipping on an order whose copies could all have come in time, for no more, from suppliers that never charge it and haven't reported them unavailable.
 - That a top-up is the cheapest, and is found if there is one.
 - Whose copies a reply falls on, when it's about only some of those that the order awaits, and that a changed date counts in that.
 - How a tie is broken, between suppliers or between top-ups, and which of a batch's offers stands if it repeats a title.

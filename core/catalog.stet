@@ -48,6 +48,8 @@ pub TermsV1 is Json
 
 pub spec fn Terms.counted(self, isbn: Str) -> Int { @prices.get(isbn)?.counted else 0 }
 
+pub fn Terms.never_charges_shipping(self) -> Bool { @fee == 0 or @minimum == 0 }
+
 pub data Catalog { suppliers: Map<Text, Terms> = Map() }
 
 // Adds a supplier, or changes its terms and keeps its prices.

@@ -99,7 +99,8 @@ fn hand_over(edit items: [Item], supplier: Str, catalog: Catalog, next_day: Day)
   make_moves(edit items, urgent)
 }
 
-// Empties a short basket into those that are going today anyway.
+// Empties a short basket into those that are going today anyway. One that can't wait may also go to
+// suppliers that never charge shipping.
 fn join(edit items: [Item], supplier: Str, catalog: Catalog, today: Day, next_day: Day) {
   claim is_pooled(old items, items, catalog, today)
   claim items == old items or beats_fee(old items, items, supplier, catalog)
@@ -116,7 +117,8 @@ fn join(edit items: [Item], supplier: Str, catalog: Catalog, today: Day, next_da
     supplier,
     catalog,
     today,
-    name => baskets.get(name) is some(other) and other.is_going(),
+    name => (baskets.get(name) is some(other) and other.is_going())
+      or (not basket.can_wait and catalog.suppliers[name].never_charges_shipping()),
   ) else return
 
   // Even a fee of 0 may be above the extra, if a copy has just been handed over to this basket.

@@ -4,7 +4,7 @@
 import random
 import /core/items { Item }
 import /core/orders { Order }
-import /pooler { Dispatch, Offer, Pool, Request, Supplier }
+import /pooler { Dispatch, Offer, Pool, Reply, Request, Supplier }
 
 // The suppliers are in the order that they were added. Prices are by supplier and title, and are in
 // tenths of a cent, so they haven't been rounded.
@@ -180,8 +180,28 @@ pub fn checked_dispatch(
   Checked { dispatch, hand_overs: model.hand_overs, joins: model.joins }
 }
 
+// Orders every waiting copy. Its supplier reports it unavailable, and offers it again a week later.
+fn order_in_vain(edit pool: Pool, market: Market, today: Int) {
+  for order in pool.dispatch(today, 100).orders {
+    for line in order.requested {
+      reply = Reply { order: order.number, isbn: line.isbn, quantity: line.quantity }
+      _ = pool.report_unavailable(reply, today)
+    }
+  }
+
+  // At 90% off, a list price in cents becomes that many tenths.
+  offers = market.prices.map((key, tenths) => Offer {
+    supplier: key.0,
+    isbn: key.1,
+    list_price: tenths,
+    discount: 9000,
+  })
+
+  _ = pool.put_offers(offers, today + 7)
+}
+
 // Five suppliers with close prices and lead times, so that ties and chains of moves are common.
-fn crowded_dispatch(seed: u64) -> Checked {
+fn crowded_dispatch(seed: u64, stale_weeks: Int = 0) -> Checked {
   var rng = random.new(seed), pool = Pool.new(), market = Market { suppliers: [], prices: Map() }
   for name in ["e", "a", "d", "b", "c"] {
     supplier = Supplier {
@@ -221,6 +241,7 @@ fn crowded_dispatch(seed: u64) -> Checked {
     requests.push(id)
   }
 
+  for week in -stale_weeks..0 { order_in_vain(edit pool, market, 7 * week) }
   today = rng.below(2)
   checked_dispatch(edit pool, requests, market, today, today + 1 + rng.below(2))
 }
@@ -231,4 +252,11 @@ test "a dispatch pools as the model does, in markets that often call for several
   expect runs.count(run => run.hand_overs > 1) > 50
   expect runs.count(run => run.joins > 1) > 50
   expect runs.count(run => run.hand_overs > 0 and run.joins > 0) > 50
+}
+
+test "a dispatch pools as the model does, after suppliers have reported the copies unavailable" {
+  set_time_limit(120s)
+  runs = List.filled_by(6000, seed => crowded_dispatch(u64(seed), stale_weeks: 1 + seed % 3))
+  expect runs.count(run => run.hand_overs > 0) > 50
+  expect runs.count(run => run.joins > 0) > 50
 }

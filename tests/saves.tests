@@ -1,6 +1,7 @@
 // Loads saves that the pool didn't just write.
 
-import /pooler { Offer, Pool, Reply }
+import json
+import /pooler { Offer, Pool, Reply, Request, Supplier }
 
 // This was written before `load` tested orders and waiting copies. It has a copy in each place.
 const first_layout: [u8] = embed "first_layout.json"
@@ -119,4 +120,37 @@ test "a changed save is either refused, or is a pool that can close every copy" 
   }
 
   expect loaded > 100
+}
+
+// Z was added before A, and t was wished for before s. The budget covers one top-up.
+fn unsorted_shop() -> Pool {
+  var pool = Pool.new()
+  _ = pool.put_supplier(Supplier { name: "Z", minimum: 2000, lead_days: 2, fee: 900 }, 0)
+  _ = pool.put_supplier(Supplier { name: "A", minimum: 2000, lead_days: 2 }, 0)
+  for (supplier, isbn) in [("Z", "y"), ("Z", "t"), ("Z", "s"), ("A", "x"), ("A", "s")] {
+    _ = pool.put_offers([Offer { supplier, isbn, list_price: 1000, discount: 0 }], 0)
+  }
+
+  for isbn in ["t", "s"] { pool.want_stock(isbn, 1) }
+  pool.set_stock_budget(1000)
+  for isbn in ["x", "y"] {
+    pool.request(Request { id: isbn, customer: "Ann", isbn, quantity: 1, promised: 2 }, 0)
+  }
+
+  pool
+}
+
+fn sorted(saved: Str) -> Text { json.sort_keys(saved) else panic("a save is JSON") }
+
+// Dispatches on day 0, and gives each order's supplier, top-up and shipping.
+fn Pool.send(edit self) -> List<Text> {
+  @dispatch(0, 1).orders.map(order => {
+    top_up = order.stock.map(stock => stock.line.isbn).join(" ")
+    "{order.number} {order.supplier} ({top_up}) {order.shipping}"
+  })
+}
+
+test "a save whose keys were sorted keeps the order of its suppliers and wishes" {
+  var pool = Pool.load(sorted(unsorted_shop().save()))
+  expect pool.send() == ["1 Z (t) 0", "2 A () 0"]
 }

@@ -592,6 +592,45 @@ test "the rules hold when nothing arrives, and price lists stay stale" (
   }
 }
 
+// Writes some JSON again, with the keys of each object in a random order.
+fn shuffled(value: json.Tree, edit rng: random.Rng) -> Text {
+  var parts = List<Text>()
+  match value {
+    :list(items) => {
+      for item in items { parts.push(shuffled(item, edit rng)) }
+      "[" + parts.join(",") + "]"
+    }
+    :object(fields) => {
+      for at, name in fields.names {
+        parts.push(json.quote(name) + ":" + shuffled(fields.values[at], edit rng))
+      }
+
+      rng.shuffle(edit parts)
+      "\{" + parts.join(",") + "}"
+    }
+    else => value.json()
+  }
+}
+
+test "a shop trades the same whatever order its saves' keys come back in" (
+  rounds: FewRounds,
+  seed: u64,
+  fee: Some,
+) {
+  set_time_limit(120s)
+  var shop = open_shop(fee), rng = random.new(seed)
+
+  // With one price for everything, the order of the suppliers and the wishes settles each tie.
+  for firm in Firm.all { shop.act(:price_list(firm, 8, 0)) }
+  var stored = copy shop
+  for round in rounds {
+    stored.pool = Pool.load(shuffled(json.parse(stored.pool.save()).tree(), edit rng))
+    shop.play([round])
+    stored.play([round])
+    expect stored.pool == shop.pool and stored.pool.baskets() == shop.pool.baskets()
+  }
+}
+
 test "no save loads with a copy out of its place, or due before its order" (
   rounds: FewRounds,
   fee: Some,

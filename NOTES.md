@@ -25,6 +25,7 @@ None.
 19. A copy never goes back to a supplier that reported it unavailable while one that hasn't can keep its date.
 20. No change of date gives a copy a date before its order is expected.
 21. A reply that's refused as a duplicate has been taken already, for exactly that quantity.
+22. A new save means the same in whatever order its JSON keys come back. An older save's suppliers and wishes are taken in the order of its keys.
 
 ## Other rules
 - A request is refused if its id has been used, if nobody carries its title, or if nobody can keep its promise.

@@ -72,6 +72,7 @@ func check(err error) {
 
 - Any call that can move a copy returns notices for its customers. The pool doesn't keep them, so store them with the save, or a crash will lose them.
 - Store what `Save` returns after each change, and before you send an order. After a crash, `Load` it, and `OrdersAfter` the last number that you sent gives the orders still to go.
+- Your store may reorder a save's JSON keys, but not its arrays. An older save has only its keys for the order in which suppliers were added and titles were wished for, so load it as it was written, and save it again.
 - Once you've dispatched for the day, or while the shop is shut, pass the next dispatch day as `today`. Otherwise a call may give a basket a last day that comes before your next dispatch.
 - `ChangeDate` gives its date to all of a request's open copies that aren't canceled, with a notice for each whose date or supplier changes. A waiting copy's supplier is chosen afresh, and if nobody can meet the date you get `ErrTooSoon` and nothing changes. Nothing is pooled or ordered until the next dispatch.
 - A copy that's on an order stays on it, and its new date counts in a part delivery, or if it's reported unavailable. An earlier date doesn't hurry the order, so one that's before the order's `Expected`, or before the `today` that you pass, is refused whole with `ErrTooSoon`. An older save may have such dates, and they stay until you change them.
@@ -149,7 +150,7 @@ The rules are:
 Indexes and sums are checked on every call, and so is that a reply doesn't answer for one copy twice. Nothing proves that those checks pass. If one failed, or the library were refused memory, the call would return `ErrStopped` and close the pool. A pool has no memory limit of its own, so the system may end the process first.
 
 `Load` refuses a save that's malformed, or that breaks one of these rules:
-- It's within its budget, each order has a known supplier and adds up to its total, only a "promise due" order has shipping, each ordered copy is on an order of its supplier's, and each waiting copy has its supplier's current terms. Every pool is proved to keep these.
+- It's within its budget, each order has a known supplier and adds up to its total, only a "promise due" order has shipping, each ordered copy is on an order of its supplier's, and each waiting copy has its supplier's current terms. Its lists of the suppliers' and the wishes' order name each of them once. Every pool is proved to keep these.
 - Each order lists the copies that are on it, and no more of a title than were requested. It's expected by their dates, and has one price for a title. Each request has one customer and one title, and isn't partly canceled. No id, supplier's name or ISBN is blank, and the shelf's titles and quantities are ones that wishes could reach. That every pool keeps these is only tested.
 - Each copy that an order lists is either still on it or answered for by a reply, so an ordered copy can't be put back in a basket. The replies agree with the received and canceled copies, with the orders' shelf stock, and with the titles and copies reported unavailable, and none is a duplicate. That every pool keeps these is only tested too.
 

@@ -40,10 +40,15 @@ pub data Dispatch { orders: List<Order>, notices: List<Notice> }
 
 pub data StockBudget { limit: Cents, spent: Cents }
 
+type Revision = Int where 1 <= it <= 2
+
 // `wishes` has the copies of each title that the shop wants for its shelves and hasn't yet ordered.
 // `answers` has every reply that was accepted. `has_answers` is only false in an older save, until
-// `load` has filled them in. So is `has_excused_dates`, until `load` has excused any dates that
-// need it.
+// `load` has filled them in.
+//
+// A store may reorder a JSON object's keys, so the two maps whose order matters also have their
+// keys in lists, `supplier_order` and `wish_order`. A save whose `revision` is 1 has no such lists,
+// and no excused dates, until `load` has filled those in.
 pub type Pool {
   catalog: Catalog,
   items: List<Item>,
@@ -52,7 +57,9 @@ pub type Pool {
   budget: Cents,
   answers: List<Answer> = [],
   has_answers: Bool = false,
-  has_excused_dates: Bool = false,
+  supplier_order: List<Text> = [],
+  wish_order: List<Text> = [],
+  revision: Revision = 1,
 }
   // Top-ups never cost more than the stock budget, leaving out copies that were unavailable.
   claim exact_stock_spent(@orders) <= @budget, "has spent more than its stock budget"
@@ -161,6 +168,10 @@ pub type Pool {
   // No reply is forgotten, and no other call uses up a reference.
   claim every method { (old @answers).is_prefix_of(@answers) }
   claim every pub method except [receive, report_unavailable] { @answers == old @answers }
+  // A save records the true order of the suppliers and the wishes.
+  claim every method {
+    if (old self).lists_its_keys() { @lists_its_keys() }
+  }
   // A refused call changes nothing.
   claim every pub method {
     if fails { identical(self, old self) }
@@ -168,9 +179,14 @@ pub type Pool {
 
 Pool is Json { is_saved = true }
 
+spec fn Pool.lists_its_keys(self) -> Bool {
+  @supplier_order == @catalog.suppliers.keys() and @wish_order == @wishes.keys()
+}
+
 export fn Pool.new() -> Pool {
   // Nothing can be bought for the shelves until the shop has asked for it, and set a budget.
   claim result.budget == 0 and result.wishes.is_empty()
+  claim result.lists_its_keys()
 
   Pool {
     catalog: Catalog {},
@@ -179,7 +195,7 @@ export fn Pool.new() -> Pool {
     wishes: Map(),
     budget: 0,
     has_answers: true,
-    has_excused_dates: true,
+    revision: 2,
   }
 }
 
@@ -188,14 +204,18 @@ export fn Pool.save(self) -> Text { json.encode(self) }
 
 // Reads what `save` returned. The reader tests it against the claims on a Pool's fields.
 export fn Pool.load(saved: [u8]) -> Pool fails Refusal {
+  claim if succeeds { result.lists_its_keys() }
+
   var pool = json.decode_strict<Pool>(saved) catch e { fail Refusal.bad_save("{e}") }
   saves.check_names(pool.catalog, pool.wishes)
   saves.check_requests(pool.items)
   saves.check_ordered_copies(pool.items, pool.orders)
   saves.check_stock(pool.orders, pool.wishes)
-  if not pool.has_excused_dates {
+  if pool.revision == 1 {
     saves.excuse_dates(edit pool.items, pool.orders)
-    pool.has_excused_dates = true
+    pool.supplier_order += pool.catalog.suppliers.keys()
+    pool.wish_order += pool.wishes.keys()
+    pool.revision = 2
   }
 
   saves.check_dates(pool.items, pool.orders)
@@ -207,6 +227,8 @@ export fn Pool.load(saved: [u8]) -> Pool fails Refusal {
   saves.check_answers(pool.answers, pool.items, pool.orders)
   saves.check_outcomes(pool.answers, pool.items, pool.orders)
   saves.check_reports(pool.answers, pool.items, pool.orders, pool.catalog)
+  saves.put_in_order(edit pool.catalog.suppliers, pool.supplier_order, "suppliers")
+  saves.put_in_order(edit pool.wishes, pool.wish_order, "wishes")
   pool
 }
 
@@ -245,6 +267,7 @@ export fn Pool.put_supplier(edit self, supplier: Supplier, today: Int) -> List<N
   lead_days = LeadDays.of(supplier.lead_days) else fail :out_of_range("lead time")
   fee = Fee.of(supplier.fee) else fail :out_of_range("shipping fee")
 
+  if not @catalog.suppliers.has(supplier.name) { @supplier_order.push(supplier.name) }
   @catalog.put_supplier(supplier.name, minimum, lead_days, fee)
   reroute(edit @items, @catalog, day)
 }
@@ -357,7 +380,9 @@ export fn Pool.want_stock(edit self, isbn: Str, quantity: Int) fails Refusal {
   }
 
   if isbn.is_blank() { fail :blank("ISBN") }
-  @wishes[isbn] = if quantity == 0 { 0 } else { checked_quantity(quantity) }
+  wanted: Size = if quantity == 0 { 0 } else { checked_quantity(quantity) }
+  if not @wishes.has(isbn) { @wish_order.push(isbn) }
+  @wishes[isbn] = wanted
 }
 
 export fn Pool.wanted_stock(self, isbn: Str) -> Int { @wishes.get(isbn) else 0 }
@@ -1047,7 +1072,7 @@ export fn Pool.report_unavailable(edit self, reply: Reply, today: Int) -> List<N
       }
       :stock(at) => {
         order.stock[at].unavailable += 1
-        @wishes.get_or_insert(reply.isbn, 0) += 1
+        @wishes[reply.isbn] += 1
       }
     }
   }

@@ -262,3 +262,15 @@ pub fn check_reports(answers: [Answer], items: [Item], orders: [Order], catalog:
     }
   }
 }
+
+// Puts a map's entries in the order of `keys`, which has to list each of them once.
+pub fn put_in_order<V: Owned>(edit map: Map<Text, V>, keys: [Text], what: Str) fails Refusal {
+  var ordered = Map<Text, V>()
+  for key in keys {
+    value = map.swap_remove(key) else fail :bad_save("the order of the {what} has an extra {key}")
+    ordered[key] = value
+  }
+
+  if not map.is_empty() { fail :bad_save("the order of the {what} leaves some out") }
+  map = ordered
+}

@@ -26,7 +26,7 @@ func Load(saved []byte) (*Pool, error) {
 	})
 }
 
-// Save returns the whole pool as JSON.
+// Save returns the whole pool as JSON, which means the same in whatever order its keys are stored.
 func (p *Pool) Save() (saved []byte, err error) {
 	err = p.run(func(c *call) {
 		var r C.pooler_Text

@@ -378,7 +378,7 @@ fn Shop.forget_replies(edit self) {
 // Loads the pool as if an older version had saved it, after bringing each ordered copy's date
 // forward to before its order is expected.
 fn Shop.promise_too_soon(edit self, days: Few) {
-  var older = @pool.save().replace(`,"has_excused_dates":true`, "")
+  var older = @pool.save().cut_text(`,"supplier_order":`).0 + "}"
   for id, _ in copy @told {
     for at, item in @pool.copies(id) {
       :on_order(on) = item.place else continue

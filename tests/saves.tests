@@ -10,6 +10,7 @@ fn first_save() -> Text { first_layout.trim().utf8() else panic("a save is text"
 
 test "a save from the first version loads as it was" {
   answer = `{"order":1,"isbn":"emma","kind":"unrecorded","reference":"","quantity":4,"canceled":0}`
+  added = `"supplier_order":["Slow","Quick"],"wish_order":["emma"],"revision":2`
   upgraded = first_save()
     .replace(`{"minimum"`, `{"stet_version":2,"minimum"`)
     .replace(`,"prices"`, `,"fee":0,"prices"`)
@@ -20,7 +21,7 @@ test "a save from the first version loads as it was" {
     .replace(`"emma":800}`, `"emma":[800,800]},"reported":{}`)
     .replace(
       `"budget":2500`,
-      `"budget":2500,"answers":[` + answer + `],"has_answers":true,"has_excused_dates":true`,
+      `"budget":2500,"answers":[` + answer + `],"has_answers":true,` + added,
     )
   expect Pool.load(first_layout).save() == upgraded
 }
@@ -153,4 +154,26 @@ fn Pool.send(edit self) -> List<Text> {
 test "a save whose keys were sorted keeps the order of its suppliers and wishes" {
   var pool = Pool.load(sorted(unsorted_shop().save()))
   expect pool.send() == ["1 Z (t) 0", "2 A () 0"]
+}
+
+test "an older save's suppliers and wishes are in the order of its keys, and stay so" {
+  older = unsorted_shop().save().cut_text(`,"supplier_order":`).0 + "}"
+  (saved, sent) = each((older, "1 Z (t) 0; 2 A () 0"), (sorted(older), "1 A (s) 0; 2 Z () 900"))
+  var pool = Pool.load(saved)
+  if each(false, true) { pool = Pool.load(sorted(pool.save())) }
+  expect pool.send().join("; ") == sent
+}
+
+test "a save is refused unless its orders of suppliers and wishes list each of them once" {
+  (was, now) = each(
+    (`["Z","A"]`, `[]`),
+    (`["Z","A"]`, `["Z"]`),
+    (`["Z","A"]`, `["Z","Z"]`),
+    (`["Z","A"]`, `["Z","A","B"]`),
+    (`["t","s"]`, `["s"]`),
+    (`["t","s"]`, `["t","s","t"]`),
+    (`"revision":2`, `"revision":1`),
+  )
+  expect Pool.load(unsorted_shop().save().replace(was, now)) fails :bad_save(why)
+    and why.contains("the order of the")
 }

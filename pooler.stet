@@ -726,6 +726,10 @@ spec fn lists_its_copies(order: Order, items: [Item]) -> Bool {
 }
 
 fn Pool.order_if_due(edit self, supplier: Str, today: Day, next_day: Day) {
+  proved require every item in @items {
+    if item.waits_for(supplier) { item.can_wait_until(today, @catalog) }
+  }
+
   claim @orders.size >= old @orders.size
   claim every at, order in @orders {
     if at >= old @orders.size or lists_its_copies((old @orders)[at], old @items) {
@@ -1058,6 +1062,14 @@ export fn Pool.report_unavailable(edit self, reply: Reply, today: Int) -> List<N
             @items[i].is_well_placed(was.promised, @catalog, today)
               and announces(notices, @items[i], was)
           }
+      }
+    }
+
+    invariant every i, was in old @items {
+      if was.place is :on_order(placement) and @items[i].place is not :on_order(_) {
+        @items[i].reported_by == was.reported_by + [placement.supplier]
+      } else {
+        @items[i].reported_by == was.reported_by
       }
     }
 

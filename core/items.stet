@@ -341,6 +341,7 @@ pub fn reroute(edit items: [Item], catalog: Catalog, today: Day) -> List<Notice>
   claim announces_new_dates(result, old items, items)
   claim is_true_news(result, old items, items)
   claim is_rerouted(old items, items, catalog, today)
+  claim every at, was in old items { items[at].reported_by == was.reported_by }
   claim every at, was in old items {
     items[at].follows(was)
       and if was.place is :in_basket(_) {
@@ -383,6 +384,8 @@ pub fn redate(
   catalog: Catalog,
   today: Day,
 ) -> List<Notice> {
+  claim announces_changes(result, old items, items)
+
   var notices = List<Notice>()
   for edit item in items {
     if item.request != request or item.place is :closed(_) or item.is_canceled_on_order() {

@@ -118,7 +118,9 @@ fn join(edit items: [Item], supplier: Str, catalog: Catalog, today: Day, next_da
     catalog,
     today,
     name => (baskets.get(name) is some(other) and other.is_going())
-      or (not basket.can_wait and catalog.suppliers[name].never_charges_shipping()),
+      or (not basket.can_wait
+        and catalog.suppliers.get(name) is some(terms)
+        and terms.never_charges_shipping()),
   ) else return
 
   // Even a fee of 0 may be above the extra, if a copy has just been handed over to this basket.

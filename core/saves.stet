@@ -265,8 +265,22 @@ pub fn check_reports(answers: [Answer], items: [Item], orders: [Order], catalog:
 
 // Puts a map's entries in the order of `keys`, which has to list each of them once.
 pub fn put_in_order<V: Owned>(edit map: Map<Text, V>, keys: [Text], what: Str) fails Refusal {
+  claim if succeeds { map.keys() == keys }
+  claim if succeeds {
+    every key: Text { identical(map.get(key), (old map).get(key)) }
+  }
+
   var ordered = Map<Text, V>()
-  for key in keys {
+  for done, key in keys {
+    invariant ordered.keys() == keys[..done]
+    invariant every name: Text {
+      if ordered.has(name) {
+        not map.has(name) and identical(ordered.get(name), (old map).get(name))
+      } else {
+        identical(map.get(name), (old map).get(name))
+      }
+    }
+
     value = map.swap_remove(key) else fail :bad_save("the order of the {what} has an extra {key}")
     ordered[key] = value
   }

@@ -109,7 +109,7 @@ Each starts at its price in bold. A would have to send x today, so it hands x ov
 ## What's proved
 These hold for every call into the library that returns. "Ships free" means that an order meets the minimum with each copy's price rounded down. They share three limits:
 - Days are counted by the `today` that you pass, and by suppliers' lead times. Nothing notices a wrong day or an overdue order.
-- That a pool is the same after `Save` and `Load` is only tested, and so is the Go package that carries your calls.
+- That a pool is the same after `Save` and `Load`, in whatever order the keys come back, is only tested, and so is the Go package that carries your calls.
 - Where a copy is said to get a notice, it's proved that its request gets one with that news. That each of several identical copies gets its own is only tested.
 
 The rules are:
@@ -120,14 +120,16 @@ The rules are:
 - **An order's shipping is that day's fee if it's "promise due",** and otherwise 0. No call changes it afterward.
 - **Top-ups never cost more than the stock budget,** adding up all the orders' stock, less what was reported unavailable. An order's lines are at its supplier's prices, after the discount and rounded up, and its total is their cost. The budget is charged for all of the total that isn't for customers, and only `ReportUnavailable` gives money back.
 - **A top-up has only wanted stock,** which comes off the wishes copy for copy, and goes back if it's unavailable. It's only added to a short basket, and makes it ship free.
-- **A reply answers for exactly as many copies as it says,** of that title and on that order. It's accepted if it isn't a duplicate, and the order awaits that many. A customer who still wants a copy gets a notice when it arrives.
-- **A reply with a reference is taken at most once.** Another with the same reference, order, title and kind is refused, even if it's about other copies. So add up a delivery note's lines for each title, and pass them as one reply.
+- **A reply answers for exactly as many copies as it says,** of that title and on that order. It's accepted if it doesn't repeat a reference, and the order awaits that many. A customer who still wants a copy gets a notice when it arrives.
+- **A reply with a reference is taken at most once.** Another with the same reference, order, title and kind is refused, even if it's about other copies, and before any other refusal. **It's only called a duplicate if one was taken for exactly that quantity.** A conflict carries a different quantity, which was taken.
 - **An unavailable book goes to another supplier's basket,** with a notice, and is only closed if it was canceled or nobody else carries it.
 - **No price list undoes a report until its `today` is seven days after the report's.** With several reports of a title by one supplier, the greatest day counts. Every other offer is taken, and no other call starts or ends a wait. **That can be less than seven real days:** passing the next dispatch day as a price list's `today` shortens the wait, and if you dispatch weekly, it can leave none.
 - **A waiting copy is only closed if its own request is canceled, or if nobody carries it,** and in that case there's a notice. A change to suppliers or offers changes only the terms and prices that it names.
-- **A copy goes to the cheapest supplier that's in time,** whenever it's requested or moved, except by pooling. While every fee is 0, pooling moves nothing.
+- **A copy never goes back to a supplier that reported it unavailable while one that hasn't can keep its date,** and pooling never gives it to one. A report counts for just the copies that it takes off the order, and no call forgets it. Reports in an older save don't count.
+- **Apart from that, a copy goes to the cheapest supplier that's in time,** whenever it's requested or moved, except by pooling. While every fee is 0, pooling moves nothing.
 - **Unless you change it, a copy's date is only put off if nobody can keep it,** by no more than it has to be, and with a notice of the old date and the new. Only you can bring it forward.
-- **After an accepted `ChangeDate`, each of the request's open copies that isn't canceled has exactly that date.** A waiting copy is then with the cheapest supplier that's in time, and an ordered one is still on its order, which may be expected after the new date. There's a notice, with the old date, for each copy that changed, and no more. A change is only refused if the id is unknown, a day is invalid, or nobody can meet the date for a waiting copy.
+- **After an accepted `ChangeDate`, each of the request's open copies that isn't canceled has exactly that date.** A waiting copy is then with the supplier that those rules give, and an ordered one is still on its order. There's a notice, with the old date, for each copy that changed, and no more. A change is refused just if the id is unknown, a day is invalid, nobody can meet the date for a waiting copy, or an ordered copy would have a date before today or before its order is expected.
+- **No call gives a copy a date before its order is expected,** or puts it on an order that's expected after its date. An older save may already have such a copy.
 - **Changing a date never changes an order, or another request's copies,** or a copy that's closed or canceled.
 - **Each hand-over or join adds less to the books' cost than the fee of the basket that gives them up,** and that basket is short. A hand-over only moves copies that can't wait, to where they can, and a join leaves the basket empty. That's proved of each move by itself, and doesn't mean that the whole bill is lower. That pooling makes no other moves is only tested.
 - **Pooling never changes a date, makes a copy late, or loses or doubles one.**
@@ -142,8 +144,8 @@ The rules are:
 - Whose copies a reply falls on, when it's about only some of those that the order awaits, and that a changed date counts in that.
 - How a tie is broken, between suppliers or between top-ups, and which of a batch's offers stands if it repeats a title.
 - That a reply gives no notice twice.
-- Which error a refusal gives, and what `Copies` returns.
-- That older saves load.
+- Which error a refusal gives, except for a repeated reply, the wording of each message, and what `Copies` returns.
+- That older saves load, and keep their dates.
 - `ErrStopped`, and the use of a pool from several goroutines.
 
 ## What's checked at run time

@@ -161,8 +161,10 @@ A save has no checksum, so a change that contradicts nothing else in it still lo
 An older save has no record of replies, so `Load` takes any copy that had left its order as answered for, without knowing whether it arrived. Copies that were still on order are checked from then on. But for a title that had such replies, a later save's count of received copies only has to be one that they could explain. An older save's copy may have a date before its order is expected, which `ChangeDate` used to allow. It keeps that date, and later saves excuse just that one. An older version can't load a newer save.
 
 ## Size
-A pool keeps its whole history. With 100,000 offers, a run of 20,000 requests over 1,000 days takes about 12 seconds, most of it in 600 top-ups from 1,000 wanted titles, and its save is 8 MB. The search for a top-up takes time in proportion to the gap in cents times the wanted titles, and keeps a choice for each cent of the gap. A gap of $500 with 2,000 titles takes up to a second. At worst, $2,500 with 5,000 titles takes 10 to 20, and $30,000 takes minutes, while other calls on the pool wait.
+A pool keeps its whole history. With 100,000 offers, a run of 20,000 requests over 1,000 days takes about 12 seconds, most of it in 600 top-ups from 1,000 wanted titles, and its save is 9 MB. The search for a top-up takes time in proportion to the gap in cents times the wanted titles, and keeps a choice for each cent of the gap. A gap of $500 with 2,000 titles takes up to a second. At worst, $2,500 with 5,000 titles takes 10 to 20, and $30,000 takes minutes, while other calls on the pool wait.
 
 Pooling goes through the copies again for each supplier, unless every fee is 0. With 20,000 copies waiting and every supplier carrying every title, a dispatch takes about 0.06 seconds with 10 suppliers, 0.7 with 100 and 15 with 1,000. A long chain of joins is slower: 200 baskets of 100 copies, each joining the next, take 15.
 
 Changing the date of the largest request, 65,535 waiting copies, takes about 0.15 seconds if 10 suppliers carry its title, 0.7 if 100 do and 5 if 1,000 do. Changing one copy's among a million takes 0.04.
+
+A copy keeps the name of each supplier that has reported it unavailable, and goes through them whenever its supplier is chosen. If 100 suppliers each report all of the largest request, a dispatch, a price list and a report take about 2 seconds together, and the save is 41 MB.

@@ -236,7 +236,8 @@ pub fn check_outcomes(answers: [Answer], items: [Item], orders: [Order]) fails R
 }
 
 // A supplier has the day of a report for just the titles that it has reported unavailable. No more
-// copies name it than it reported, but there may be fewer, since an older save's name nobody.
+// copies name it than it reported. There may be fewer, since shelf stock and an older save's copies
+// don't record their reports.
 pub fn check_reports(answers: [Answer], items: [Item], orders: [Order], catalog: Catalog)
     fails Refusal {
   var reports = Map<(Text, Text), Int>(), dated = Set<(Text, Text)>()

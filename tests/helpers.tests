@@ -1,0 +1,60 @@
+// What the worked examples share: short ways to make a call, and one way to describe its answer.
+
+import /core/items { Item, Notice }
+import /pooler { Offer, Pool, Request, Supplier }
+
+pub fn offer(supplier: Str, isbn: Str, list_price: Int, discount: Int = 0) -> Offer {
+  Offer { supplier, isbn, list_price, discount }
+}
+
+// Adds the suppliers in order, and then their offers, on day 0.
+pub fn shop_with(suppliers: [Supplier], offers: [Offer]) -> Pool {
+  var pool = Pool.new()
+  for supplier in suppliers { _ = pool.put_supplier(supplier, 0) }
+  _ = pool.put_offers(offers, 0)
+  pool
+}
+
+// The customer's name is also the request's id.
+pub fn ask(
+  edit pool: Pool,
+  customer: Str,
+  isbn: Str,
+  promised: Int,
+  quantity: Int = 1,
+  today: Int = 0,
+) {
+  pool.request(Request { id: customer, customer, isbn, quantity, promised }, today)
+}
+
+pub fn restart(edit pool: Pool) { pool = Pool.load(pool.save()) }
+
+// Gives, for example, "Ada's x in A for 9" or "Ada's x on order 1 from A for 9".
+fn describe(item: Item) -> Text {
+  expect item.request == item.customer
+  place = match item.place {
+    :in_basket(quote) => "in {quote.supplier}"
+    :on_order(placement) => "on order {placement.order} from {placement.supplier}"
+    :closed(outcome) => "{outcome.name}"
+  }
+
+  "{item.customer}'s {item.isbn} {place} for {item.promised}"
+}
+
+// Describes each copy of a request.
+pub fn story(pool: Pool, request: Str) -> List<Text> { pool.copies(request).map(describe) }
+
+// Describes each notice's copy, and adds its former date if that's different, as in ", was 5".
+pub fn news(notices: [Notice]) -> List<Text> {
+  notices.map(notice => {
+    was = if notice.was_promised == notice.item.promised {
+      ""
+    } else {
+      ", was {notice.was_promised}"
+    }
+
+    describe(notice.item) + was
+  })
+}
+
+pub fn times(count: Size, text: Str) -> List<Text> { List.filled(count, Text(text)) }

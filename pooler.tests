@@ -1,35 +1,14 @@
 import ./core/baskets { Line }
 import ./core/orders { Reason }
-
-fn offer(supplier: Str, isbn: Str, price: Int) -> Offer {
-  Offer { supplier, isbn, list_price: price, discount: 0 }
-}
+import ./tests/helpers { ask, news, offer, restart, shop_with, story, times }
 
 // Both suppliers have Emma, and only Slow has Dune.
 fn shop() -> Pool {
-  var pool = Pool.new()
-  _ = pool.put_supplier(Supplier { name: "Slow", minimum: 3000, lead_days: 7 }, 0)
-  _ = pool.put_supplier(Supplier { name: "Quick", minimum: 5000, lead_days: 2 }, 0)
+  slow = Supplier { name: "Slow", minimum: 3000, lead_days: 7 }
+  quick = Supplier { name: "Quick", minimum: 5000, lead_days: 2 }
   offers = [offer("Slow", "emma", 600), offer("Quick", "emma", 800), offer("Slow", "dune", 900)]
-  _ = pool.put_offers(offers, 0)
-  pool
+  shop_with([slow, quick], offers)
 }
-
-// Takes a request on day 0.
-fn Pool.ask(edit self, id: Str, isbn: Str, promised: Int, quantity: Int = 1) {
-  @request(Request { id, customer: "Ann", isbn, quantity, promised }, 0)
-}
-
-fn describe(item: Item) -> Text {
-  match item.place {
-    :in_basket(quote) => "{item.request} in {quote.supplier} for {item.promised}"
-    :on_order(placement) => "{item.request} on order {placement.order} for {item.promised}"
-    :closed(outcome) => "{item.request} {outcome.name}"
-  }
-}
-
-fn Pool.story(self, request: Str) -> Text { @copies(request).map(describe).join(", ") }
-fn news(notices: [Notice]) -> Text { notices.map(notice => describe(notice.item)).join(", ") }
 
 test "the earliest promise is the fastest supplier's" {
   expect shop().earliest("emma", 10) == 12
@@ -54,65 +33,64 @@ test "the last of a batch's offers for one supplier and title stands" {
   var pool = shop()
   prices = [500, 700, 650]
   _ = pool.put_offers(prices.map(price => offer("Slow", "dune", price)), 0)
-  pool.ask("a", "dune", 20)
+  ask(edit pool, "Ada", "dune", 20)
   expect pool.baskets()[0].subtotal == 650
 }
 
 test "a request goes to the cheapest basket that keeps its promise" {
   var pool = shop()
-  pool.ask("a", "emma", 7, quantity: 2)
-  pool.ask("b", "emma", 6)
-  expect pool.story("a") == "a in Slow for 7, a in Slow for 7"
-  expect pool.story("b") == "b in Quick for 6"
+  ask(edit pool, "Ada", "emma", 7, quantity: 2)
+  ask(edit pool, "Ben", "emma", 6)
+  expect story(pool, "Ada") == times(2, "Ada's emma in Slow for 7")
+  expect story(pool, "Ben") == ["Ben's emma in Quick for 6"]
 }
 
 test "a request that can't be met is refused" {
   var pool = shop()
-  pool.ask("a", "emma", 2)
+  ask(edit pool, "Ada", "emma", 2)
   before = pool
-  expect pool.ask("a", "emma", 20) fails :duplicate_request("a")
-  expect pool.ask("b", "emma", 1) fails :too_soon("emma")
-  expect pool.ask("b", "ulysses", 20) fails :not_carried("ulysses")
-  expect pool.ask("b", "emma", 20, quantity: 0) fails :out_of_range("quantity")
-  expect pool.ask("b", "emma", Int.max_value()) fails :out_of_range("day")
-  expect pool.ask("", "emma", 20) fails :blank(_)
+  expect ask(edit pool, "Ada", "emma", 20) fails :duplicate_request("Ada")
+  expect ask(edit pool, "Ben", "emma", 1) fails :too_soon("emma")
+  expect ask(edit pool, "Ben", "ulysses", 20) fails :not_carried("ulysses")
+  expect ask(edit pool, "Ben", "emma", 20, quantity: 0) fails :out_of_range("quantity")
+  expect ask(edit pool, "Ben", "emma", Int.max_value()) fails :out_of_range("day")
+  expect ask(edit pool, "", "emma", 20) fails :blank(_)
   expect pool == before
 }
 
 test "canceling closes one request's copies, and can be repeated" {
   var pool = shop()
-  pool.ask("a", "emma", 20, quantity: 2)
-  pool.ask("b", "emma", 20)
-  pool.cancel("a")
-  pool.cancel("a")
-  expect pool.story("a") == "a canceled, a canceled"
-  expect pool.story("b") == "b in Slow for 20"
-  expect pool.cancel("c") fails :unknown_request("c")
+  ask(edit pool, "Ada", "emma", 20, quantity: 2)
+  ask(edit pool, "Ben", "emma", 20)
+  pool.cancel("Ada")
+  pool.cancel("Ada")
+  expect story(pool, "Ada") == times(2, "Ada's emma canceled for 20")
+  expect story(pool, "Ben") == ["Ben's emma in Slow for 20"]
+  expect pool.cancel("Cy") fails :unknown_request("Cy")
 }
 
 test "a waiting copy follows availability from basket to basket" {
   var pool = shop()
-  pool.ask("a", "emma", 20)
-  expect news(pool.withdraw("Slow", "emma", 1)) == "a in Quick for 20"
-  expect news(pool.put_offers([offer("Slow", "emma", 700)], 2)) == "a in Slow for 20"
-  expect news(pool.withdraw("Quick", "emma", 3)) == ""
-  expect news(pool.withdraw("Slow", "emma", 4)) == "a unobtainable"
+  ask(edit pool, "Ada", "emma", 20)
+  expect news(pool.withdraw("Slow", "emma", 1)) == ["Ada's emma in Quick for 20"]
+  expect news(pool.put_offers([offer("Slow", "emma", 700)], 2)) == ["Ada's emma in Slow for 20"]
+  expect pool.withdraw("Quick", "emma", 3).is_empty()
+  expect news(pool.withdraw("Slow", "emma", 4)) == ["Ada's emma unobtainable for 20"]
 }
 
 test "a supplier that slows down loses the copies that another can deliver in time" {
   var pool = shop()
-  pool.ask("a", "emma", 10)
-  pool.ask("b", "dune", 10)
+  ask(edit pool, "Ada", "emma", 10)
+  ask(edit pool, "Ben", "dune", 10)
   notices = pool.put_supplier(Supplier { name: "Slow", minimum: 3000, lead_days: 14 }, 1)
-  expect news(notices) == "a in Quick for 10, b in Slow for 15"
-  expect notices[1].was_promised == 10
+  expect news(notices) == ["Ada's emma in Quick for 10", "Ben's dune in Slow for 15, was 10"]
 }
 
 test "a basket adds up its copies, and goes by its tightest promise" {
   var pool = shop()
-  pool.ask("a", "emma", 20)
-  pool.ask("b", "dune", 12)
-  pool.ask("c", "emma", 30)
+  ask(edit pool, "Ada", "emma", 20)
+  ask(edit pool, "Ben", "dune", 12)
+  ask(edit pool, "Cy", "emma", 30)
   expect pool.baskets() == [
     Basket {
       supplier: "Slow",
@@ -131,12 +109,12 @@ test "a basket adds up its copies, and goes by its tightest promise" {
 
 test "a basket goes as soon as it ships free, and only once" {
   var pool = shop()
-  pool.ask("a", "emma", 30, quantity: 4)
+  ask(edit pool, "Ada", "emma", 30, quantity: 4)
   expect pool.dispatch(0, 1).orders.is_empty()
-  pool.ask("b", "emma", 30)
+  ask(edit pool, "Ben", "emma", 30)
   orders = pool.dispatch(0, 1).orders
   expect orders is [Order { number: 1, reason: :minimum_met, expected: 7, total: 3000, .. }]
-  expect pool.story("b") == "b on order 1 for 30"
+  expect story(pool, "Ben") == ["Ben's emma on order 1 from Slow for 30"]
   expect pool.baskets().is_empty()
   expect pool.dispatch(0, 1).orders.is_empty()
   expect pool.orders_after(0) == orders
@@ -145,39 +123,40 @@ test "a basket goes as soon as it ships free, and only once" {
 
 test "a short basket is held until its last day" {
   var pool = shop()
-  pool.ask("a", "dune", 12)
+  ask(edit pool, "Ada", "dune", 12)
   expect pool.dispatch(4, 5).orders.is_empty()
   expect pool.dispatch(5, 6).orders is [Order { reason: :promise_due, expected: 12, .. }]
 }
 
 test "a basket goes early if the shop is shut on its last day" {
   var pool = shop()
-  pool.ask("a", "dune", 12)
+  ask(edit pool, "Ada", "dune", 12)
   expect pool.dispatch(3, 3) fails :out_of_range("next day")
   expect pool.dispatch(3, 6).orders is [Order { placed: 3, .. }]
 }
 
 test "after a missed day, a promise is saved if it can be, and revised if it can't" {
   var pool = shop()
-  pool.ask("a", "emma", 12)
-  pool.ask("b", "dune", 12)
+  ask(edit pool, "Ada", "emma", 12)
+  ask(edit pool, "Ben", "dune", 12)
   dispatch = pool.dispatch(6, 7)
-  expect news(dispatch.notices) == "a in Quick for 12, b on order 1 for 13"
+  expect news(dispatch.notices)
+    == ["Ada's emma in Quick for 12", "Ben's dune on order 1 from Slow for 13, was 12"]
   expect dispatch.orders is [Order { supplier: "Slow", total: 900, .. }]
 }
 
 test "a copy that one dispatch moves and orders has a notice with its order" {
   var pool = shop()
-  pool.ask("a", "emma", 12)
+  ask(edit pool, "Ada", "emma", 12)
   notices = pool.dispatch(10, 11).notices
-  expect pool.story("a") == "a on order 1 for 12"
-  expect news(notices) == "a on order 1 for 12"
+  expect story(pool, "Ada") == ["Ada's emma on order 1 from Quick for 12"]
+  expect news(notices) == ["Ada's emma on order 1 from Quick for 12"]
 }
 
 // Slow's basket has two copies of Dune, so it's 1200 short, and it has to go on day 5.
 fn short_basket(budget: Int) -> Pool {
   var pool = shop()
-  pool.ask("a", "dune", 12, quantity: 2)
+  ask(edit pool, "Ada", "dune", 12, quantity: 2)
   pool.want_stock("ulysses", 9)
   pool.want_stock("emma", 3)
   pool.set_stock_budget(budget)
@@ -204,7 +183,7 @@ test "a budget that's a cent short buys nothing" {
 test "two baskets on one day share the budget" {
   var pool = short_basket(5999)
   pool.want_stock("emma", 20)
-  pool.ask("b", "emma", 2)
+  ask(edit pool, "Ben", "emma", 2)
   expect pool.dispatch(0, 6).orders.map(order => order.total) == [3000, 800]
 }
 
@@ -232,7 +211,7 @@ test "a basket shows shipping while it's short, outside its subtotal" {
   var pool = short_basket(0)
   pool.set_slow_fee(1400)
   expect pool.baskets() is [Basket { subtotal: 1800, shortfall: 1200, shipping: 1400, .. }]
-  pool.ask("b", "emma", 30, quantity: 2)
+  ask(edit pool, "Ben", "emma", 30, quantity: 2)
   expect pool.baskets() is [Basket { subtotal: 3000, shortfall: 0, shipping: 0, .. }]
   expect pool.dispatch(0, 1).orders is [Order { reason: :minimum_met, shipping: 0, .. }]
 }
@@ -258,10 +237,10 @@ test "an order that's topped up has no shipping, and a save that gives it some i
 
 // A copy of x is 599.4 cents, so it's charged at 600, and counts 599 toward A's minimum of 3000.
 fn discounting_shop() -> Pool {
-  var pool = Pool.new()
-  _ = pool.put_supplier(Supplier { name: "A", minimum: 3000, lead_days: 2 }, 0)
-  _ = pool.put_offers([Offer { ..offer("A", "x", 999), discount: 4000 }], 0)
-  pool
+  shop_with(
+    [Supplier { name: "A", minimum: 3000, lead_days: 2 }],
+    [offer("A", "x", 999, discount: 4000)],
+  )
 }
 
 test "a top-up reaches the minimum at rounded-down prices, and is charged at rounded-up ones" {
@@ -273,7 +252,7 @@ test "a top-up reaches the minimum at rounded-down prices, and is charged at rou
   var pool = discounting_shop()
   pool.want_stock("x", 9)
   pool.set_stock_budget(budget)
-  pool.ask("a", "x", 2)
+  ask(edit pool, "Ada", "x", 2)
   [order] = pool.dispatch(0, 1).orders else panic("there's one order")
   expect order.reason == reason and order.total == total
   expect describe_stock(order) == stock
@@ -288,18 +267,18 @@ fn describe_stock(order: Order) -> Text {
 
 test "a basket that only meets the minimum at rounded-up prices is held" {
   var pool = discounting_shop()
-  pool.ask("a", "x", 9, quantity: 5)
+  ask(edit pool, "Ada", "x", 9, quantity: 5)
   expect pool.baskets() is [Basket { subtotal: 3000, shortfall: 5, .. }]
   expect pool.dispatch(0, 1).orders.is_empty()
 
-  expect pool.put_offers([Offer { ..offer("A", "x", 1000), discount: 4000 }], 1).is_empty()
+  expect pool.put_offers([offer("A", "x", 1000, discount: 4000)], 1).is_empty()
   expect pool.baskets() is [Basket { subtotal: 3000, shortfall: 0, .. }]
   expect pool.dispatch(1, 2).orders is [Order { reason: :minimum_met, total: 3000, .. }]
 }
 
 test "a save keeps both roundings, and an older one's prices count in full until offered again" {
   var pool = discounting_shop()
-  pool.ask("a", "x", 9, quantity: 5)
+  ask(edit pool, "Ada", "x", 9, quantity: 5)
   expect Pool.load(pool.save()) == pool
   for wrong in ["[598,600]", "[601,600]"] {
     expect Pool.load(pool.save().replace("[599,600]", wrong)) fails :bad_save(_)
@@ -308,9 +287,9 @@ test "a save keeps both roundings, and an older one's prices count in full until
   var older = Pool.load(
     `{"catalog":{"suppliers":{"A":{"minimum":3000,"lead_days":2,"prices":{"x":600}}}},"items":[],"orders":[],"wishes":{},"budget":0}`
   )
-  older.ask("a", "x", 9, quantity: 5)
+  ask(edit older, "Ada", "x", 9, quantity: 5)
   expect older.baskets() is [Basket { subtotal: 3000, shortfall: 0, .. }]
-  expect older.put_offers([Offer { ..offer("A", "x", 999), discount: 4000 }], 0).is_empty()
+  expect older.put_offers([offer("A", "x", 999, discount: 4000)], 0).is_empty()
   expect older == pool
 }
 
@@ -320,7 +299,7 @@ test "a dearer title tops up a basket that a cheaper one would leave a cent shor
   pool.want_stock("x", 1)
   pool.want_stock("z", 1)
   pool.set_stock_budget(5000)
-  pool.ask("a", "y", 2)
+  ask(edit pool, "Ada", "y", 2)
   [order] = pool.dispatch(0, 1).orders else panic("there's one order")
   expect describe_stock(order) == "1 z at 601" and order.total == 3001
 }
@@ -330,9 +309,9 @@ fn emma(quantity: Int, order: Int = 1) -> Reply { Reply { order, isbn: "emma", q
 // Order 1 has five copies of Emma from Slow: one each for three customers, and two for the shelf.
 fn awaiting_emma() -> Pool {
   var pool = shop()
-  pool.ask("patient", "emma", 30)
-  pool.ask("urgent", "emma", 7)
-  pool.ask("fickle", "emma", 8)
+  ask(edit pool, "patient", "emma", 30)
+  ask(edit pool, "urgent", "emma", 7)
+  ask(edit pool, "fickle", "emma", 8)
   pool.want_stock("emma", 2)
   pool.set_stock_budget(1200)
   _ = pool.dispatch(0, 1)
@@ -341,8 +320,9 @@ fn awaiting_emma() -> Pool {
 
 test "a delivery goes to the earliest promises, and then to the shelf" {
   var pool = awaiting_emma()
-  expect news(pool.receive(emma(2))) == "urgent received, fickle received"
-  expect news(pool.receive(emma(3))) == "patient received"
+  expect news(pool.receive(emma(2)))
+    == ["urgent's emma received for 7", "fickle's emma received for 8"]
+  expect news(pool.receive(emma(3))) == ["patient's emma received for 30"]
   expect pool.orders_after(0)[0].stock[0].received == 2
   expect pool.receive(emma(1)) fails :not_awaited("emma")
 }
@@ -350,55 +330,53 @@ test "a delivery goes to the earliest promises, and then to the shelf" {
 test "a shortage falls on canceled copies, then the shelf, and then the latest promises" {
   var pool = awaiting_emma()
   pool.cancel("fickle")
-  expect news(pool.report_unavailable(emma(1), 6)) == ""
-  expect pool.story("fickle") == "fickle canceled"
+  expect pool.report_unavailable(emma(1), 6).is_empty()
+  expect story(pool, "fickle") == ["fickle's emma canceled for 8"]
   expect pool.stock_budget().spent == 1200
 
-  expect news(pool.report_unavailable(emma(3), 6)) == "patient in Quick for 30"
+  expect news(pool.report_unavailable(emma(3), 6)) == ["patient's emma in Quick for 30"]
   expect pool.stock_budget().spent == 0
   expect pool.wanted_stock("emma") == 2
 
   notices = pool.report_unavailable(emma(1), 6)
-  expect news(notices) == "urgent in Quick for 8"
-  expect notices[0].was_promised == 7
+  expect news(notices) == ["urgent's emma in Quick for 8, was 7"]
   expect pool.dispatch(6, 7).orders is [Order { supplier: "Quick", expected: 8, .. }]
 }
 
 test "among customers with one date, a reply favors the one who asked first" {
   var pool = shop()
-  for id in ["first", "second", "third"] { pool.ask(id, "emma", 7) }
+  for id in ["first", "second", "third"] { ask(edit pool, id, "emma", 7) }
   _ = pool.dispatch(0, 1)
-  expect news(pool.report_unavailable(emma(1), 1)) == "third in Quick for 7"
-  expect news(pool.receive(emma(1))) == "first received"
+  expect news(pool.report_unavailable(emma(1), 1)) == ["third's emma in Quick for 7"]
+  expect news(pool.receive(emma(1))) == ["first's emma received for 7"]
 }
 
 test "a copy that's canceled on order closes when it arrives, with no notice" {
   var pool = awaiting_emma()
   pool.cancel("urgent")
-  expect pool.story("urgent") == "urgent on order 1 for 7"
-  expect news(pool.receive(emma(5))) == "fickle received, patient received"
-  expect pool.story("urgent") == "urgent canceled"
+  expect story(pool, "urgent") == ["urgent's emma on order 1 from Slow for 7"]
+  expect news(pool.receive(emma(5)))
+    == ["fickle's emma received for 8", "patient's emma received for 30"]
+  expect story(pool, "urgent") == ["urgent's emma canceled for 7"]
 }
 
 test "an unavailable title also leaves that supplier's next basket" {
   var pool = awaiting_emma()
-  pool.ask("later", "emma", 40)
-  expect news(pool.report_unavailable(emma(1), 1)) == "later in Quick for 40"
+  ask(edit pool, "later", "emma", 40)
+  expect news(pool.report_unavailable(emma(1), 1)) == ["later's emma in Quick for 40"]
 }
 
 test "a copy that nobody else carries is closed, with a notice" {
   var pool = awaiting_emma()
   _ = pool.withdraw("Quick", "emma", 1)
-  expect news(pool.report_unavailable(emma(3), 1)) == "patient unobtainable"
+  expect news(pool.report_unavailable(emma(3), 1)) == ["patient's emma unobtainable for 30"]
 }
 
 // A is the cheaper and faster for x.
 fn rivals(minimum: Int) -> Pool {
-  var pool = Pool.new()
-  _ = pool.put_supplier(Supplier { name: "A", minimum, lead_days: 2 }, 0)
-  _ = pool.put_supplier(Supplier { name: "B", minimum, lead_days: 3 }, 0)
-  _ = pool.put_offers([offer("A", "x", 1000), offer("B", "x", 1200)], 0)
-  pool
+  a = Supplier { name: "A", minimum, lead_days: 2 }
+  b = Supplier { name: "B", minimum, lead_days: 3 }
+  shop_with([a, b], [offer("A", "x", 1000), offer("B", "x", 1200)])
 }
 
 const one_x = Reply { order: 1, isbn: "x", quantity: 1 }
@@ -411,14 +389,14 @@ fn Pool.offer_x(edit self, today: Int) -> Int {
 
 test "a price list doesn't undo a report for seven days, even across a save" {
   var pool = rivals(5000)
-  pool.ask("a", "x", 2)
+  ask(edit pool, "Ada", "x", 2)
   expect pool.dispatch(0, 1).orders is [Order { number: 1, supplier: "A", .. }]
-  expect news(pool.report_unavailable(one_x, 1)) == "a in B for 4"
-  expect news(pool.put_offers([offer("A", "x", 1000), offer("A", "y", 500)], 1)) == ""
+  expect news(pool.report_unavailable(one_x, 1)) == ["Ada's x in B for 4, was 2"]
+  expect pool.put_offers([offer("A", "x", 1000), offer("A", "y", 500)], 1).is_empty()
   expect pool.earliest("y", 1) == 3
   expect pool.dispatch(1, 2).orders is [Order { supplier: "B", total: 1200, .. }]
 
-  pool = Pool.load(pool.save())
+  restart(edit pool)
   expect pool.offer_x(7) == 10
   expect pool.earliest("x", 8) == 11
   expect pool.offer_x(8) == 10
@@ -427,7 +405,7 @@ test "a price list doesn't undo a report for seven days, even across a save" {
 // Order 1 has two copies of x from A.
 fn awaiting_two_x() -> Pool {
   var pool = rivals(0)
-  pool.ask("a", "x", 9, quantity: 2)
+  ask(edit pool, "Ada", "x", 9, quantity: 2)
   expect pool.dispatch(0, 1).orders is [Order { number: 1, supplier: "A", .. }]
   pool
 }
@@ -468,7 +446,7 @@ test "a report on the last day can be saved, and its wait never ends" {
   last_day = 2_932_896
   var pool = awaiting_two_x()
   _ = pool.report_unavailable(one_x, last_day)
-  pool = Pool.load(pool.save())
+  restart(edit pool)
   expect pool.offer_x(last_day) == last_day + 3
 }
 
@@ -477,12 +455,12 @@ const n7 = Reply { ..one_x, reference: "N7" }
 test "a reply with a reference takes effect once, even across a save" {
   var pool = awaiting_two_x()
   expect pool.report_unavailable(Reply { ..n7, quantity: 3 }, 1) fails :not_awaited("x")
-  expect news(pool.report_unavailable(n7, 1)) == "a in B for 9"
+  expect news(pool.report_unavailable(n7, 1)) == ["Ada's x in B for 9"]
 
-  pool = Pool.load(pool.save())
+  restart(edit pool)
   expect pool.report_unavailable(n7, 1) fails :duplicate_reply("N7")
-  expect pool.story("a") == "a on order 1 for 9, a in B for 9"
-  expect news(pool.receive(n7)) == "a received"
+  expect story(pool, "Ada") == ["Ada's x on order 1 from A for 9", "Ada's x in B for 9"]
+  expect news(pool.receive(n7)) == ["Ada's x received for 9"]
   expect pool.receive(n7) fails :duplicate_reply("N7")
 }
 
@@ -503,17 +481,17 @@ test "a note's second line for a title isn't mistaken for a repeat of its first"
   _ = pool.put_supplier(Supplier { name: "A", minimum: 3000, lead_days: 2 }, 0)
   pool.want_stock("x", 2)
   pool.set_stock_budget(2000)
-  pool.ask("a", "x", 2)
+  ask(edit pool, "Ada", "x", 2)
   expect pool.dispatch(0, 1).orders is [Order { supplier: "A", total: 3000, .. }]
   expect pool.report_unavailable(n7, 1).is_empty()
 
-  if each(false, true) { pool = Pool.load(pool.save()) }
+  if each(false, true) { restart(edit pool) }
   second_line = Reply { ..n7, quantity: 2 }
   expect pool.report_unavailable(second_line, 1) fails why
     and why.message() == "conflicting reply: N7 has already been taken with a quantity of 1"
   expect pool.report_unavailable(n7, 1) fails :duplicate_reply("N7")
   expect news(pool.report_unavailable(Reply { ..second_line, reference: "N7b" }, 1))
-    == "a in B for 4"
+    == ["Ada's x in B for 4, was 2"]
 }
 
 test "references are compared exactly, and an empty one is never a repeat" {
@@ -524,18 +502,18 @@ test "references are compared exactly, and an empty one is never a repeat" {
     expect pool.receive(Reply { ..one_x, reference: first }) fails :duplicate_reply(_)
   }
 
-  expect news(pool.receive(Reply { ..one_x, reference: second })) == "a received"
+  expect news(pool.receive(Reply { ..one_x, reference: second })) == ["Ada's x received for 9"]
 }
 
 test "one reference can cover several titles and orders" {
   var pool = awaiting_two_x()
   _ = pool.put_offers([offer("A", "y", 500)], 0)
-  pool.ask("b", "x", 9)
-  pool.ask("c", "y", 9)
+  ask(edit pool, "Ben", "x", 9)
+  ask(edit pool, "Cy", "y", 9)
   _ = pool.dispatch(0, 1)
-  expect news(pool.receive(n7)) == "a received"
-  expect news(pool.receive(Reply { ..n7, order: 2 })) == "b received"
-  expect news(pool.receive(Reply { ..n7, order: 2, isbn: "y" })) == "c received"
+  expect news(pool.receive(n7)) == ["Ada's x received for 9"]
+  expect news(pool.receive(Reply { ..n7, order: 2 })) == ["Ben's x received for 9"]
+  expect news(pool.receive(Reply { ..n7, order: 2, isbn: "y" })) == ["Cy's y received for 9"]
 }
 
 test "a reply that doesn't fit its order changes nothing" {
@@ -551,7 +529,7 @@ test "a saved pool loads as it was" {
   var pool = awaiting_emma()
   pool.cancel("fickle")
   _ = pool.receive(emma(1))
-  pool.ask("later", "dune", 40)
+  ask(edit pool, "later", "dune", 40)
   expect Pool.load(pool.save()) == pool
 }
 
@@ -572,7 +550,7 @@ test "a damaged save is refused" {
 // Order 1 is from Slow, and a copy of Dune is waiting in Slow's basket.
 fn saved_shop() -> Text {
   var pool = awaiting_emma()
-  pool.ask("later", "dune", 40)
+  ask(edit pool, "later", "dune", 40)
   pool.save()
 }
 
@@ -653,10 +631,8 @@ fn copies_in(saved: Str) -> Text {
 }
 
 test "a save is refused if an ordered copy was put back in its basket" {
-  var pool = Pool.new()
-  _ = pool.put_supplier(Supplier { name: "A", minimum: 0, lead_days: 2 }, 0)
-  _ = pool.put_offers([offer("A", "x", 1000)], 0)
-  pool.ask("a", "x", 9)
+  var pool = shop_with([Supplier { name: "A", minimum: 0, lead_days: 2 }], [offer("A", "x", 1000)])
+  ask(edit pool, "Ada", "x", 9)
   first = pool.save()
   _ = pool.dispatch(0, 1)
   if each(false, true) { _ = pool.receive(one_x) }
@@ -731,7 +707,7 @@ test "a wish that unavailable stock has taken past the largest quantity can be s
     today = 7 * order
     _ = pool.put_supplier(Supplier { name: "Slow", minimum: 65_535 * order, lead_days: 0 }, today)
     _ = pool.put_offers([offer("Slow", "emma", 1), offer("Slow", "dune", 0)], today)
-    pool.ask("{order}", "dune", today)
+    ask(edit pool, "{order}", "dune", today)
     _ = pool.dispatch(today, today + 1)
     pool.want_stock("emma", 65_535)
     _ = pool.report_unavailable(emma(65_535 * order, order), today)

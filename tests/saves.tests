@@ -1,7 +1,8 @@
 // Loads saves that the pool didn't just write.
 
 import json
-import /pooler { Offer, Pool, Reply, Request, Supplier }
+import /pooler { Pool, Reply, Supplier }
+import ./helpers { ask, offer, shop_with }
 
 // This was written before `load` tested orders and waiting copies. It has a copy in each place.
 const first_layout: [u8] = embed "first_layout.json"
@@ -37,17 +38,11 @@ test "an older save's open orders are checked from then on" {
 // Goes on from the first save to one that has a rounded price, and an answer of each kind.
 fn later_save() -> Text {
   var pool = Pool.load(first_layout)
-  _ = pool.put_offers(
-    [Offer { supplier: "Quick", isbn: "emma", list_price: 1299, discount: 4000 }],
-    0,
-  )
+  _ = pool.put_offers([offer("Quick", "emma", 1299, discount: 4000)], 0)
   _ = pool.dispatch(5, 6)
   _ = pool.receive(Reply { order: 1, isbn: "dune", quantity: 1, reference: "a" })
   _ = pool.report_unavailable(Reply { order: 2, isbn: "emma", quantity: 1, reference: "b" }, 6)
-  _ = pool.put_offers(
-    [Offer { supplier: "Slow", isbn: "emma", list_price: 999, discount: 4000 }],
-    6,
-  )
+  _ = pool.put_offers([offer("Slow", "emma", 999, discount: 4000)], 6)
   pool.save()
 }
 
@@ -125,19 +120,14 @@ test "a changed save is either refused, or is a pool that can close every copy" 
 
 // Z was added before A, and t was wished for before s. The budget covers one top-up.
 fn unsorted_shop() -> Pool {
-  var pool = Pool.new()
-  _ = pool.put_supplier(Supplier { name: "Z", minimum: 2000, lead_days: 2, fee: 900 }, 0)
-  _ = pool.put_supplier(Supplier { name: "A", minimum: 2000, lead_days: 2 }, 0)
-  for (supplier, isbn) in [("Z", "y"), ("Z", "t"), ("Z", "s"), ("A", "x"), ("A", "s")] {
-    _ = pool.put_offers([Offer { supplier, isbn, list_price: 1000, discount: 0 }], 0)
-  }
-
+  z = Supplier { name: "Z", minimum: 2000, lead_days: 2, fee: 900 }
+  a = Supplier { name: "A", minimum: 2000, lead_days: 2 }
+  titles = [("Z", "y"), ("Z", "t"), ("Z", "s"), ("A", "x"), ("A", "s")]
+  var pool = shop_with([z, a], titles.map(((supplier, isbn)) => offer(supplier, isbn, 1000)))
   for isbn in ["t", "s"] { pool.want_stock(isbn, 1) }
   pool.set_stock_budget(1000)
-  for isbn in ["x", "y"] {
-    pool.request(Request { id: isbn, customer: "Ann", isbn, quantity: 1, promised: 2 }, 0)
-  }
-
+  ask(edit pool, "Ada", "x", 2)
+  ask(edit pool, "Ben", "y", 2)
   pool
 }
 

@@ -1,19 +1,12 @@
 import ./core/baskets { Line }
 import ./core/orders { Reason }
-import ./tests/helpers { ask, news, offer, restart, shop_with, story, times }
-
-// Both suppliers have Emma, and only Slow has Dune.
-fn shop() -> Pool {
-  slow = Supplier { name: "Slow", minimum: 3000, lead_days: 7 }
-  quick = Supplier { name: "Quick", minimum: 5000, lead_days: 2 }
-  offers = [offer("Slow", "emma", 600), offer("Quick", "emma", 800), offer("Slow", "dune", 900)]
-  shop_with([slow, quick], offers)
-}
+import ./tests/helpers { ask, news, offer, shop_with, story, times }
+import ./tests/shops { awaiting_emma, awaiting_two_x, emma, one_x, slow_and_quick }
 
 test "the earliest promise is the fastest supplier's" {
-  expect shop().earliest("emma", 10) == 12
-  expect shop().earliest("dune", 10) == 17
-  expect shop().earliest("ulysses", 10) fails :not_carried("ulysses")
+  expect slow_and_quick().earliest("emma", 10) == 12
+  expect slow_and_quick().earliest("dune", 10) == 17
+  expect slow_and_quick().earliest("ulysses", 10) fails :not_carried("ulysses")
 }
 
 test "a batch of offers with a bad one changes nothing" {
@@ -24,13 +17,13 @@ test "a batch of offers with a bad one changes nothing" {
     offer("Slow", "dune", -1),
     Offer { ..good, discount: 10_001 },
   )
-  var pool = shop()
+  var pool = slow_and_quick()
   expect pool.put_offers([good, bad], 0) fails _
-  expect pool == shop()
+  expect pool == slow_and_quick()
 }
 
 test "the last of a batch's offers for one supplier and title stands" {
-  var pool = shop()
+  var pool = slow_and_quick()
   prices = [500, 700, 650]
   _ = pool.put_offers(prices.map(price => offer("Slow", "dune", price)), 0)
   ask(edit pool, "Ada", "dune", 20)
@@ -38,7 +31,7 @@ test "the last of a batch's offers for one supplier and title stands" {
 }
 
 test "a request goes to the cheapest basket that keeps its promise" {
-  var pool = shop()
+  var pool = slow_and_quick()
   ask(edit pool, "Ada", "emma", 7, quantity: 2)
   ask(edit pool, "Ben", "emma", 6)
   expect story(pool, "Ada") == times(2, "Ada's emma in Slow for 7")
@@ -46,7 +39,7 @@ test "a request goes to the cheapest basket that keeps its promise" {
 }
 
 test "a request that can't be met is refused" {
-  var pool = shop()
+  var pool = slow_and_quick()
   ask(edit pool, "Ada", "emma", 2)
   before = pool
   expect ask(edit pool, "Ada", "emma", 20) fails :duplicate_request("Ada")
@@ -59,7 +52,7 @@ test "a request that can't be met is refused" {
 }
 
 test "canceling closes one request's copies, and can be repeated" {
-  var pool = shop()
+  var pool = slow_and_quick()
   ask(edit pool, "Ada", "emma", 20, quantity: 2)
   ask(edit pool, "Ben", "emma", 20)
   pool.cancel("Ada")
@@ -70,7 +63,7 @@ test "canceling closes one request's copies, and can be repeated" {
 }
 
 test "a waiting copy follows availability from basket to basket" {
-  var pool = shop()
+  var pool = slow_and_quick()
   ask(edit pool, "Ada", "emma", 20)
   expect news(pool.withdraw("Slow", "emma", 1)) == ["Ada's emma in Quick for 20"]
   expect news(pool.put_offers([offer("Slow", "emma", 700)], 2)) == ["Ada's emma in Slow for 20"]
@@ -79,7 +72,7 @@ test "a waiting copy follows availability from basket to basket" {
 }
 
 test "a supplier that slows down loses the copies that another can deliver in time" {
-  var pool = shop()
+  var pool = slow_and_quick()
   ask(edit pool, "Ada", "emma", 10)
   ask(edit pool, "Ben", "dune", 10)
   notices = pool.put_supplier(Supplier { name: "Slow", minimum: 3000, lead_days: 14 }, 1)
@@ -87,7 +80,7 @@ test "a supplier that slows down loses the copies that another can deliver in ti
 }
 
 test "a basket adds up its copies, and goes by its tightest promise" {
-  var pool = shop()
+  var pool = slow_and_quick()
   ask(edit pool, "Ada", "emma", 20)
   ask(edit pool, "Ben", "dune", 12)
   ask(edit pool, "Cy", "emma", 30)
@@ -108,7 +101,7 @@ test "a basket adds up its copies, and goes by its tightest promise" {
 }
 
 test "a basket goes as soon as it ships free, and only once" {
-  var pool = shop()
+  var pool = slow_and_quick()
   ask(edit pool, "Ada", "emma", 30, quantity: 4)
   expect pool.dispatch(0, 1).orders.is_empty()
   ask(edit pool, "Ben", "emma", 30)
@@ -122,21 +115,21 @@ test "a basket goes as soon as it ships free, and only once" {
 }
 
 test "a short basket is held until its last day" {
-  var pool = shop()
+  var pool = slow_and_quick()
   ask(edit pool, "Ada", "dune", 12)
   expect pool.dispatch(4, 5).orders.is_empty()
   expect pool.dispatch(5, 6).orders is [Order { reason: :promise_due, expected: 12, .. }]
 }
 
 test "a basket goes early if the shop is shut on its last day" {
-  var pool = shop()
+  var pool = slow_and_quick()
   ask(edit pool, "Ada", "dune", 12)
   expect pool.dispatch(3, 3) fails :out_of_range("next day")
   expect pool.dispatch(3, 6).orders is [Order { placed: 3, .. }]
 }
 
 test "after a missed day, a promise is saved if it can be, and revised if it can't" {
-  var pool = shop()
+  var pool = slow_and_quick()
   ask(edit pool, "Ada", "emma", 12)
   ask(edit pool, "Ben", "dune", 12)
   dispatch = pool.dispatch(6, 7)
@@ -146,7 +139,7 @@ test "after a missed day, a promise is saved if it can be, and revised if it can
 }
 
 test "a copy that one dispatch moves and orders has a notice with its order" {
-  var pool = shop()
+  var pool = slow_and_quick()
   ask(edit pool, "Ada", "emma", 12)
   notices = pool.dispatch(10, 11).notices
   expect story(pool, "Ada") == ["Ada's emma on order 1 from Quick for 12"]
@@ -155,7 +148,7 @@ test "a copy that one dispatch moves and orders has a notice with its order" {
 
 // Slow's basket has two copies of Dune, so it's 1200 short, and it has to go on day 5.
 fn short_basket(budget: Int) -> Pool {
-  var pool = shop()
+  var pool = slow_and_quick()
   ask(edit pool, "Ada", "dune", 12, quantity: 2)
   pool.want_stock("ulysses", 9)
   pool.want_stock("emma", 3)
@@ -302,227 +295,6 @@ test "a dearer title tops up a basket that a cheaper one would leave a cent shor
   ask(edit pool, "Ada", "y", 2)
   [order] = pool.dispatch(0, 1).orders else panic("there's one order")
   expect describe_stock(order) == "1 z at 601" and order.total == 3001
-}
-
-fn emma(quantity: Int, order: Int = 1) -> Reply { Reply { order, isbn: "emma", quantity } }
-
-// Order 1 has five copies of Emma from Slow: one each for three customers, and two for the shelf.
-fn awaiting_emma() -> Pool {
-  var pool = shop()
-  ask(edit pool, "patient", "emma", 30)
-  ask(edit pool, "urgent", "emma", 7)
-  ask(edit pool, "fickle", "emma", 8)
-  pool.want_stock("emma", 2)
-  pool.set_stock_budget(1200)
-  _ = pool.dispatch(0, 1)
-  pool
-}
-
-test "a delivery goes to the earliest promises, and then to the shelf" {
-  var pool = awaiting_emma()
-  expect news(pool.receive(emma(2)))
-    == ["urgent's emma received for 7", "fickle's emma received for 8"]
-  expect news(pool.receive(emma(3))) == ["patient's emma received for 30"]
-  expect pool.orders_after(0)[0].stock[0].received == 2
-  expect pool.receive(emma(1)) fails :not_awaited("emma")
-}
-
-test "a shortage falls on canceled copies, then the shelf, and then the latest promises" {
-  var pool = awaiting_emma()
-  pool.cancel("fickle")
-  expect pool.report_unavailable(emma(1), 6).is_empty()
-  expect story(pool, "fickle") == ["fickle's emma canceled for 8"]
-  expect pool.stock_budget().spent == 1200
-
-  expect news(pool.report_unavailable(emma(3), 6)) == ["patient's emma in Quick for 30"]
-  expect pool.stock_budget().spent == 0
-  expect pool.wanted_stock("emma") == 2
-
-  notices = pool.report_unavailable(emma(1), 6)
-  expect news(notices) == ["urgent's emma in Quick for 8, was 7"]
-  expect pool.dispatch(6, 7).orders is [Order { supplier: "Quick", expected: 8, .. }]
-}
-
-test "among customers with one date, a reply favors the one who asked first" {
-  var pool = shop()
-  for id in ["first", "second", "third"] { ask(edit pool, id, "emma", 7) }
-  _ = pool.dispatch(0, 1)
-  expect news(pool.report_unavailable(emma(1), 1)) == ["third's emma in Quick for 7"]
-  expect news(pool.receive(emma(1))) == ["first's emma received for 7"]
-}
-
-test "a copy that's canceled on order closes when it arrives, with no notice" {
-  var pool = awaiting_emma()
-  pool.cancel("urgent")
-  expect story(pool, "urgent") == ["urgent's emma on order 1 from Slow for 7"]
-  expect news(pool.receive(emma(5)))
-    == ["fickle's emma received for 8", "patient's emma received for 30"]
-  expect story(pool, "urgent") == ["urgent's emma canceled for 7"]
-}
-
-test "an unavailable title also leaves that supplier's next basket" {
-  var pool = awaiting_emma()
-  ask(edit pool, "later", "emma", 40)
-  expect news(pool.report_unavailable(emma(1), 1)) == ["later's emma in Quick for 40"]
-}
-
-test "a copy that nobody else carries is closed, with a notice" {
-  var pool = awaiting_emma()
-  _ = pool.withdraw("Quick", "emma", 1)
-  expect news(pool.report_unavailable(emma(3), 1)) == ["patient's emma unobtainable for 30"]
-}
-
-// A is the cheaper and faster for x.
-fn rivals(minimum: Int) -> Pool {
-  a = Supplier { name: "A", minimum, lead_days: 2 }
-  b = Supplier { name: "B", minimum, lead_days: 3 }
-  shop_with([a, b], [offer("A", "x", 1000), offer("B", "x", 1200)])
-}
-
-const one_x = Reply { order: 1, isbn: "x", quantity: 1 }
-
-// Offers x from A, and returns the earliest day for it.
-fn Pool.offer_x(edit self, today: Int) -> Int {
-  _ = @put_offers([offer("A", "x", 1000)], today)
-  @earliest("x", today)
-}
-
-test "a price list doesn't undo a report for seven days, even across a save" {
-  var pool = rivals(5000)
-  ask(edit pool, "Ada", "x", 2)
-  expect pool.dispatch(0, 1).orders is [Order { number: 1, supplier: "A", .. }]
-  expect news(pool.report_unavailable(one_x, 1)) == ["Ada's x in B for 4, was 2"]
-  expect pool.put_offers([offer("A", "x", 1000), offer("A", "y", 500)], 1).is_empty()
-  expect pool.earliest("y", 1) == 3
-  expect pool.dispatch(1, 2).orders is [Order { supplier: "B", total: 1200, .. }]
-
-  restart(edit pool)
-  expect pool.offer_x(7) == 10
-  expect pool.earliest("x", 8) == 11
-  expect pool.offer_x(8) == 10
-}
-
-// Order 1 has two copies of x from A.
-fn awaiting_two_x() -> Pool {
-  var pool = rivals(0)
-  ask(edit pool, "Ada", "x", 9, quantity: 2)
-  expect pool.dispatch(0, 1).orders is [Order { number: 1, supplier: "A", .. }]
-  pool
-}
-
-test "the wait runs from the greatest day of a report, whichever came last" {
-  var pool = awaiting_two_x()
-  for day in each([1, 5], [5, 1]) { _ = pool.report_unavailable(one_x, day) }
-  expect pool.offer_x(0) == 3
-  expect pool.offer_x(11) == 14
-  expect pool.offer_x(12) == 14
-}
-
-test "a wait outlasts new terms, a withdrawal and an offer from after its end" {
-  var pool = awaiting_two_x()
-  _ = pool.report_unavailable(one_x, 1)
-  expect pool.offer_x(8) == 10
-  _ = pool.put_supplier(Supplier { name: "A", minimum: 1, lead_days: 2 }, 8)
-  _ = pool.withdraw("A", "x", 8)
-  expect pool.offer_x(7) == 10
-}
-
-test "a withdrawal starts no wait, and nor does a refused report" {
-  var pool = awaiting_two_x()
-  _ = pool.withdraw("A", "x", 1)
-  expect pool.report_unavailable(Reply { ..one_x, quantity: 3 }, 1) fails :not_awaited("x")
-  expect pool.offer_x(1) == 3
-}
-
-test "a malformed offer refuses its batch, even if it would be skipped" {
-  var pool = awaiting_two_x()
-  _ = pool.report_unavailable(one_x, 1)
-  before = pool
-  expect pool.put_offers([offer("A", "y", 500), offer("A", "x", -1)], 1) fails :out_of_range(_)
-  expect pool == before
-}
-
-test "a report on the last day can be saved, and its wait never ends" {
-  last_day = 2_932_896
-  var pool = awaiting_two_x()
-  _ = pool.report_unavailable(one_x, last_day)
-  restart(edit pool)
-  expect pool.offer_x(last_day) == last_day + 3
-}
-
-const n7 = Reply { ..one_x, reference: "N7" }
-
-test "a reply with a reference takes effect once, even across a save" {
-  var pool = awaiting_two_x()
-  expect pool.report_unavailable(Reply { ..n7, quantity: 3 }, 1) fails :not_awaited("x")
-  expect news(pool.report_unavailable(n7, 1)) == ["Ada's x in B for 9"]
-
-  restart(edit pool)
-  expect pool.report_unavailable(n7, 1) fails :duplicate_reply("N7")
-  expect story(pool, "Ada") == ["Ada's x on order 1 from A for 9", "Ada's x in B for 9"]
-  expect news(pool.receive(n7)) == ["Ada's x received for 9"]
-  expect pool.receive(n7) fails :duplicate_reply("N7")
-}
-
-test "a repeat is a duplicate whatever its day, or a conflict if its quantity differs" {
-  var pool = awaiting_two_x()
-  _ = pool.report_unavailable(n7, 1)
-  _ = pool.receive(n7)
-  before = pool
-  again = Reply { ..n7, quantity: each(-1, 0, 1, 2, Int.max_value()) }
-  refusal: Refusal = if again == n7 { :duplicate_reply("N7") } else { :conflicting_reply("N7", 1) }
-  expect pool.receive(again) fails why and why == refusal
-  expect pool.report_unavailable(again, each(5, Int.max_value())) fails why and why == refusal
-  expect pool == before
-}
-
-test "a note's second line for a title isn't mistaken for a repeat of its first" {
-  var pool = rivals(5000)
-  _ = pool.put_supplier(Supplier { name: "A", minimum: 3000, lead_days: 2 }, 0)
-  pool.want_stock("x", 2)
-  pool.set_stock_budget(2000)
-  ask(edit pool, "Ada", "x", 2)
-  expect pool.dispatch(0, 1).orders is [Order { supplier: "A", total: 3000, .. }]
-  expect pool.report_unavailable(n7, 1).is_empty()
-
-  if each(false, true) { restart(edit pool) }
-  second_line = Reply { ..n7, quantity: 2 }
-  expect pool.report_unavailable(second_line, 1) fails why
-    and why.message() == "conflicting reply: N7 has already been taken with a quantity of 1"
-  expect pool.report_unavailable(n7, 1) fails :duplicate_reply("N7")
-  expect news(pool.report_unavailable(Reply { ..second_line, reference: "N7b" }, 1))
-    == ["Ada's x in B for 4, was 2"]
-}
-
-test "references are compared exactly, and an empty one is never a repeat" {
-  (first, second) = each(("N7", "n7"), ("N7", "N7 "), (" ", "  "), ("N7", ""), ("", ""))
-  var pool = awaiting_two_x()
-  _ = pool.receive(Reply { ..one_x, reference: first })
-  if first != "" {
-    expect pool.receive(Reply { ..one_x, reference: first }) fails :duplicate_reply(_)
-  }
-
-  expect news(pool.receive(Reply { ..one_x, reference: second })) == ["Ada's x received for 9"]
-}
-
-test "one reference can cover several titles and orders" {
-  var pool = awaiting_two_x()
-  _ = pool.put_offers([offer("A", "y", 500)], 0)
-  ask(edit pool, "Ben", "x", 9)
-  ask(edit pool, "Cy", "y", 9)
-  _ = pool.dispatch(0, 1)
-  expect news(pool.receive(n7)) == ["Ada's x received for 9"]
-  expect news(pool.receive(Reply { ..n7, order: 2 })) == ["Ben's x received for 9"]
-  expect news(pool.receive(Reply { ..n7, order: 2, isbn: "y" })) == ["Cy's y received for 9"]
-}
-
-test "a reply that doesn't fit its order changes nothing" {
-  reply =
-    each(emma(6), emma(0), emma(1, 2), emma(1, Int.min_value()), Reply { ..emma(1), isbn: "dune" })
-  var pool = awaiting_emma()
-  expect pool.receive(reply) fails _
-  expect pool.report_unavailable(reply, 1) fails _
-  expect pool == awaiting_emma()
 }
 
 test "a saved pool loads as it was" {

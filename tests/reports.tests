@@ -1,9 +1,84 @@
-// Worked examples of where a copy goes once a supplier has reported it unavailable.
+// Worked examples of what follows a report that a title is unavailable: where its copies go, the
+// seven-day wait, and the supplier coming last for the copies that it reported.
 
 import /core/items { Notice }
 import /core/orders { Order }
 import /pooler { Pool, Reply, Supplier }
 import ./helpers { ask, news, offer, restart, shop_with, story }
+import ./shops { awaiting_emma, awaiting_two_x, emma, one_x, rivals }
+
+test "an unavailable title also leaves that supplier's next basket" {
+  var pool = awaiting_emma()
+  ask(edit pool, "later", "emma", 40)
+  expect news(pool.report_unavailable(emma(1), 1)) == ["later's emma in Quick for 40"]
+}
+
+test "a copy that nobody else carries is closed, with a notice" {
+  var pool = awaiting_emma()
+  _ = pool.withdraw("Quick", "emma", 1)
+  expect news(pool.report_unavailable(emma(3), 1)) == ["patient's emma unobtainable for 30"]
+}
+
+// Offers x from A, and returns the earliest day for it.
+fn Pool.offer_x(edit self, today: Int) -> Int {
+  _ = @put_offers([offer("A", "x", 1000)], today)
+  @earliest("x", today)
+}
+
+test "a price list doesn't undo a report for seven days, even across a save" {
+  var pool = rivals(5000)
+  ask(edit pool, "Ada", "x", 2)
+  expect pool.dispatch(0, 1).orders is [Order { number: 1, supplier: "A", .. }]
+  expect news(pool.report_unavailable(one_x, 1)) == ["Ada's x in B for 4, was 2"]
+  expect pool.put_offers([offer("A", "x", 1000), offer("A", "y", 500)], 1).is_empty()
+  expect pool.earliest("y", 1) == 3
+  expect pool.dispatch(1, 2).orders is [Order { supplier: "B", total: 1200, .. }]
+
+  restart(edit pool)
+  expect pool.offer_x(7) == 10
+  expect pool.earliest("x", 8) == 11
+  expect pool.offer_x(8) == 10
+}
+
+test "the wait runs from the greatest day of a report, whichever came last" {
+  var pool = awaiting_two_x()
+  for day in each([1, 5], [5, 1]) { _ = pool.report_unavailable(one_x, day) }
+  expect pool.offer_x(0) == 3
+  expect pool.offer_x(11) == 14
+  expect pool.offer_x(12) == 14
+}
+
+test "a wait outlasts new terms, a withdrawal and an offer from after its end" {
+  var pool = awaiting_two_x()
+  _ = pool.report_unavailable(one_x, 1)
+  expect pool.offer_x(8) == 10
+  _ = pool.put_supplier(Supplier { name: "A", minimum: 1, lead_days: 2 }, 8)
+  _ = pool.withdraw("A", "x", 8)
+  expect pool.offer_x(7) == 10
+}
+
+test "a withdrawal starts no wait, and nor does a refused report" {
+  var pool = awaiting_two_x()
+  _ = pool.withdraw("A", "x", 1)
+  expect pool.report_unavailable(Reply { ..one_x, quantity: 3 }, 1) fails :not_awaited("x")
+  expect pool.offer_x(1) == 3
+}
+
+test "a malformed offer refuses its batch, even if it would be skipped" {
+  var pool = awaiting_two_x()
+  _ = pool.report_unavailable(one_x, 1)
+  before = pool
+  expect pool.put_offers([offer("A", "y", 500), offer("A", "x", -1)], 1) fails :out_of_range(_)
+  expect pool == before
+}
+
+test "a report on the last day can be saved, and its wait never ends" {
+  last_day = 2_932_896
+  var pool = awaiting_two_x()
+  _ = pool.report_unavailable(one_x, last_day)
+  restart(edit pool)
+  expect pool.offer_x(last_day) == last_day + 3
+}
 
 // A is the cheaper and the faster for x, and one copy meets its minimum.
 fn shop() -> Pool {

@@ -1,0 +1,44 @@
+// The shops that worked examples in several files start from.
+
+import /core/orders { Order }
+import /pooler { Pool, Reply, Supplier }
+import ./helpers { ask, offer, shop_with }
+
+// Both suppliers have Emma, and only Slow has Dune.
+pub fn slow_and_quick() -> Pool {
+  slow = Supplier { name: "Slow", minimum: 3000, lead_days: 7 }
+  quick = Supplier { name: "Quick", minimum: 5000, lead_days: 2 }
+  offers = [offer("Slow", "emma", 600), offer("Quick", "emma", 800), offer("Slow", "dune", 900)]
+  shop_with([slow, quick], offers)
+}
+
+// Order 1 has five copies of Emma from Slow: one each for three customers, and two for the shelf.
+pub fn awaiting_emma() -> Pool {
+  var pool = slow_and_quick()
+  ask(edit pool, "patient", "emma", 30)
+  ask(edit pool, "urgent", "emma", 7)
+  ask(edit pool, "fickle", "emma", 8)
+  pool.want_stock("emma", 2)
+  pool.set_stock_budget(1200)
+  _ = pool.dispatch(0, 1)
+  pool
+}
+
+pub fn emma(quantity: Int, order: Int = 1) -> Reply { Reply { order, isbn: "emma", quantity } }
+
+// A is the cheaper and faster for x.
+pub fn rivals(minimum: Int) -> Pool {
+  a = Supplier { name: "A", minimum, lead_days: 2 }
+  b = Supplier { name: "B", minimum, lead_days: 3 }
+  shop_with([a, b], [offer("A", "x", 1000), offer("B", "x", 1200)])
+}
+
+// Order 1 has two copies of x from A.
+pub fn awaiting_two_x() -> Pool {
+  var pool = rivals(0)
+  ask(edit pool, "Ada", "x", 9, quantity: 2)
+  expect pool.dispatch(0, 1).orders is [Order { number: 1, supplier: "A", .. }]
+  pool
+}
+
+pub const one_x = Reply { order: 1, isbn: "x", quantity: 1 }

@@ -96,7 +96,7 @@ test "a request that was closed in its basket takes any date, and keeps its own"
 }
 
 // Ada's and Ben's copies are on an order that's expected on day 5.
-fn awaiting_two_y() -> Pool {
+pub fn awaiting_two_y() -> Pool {
   var pool = shop()
   ask(edit pool, "Ada", "y", 5)
   ask(edit pool, "Ben", "y", 9)
@@ -132,37 +132,6 @@ test "a date is never too soon for a canceled copy, since it isn't given it" {
   pool.cancel("Ben")
   before = pool
   expect pool.change_date("Ben", 2, 8).is_empty() and pool == before
-}
-
-test "a save is refused if Ben's date was altered to before his order is expected" {
-  saved = awaiting_two_y().save().replace(`"promised":9`, `"promised":2`)
-  expect Pool.load(saved) fails :bad_save(why) and why.contains("after its date")
-}
-
-// A version that allowed it wrote this, after Ben's date had been changed to day 2.
-const early_date: [u8] = embed "early_date.json"
-
-test "an older save's early date loads unchanged, however often it's saved again" {
-  var pool = Pool.load(early_date)
-  if each(false, true) { pool.cancel("Ben") }
-  for _ in 0..3 {
-    expect story(pool, "Ben") == ["Ben's y on order 1 from A for 2"]
-    restart(edit pool)
-  }
-}
-
-test "an older save's early date excuses no other date, and can't be given again" {
-  var pool = Pool.load(early_date)
-  (was, now) = each(
-    (`"promised":5`, `"promised":2`),
-    (`"promised":2`, `"promised":1`),
-    (`"promised":2`, `"promised":9`),
-  )
-  expect Pool.load(pool.save().replace(was, now)) fails :bad_save(_)
-  expect pool.change_date("Ben", 2, 1) fails :too_soon("y")
-
-  expect news(pool.change_date("Ben", 6, 1)) == ["Ben's y on order 1 from A for 6, was 2"]
-  expect Pool.load(pool.save().replace(`"promised":6`, `"promised":2`)) fails :bad_save(_)
 }
 
 test "a request with copies on order and waiting is changed whole or not at all" {

@@ -93,7 +93,7 @@ fn Pool.report(edit self, order: Int, today: Int) -> List<Notice> {
 
 // Trades from day 0 until the eve of `end`. A offers x each morning, and reports each of its orders
 // unavailable two days after it's placed.
-fn stale_list_until(end: Int) -> Pool {
+pub fn stale_list_until(end: Int) -> Pool {
   var pool = shop()
   ask(edit pool, "Ada", "x", 30)
   for today in 0..end {
@@ -168,15 +168,4 @@ test "a copy isn't pooled into the going basket of a supplier that reported it" 
   ask(edit pool, "Ben", "x", 30, today: 10)
   expect pool.dispatch(10, 11).orders is [Order { supplier: "A", total: 1000, .. }]
   expect story(pool, "Ada") == ["Ada's x in B for 30"]
-}
-
-test "a save is refused if a copy has a report that no reply made" {
-  reporters = each(`["B"]`, `["Nobody"]`, `["A","A"]`)
-  saved = stale_list_until(10).save().replace(`"reported_by":["A"]`, `"reported_by":` + reporters)
-  expect Pool.load(saved) fails :bad_save(why) and why.contains("didn't make")
-}
-
-test "a save from before copies had reports loads, and its reports don't count" {
-  var pool = Pool.load(stale_list_until(10).save().replace(`,"reported_by":["A"]`, ""))
-  expect news(pool.put_offers([offer("A", "x", 1000)], 10)) == ["Ada's x in A for 30"]
 }

@@ -1,4 +1,4 @@
-// The shops that worked examples in several files start from.
+// Shops that the worked examples of several topics start from.
 
 import /core/orders { Order }
 import /pooler { Pool, Reply, Supplier }
@@ -42,3 +42,16 @@ pub fn awaiting_two_x() -> Pool {
 }
 
 pub const one_x = Reply { order: 1, isbn: "x", quantity: 1 }
+
+// A copy of x is 599.4 cents, so it's charged at 600, and counts 599 toward A's minimum of 3000.
+pub fn discounting_shop() -> Pool {
+  shop_with(
+    [Supplier { name: "A", minimum: 3000, lead_days: 2 }],
+    [offer("A", "x", 999, discount: 4000)],
+  )
+}
+
+// This was written before `load` tested orders and waiting copies. It has a copy in each place.
+const first_layout: [u8] = embed "first_layout.json"
+
+pub fn first_save() -> Text { first_layout.trim().utf8() else panic("a save is text") }

@@ -9,6 +9,7 @@ import /core/items { Item, Notice, Outcome, Place, Placement }
 import /core/orders { Order }
 import /core/refusal { Refusal }
 import /pooler { Offer, Pool, Reply, Request, Supplier }
+import ./helpers { revision_fields, without_fields }
 import ./pooling_model { Market, checked_dispatch }
 
 type Title = emma | dune | kim
@@ -356,20 +357,8 @@ fn Shop.restart(edit self) {
 
 // Loads the pool as if an older version had saved it, with no record of replies or waits.
 fn Shop.forget_replies(edit self) {
-  var older = "\{"
-  for part in @pool.save()[1..].cut_text(`,"answers":`).0.split_text(`,"reported":`) {
-    older += if part.starts_with("\{") {
-      part.cut('}').1 else panic("the reports end")
-    } else {
-      part
-    }
-  }
-
-  for item in @copies() {
-    older = older.replace(`,"reported_by":` + json.encode(item.reported_by), "")
-  }
-
-  @pool = Pool.load(older + "}")
+  lacked = revision_fields + ["answers", "has_answers", "reported", "reported_by"]
+  @pool = Pool.load(without_fields(@pool.save(), lacked))
   @referenced.clear()
   @reports.clear()
   @reporters.clear()
@@ -378,7 +367,7 @@ fn Shop.forget_replies(edit self) {
 // Loads the pool as if an older version had saved it, after bringing each ordered copy's date
 // forward to before its order is expected.
 fn Shop.promise_too_soon(edit self, days: Few) {
-  var older = @pool.save().cut_text(`,"supplier_order":`).0 + "}"
+  var older = without_fields(@pool.save(), revision_fields)
   for id, _ in copy @told {
     for at, item in @pool.copies(id) {
       :on_order(on) = item.place else continue

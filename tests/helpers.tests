@@ -1,5 +1,7 @@
-// What the worked examples share: short ways to make a call, and one way to describe its answer.
+// What the tests share: short ways to make a call, one way to describe its answer, and ways to
+// rewrite a save.
 
+import json
 import /core/items { Item, Notice }
 import /pooler { Offer, Pool, Request, Supplier }
 
@@ -58,3 +60,34 @@ pub fn news(notices: [Notice]) -> List<Text> {
 }
 
 pub fn times(count: Size, text: Str) -> List<Text> { List.filled(count, Text(text)) }
+
+// Returns a save as a store that sorts keys would give it back.
+pub fn sorted(saved: Str) -> Text { json.sort_keys(saved) else panic("a save is JSON") }
+
+// The fields that came with revision 2, at the top of a save.
+pub const revision_fields: List<Text> = ["supplier_order", "wish_order", "revision"]
+
+// Fakes an older save, by leaving out every field that has one of these names, wherever it comes.
+// The other keys keep their order, since that's all that an older save has of it.
+pub fn without_fields(saved: Str, names: [Text]) -> Text {
+  written_without(json.parse(saved).tree(), names)
+}
+
+fn written_without(value: json.Tree, names: [Text]) -> Text {
+  match value {
+    :list(items) => "[" + items.map(item => written_without(item, names)).join(",") + "]"
+    :object(fields) => {
+      var kept = List<Text>()
+      for at, name in fields.names {
+        if names.has(name) { continue }
+        kept.push(json.quote(name) + ":" + written_without(fields.values[at], names))
+      }
+
+      "\{" + kept.join(",") + "}"
+    }
+    else => value.json()
+  }
+}
+
+expect without_fields(`{"z":[{"a":1,"y":2,"b":3}],"a":{},"c":4}`, ["a"])
+  == `{"z":[{"y":2,"b":3}],"c":4}`

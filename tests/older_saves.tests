@@ -2,9 +2,9 @@
 
 import /core/baskets { Basket }
 import /pooler { Pool }
-import ./helpers { ask, news, offer, restart, story }
+import ./helpers { ask, news, offer, restart, revision_fields, sorted, story, without_fields }
 import ./reports { stale_list_until }
-import ./saves { sorted, top_ups, unsorted_shop }
+import ./saves { top_ups, unsorted_shop }
 import ./shops { discounting_shop, first_save }
 
 test "a save from the first version loads as it was" {
@@ -51,7 +51,7 @@ test "a save keeps both roundings, and an older one's prices count in full until
 }
 
 test "a save from before copies had reports loads, and its reports don't count" {
-  var pool = Pool.load(stale_list_until(10).save().replace(`,"reported_by":["A"]`, ""))
+  var pool = Pool.load(without_fields(stale_list_until(10).save(), ["reported_by"]))
   expect news(pool.put_offers([offer("A", "x", 1000)], 10)) == ["Ada's x in A for 30"]
 }
 
@@ -82,7 +82,7 @@ test "an older save's early date excuses no other date, and can't be given again
 }
 
 test "an older save's suppliers and wishes are in the order of its keys, and stay so" {
-  older = unsorted_shop().save().cut_text(`,"supplier_order":`).0 + "}"
+  older = without_fields(unsorted_shop().save(), revision_fields)
   (saved, sent) = each((older, "1 Z (t) 0; 2 A () 0"), (sorted(older), "1 A (s) 0; 2 Z () 900"))
   var pool = Pool.load(saved)
   if each(false, true) { pool = Pool.load(sorted(pool.save())) }

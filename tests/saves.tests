@@ -3,7 +3,7 @@
 import json
 import /pooler { Pool, Reply, Supplier }
 import ./dates { awaiting_two_y }
-import ./helpers { ask, offer, shop_with }
+import ./helpers { ask, offer, shop_with, sorted }
 import ./reports { stale_list_until }
 import ./shops { awaiting_emma, awaiting_two_x, emma, first_save, one_x }
 
@@ -107,10 +107,7 @@ test "a save is refused if its copies, names or stock couldn't have come from an
 }
 
 // Returns the text of the copies in a save.
-fn copies_in(saved: Str) -> Text {
-  after = saved.cut_text(`"items":`).1 else panic("a save has copies")
-  after.cut_text(`,"orders":`).0
-}
+fn copies_in(saved: Str) -> Text { json.parse(saved).at("items").json() }
 
 test "a save is refused if an ordered copy was put back in its basket" {
   var pool = shop_with([Supplier { name: "A", minimum: 0, lead_days: 2 }], [offer("A", "x", 1000)])
@@ -305,8 +302,6 @@ pub fn unsorted_shop() -> Pool {
   ask(edit pool, "Ben", "y", 2)
   pool
 }
-
-pub fn sorted(saved: Str) -> Text { json.sort_keys(saved) else panic("a save is JSON") }
 
 // Dispatches on day 0, and gives each order's supplier, top-up and shipping.
 pub fn top_ups(edit pool: Pool) -> List<Text> {

@@ -3,7 +3,7 @@
 
 import ./core/baskets { Line }
 import ./core/orders { Reason }
-import ./tests/helpers { ask, news, offer, story, times }
+import ./tests/helpers { ask, describe_stock, may_restart, news, offer, shop_with, story, times }
 import ./tests/shops { discounting_shop, slow_and_quick }
 
 test "the earliest promise is the fastest supplier's" {
@@ -80,6 +80,19 @@ test "a supplier that slows down loses the copies that another can deliver in ti
   ask(edit pool, "Ben", "dune", 10)
   notices = pool.put_supplier(Supplier { name: "Slow", minimum: 3000, lead_days: 14 }, 1)
   expect news(notices) == ["Ada's emma in Quick for 10", "Ben's dune in Slow for 15, was 10"]
+}
+
+test "a tie goes to the supplier that was added first, even after the copy has left it" {
+  z = Supplier { name: "Z", minimum: 5000, lead_days: 2 }
+  var pool =
+    shop_with([z, Supplier { ..z, name: "A" }], [offer("Z", "x", 1000), offer("A", "x", 1000)])
+  may_restart(edit pool)
+  ask(edit pool, "Ada", "x", 30)
+  expect story(pool, "Ada") == ["Ada's x in Z for 30"]
+  may_restart(edit pool)
+  expect news(pool.put_supplier(Supplier { ..z, lead_days: 3 }, 0)) == ["Ada's x in A for 30"]
+  may_restart(edit pool)
+  expect news(pool.put_supplier(z, 0)) == ["Ada's x in Z for 30"]
 }
 
 test "a basket adds up its copies, and goes by its tightest promise" {
@@ -183,6 +196,22 @@ test "two baskets on one day share the budget" {
   expect pool.dispatch(0, 6).orders.map(order => order.total) == [3000, 800]
 }
 
+test "a title keeps the place of its first wish, even if that was for no copies" {
+  a = Supplier { name: "A", minimum: 2000, lead_days: 2 }
+  var pool = shop_with([a], ["x", "s", "t"].map(isbn => offer("A", isbn, 1000)))
+  for (isbn, quantity) in [("t", 0), ("s", 1), ("t", 1)] {
+    may_restart(edit pool)
+    pool.want_stock(isbn, quantity)
+  }
+
+  pool.set_stock_budget(1000)
+  may_restart(edit pool)
+  ask(edit pool, "Ada", "x", 2)
+  may_restart(edit pool)
+  expect pool.dispatch(0, 1).orders.map(describe_stock) == ["1 t at 1000"]
+  expect pool.wanted_stock("s") == 1
+}
+
 test "the budget can't be lowered past what's spent" {
   var pool = short_basket(5000)
   _ = pool.dispatch(5, 6)
@@ -245,12 +274,6 @@ test "a top-up reaches the minimum at rounded-down prices, and is charged at rou
   expect order.reason == reason and order.total == total
   expect describe_stock(order) == stock
   expect pool.stock_budget().spent == total - 600
-}
-
-fn describe_stock(order: Order) -> Text {
-  order.stock
-    .map(stock => "{stock.line.quantity} {stock.line.isbn} at {stock.line.price}")
-    .join(", ")
 }
 
 test "a basket that only meets the minimum at rounded-up prices is held" {

@@ -3,7 +3,8 @@
 import /core/baskets { Basket }
 import /core/orders { Order }
 import /pooler { Pool, Reply, Supplier }
-import ./helpers { ask, news, offer, restart, shop_with, story, times }
+import ./helpers { ask, may_restart, news, offer, restart, shop_with, story, times }
+import ./shops { twins }
 
 const first_day_of_year_10000 = 2_932_897
 
@@ -164,4 +165,20 @@ test "a change that fills a basket orders nothing until the next dispatch" {
   expect pool.baskets() is [Basket { supplier: "B", shortfall: 0, .. }]
   expect pool.orders_after(0).is_empty()
   expect pool.dispatch(0, 1).orders is [Order { supplier: "B", expected: 2, .. }]
+}
+
+test "a mistyped today puts a waiting copy off, until its date is changed back" {
+  var pool = twins()
+  ask(edit pool, "Ada", "x", 9)
+  may_restart(edit pool)
+  expect news(pool.withdraw("B", "y", 365)) == ["Ada's x in A for 367, was 9"]
+  may_restart(edit pool)
+  dispatch = pool.dispatch(7, 8)
+  expect dispatch.orders.is_empty() and dispatch.notices.is_empty()
+  may_restart(edit pool)
+
+  expect news(pool.change_date("Ada", 9, 7)) == ["Ada's x in A for 9, was 367"]
+  may_restart(edit pool)
+  expect pool.dispatch(7, 8).orders
+    is [Order { supplier: "A", reason: :promise_due, total: 1000, shipping: 900, .. }]
 }

@@ -3,6 +3,7 @@
 
 import json
 import /core/items { Item, Notice }
+import /core/orders { Order }
 import /pooler { Offer, Pool, Request, Supplier }
 
 pub fn offer(supplier: Str, isbn: Str, list_price: Int, discount: Int = 0) -> Offer {
@@ -31,6 +32,11 @@ pub fn ask(
 
 pub fn restart(edit pool: Pool) { pool = Pool.load(pool.save()) }
 
+// The test runs both with and without a restart here, from a save whose keys have been sorted.
+pub fn may_restart(edit pool: Pool) {
+  if each(false, true) { pool = Pool.load(sorted(pool.save())) }
+}
+
 // Gives, for example, "Ada's x in A for 9" or "Ada's x on order 1 from A for 9".
 fn describe(item: Item) -> Text {
   expect item.request == item.customer
@@ -57,6 +63,12 @@ pub fn news(notices: [Notice]) -> List<Text> {
 
     describe(notice.item) + was
   })
+}
+
+pub fn describe_stock(order: Order) -> Text {
+  order.stock
+    .map(stock => "{stock.line.quantity} {stock.line.isbn} at {stock.line.price}")
+    .join(", ")
 }
 
 pub fn times(count: Size, text: Str) -> List<Text> { List.filled(count, Text(text)) }

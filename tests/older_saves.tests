@@ -1,8 +1,11 @@
 // Loads saves that earlier versions wrote, and goes on from them.
 
 import /core/baskets { Basket }
-import /pooler { Pool }
-import ./helpers { ask, news, offer, restart, revision_fields, sorted, story, without_fields }
+import /core/orders { Order }
+import /pooler { Pool, Reply, Supplier }
+import ./helpers {
+  ask, may_restart, news, offer, restart, revision_fields, sorted, story, without_fields,
+}
 import ./reports { stale_list_until }
 import ./saves { top_ups, unsorted_shop }
 import ./shops { discounting_shop, first_save }
@@ -81,10 +84,28 @@ test "an older save's early date excuses no other date, and can't be given again
   expect Pool.load(pool.save().replace(`"promised":6`, `"promised":2`)) fails :bad_save(_)
 }
 
+test "an older save's early date is no longer excused once its copy has left the order" {
+  var pool = Pool.load(early_date)
+  may_restart(edit pool)
+  _ = pool.put_supplier(Supplier { name: "C", minimum: 0, lead_days: 3 }, 1)
+  may_restart(edit pool)
+  _ = pool.put_offers([offer("C", "y", 1100)], 1)
+  may_restart(edit pool)
+  expect news(pool.report_unavailable(Reply { order: 1, isbn: "y", quantity: 2 }, 1))
+    == ["Ben's y in C for 4, was 2", "Ada's y in C for 5"]
+  may_restart(edit pool)
+  expect pool.dispatch(1, 2).orders
+    is [Order { number: 2, supplier: "C", reason: :minimum_met, total: 2200, .. }]
+
+  expect Pool.load(pool.save()) == pool
+  expect Pool.load(pool.save().replace(`"promised":4`, `"promised":2`)) fails :bad_save(why)
+    and why.contains("after its date")
+}
+
 test "an older save's suppliers and wishes are in the order of its keys, and stay so" {
   older = without_fields(unsorted_shop().save(), revision_fields)
   (saved, sent) = each((older, "1 Z (t) 0; 2 A () 0"), (sorted(older), "1 A (s) 0; 2 Z () 900"))
   var pool = Pool.load(saved)
-  if each(false, true) { pool = Pool.load(sorted(pool.save())) }
+  may_restart(edit pool)
   expect top_ups(edit pool).join("; ") == sent
 }

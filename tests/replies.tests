@@ -3,8 +3,10 @@
 import /core/orders { Order }
 import /core/refusal { Refusal }
 import /pooler { Reply, Supplier }
-import ./helpers { ask, news, offer, restart, story }
-import ./shops { awaiting_emma, awaiting_two_x, emma, one_x, rivals, slow_and_quick }
+import ./helpers { ask, may_restart, news, offer, restart, story }
+import ./shops {
+  awaiting_emma, awaiting_two_x, emma, one_x, rivals, slow_and_quick, topped_up_twins,
+}
 
 test "a delivery goes to the earliest promises, and then to the shelf" {
   var pool = awaiting_emma()
@@ -46,6 +48,15 @@ test "a copy that's canceled on order closes when it arrives, with no notice" {
   expect news(pool.receive(emma(5)))
     == ["fickle's emma received for 8", "patient's emma received for 30"]
   expect story(pool, "urgent") == ["urgent's emma canceled for 7"]
+}
+
+test "an overdue order stays open, with its dates unchanged, until the supplier replies" {
+  var pool = topped_up_twins()
+  dispatch = pool.dispatch(30, 31)
+  expect dispatch.orders.is_empty() and dispatch.notices.is_empty()
+  expect story(pool, "Ada") == ["Ada's x on order 1 from A for 2"]
+  may_restart(edit pool)
+  expect news(pool.receive(one_x)) == ["Ada's x received for 2"]
 }
 
 const n7 = Reply { ..one_x, reference: "N7" }

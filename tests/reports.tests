@@ -4,8 +4,8 @@
 import /core/items { Notice }
 import /core/orders { Order }
 import /pooler { Pool, Reply, Supplier }
-import ./helpers { ask, news, offer, restart, shop_with, story }
-import ./shops { awaiting_emma, awaiting_two_x, emma, one_x, rivals }
+import ./helpers { ask, describe_stock, may_restart, news, offer, restart, shop_with, story }
+import ./shops { awaiting_emma, awaiting_two_x, emma, one_x, rivals, topped_up_twins }
 
 test "an unavailable title also leaves that supplier's next basket" {
   var pool = awaiting_emma()
@@ -17,6 +17,40 @@ test "a copy that nobody else carries is closed, with a notice" {
   var pool = awaiting_emma()
   _ = pool.withdraw("Quick", "emma", 1)
   expect news(pool.report_unavailable(emma(3), 1)) == ["patient's emma unobtainable for 30"]
+}
+
+test "unavailable shelf stock is refunded and bought again, even if its wish was set to 0" {
+  var pool = topped_up_twins()
+  pool.want_stock("s", 0)
+  may_restart(edit pool)
+  expect pool.report_unavailable(Reply { order: 1, isbn: "s", quantity: 2 }, 1).is_empty()
+  may_restart(edit pool)
+  expect pool.wanted_stock("s") == 2 and pool.stock_budget().spent == 0
+
+  ask(edit pool, "Ben", "y", 3, today: 1)
+  may_restart(edit pool)
+  [order] = pool.dispatch(1, 2).orders else panic("there's one order")
+  expect order
+    is Order { number: 2, supplier: "B", reason: :topped_up, total: 3000, shipping: 0, .. }
+  expect describe_stock(order) == "2 s at 1000" and pool.stock_budget().spent == 2000
+}
+
+test "a shortage of shelf stock can close a request, which stays closed if the title comes back" {
+  one_s = Reply { order: 1, isbn: "s", quantity: 1 }
+  var pool = topped_up_twins()
+  _ = pool.withdraw("B", "s", 1)
+  may_restart(edit pool)
+  ask(edit pool, "Ben", "s", 90, today: 1)
+  may_restart(edit pool)
+  expect news(pool.report_unavailable(one_s, 1)) == ["Ben's s unobtainable for 90"]
+  may_restart(edit pool)
+  expect pool.receive(one_s).is_empty()
+  may_restart(edit pool)
+
+  expect pool.put_offers([offer("B", "s", 1000)], 2).is_empty()
+  may_restart(edit pool)
+  expect pool.change_date("Ben", 95, 2).is_empty()
+  expect story(pool, "Ben") == ["Ben's s unobtainable for 90"]
 }
 
 // Offers x from A, and returns the earliest day for it.

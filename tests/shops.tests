@@ -2,7 +2,7 @@
 
 import /core/orders { Order }
 import /pooler { Pool, Reply, Supplier }
-import ./helpers { ask, offer, shop_with }
+import ./helpers { ask, describe_stock, may_restart, offer, shop_with }
 
 // Both suppliers have Emma, and only Slow has Dune.
 pub fn slow_and_quick() -> Pool {
@@ -49,6 +49,31 @@ pub fn discounting_shop() -> Pool {
     [Supplier { name: "A", minimum: 3000, lead_days: 2 }],
     [offer("A", "x", 999, discount: 4000)],
   )
+}
+
+// A and B have the same terms and prices. Both have s, but only A has x and only B has y.
+pub fn twins() -> Pool {
+  a = Supplier { name: "A", minimum: 3000, lead_days: 2, fee: 900 }
+  titles = [("A", "x"), ("A", "s"), ("B", "y"), ("B", "s")]
+  offers = titles.map(((supplier, isbn)) => offer(supplier, isbn, 1000))
+  var pool = shop_with([a, Supplier { ..a, name: "B" }], offers)
+  may_restart(edit pool)
+  pool
+}
+
+// Order 1, from A, has Ada's x for day 2, and was topped up with two s for the whole budget.
+pub fn topped_up_twins() -> Pool {
+  var pool = twins()
+  pool.want_stock("s", 2)
+  pool.set_stock_budget(2000)
+  may_restart(edit pool)
+  ask(edit pool, "Ada", "x", 2)
+  may_restart(edit pool)
+  [order] = pool.dispatch(0, 1).orders else panic("there's one order")
+  expect order is Order { number: 1, supplier: "A", reason: :topped_up, .. }
+  expect describe_stock(order) == "2 s at 1000"
+  may_restart(edit pool)
+  pool
 }
 
 // This was written before `load` tested orders and waiting copies. It has a copy in each place.

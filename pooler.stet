@@ -16,7 +16,7 @@ import ./core/items {
 import ./core/orders { Order, StockLine, exact_stock_spent, stock_spent }
 import ./core/pooling { pool_baskets }
 import ./core/refusal { Refusal }
-import ./core/replies { Answer, Awaited, Kind, copies_awaited, queue_for }
+import ./core/replies { Answer, Reply, copies_awaited }
 import ./core/saves
 import ./core/top_up { cheapest_top_up, wanted_lines }
 import ./core/units { Cents, Day, Discount, Fee, LeadDays, Price, Quantity, is_day }
@@ -30,10 +30,6 @@ pub data Offer { supplier: Text, isbn: Text, list_price: Int, discount: Int }
 
 // `id` is the shop's own name for the request, such as the number on its slip.
 pub data Request { id: Text, customer: Text, isbn: Text, quantity: Int, promised: Int }
-
-// Some copies of one title on an order, which have arrived or can't be supplied. `reference` tells
-// a repeat from a new reply, and may be a delivery note's number. An empty one is never a repeat.
-pub data Reply { order: Int, isbn: Text, quantity: Int, reference: Text = "" }
 
 // The orders to send today, and news of each copy that ended up with another supplier or date.
 pub data Dispatch { orders: List<Order>, notices: List<Notice> }
@@ -851,39 +847,6 @@ spec fn Pool.awaited(self, reply: Reply) -> Int {
   }
 }
 
-// Says whether these are the orders from `before`, with no change but to the reply's title and
-// order.
-spec fn Reply.covers_changes(self, before: [Order], after: [Order]) -> Bool {
-  before.size == after.size and every at, was in before {
-    if at + 1 == @order { after[at].follows(was, @isbn) } else { after[at] == was }
-  }
-}
-
-spec fn Reply.is_about(self, item: Item) -> Bool { item.isbn == @isbn and item.is_on_order(@order) }
-
-// Says whether an answer has this reply's order, title and reference, and is of that kind.
-spec fn Reply.matches(self, answer: Answer, kind: Kind) -> Bool {
-  answer.order == @order
-    and answer.isbn == @isbn
-    and answer.kind == kind
-    and answer.reference == @reference
-}
-
-spec fn Reply.repeats(self, answers: [Answer], kind: Kind) -> Bool {
-  @reference != "" and any answer in answers { @matches(answer, kind) }
-}
-
-spec fn Reply.was_taken_for(self, quantity: Int, answers: [Answer], kind: Kind) -> Bool {
-  any answer in answers { @matches(answer, kind) and answer.quantity == quantity }
-}
-
-// Says whether these are the answers from `before`, and then this reply's.
-spec fn Reply.is_added(self, before: [Answer], after: [Answer], kind: Kind) -> Bool {
-  after.size == before.size + 1
-    and @matches(after[before.size], kind)
-    and after[before.size].quantity == @quantity
-}
-
 // Records that copies have arrived. Returns a notice for each one that a customer is waiting for.
 export fn Pool.receive(edit self, reply: Reply) -> List<Notice> fails Refusal {
   // A delivery only closes ordered copies, so it can't cause one to be ordered again.
@@ -902,16 +865,9 @@ export fn Pool.receive(edit self, reply: Reply) -> List<Notice> fails Refusal {
   claim reply.covers_changes(old @orders, @orders)
   claim every at, was in old @items { @items[at] == was or reply.is_about(was) }
 
-  // If it has a reference, it can't be taken again.
+  // Its reference can't be taken again, and a repeat is refused as one before anything else.
   claim if succeeds { reply.is_added(old @answers, @answers, :arrived) }
-
-  // A repeat is refused as one before anything else, and the refusal is true of what was taken.
-  claim reply.repeats(old @answers, :arrived)
-    == (fails :duplicate_reply(_) or fails :conflicting_reply(_, _))
-  claim if fails :duplicate_reply(_) { reply.was_taken_for(reply.quantity, old @answers, :arrived) }
-  claim if fails :conflicting_reply(_, taken) {
-    taken != reply.quantity and reply.was_taken_for(taken, old @answers, :arrived)
-  }
+  claim if fails refusal { reply.may_get(refusal, old @answers, :arrived) }
 
   // It changes no date, and refunds nothing.
   claim every at, was in old @items { @items[at].promised == was.promised }
@@ -927,8 +883,8 @@ export fn Pool.receive(edit self, reply: Reply) -> List<Notice> fails Refusal {
     }
   }
 
-  @check_is_new(reply, :arrived)
-  queue = @checked_queue(reply)
+  reply.check_is_new(@answers, :arrived)
+  queue = reply.checked_queue(@items, @orders)
 
   arrived = queue.first_items(reply.quantity)
   @answers.push(reply.answer(:arrived, arrived, @items))
@@ -967,19 +923,9 @@ export fn Pool.report_unavailable(edit self, reply: Reply, today: Int) -> List<N
     @items[at] == was or reply.is_about(was) or was.place is :in_basket(_)
   }
 
-  // If it has a reference, it can't be taken again.
+  // Its reference can't be taken again, and a repeat is refused as one before anything else.
   claim if succeeds { reply.is_added(old @answers, @answers, :unavailable) }
-
-  // A repeat is refused as one before anything else, and the refusal is true of what was taken.
-  claim reply.repeats(old @answers, :unavailable)
-    == (fails :duplicate_reply(_) or fails :conflicting_reply(_, _))
-  claim if fails :duplicate_reply(_) {
-    reply.was_taken_for(reply.quantity, old @answers, :unavailable)
-  }
-
-  claim if fails :conflicting_reply(_, taken) {
-    taken != reply.quantity and reply.was_taken_for(taken, old @answers, :unavailable)
-  }
+  claim if fails refusal { reply.may_get(refusal, old @answers, :unavailable) }
 
   // Shelf stock that it marks unavailable is wanted again, copy for copy.
   claim every at, was in old @orders { @orders[at].stock_received() == was.stock_received() }
@@ -1037,9 +983,9 @@ export fn Pool.report_unavailable(edit self, reply: Reply, today: Int) -> List<N
     }
   }
 
-  @check_is_new(reply, :unavailable)
+  reply.check_is_new(@answers, :unavailable)
   day = checked_day(today)
-  queue = @checked_queue(reply)
+  queue = reply.checked_queue(@items, @orders)
 
   missing = queue.last_items(reply.quantity)
   @answers.push(reply.answer(:unavailable, missing, @items))
@@ -1090,39 +1036,6 @@ export fn Pool.report_unavailable(edit self, reply: Reply, today: Int) -> List<N
   }
 
   notices
-}
-
-fn Pool.check_is_new(self, reply: Reply, kind: Kind) fails Refusal {
-  if reply.reference.is_empty() { return }
-  for answer in @answers {
-    if answer.order == reply.order
-        and answer.kind == kind
-        and answer.isbn == reply.isbn
-        and answer.reference == reply.reference {
-      if answer.quantity == reply.quantity { fail :duplicate_reply(reply.reference) }
-      fail :conflicting_reply(reply.reference, answer.quantity)
-    }
-  }
-}
-
-fn Reply.answer(self, kind: Kind, copies: [Awaited], items: [Item]) -> Answer {
-  canceled = copies.count(awaited => awaited is :item(at) and items[at].is_canceled_on_order())
-  Answer {
-    order: @order,
-    isbn: @isbn,
-    kind,
-    reference: @reference,
-    quantity: copies.size,
-    canceled,
-  }
-}
-
-fn Pool.checked_queue(self, reply: Reply) -> List<Awaited> fails Refusal {
-  if not 1 <= reply.order <= @orders.size { fail :unknown_order(reply.order) }
-  if reply.quantity < 1 { fail :out_of_range("quantity") }
-  queue = queue_for(@items, @orders[reply.order - 1], reply.isbn)
-  if queue.size < reply.quantity { fail :not_awaited(reply.isbn) }
-  queue
 }
 
 // Returns the baskets that have something in them.

@@ -8,7 +8,8 @@ import /core/catalog { Quote }
 import /core/items { Item, Notice, Outcome, Place, Placement }
 import /core/orders { Order }
 import /core/refusal { Refusal }
-import /pooler { Offer, Pool, Reply, Request, Supplier }
+import /core/replies { Reply }
+import /pooler { Offer, Pool, Request, Supplier }
 import ./helpers { revision_fields, without_fields }
 import ./pooling_model { Market, checked_dispatch }
 

@@ -2,7 +2,8 @@
 
 import /core/baskets { Basket }
 import /core/orders { Order }
-import /pooler { Pool, Reply, Supplier }
+import /core/replies { Reply }
+import /pooler { Pool, Supplier }
 import ./helpers {
   ask, may_restart, news, offer, restart, revision_fields, sorted, story, without_fields,
 }

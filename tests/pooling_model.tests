@@ -4,7 +4,8 @@
 import random
 import /core/items { Item }
 import /core/orders { Order }
-import /pooler { Dispatch, Offer, Pool, Reply, Request, Supplier }
+import /core/replies { Reply }
+import /pooler { Dispatch, Offer, Pool, Request, Supplier }
 
 // The suppliers are in the order that they were added. Prices are by supplier and title, and are in
 // tenths of a cent, so they haven't been rounded.

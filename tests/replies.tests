@@ -2,7 +2,8 @@
 
 import /core/orders { Order }
 import /core/refusal { Refusal }
-import /pooler { Reply, Supplier }
+import /core/replies { Reply }
+import /pooler { Supplier }
 import ./helpers { ask, may_restart, news, offer, restart, story }
 import ./shops {
   awaiting_emma, awaiting_two_x, emma, one_x, rivals, slow_and_quick, topped_up_twins,

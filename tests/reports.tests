@@ -3,7 +3,8 @@
 
 import /core/items { Notice }
 import /core/orders { Order }
-import /pooler { Pool, Reply, Supplier }
+import /core/replies { Reply }
+import /pooler { Pool, Supplier }
 import ./helpers { ask, describe_stock, may_restart, news, offer, restart, shop_with, story }
 import ./shops { awaiting_emma, awaiting_two_x, emma, one_x, rivals, topped_up_twins }
 

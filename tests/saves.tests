@@ -1,7 +1,8 @@
 // Saves and loads pools, and loads saves that have been damaged or had their keys moved.
 
 import json
-import /pooler { Pool, Reply, Supplier }
+import /core/replies { Reply }
+import /pooler { Pool, Supplier }
 import ./dates { awaiting_two_y }
 import ./helpers { ask, offer, shop_with, sorted }
 import ./reports { stale_list_until }

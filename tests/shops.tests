@@ -1,7 +1,8 @@
 // Shops that the worked examples of several topics start from.
 
 import /core/orders { Order }
-import /pooler { Pool, Reply, Supplier }
+import /core/replies { Reply }
+import /pooler { Pool, Supplier }
 import ./helpers { ask, describe_stock, may_restart, offer, shop_with }
 
 // Both suppliers have Emma, and only Slow has Dune.

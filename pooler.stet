@@ -5,15 +5,18 @@
 
 import json { Json }
 import ./core/baskets {
-  Basket, Line, basket_for, basket_value, copies_of, cost, counted_copies, counted_lines,
-  exact_cost,
+  Basket, Line, basket_for, basket_value, copies_of, counted_copies, counted_lines, exact_cost,
+  is_short_or_empty,
 }
-import ./core/catalog { Catalog, NetPrice, Terms, choose, net_price }
+import ./core/catalog { Catalog, NetPrice, choose, net_price }
 import ./core/items {
   Item, Notice, Placement, announces, announces_changes, announces_moves, announces_new_dates,
   is_rerouted, is_true_news, notices_since, put_on_order, redate, reroute, starts_of,
 }
-import ./core/orders { Order, StockLine, exact_stock_spent, stock_spent }
+import ./core/orders {
+  Order, exact_stock_spent, is_fairly_topped_up, lists_its_copies, meets_minimum, order_for,
+  records_its_shipping, stock_spent, was_due,
+}
 import ./core/pooling { pool_baskets }
 import ./core/refusal { Refusal }
 import ./core/replies { Answer, Reply, copies_awaited }
@@ -670,57 +673,7 @@ export fn Pool.dispatch(edit self, today: Int, next_day: Int) -> Dispatch fails 
   Dispatch { orders: @orders[earlier..], notices: notices_since(starts, @items) }
 }
 
-spec fn is_short_or_empty(items: [Item], supplier: Str, terms: Terms) -> Bool {
-  counted_copies(items, supplier, terms) < terms.minimum
-    or every item in items { not item.waits_for(supplier) }
-}
-
-spec fn meets_minimum(order: Order, catalog: Catalog) -> Bool {
-  catalog.suppliers.get(order.supplier) is some(terms)
-    and terms.minimum
-      <= counted_lines(order.requested, terms)
-        + order.stock.sum(stock => terms.counted(stock.line.isbn) * stock.line.quantity)
-}
-
-// Says whether an order took its supplier's whole basket today, at that supplier's prices, either
-// because it ships free or because one of its copies would have been late if ordered on `next_day`.
-spec fn was_due(order: Order, items: [Item], catalog: Catalog, today: Int, next_day: Int) -> Bool {
-  catalog.suppliers.get(order.supplier) is some(terms)
-    and order.placed == today
-    and order.expected == today + terms.lead_days
-    and every item in items { not item.waits_for(order.supplier) }
-    and every line in order.requested { terms.prices.get(line.isbn)?.charged == line.price }
-    and (order.reason is :minimum_met) == (counted_lines(order.requested, terms) >= terms.minimum)
-    and (order.reason is :minimum_met or any item in items {
-      item.is_on_order(order.number) and item.promised < next_day + terms.lead_days
-    })
-}
-
-// Says whether any shelf stock on a new order is at its supplier's prices, and makes it ship free.
-spec fn is_fairly_topped_up(order: Order, catalog: Catalog) -> Bool {
-  catalog.suppliers.get(order.supplier) is some(terms)
-    and (order.stock.size == 0
-      or (counted_lines(order.requested, terms) < terms.minimum and meets_minimum(order, catalog)))
-    and every stock in order.stock {
-      terms.prices.get(stock.line.isbn)?.charged == stock.line.price
-        and stock.received == 0
-        and stock.unavailable == 0
-    }
-}
-
-// Says whether a new order has its supplier's fee if it went short, and otherwise no shipping.
-spec fn records_its_shipping(order: Order, catalog: Catalog) -> Bool {
-  catalog.suppliers.get(order.supplier) is some(terms)
-    and order.shipping == (if order.reason is :promise_due { terms.fee } else { 0 })
-}
-
-spec fn lists_its_copies(order: Order, items: [Item]) -> Bool {
-  every isbn: Text {
-    copies_of(order.requested, isbn)
-      == items.count(item => item.isbn == isbn and item.is_on_order(order.number))
-  }
-}
-
+// One supplier's turn in a dispatch, whose claims are built up from these.
 fn Pool.order_if_due(edit self, supplier: Str, today: Day, next_day: Day) {
   proved require every item in @items {
     if item.waits_for(supplier) { item.can_wait_until(today, @catalog) }
@@ -786,31 +739,8 @@ fn Pool.order_if_due(edit self, supplier: Str, today: Day, next_day: Day) {
     @wishes[line.isbn] -= line.quantity
   }
 
-  stock = top_up.map(line => StockLine { line })
-
-  // The order's stock counts for just what the top-up does.
-  prove stock.sum(each => terms.counted(each.line.isbn) * each.line.quantity)
-    == counted_lines(top_up, terms)
-
   number = @orders.size + 1
-  @orders.push(Order {
-    number,
-    supplier,
-    placed: today,
-    expected: today + terms.lead_days,
-    reason: if basket.ships_free() {
-      :minimum_met
-    } else if top_up.is_empty() {
-      :promise_due
-    } else {
-      :topped_up
-    },
-    requested: basket.lines,
-    stock,
-    total: basket.subtotal + cost(top_up),
-    shipping: if top_up.is_empty() { basket.shipping } else { 0 },
-  })
-
+  @orders.push(order_for(basket, top_up, terms, number, today))
   put_on_order(edit @items, supplier, number)
 
   // The new order has just the copies that were in the basket.

@@ -2,7 +2,7 @@
 // reports and saves each have a file in tests/.
 
 import ./core/baskets { Line }
-import ./core/orders { Reason }
+import ./core/orders { Reason, StockLine }
 import ./tests/helpers { ask, describe_stock, may_restart, news, offer, shop_with, story, times }
 import ./tests/shops { discounting_shop, slow_and_quick }
 

@@ -33,6 +33,11 @@ pub spec fn counted_copies(items: [Item], supplier: Str, terms: Terms) -> Int {
   items.sum(item => if item.waits_for(supplier) { terms.counted(item.isbn) } else { 0 })
 }
 
+pub spec fn is_short_or_empty(items: [Item], supplier: Str, terms: Terms) -> Bool {
+  counted_copies(items, supplier, terms) < terms.minimum
+    or every item in items { not item.waits_for(supplier) }
+}
+
 // `subtotal` is what's charged, and `shortfall` is how much more has to count for it to ship free.
 // `send_by` is the last day that keeps every promise in the basket. `shipping` is the supplier's
 // fee while the basket is short.

@@ -1,9 +1,12 @@
 // Pools a bookshop's special orders into a basket for each supplier.
 //
+// This file has the Pool, and the rules that every call keeps. The calls are in pool/, with a file
+// for each job. Each one states its claims, checks its arguments and leaves the work to core/.
+//
 // The exports take plain Ints and refuse those that are out of range, since a broken `where` would
 // stop a call from C and cost the caller its pool.
 
-part pool/dispatch, pool/replies
+part pool/suppliers, pool/stock, pool/requests, pool/dispatch, pool/replies
 
 import json { Json }
 import ./core/baskets {
@@ -25,18 +28,6 @@ import ./core/replies { Answer, Reply, copies_awaited }
 import ./core/saves
 import ./core/top_up { cheapest_top_up, wanted_lines }
 import ./core/units { Cents, Day, Discount, Fee, LeadDays, Price, Quantity, is_day }
-
-// `minimum` is what an order has to come to, at rounded-down prices, to ship free. Any other
-// pays the `fee`.
-pub data Supplier { name: Text, minimum: Int, lead_days: Int, fee: Int = 0 }
-
-// A title that a supplier has. `discount` is in hundredths of a percent.
-pub data Offer { supplier: Text, isbn: Text, list_price: Int, discount: Int }
-
-// `id` is the shop's own name for the request, such as the number on its slip.
-pub data Request { id: Text, customer: Text, isbn: Text, quantity: Int, promised: Int }
-
-pub data StockBudget { limit: Cents, spent: Cents }
 
 type Revision = Int where 1 <= it <= 2
 
@@ -229,334 +220,6 @@ export fn Pool.load(saved: [u8]) -> Pool fails Refusal {
   saves.put_in_order(edit pool.wishes, pool.wish_order, "wishes")
   pool
 }
-
-// Adds a supplier, or changes its terms.
-export fn Pool.put_supplier(edit self, supplier: Supplier, today: Int) -> List<Notice>
-    fails Refusal {
-  claim succeeds
-    == (is_day(today)
-      and not supplier.name.is_blank()
-      and supplier.minimum >= 0
-      and 0 <= supplier.lead_days <= 65_535
-      and 0 <= supplier.fee <= 4_294_967_295)
-  claim if succeeds { is_rerouted(old @items, @items, @catalog, today) }
-  claim if succeeds { announces_moves(result, old @items, @items) }
-  claim if succeeds { announces_new_dates(result, old @items, @items) }
-  claim if succeeds { is_true_news(result, old @items, @items) }
-
-  // The supplier has those terms, and no other terms or offers change.
-  claim if succeeds {
-    @catalog.suppliers.get(supplier.name) is some(terms)
-      and terms.minimum == supplier.minimum
-      and terms.lead_days == supplier.lead_days
-      and terms.fee == supplier.fee
-  }
-
-  claim every name: Text {
-    (name == supplier.name or @catalog.suppliers.get(name) == (old @catalog).suppliers.get(name))
-      and every isbn: Text {
-        @catalog.price(name, isbn) == (old @catalog).price(name, isbn)
-      }
-  }
-
-  day = checked_day(today)
-  if supplier.name.is_blank() { fail :blank("supplier's name") }
-  minimum = Cents.of(supplier.minimum) else fail :out_of_range("minimum")
-  lead_days = LeadDays.of(supplier.lead_days) else fail :out_of_range("lead time")
-  fee = Fee.of(supplier.fee) else fail :out_of_range("shipping fee")
-
-  if not @catalog.suppliers.has(supplier.name) { @supplier_order.push(supplier.name) }
-  @catalog.put_supplier(supplier.name, minimum, lead_days, fee)
-  reroute(edit @items, @catalog, day)
-}
-
-// Adds titles to suppliers' lists, or changes their prices. An offer is skipped until `today` is
-// seven days after the `today` of its supplier's report that the title was unavailable.
-export fn Pool.put_offers(edit self, offers: [Offer], today: Int) -> List<Notice> fails Refusal {
-  claim succeeds
-    == (is_day(today) and every offer in offers {
-      (old @catalog).suppliers.has(offer.supplier)
-        and not offer.isbn.is_blank()
-        and 0 <= offer.list_price <= 4_294_967_295
-        and 0 <= offer.discount <= 10_000
-    })
-
-  claim if succeeds { is_rerouted(old @items, @items, @catalog, today) }
-  claim if succeeds { announces_moves(result, old @items, @items) }
-  claim if succeeds { announces_new_dates(result, old @items, @items) }
-  claim if succeeds { is_true_news(result, old @items, @items) }
-
-  // Each title that isn't skipped is now carried, at an offer's price less its discount. Every
-  // other price is as it was, so no title goes back to a supplier that has just reported it
-  // unavailable.
-  claim @catalog.has_terms_of(old @catalog)
-  claim if succeeds {
-    every offer in offers {
-      (old @catalog).skips(offer.supplier, offer.isbn, today)
-        or @catalog.price(offer.supplier, offer.isbn) is not none
-    }
-  }
-
-  claim every name: Text {
-    every isbn: Text {
-      if succeeds
-          and not (old @catalog).skips(name, isbn, today)
-          and any offer in offers { offer.supplier == name and offer.isbn == isbn } {
-        any offer in offers {
-          offer.supplier == name
-            and offer.isbn == isbn
-            and offer.comes_to(@catalog.price(name, isbn))
-        }
-      } else {
-        @catalog.price(name, isbn) == (old @catalog).price(name, isbn)
-      }
-    }
-  }
-
-  day = checked_day(today)
-  prices = offers.map(offer => @checked_price(offer))
-
-  for at, offer in offers {
-    invariant every name: Text {
-      every isbn: Text {
-        if not (old @catalog).skips(name, isbn, today)
-            and any done in offers[..at] { done.supplier == name and done.isbn == isbn } {
-          any i, done in offers[..at] {
-            done.supplier == name and done.isbn == isbn and @catalog.price(name, isbn) == prices[i]
-          }
-        } else {
-          @catalog.price(name, isbn) == (old @catalog).price(name, isbn)
-        }
-      }
-    }
-
-    @catalog.put_offer(offer.supplier, offer.isbn, prices[at], day)
-  }
-
-  reroute(edit @items, @catalog, day)
-}
-
-// Says whether a price is the offer's after its discount, rounded down and up to a whole cent.
-spec fn Offer.comes_to(self, price: NetPrice?) -> Bool {
-  price is some(net)
-    and 0 <= @list_price * (10_000 - @discount) - net.counted * 10_000 < 10_000
-    and 0 <= net.charged * 10_000 - @list_price * (10_000 - @discount) < 10_000
-}
-
-fn Pool.checked_price(self, offer: Offer) -> NetPrice fails Refusal {
-  if not @catalog.suppliers.has(offer.supplier) { fail :unknown_supplier(offer.supplier) }
-  if offer.isbn.is_blank() { fail :blank("ISBN") }
-  list_price = Price.of(offer.list_price) else fail :out_of_range("list price")
-  discount = Discount.of(offer.discount) else fail :out_of_range("discount")
-  net_price(list_price, discount)
-}
-
-// Takes a title off a supplier's list, until it's offered again.
-export fn Pool.withdraw(edit self, supplier: Str, isbn: Str, today: Int) -> List<Notice>
-    fails Refusal {
-  claim succeeds == (is_day(today) and (old @catalog).suppliers.has(supplier))
-  claim if succeeds { is_rerouted(old @items, @items, @catalog, today) }
-  claim if succeeds { announces_moves(result, old @items, @items) }
-  claim if succeeds { announces_new_dates(result, old @items, @items) }
-  claim if succeeds { is_true_news(result, old @items, @items) }
-  claim if succeeds { @catalog.is_without(old @catalog, supplier, isbn) }
-
-  day = checked_day(today)
-  if not @catalog.suppliers.has(supplier) { fail :unknown_supplier(supplier) }
-
-  @catalog.withdraw(supplier, isbn)
-  reroute(edit @items, @catalog, day)
-}
-
-// Sets how many more copies of a title the shop wants for its shelves, which may be 0.
-export fn Pool.want_stock(edit self, isbn: Str, quantity: Int) fails Refusal {
-  claim succeeds == (not isbn.is_blank() and 0 <= quantity <= 65_535)
-  claim if succeeds {
-    every title: Text {
-      @wanted_stock(title) == if title == isbn { quantity } else { (old self).wanted_stock(title) }
-    }
-  }
-
-  if isbn.is_blank() { fail :blank("ISBN") }
-  wanted: Size = if quantity == 0 { 0 } else { checked_quantity(quantity) }
-  if not @wishes.has(isbn) { @wish_order.push(isbn) }
-  @wishes[isbn] = wanted
-}
-
-export fn Pool.wanted_stock(self, isbn: Str) -> Int { @wishes.get(isbn) else 0 }
-
-// Sets the most that top-ups may cost in all, counting those that have been ordered already.
-export fn Pool.set_stock_budget(edit self, cents: Int) fails Refusal {
-  claim succeeds == (cents >= exact_stock_spent(@orders))
-  claim if succeeds { @budget == cents }
-
-  budget = Cents.of(cents) else fail :out_of_range("budget")
-  spent = stock_spent(@orders)
-  if budget < spent { fail :already_spent(spent) }
-
-  @budget = budget
-}
-
-export fn Pool.stock_budget(self) -> StockBudget {
-  claim result.limit == @budget and result.spent == exact_stock_spent(@orders)
-
-  StockBudget { limit: @budget, spent: stock_spent(@orders) }
-}
-
-// Returns the earliest day that a title can be promised for, if it's ordered today.
-export fn Pool.earliest(self, isbn: Str, today: Int) -> Int fails Refusal {
-  claim succeeds == (is_day(today) and @catalog.carries(isbn))
-  claim if succeeds {
-    every day: Int {
-      (result <= day) == any _, terms in @catalog.suppliers {
-        terms.prices.has(isbn) and today + terms.lead_days <= day
-      }
-    }
-  }
-
-  day = checked_day(today)
-  quotes = @catalog.quotes(isbn)
-  fastest = quotes.min_by(quote => quote.lead_days) else fail :not_carried(isbn)
-  day + fastest.lead_days
-}
-
-// Puts a customer's copies in the basket of the cheapest supplier that can keep the promise.
-export fn Pool.request(edit self, request: Request, today: Int) fails Refusal {
-  // A well-formed request is accepted if its id is new and someone can deliver in time.
-  claim succeeds
-    == (is_day(today)
-      and is_day(request.promised)
-      and 1 <= request.quantity <= 65_535
-      and not request.id.is_blank()
-      and every item in old @items { item.request != request.id }
-      and any _, terms in @catalog.suppliers {
-        terms.prices.has(request.isbn) and today + terms.lead_days <= request.promised
-      })
-
-  claim if succeeds { @items.size == old @items.size + request.quantity }
-  claim every item in @items[old @items.size..] {
-    item.request == request.id
-      and item.isbn == request.isbn
-      and item.customer == request.customer
-      and item.promised == request.promised
-      and item.reported_by.is_empty()
-      and item.can_wait_until(today, @catalog)
-  }
-
-  claim every item in @items[old @items.size..] {
-    item.is_well_placed(request.promised, @catalog, today)
-  }
-
-  day = checked_day(today)
-  promised = checked_day(request.promised)
-  quantity = checked_quantity(request.quantity)
-  if request.id.is_blank() { fail :blank("request's id") }
-  if @has_request(request.id) { fail :duplicate_request(request.id) }
-  choice = choose(@catalog.quotes(request.isbn), promised, day) else fail :not_carried(request.isbn)
-  if choice.promised > promised { fail :too_soon(request.isbn) }
-
-  @items.grow_by(quantity, Item {
-    request: request.id,
-    customer: request.customer,
-    isbn: request.isbn,
-    promised,
-    place: :in_basket(choice.quote),
-  })
-}
-
-// Cancels each copy of a request that's still open.
-export fn Pool.cancel(edit self, request: Str) fails Refusal {
-  claim succeeds == any item in old @items { item.request == request }
-
-  // No other request's copy is touched, and no date changes.
-  claim every at, was in old @items {
-    @items[at].promised == was.promised and (was.request == request or @items[at] == was)
-  }
-
-  claim every at, was in old @items {
-    if was.request == request and was.place is not :closed(_) { @items[at].is_canceled() }
-  }
-
-  if not @has_request(request) { fail :unknown_request(request) }
-
-  for edit item in @items {
-    if item.request == request { item.cancel() }
-  }
-}
-
-// Gives a new date, earlier or later, to each copy of a request that's open and isn't canceled. A
-// waiting copy's supplier is chosen afresh. An ordered one stays on its order.
-export fn Pool.change_date(edit self, request: Str, promised: Int, today: Int) -> List<Notice>
-    fails Refusal {
-  // A well-formed change is accepted if someone can meet the date for each waiting copy, and it's
-  // no earlier than today, or than the order of any other copy that would be given it.
-  claim succeeds
-    == (is_day(today)
-      and is_day(promised)
-      and any item in old @items { item.request == request }
-      and every item in old @items {
-        if item.request == request and item.place is :in_basket(_) {
-          any _, terms in @catalog.suppliers {
-            terms.prices.has(item.isbn) and today + terms.lead_days <= promised
-          }
-        } else if item.is_wanted_by(request) and item.place is :on_order(placement) {
-          today <= promised and @orders[placement.order - 1].expected <= promised
-        }
-      })
-
-  // The request's open copies that aren't canceled have exactly that date.
-  claim if succeeds {
-    every item in @items {
-      if item.is_wanted_by(request) { item.promised == promised }
-    }
-  }
-
-  // No order changes, and nor does any other copy.
-  claim @orders == old @orders
-  claim every at, was in old @items { was.is_wanted_by(request) or @items[at] == was }
-
-  // A waiting copy is with the cheapest supplier that's in time, and any other stays where it was.
-  claim if succeeds {
-    every at, was in old @items {
-      if was.request == request and was.place is :in_basket(_) {
-        @items[at].can_wait_until(today, @catalog)
-          and @items[at].is_well_placed(promised, @catalog, today)
-      } else if was.is_wanted_by(request) and was.place is :on_order(placement) {
-        @items[at].place == :on_order(Placement { ..placement, excused_date: none })
-      } else {
-        @items[at].place == was.place
-      }
-    }
-  }
-
-  claim if succeeds { announces_changes(result, old @items, @items) }
-  claim if succeeds { is_true_news(result, old @items, @items) }
-
-  day = checked_day(today)
-  date = checked_day(promised)
-  if not @has_request(request) { fail :unknown_request(request) }
-  for item in @items {
-    if item.request != request { continue }
-    is_too_soon = match item.place {
-      :in_basket(_) => date < @earliest(item.isbn, day)
-      :on_order(placement) =>
-        not placement.is_canceled and date < max(day, @orders[placement.order - 1].expected)
-      :closed(_) => false
-    }
-
-    if is_too_soon { fail :too_soon(item.isbn) }
-  }
-
-  redate(edit @items, request, date, @catalog, day)
-}
-
-// Returns each copy of a request, with its place and its date.
-export fn Pool.copies(self, request: Str) -> List<Item> fails Refusal {
-  if not @has_request(request) { fail :unknown_request(request) }
-  @items.filter(item => item.request == request)
-}
-
-fn Pool.has_request(self, request: Str) -> Bool { @items.any(item => item.request == request) }
 
 fn checked_quantity(quantity: Int) -> Quantity fails Refusal {
   Quantity.of(quantity) else fail :out_of_range("quantity")

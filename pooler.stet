@@ -7,6 +7,7 @@
 // stop a call from C and cost the caller its pool.
 
 part pool/suppliers, pool/stock, pool/requests, pool/dispatch, pool/replies
+part pool/saves, pool/older_saves
 
 import json { Json }
 import ./core/baskets {
@@ -32,12 +33,13 @@ import ./core/units { Cents, Day, Discount, Fee, LeadDays, Price, Quantity, is_d
 type Revision = Int where 1 <= it <= 2
 
 // `wishes` has the copies of each title that the shop wants for its shelves and hasn't yet ordered.
-// `answers` has every reply that was accepted. `has_answers` is only false in an older save, until
-// `load` has filled them in.
+// `answers` has every reply that was accepted.
 //
 // A store may reorder a JSON object's keys, so the two maps whose order matters also have their
-// keys in lists, `supplier_order` and `wish_order`. A save whose `revision` is 1 has no such lists,
-// and no excused dates, until `load` has filled those in.
+// keys in lists, `supplier_order` and `wish_order`.
+//
+// The defaults are what an older save is read with. `has_answers` and `revision` are only there to
+// tell such a save from a new one, as pool/older_saves.stet explains.
 pub type Pool {
   catalog: Catalog,
   items: List<Item>,
@@ -186,39 +188,6 @@ export fn Pool.new() -> Pool {
     has_answers: true,
     revision: 2,
   }
-}
-
-// Returns the whole pool as JSON, for the caller to keep.
-export fn Pool.save(self) -> Text { json.encode(self) }
-
-// Reads what `save` returned. The reader tests it against the claims on a Pool's fields.
-export fn Pool.load(saved: [u8]) -> Pool fails Refusal {
-  claim if succeeds { result.lists_its_keys() }
-
-  var pool = json.decode_strict<Pool>(saved) catch e { fail Refusal.bad_save("{e}") }
-  saves.check_names(pool.catalog, pool.wishes)
-  saves.check_requests(pool.items)
-  saves.check_ordered_copies(pool.items, pool.orders)
-  saves.check_stock(pool.orders, pool.wishes)
-  if pool.revision == 1 {
-    saves.excuse_dates(edit pool.items, pool.orders)
-    pool.supplier_order += pool.catalog.suppliers.keys()
-    pool.wish_order += pool.wishes.keys()
-    pool.revision = 2
-  }
-
-  saves.check_dates(pool.items, pool.orders)
-  if not pool.has_answers {
-    pool.answers += saves.unrecorded_answers(pool.items, pool.orders)
-    pool.has_answers = true
-  }
-
-  saves.check_answers(pool.answers, pool.items, pool.orders)
-  saves.check_outcomes(pool.answers, pool.items, pool.orders)
-  saves.check_reports(pool.answers, pool.items, pool.orders, pool.catalog)
-  saves.put_in_order(edit pool.catalog.suppliers, pool.supplier_order, "suppliers")
-  saves.put_in_order(edit pool.wishes, pool.wish_order, "wishes")
-  pool
 }
 
 fn checked_quantity(quantity: Int) -> Quantity fails Refusal {

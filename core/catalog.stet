@@ -35,7 +35,7 @@ pub data Terms {
 pub Terms is Json {
   version = 2
 
-  // An older save has only the rounded-up prices, so they count in full.
+  // This is the first of the upgrades that pool/older_saves.stet lists.
   fn upgrade(take old: TermsV1) -> Terms {
     var prices = Map<Text, NetPrice>()
     for isbn, price in old.prices { prices[isbn] = NetPrice { counted: price, charged: price } }

@@ -1,4 +1,4 @@
-// Finds what's wrong with a save that no pool could have written.
+// Finds what's wrong with a save that no pool could have written. Nothing here changes one.
 //
 // The reader has already tested the claims on Pool. These are the rules that take a tally, which a
 // claim could only make by going through every copy for each order.
@@ -77,16 +77,6 @@ pub fn check_ordered_copies(items: [Item], orders: [Order]) fails Refusal {
   }
 }
 
-// An older version let a copy's date be brought forward to before its order is expected.
-pub fn excuse_dates(edit items: [Item], orders: [Order]) {
-  for edit item in items {
-    promised = item.promised
-    if edit item.place is :on_order(placement) and promised < orders[placement.order - 1].expected {
-      placement.excused_date = promised
-    }
-  }
-}
-
 // A copy is only ordered if it would come in time, and is never given a date that its order won't
 // meet.
 pub fn check_dates(items: [Item], orders: [Order]) fails Refusal {
@@ -139,7 +129,8 @@ pub fn check_stock(orders: [Order], wishes: Map<Text, Size>) fails Refusal {
 }
 
 // Counts the copies that each order lists and no longer awaits, by its number and their title.
-fn copies_gone(items: [Item], orders: [Order]) -> Map<(Size, Text), Int> {
+// Call this after `check_ordered_copies`.
+pub fn copies_gone(items: [Item], orders: [Order]) -> Map<(Size, Text), Int> {
   var gone = Map<(Size, Text), Int>()
   for order in orders {
     for line in order.requested {
@@ -156,15 +147,6 @@ fn copies_gone(items: [Item], orders: [Order]) -> Map<(Size, Text), Int> {
   }
 
   gone
-}
-
-// An older save has no answers, so whatever has left its orders is taken to have been answered for.
-// Call this after `check_ordered_copies`.
-pub fn unrecorded_answers(items: [Item], orders: [Order]) -> List<Answer> {
-  copies_gone(items, orders).filter_map((key, quantity) => {
-    if quantity == 0 { return none }
-    Answer { order: key.0, isbn: key.1, kind: :unrecorded, reference: "", quantity, canceled: 0 }
-  })
 }
 
 // Each copy that an order lists is either still on it or answered for, by one reply. The checks
@@ -262,30 +244,4 @@ pub fn check_reports(answers: [Answer], items: [Item], orders: [Order], catalog:
       }
     }
   }
-}
-
-// Puts a map's entries in the order of `keys`, which has to list each of them once.
-pub fn put_in_order<V: Owned>(edit map: Map<Text, V>, keys: [Text], what: Str) fails Refusal {
-  claim if succeeds { map.keys() == keys }
-  claim if succeeds {
-    every key: Text { identical(map.get(key), (old map).get(key)) }
-  }
-
-  var ordered = Map<Text, V>()
-  for done, key in keys {
-    invariant ordered.keys() == keys[..done]
-    invariant every name: Text {
-      if ordered.has(name) {
-        not map.has(name) and identical(ordered.get(name), (old map).get(name))
-      } else {
-        identical(map.get(name), (old map).get(name))
-      }
-    }
-
-    value = map.swap_remove(key) else fail :bad_save("the order of the {what} has an extra {key}")
-    ordered[key] = value
-  }
-
-  if not map.is_empty() { fail :bad_save("the order of the {what} leaves some out") }
-  map = ordered
 }

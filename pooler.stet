@@ -17,7 +17,7 @@ import ./core/baskets {
 import ./core/catalog { Catalog, NetPrice, choose, net_price }
 import ./core/items {
   Item, Notice, Placement, announces, announces_changes, announces_moves, announces_new_dates,
-  is_rerouted, is_true_news, notices_since, put_on_order, redate, reroute, starts_of,
+  is_rerouted, is_true_news, notices_since, put_on_order, redate, reroute, route_waiting,
 }
 import ./core/orders {
   Order, exact_stock_spent, is_fairly_topped_up, lists_its_copies, meets_minimum, order_for,

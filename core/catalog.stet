@@ -188,8 +188,12 @@ pub fn choose(
 
   fastest = try quotes.min_by(quote => quote.lead_days)
   deadline = max(promised, today + fastest.lead_days)
-  in_time = quotes.filter(quote => today + quote.lead_days <= deadline)
-  best = in_time.min_by(quote => (last_resorts.has(quote.supplier), quote.price, quote.lead_days))
-    else panic("the fastest quote is in time")
+
+  // The late quotes are ranked last, since filtering them out would copy the rest.
+  best = try quotes.min_by(quote => {
+    is_late = today + quote.lead_days > deadline
+    (is_late, is_late or last_resorts.has(quote.supplier), quote.price, quote.lead_days)
+  })
+
   Choice { quote: best, promised: deadline }
 }

@@ -193,17 +193,21 @@ pub spec fn announces_changes(notices: [Notice], before: [Item], after: [Item]) 
     and every at, was in before { after[at] == was or announces(notices, after[at], was) }
 }
 
-// Returns the item in the best basket for it today, or closed if nobody carries its title.
-pub fn Item.routed(self, catalog: Catalog, today: Day) -> Item {
-  claim result.is_well_placed(@promised, catalog, today)
-  claim result.place is :closed(:unobtainable) or result.can_wait_until(today, catalog)
-  claim if @can_wait_until(today, catalog) {
-    result.promised == @promised and result.place is :in_basket(_)
+// Puts a copy in the best basket for it today, or closes it if nobody carries its title.
+fn Item.route(edit self, catalog: Catalog, today: Day) {
+  claim @is_well_placed(old @promised, catalog, today)
+  claim @place is :closed(:unobtainable) or @can_wait_until(today, catalog)
+  claim if (old self).can_wait_until(today, catalog) {
+    @promised == old @promised and @place is :in_basket(_)
   }
 
-  choice = choose(catalog.quotes(@isbn), @promised, today, @reported_by)
-    else return Item { ..copy self, place: :closed(:unobtainable) }
-  Item { ..copy self, promised: choice.promised, place: :in_basket(choice.quote) }
+  match choose(catalog.quotes(@isbn), @promised, today, @reported_by) {
+    some(choice) => {
+      @promised = choice.promised
+      @place = :in_basket(choice.quote)
+    }
+    none => @place = :closed(:unobtainable)
+  }
 }
 
 pub fn Item.is_in_basket(self, supplier: Str) -> Bool {
@@ -253,7 +257,7 @@ pub fn Item.take_back(edit self, supplier: Str, catalog: Catalog, today: Day) ->
   }
 
   was_promised = @promised
-  self = @routed(catalog, today)
+  @route(catalog, today)
   Notice { item: self, was_promised }
 }
 
@@ -265,40 +269,62 @@ pub fn Item.cancel(edit self) {
   }
 }
 
-// Where a waiting copy was when a dispatch began. `at` is its position among the items.
+// Where a waiting copy was when a call began. `at` is its position among the items.
 pub type Start { at: Size, supplier: Text, promised: PromisedDay }
 
 spec fn Start.is_left(self, items: [Item]) -> Bool {
   items.get(@at) is some(item) and (item.promised != @promised or not item.comes_from(@supplier))
 }
 
-pub fn starts_of(items: [Item]) -> List<Start> {
-  claim every start in result {
-    items.get(start.at) is some(item)
-      and item.waits_for(start.supplier)
-      and item.promised == start.promised
+// Routes each waiting copy afresh. Returns where each began, to be passed to `notices_since`.
+pub fn route_waiting(edit items: [Item], catalog: Catalog, today: Day) -> List<Start> {
+  claim is_rerouted(old items, items, catalog, today)
+  claim every at, was in old items { items[at].reported_by == was.reported_by }
+  claim every at, was in old items {
+    items[at].follows(was)
+      and if was.place is :in_basket(_) {
+        items[at].place is not :on_order(_)
+      } else {
+        items[at] == was
+      }
   }
 
-  claim every at, item in items {
-    if item.place is :in_basket(_) {
+  claim every item in items {
+    if item.place is :in_basket(_) { item.can_wait_until(today, catalog) }
+  }
+
+  claim every at, was in old items {
+    if was.can_wait_until(today, catalog) {
+      items[at].promised == was.promised and items[at].place is :in_basket(_)
+    }
+  }
+
+  claim every start in result {
+    (old items).get(start.at) is some(was)
+      and was.waits_for(start.supplier)
+      and was.promised == start.promised
+  }
+
+  claim every at, was in old items {
+    if was.place is :in_basket(_) {
       any start in result { start.at == at }
     }
   }
 
   // No copy is listed twice, so whatever becomes of them, each move is counted once.
   claim every after: [Item] {
-    result.count(start => start.is_left(after)) == moves_among(items.size, items, after)
+    result.count(start => start.is_left(after)) == moves_among(items.size, old items, after)
   }
 
   var starts = List<Start>()
-  for at, item in items {
+  for at, edit item in items {
     invariant every after: [Item] {
-      starts.count(start => start.is_left(after)) == moves_among(at, items, after)
+      starts.count(start => start.is_left(after)) == moves_among(at, old items, after)
     }
 
-    if item.place is :in_basket(quote) {
-      starts.push(Start { at, supplier: quote.supplier, promised: item.promised })
-    }
+    :in_basket(quote) = item.place else continue
+    starts.push(Start { at, supplier: quote.supplier, promised: item.promised })
+    item.route(catalog, today)
   }
 
   starts
@@ -335,44 +361,15 @@ pub fn notices_since(starts: [Start], items: [Item]) -> List<Notice> {
   notices
 }
 
-// Routes each item that's in a basket afresh. Returns a notice for each one that moved.
+// Routes each waiting copy afresh and gives the notices, for a call that moves them no further.
 pub fn reroute(edit items: [Item], catalog: Catalog, today: Day) -> List<Notice> {
   claim announces_moves(result, old items, items)
   claim announces_new_dates(result, old items, items)
   claim is_true_news(result, old items, items)
   claim is_rerouted(old items, items, catalog, today)
-  claim every at, was in old items { items[at].reported_by == was.reported_by }
-  claim every at, was in old items {
-    items[at].follows(was)
-      and if was.place is :in_basket(_) {
-        items[at].place is not :on_order(_)
-      } else {
-        items[at] == was
-      }
-  }
 
-  claim every item in items {
-    if item.place is :in_basket(_) { item.can_wait_until(today, catalog) }
-  }
-
-  claim every at, was in old items {
-    if was.can_wait_until(today, catalog) {
-      items[at].promised == was.promised and items[at].place is :in_basket(_)
-    }
-  }
-
-  var notices = List<Notice>()
-  for edit item in items {
-    :in_basket(quote) = item.place else continue
-    routed = item.routed(catalog, today)
-    if not routed.is_in_basket(quote.supplier) or routed.promised != item.promised {
-      notices.push(Notice { item: routed, was_promised: item.promised })
-    }
-
-    item = routed
-  }
-
-  notices
+  starts = route_waiting(edit items, catalog, today)
+  notices_since(starts, items)
 }
 
 // Gives a date to each of a request's copies that's still wanted, and routes those that are waiting
@@ -394,7 +391,7 @@ pub fn redate(
 
     var dated = Item { ..item, promised }
     if edit dated.place is :on_order(placement) { placement.excused_date = none }
-    if dated.place is :in_basket(_) { dated = dated.routed(catalog, today) }
+    if dated.place is :in_basket(_) { dated.route(catalog, today) }
     if dated != item {
       notices.push(Notice { item: dated, was_promised: item.promised })
     }

@@ -138,11 +138,8 @@ export fn Pool.dispatch(edit self, today: Int, next_day: Int) -> Dispatch fails 
   next = checked_day(next_day)
   if next <= day { fail :out_of_range("next day") }
 
-  // A copy may move several times, so the notices are left until the end.
-  starts = starts_of(@items)
-
   // If the shop has missed a day, a faster supplier may still keep the promise.
-  _ = reroute(edit @items, @catalog, day)
+  starts = route_waiting(edit @items, @catalog, day)
   pool_baskets(edit @items, @catalog, day, next)
   earlier = @orders.size
   suppliers = @catalog.suppliers.keys()
@@ -159,6 +156,7 @@ export fn Pool.dispatch(edit self, today: Int, next_day: Int) -> Dispatch fails 
     @order_if_due(supplier, day, next)
   }
 
+  // A copy may have moved several times, so the notices are left until the end.
   Dispatch { orders: @orders[earlier..], notices: notices_since(starts, @items) }
 }
 

@@ -166,9 +166,9 @@ pub spec fn moves_among(count: Int, before: [Item], after: [Item]) -> Int {
   )
 }
 
-// Says whether each waiting copy that has moved has a notice, and there are no more than that.
+// Says whether each waiting copy that has moved has a true notice, and there are no more than that.
 pub spec fn announces_moves(notices: [Notice], before: [Item], after: [Item]) -> Bool {
-  before.size == after.size
+  is_true_news(notices, before, after)
     and notices.size == moves_among(before.size, before, after)
     and every at, was in before {
       if after[at].has_moved_from(was) { announces(notices, after[at], was) }
@@ -184,6 +184,16 @@ pub spec fn announces_new_dates(notices: [Notice], before: [Item], after: [Item]
         and notice.item.promised == after[at].promised
     }
   }
+}
+
+// A new date is a move, so a call that only changes waiting copies needn't claim both.
+pub proof fn moves_cover_new_dates(notices: [Notice], before: [Item], after: [Item]) {
+  require announces_moves(notices, before, after)
+  require every at, was in before {
+    after[at].follows(was) and (was.place is :in_basket(_) or after[at] == was)
+  }
+
+  claim announces_new_dates(notices, before, after)
 }
 
 // Says whether each copy that has changed at all has a notice, and there are no more than that.
@@ -364,8 +374,6 @@ pub fn notices_since(starts: [Start], items: [Item]) -> List<Notice> {
 // Routes each waiting copy afresh and gives the notices, for a call that moves them no further.
 pub fn reroute(edit items: [Item], catalog: Catalog, today: Day) -> List<Notice> {
   claim announces_moves(result, old items, items)
-  claim announces_new_dates(result, old items, items)
-  claim is_true_news(result, old items, items)
   claim is_rerouted(old items, items, catalog, today)
 
   starts = route_waiting(edit items, catalog, today)

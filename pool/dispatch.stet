@@ -46,8 +46,6 @@ export fn Pool.baskets(self) -> List<Basket> {
 export fn Pool.dispatch(edit self, today: Int, next_day: Int) -> Dispatch fails Refusal {
   claim succeeds == (is_day(today) and is_day(next_day) and today < next_day)
   claim if succeeds { announces_moves(result.notices, old @items, @items) }
-  claim if succeeds { announces_new_dates(result.notices, old @items, @items) }
-  claim if succeeds { is_true_news(result.notices, old @items, @items) }
 
   // Whatever is left in a basket can be ordered on `next_day`, and still arrive as promised.
   claim if succeeds {

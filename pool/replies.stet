@@ -61,6 +61,7 @@ export fn Pool.receive(edit self, reply: Reply) -> List<Notice> fails Refusal {
 // copies move to another basket, and the shelf's are wanted again and refunded to the budget.
 export fn Pool.report_unavailable(edit self, reply: Reply, today: Int) -> List<Notice>
     fails Refusal {
+  // No other claim here says that a canceled copy's date isn't put off without a notice.
   claim if succeeds { announces_new_dates(result, old @items, @items) }
   claim if succeeds { is_true_news(result, old @items, @items) }
 

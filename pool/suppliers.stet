@@ -20,8 +20,6 @@ export fn Pool.put_supplier(edit self, supplier: Supplier, today: Int) -> List<N
       and 0 <= supplier.fee <= 4_294_967_295)
   claim if succeeds { is_rerouted(old @items, @items, @catalog, today) }
   claim if succeeds { announces_moves(result, old @items, @items) }
-  claim if succeeds { announces_new_dates(result, old @items, @items) }
-  claim if succeeds { is_true_news(result, old @items, @items) }
 
   // The supplier has those terms, and no other terms or offers change.
   claim if succeeds {
@@ -62,8 +60,6 @@ export fn Pool.put_offers(edit self, offers: [Offer], today: Int) -> List<Notice
 
   claim if succeeds { is_rerouted(old @items, @items, @catalog, today) }
   claim if succeeds { announces_moves(result, old @items, @items) }
-  claim if succeeds { announces_new_dates(result, old @items, @items) }
-  claim if succeeds { is_true_news(result, old @items, @items) }
 
   // Each title that isn't skipped is now carried, at an offer's price less its discount. Every
   // other price is as it was, so no title goes back to a supplier that has just reported it
@@ -136,8 +132,6 @@ export fn Pool.withdraw(edit self, supplier: Str, isbn: Str, today: Int) -> List
   claim succeeds == (is_day(today) and (old @catalog).suppliers.has(supplier))
   claim if succeeds { is_rerouted(old @items, @items, @catalog, today) }
   claim if succeeds { announces_moves(result, old @items, @items) }
-  claim if succeeds { announces_new_dates(result, old @items, @items) }
-  claim if succeeds { is_true_news(result, old @items, @items) }
   claim if succeeds { @catalog.is_without(old @catalog, supplier, isbn) }
 
   day = checked_day(today)

@@ -1,6 +1,6 @@
 // Adds up the copies that are waiting for a supplier, and says when they have to be sent.
 
-import ./catalog { Terms }
+import ./catalog { Catalog, Quote, Terms }
 import ./items { Item }
 import ./units { Cents, Day, Fee, Price }
 
@@ -38,9 +38,58 @@ pub spec fn is_short_or_empty(items: [Item], supplier: Str, terms: Terms) -> Boo
     or every item in items { not item.waits_for(supplier) }
 }
 
-// `subtotal` is what's charged, and `shortfall` is how much more has to count for it to ship free.
-// `send_by` is the last day that keeps every promise in the basket. `shipping` is the supplier's
-// fee while the basket is short.
+// All that decides when a basket goes, both in pooling and in ordering. `shortfall` is how much
+// more has to count for it to ship free, and `send_by` is the last day that keeps every promise in
+// it.
+pub data Tally { shortfall: Cents, send_by: Int }
+
+fn Tally.empty(terms: Terms) -> Tally {
+  Tally { shortfall: terms.minimum, send_by: Int.max_value() }
+}
+
+fn Tally.add(edit self, item: Item, quote: Quote, terms: Terms) {
+  @shortfall = max(@shortfall - terms.prices[item.isbn].counted, 0)
+  @send_by = min(@send_by, item.promised - quote.lead_days)
+}
+
+pub fn Tally.ships_free(self) -> Bool { @shortfall == 0 }
+pub fn Tally.can_wait(self, next_day: Day) -> Bool { next_day <= @send_by }
+
+// Says whether the basket has to go now, if the next chance to send it is on `next_day`.
+pub fn Tally.is_due(self, next_day: Day) -> Bool { @ships_free() or not @can_wait(next_day) }
+
+// Tallies each basket that has copies. Pooling does this for every supplier's turn, so unlike
+// `basket_for`, it makes no lines and covers all the baskets in one pass over the items.
+pub fn tally_baskets(items: [Item], catalog: Catalog) -> Map<Text, Tally> {
+  claim every name, terms in catalog.suppliers {
+    if result.get(name) is some(tally) {
+      tally.shortfall == max(terms.minimum - counted_copies(items, name, terms), 0)
+    } else {
+      counted_copies(items, name, terms) == 0
+    }
+  }
+
+  var tallies = Map<Text, Tally>()
+  for done, item in items {
+    // The proof is much quicker with this.
+    invariant every name, terms in catalog.suppliers {
+      if tallies.get(name) is some(tally) {
+        tally.shortfall == max(terms.minimum - counted_copies(items[..done], name, terms), 0)
+      } else {
+        counted_copies(items[..done], name, terms) == 0
+      }
+    }
+
+    :in_basket(quote) = item.place else continue
+    terms = catalog.suppliers[quote.supplier]
+    tallies.get_or_insert(quote.supplier, Tally.empty(terms)).add(item, quote, terms)
+  }
+
+  tallies
+}
+
+// A basket as the shop sees it, which has its tally's `shortfall` and `send_by`. `subtotal` is
+// what's charged, and `shipping` is the supplier's fee while the basket is short.
 pub data Basket {
   supplier: Text,
   lines: List<Line>,
@@ -50,6 +99,8 @@ pub data Basket {
   send_by: Int,
   shipping: Fee,
 }
+
+pub fn Basket.tally(self) -> Tally { Tally { shortfall: @shortfall, send_by: @send_by } }
 
 // Returns a supplier's basket, or none if it's empty.
 pub fn basket_for(items: [Item], supplier: Str, terms: Terms) -> Basket? {
@@ -95,26 +146,34 @@ pub fn basket_for(items: [Item], supplier: Str, terms: Terms) -> Basket? {
     any item in items { item.is_due_on(basket.send_by, supplier) }
   }
 
-  var lines = List<Line>(), subtotal: Cents = 0, counted: Cents = 0, send_by = Int.max_value()
+  var lines = List<Line>(), subtotal: Cents = 0, tally = Tally.empty(terms)
   for done, item in items {
+    // The proof is much quicker with this.
+    invariant counted_lines(lines, terms) == counted_copies(items[..done], supplier, terms)
+      and tally.shortfall == max(terms.minimum - counted_lines(lines, terms), 0)
     invariant if lines.is_empty() {
-      send_by == Int.max_value()
+      tally.send_by == Int.max_value()
     } else {
-      any first in items[..done] { first.is_due_on(send_by, supplier) }
+      any first in items[..done] { first.is_due_on(tally.send_by, supplier) }
     }
 
     if item.place is :in_basket(quote) and quote.supplier == supplier {
       add_copy(edit lines, item.isbn, quote.price)
       subtotal += quote.price
-      counted += terms.prices[item.isbn].counted
-      send_by = min(send_by, item.promised - quote.lead_days)
+      tally.add(item, quote, terms)
     }
   }
 
   if lines.is_empty() { return none }
-  shortfall = max(terms.minimum - counted, 0)
-  shipping = if shortfall > 0 { terms.fee } else { 0 }
-  Basket { supplier, lines, subtotal, minimum: terms.minimum, shortfall, send_by, shipping }
+  Basket {
+    supplier,
+    lines,
+    subtotal,
+    minimum: terms.minimum,
+    shortfall: tally.shortfall,
+    send_by: tally.send_by,
+    shipping: if tally.ships_free() { 0 } else { terms.fee },
+  }
 }
 
 fn add_copy(edit lines: List<Line>, isbn: Str, price: Price) {
@@ -123,8 +182,3 @@ fn add_copy(edit lines: List<Line>, isbn: Str, price: Price) {
     none => lines.push(Line { isbn, price, quantity: 1 })
   }
 }
-
-pub fn Basket.ships_free(self) -> Bool { @shortfall == 0 }
-
-// Says whether the basket has to go now, if the next chance to send it is on `next_day`.
-pub fn Basket.is_due(self, next_day: Day) -> Bool { @ships_free() or @send_by < next_day }

@@ -142,7 +142,7 @@ pub fn order_for(basket: Basket, top_up: [Line], terms: Terms, number: Size, tod
     supplier: basket.supplier,
     placed: today,
     expected: today + terms.lead_days,
-    reason: if basket.ships_free() {
+    reason: if basket.tally().ships_free() {
       :minimum_met
     } else if top_up.is_empty() {
       :promise_due

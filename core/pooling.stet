@@ -1,9 +1,9 @@
 // Moves waiting copies out of short baskets, where that costs less than their shipping.
 
-import ./baskets { counted_copies }
+import ./baskets { counted_copies, tally_baskets }
 import ./catalog { Catalog, Quote, choose }
 import ./items { Item }
-import ./units { Cents, Day }
+import ./units { Day }
 
 // Says whether these are the copies from `before`, with the same dates, and any that has changed
 // has gone from one basket to another that would deliver it in time if it were ordered on `day`,
@@ -77,9 +77,9 @@ fn hand_over(edit items: [Item], supplier: Str, catalog: Catalog, next_day: Day)
     items[at] == was or not was.can_wait_until(next_day, catalog)
   }
 
-  baskets = tally_baskets(items, catalog, next_day)
+  baskets = tally_baskets(items, catalog)
   basket = baskets.get(supplier) else return
-  if not basket.is_short() or basket.can_wait { return }
+  if basket.ships_free() or basket.can_wait(next_day) { return }
 
   // The copies that will stay are priced too, since otherwise the fee would only be put off.
   moves = alternatives(items, supplier, catalog, next_day, _ => true) else return
@@ -99,7 +99,7 @@ fn hand_over(edit items: [Item], supplier: Str, catalog: Catalog, next_day: Day)
   make_moves(edit items, urgent)
 }
 
-// Empties a short basket into those that are going today anyway. One that can't wait may also go to
+// Empties a short basket into those that are due today anyway. One that can't wait may also go to
 // suppliers that never charge shipping.
 fn join(edit items: [Item], supplier: Str, catalog: Catalog, today: Day, next_day: Day) {
   claim is_pooled(old items, items, catalog, today)
@@ -108,51 +108,23 @@ fn join(edit items: [Item], supplier: Str, catalog: Catalog, today: Day, next_da
   // The fee is really avoided, since nothing is left to ship.
   claim items == old items or every item in items { not item.waits_for(supplier) }
 
-  baskets = tally_baskets(items, catalog, next_day)
+  baskets = tally_baskets(items, catalog)
   basket = baskets.get(supplier) else return
-  if not basket.is_short() { return }
+  if basket.ships_free() { return }
 
   moves = alternatives(
     items,
     supplier,
     catalog,
     today,
-    name => (baskets.get(name) is some(other) and other.is_going())
-      or (not basket.can_wait
+    name => (baskets.get(name) is some(other) and other.is_due(next_day))
+      or (not basket.can_wait(next_day)
         and catalog.suppliers.get(name) is some(terms)
         and terms.never_charges_shipping()),
   ) else return
 
   // Even a fee of 0 may be above the extra, if a copy has just been handed over to this basket.
   if extra(moves) < catalog.suppliers[supplier].fee { make_moves(edit items, moves) }
-}
-
-// What pooling needs to know of a basket that has copies. It can wait if all of them can.
-type Tally { minimum: Cents, counted: Cents = 0, can_wait: Bool = true }
-
-fn Tally.is_short(self) -> Bool { @counted < @minimum }
-fn Tally.is_going(self) -> Bool { not @is_short() or not @can_wait }
-
-// Unlike `basket_for`, this covers every supplier in one pass over the items.
-fn tally_baskets(items: [Item], catalog: Catalog, next_day: Day) -> Map<Text, Tally> {
-  claim every name, terms in catalog.suppliers {
-    if result.get(name) is some(basket) {
-      basket.minimum == terms.minimum and basket.counted == counted_copies(items, name, terms)
-    } else {
-      counted_copies(items, name, terms) == 0
-    }
-  }
-
-  var baskets = Map<Text, Tally>()
-  for item in items {
-    :in_basket(quote) = item.place else continue
-    terms = catalog.suppliers[quote.supplier]
-    edit basket = baskets.get_or_insert(quote.supplier, Tally { minimum: terms.minimum })
-    basket.counted += terms.prices[item.isbn].counted
-    if not item.can_wait(next_day) { basket.can_wait = false }
-  }
-
-  baskets
 }
 
 // Another supplier for the copy at a position among the items, and how much more it charges.

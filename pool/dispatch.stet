@@ -213,7 +213,7 @@ fn Pool.order_if_due(edit self, supplier: Str, today: Day, next_day: Day) {
 
   terms = @catalog.suppliers[supplier]
   basket = basket_for(@items, supplier, terms) else return
-  if not basket.is_due(next_day) { return }
+  if not basket.tally().is_due(next_day) { return }
 
   top_up = @top_up_for(basket)
   for done, line in top_up {
@@ -246,7 +246,7 @@ fn Pool.top_up_for(self, basket: Basket) -> List<Line> {
 
   claim every isbn: Text { copies_of(result, isbn) <= @wanted_stock(isbn) }
 
-  if basket.ships_free() { return [] }
+  if basket.tally().ships_free() { return [] }
 
   terms = @catalog.suppliers[basket.supplier]
   candidates = wanted_lines(@wishes, terms.prices)

@@ -149,7 +149,8 @@ pub fn net_price(list_price: Price, discount: Discount) -> NetPrice {
   NetPrice { counted: exact / 10_000, charged: exact.ceil_div(10_000) }
 }
 
-pub data Choice { quote: Quote, promised: PromisedDay }
+// Where a copy should come from, and the date that it can then be promised for.
+pub data Route { quote: Quote, promised: PromisedDay }
 
 // Chooses the cheapest quote that keeps a promise, after putting the promise off if none can. A tie
 // goes to the faster supplier, and then to the earlier quote. The suppliers in `last_resorts` come
@@ -159,28 +160,28 @@ pub fn choose(
   promised: PromisedDay,
   today: Day,
   last_resorts: [Text] = [],
-) -> Choice? {
+) -> Route? {
   claim (result is none) == quotes.is_empty()
-  claim if result is some(choice) {
-    quotes.has(choice.quote)
-      and today + choice.quote.lead_days <= choice.promised
-      and choice.promised >= promised
+  claim if result is some(route) {
+    quotes.has(route.quote)
+      and today + route.quote.lead_days <= route.promised
+      and route.promised >= promised
   }
 
   // A date is only put off if nobody can keep it, and by no more than it has to be.
-  claim if result is some(choice) and choice.promised != promised {
-    every quote in quotes { choice.promised <= today + quote.lead_days }
+  claim if result is some(route) and route.promised != promised {
+    every quote in quotes { route.promised <= today + quote.lead_days }
   }
 
   // Of those who could deliver by that date, it's only a last resort if they all are, and none of
   // its own kind is cheaper.
-  claim if result is some(choice) {
+  claim if result is some(route) {
     every quote in quotes {
-      if today + quote.lead_days <= choice.promised {
-        if last_resorts.has(choice.quote.supplier) {
-          last_resorts.has(quote.supplier) and choice.quote.price <= quote.price
+      if today + quote.lead_days <= route.promised {
+        if last_resorts.has(route.quote.supplier) {
+          last_resorts.has(quote.supplier) and route.quote.price <= quote.price
         } else {
-          last_resorts.has(quote.supplier) or choice.quote.price <= quote.price
+          last_resorts.has(quote.supplier) or route.quote.price <= quote.price
         }
       }
     }
@@ -195,5 +196,5 @@ pub fn choose(
     (is_late, is_late or last_resorts.has(quote.supplier), quote.price, quote.lead_days)
   })
 
-  Choice { quote: best, promised: deadline }
+  Route { quote: best, promised: deadline }
 }

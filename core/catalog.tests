@@ -7,13 +7,13 @@ const slow = Quote { supplier: "Slow", price: 600, lead_days: 7 }
 const quick = Quote { supplier: "Quick", price: 800, lead_days: 2 }
 
 test "the cheapest supplier that keeps the promise is chosen" {
-  expect choose([quick, slow], 17, 10) == Choice { quote: slow, promised: 17 }
-  expect choose([quick, slow], 16, 10) == Choice { quote: quick, promised: 16 }
+  expect choose([quick, slow], 17, 10) == Route { quote: slow, promised: 17 }
+  expect choose([quick, slow], 16, 10) == Route { quote: quick, promised: 16 }
   expect choose([], 17, 10) is none
 }
 
 test "a promise that nobody can keep is put off to the earliest day" {
-  expect choose([slow, quick], 11, 10) == Choice { quote: quick, promised: 12 }
+  expect choose([slow, quick], 11, 10) == Route { quote: quick, promised: 12 }
 }
 
 test "a tie goes to the faster supplier, and then to the first" {

@@ -212,9 +212,9 @@ fn Item.route(edit self, catalog: Catalog, today: Day) {
   }
 
   match choose(catalog.quotes(@isbn), @promised, today, @reported_by) {
-    some(choice) => {
-      @promised = choice.promised
-      @place = :in_basket(choice.quote)
+    some(route) => {
+      @promised = route.promised
+      @place = :in_basket(route.quote)
     }
     none => @place = :closed(:unobtainable)
   }

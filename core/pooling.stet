@@ -45,8 +45,9 @@ pub spec fn are_cheapest(items: [Item], catalog: Catalog, day: Int) -> Bool {
   }
 }
 
-// Call this once each copy is with its cheapest supplier. It's greedy, and needn't find the
-// cheapest plan.
+// Call this once each copy has been routed, which puts it with the cheapest supplier that's in
+// time, with those that have reported it unavailable coming last. Pooling is greedy, and needn't
+// find the cheapest plan.
 pub fn pool_baskets(edit items: [Item], catalog: Catalog, today: Day, next_day: Day) {
   proved require are_cheapest(items, catalog, today) and today < next_day
   claim is_pooled(old items, items, catalog, today)
@@ -56,7 +57,7 @@ pub fn pool_baskets(edit items: [Item], catalog: Catalog, today: Day, next_day: 
   if catalog.suppliers.all((_, terms) => terms.fee == 0) { return }
 
   for supplier, _ in catalog.suppliers {
-    // A copy that has been handed over is still with the cheapest supplier that lets it wait.
+    // A copy that's handed over goes to the cheapest supplier that it may, and that lets it wait.
     invariant are_cheapest(items, catalog, next_day)
 
     hand_over(edit items, supplier, catalog, next_day)
@@ -189,9 +190,9 @@ fn alternatives(
           and is_allowed(other.supplier)
           and not item.reported_by.has(other.supplier)
       )
-      choice = try choose(others, item.promised, day)
-      if choice.promised != item.promised { return none }
-      moves.push(Move { at, quote: choice.quote, extra: choice.quote.price - quote.price })
+      route = try choose(others, item.promised, day)
+      if route.promised != item.promised { return none }
+      moves.push(Move { at, quote: route.quote, extra: route.quote.price - quote.price })
     }
   }
 

@@ -95,11 +95,7 @@ pub fn cheapest_top_up(
 
   // With the best value first, little is found that's later bettered, so this gives the least
   // charge in far less time and memory. Then the search for the right tie knows when to stop.
-  by_value = candidates.sorted_by(line => {
-    counted = terms.prices[line.isbn].counted
-    if counted == line.price { Int.min_value() } else { -counted }
-  })
-
+  by_value = candidates.sorted_by(line => value_rank(line, terms))
   least = cost(search(by_value, terms, gap, floor: gap, allowance: allowance))
   if least == 0 { return [] }
 
@@ -110,6 +106,14 @@ pub fn cheapest_top_up(
     if not lines.is_empty() or reach >= candidates.size { return lines }
     reach *= 2
   }
+}
+
+// Ranks a title by how much it counts for each cent that's charged, with the lowest rank the best.
+// A price that wasn't rounded counts in full, which nothing can beat, so those all come first. Any
+// other loses one cent a copy, so the dearer it is, the smaller the share that it loses.
+fn value_rank(line: Line, terms: Terms) -> Int {
+  counted = terms.prices[line.isbn].counted
+  if counted == line.price { Int.min_value() } else { -counted }
 }
 
 // Does the work of `cheapest_top_up`, given that no choice is charged less than `floor`.

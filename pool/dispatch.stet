@@ -93,7 +93,8 @@ export fn Pool.dispatch(edit self, today: Int, next_day: Int) -> Dispatch fails 
   }
 
   // Each copy that was waiting is left with, or is ordered from, a supplier that's in time. That's
-  // the cheapest, unless there are fees to avoid.
+  // the cheapest that it may go to, unless there are fees to avoid. It may only go to one that has
+  // reported it unavailable if no other is in time.
   claim if succeeds {
     every at, was in old @items {
       if was.place is :in_basket(_) {

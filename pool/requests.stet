@@ -54,15 +54,15 @@ export fn Pool.request(edit self, request: Request, today: Int) fails Refusal {
   quantity = checked_quantity(request.quantity)
   if request.id.is_blank() { fail :blank("request's id") }
   if @has_request(request.id) { fail :duplicate_request(request.id) }
-  choice = choose(@catalog.quotes(request.isbn), promised, day) else fail :not_carried(request.isbn)
-  if choice.promised > promised { fail :too_soon(request.isbn) }
+  route = choose(@catalog.quotes(request.isbn), promised, day) else fail :not_carried(request.isbn)
+  if route.promised > promised { fail :too_soon(request.isbn) }
 
   @items.grow_by(quantity, Item {
     request: request.id,
     customer: request.customer,
     isbn: request.isbn,
     promised,
-    place: :in_basket(choice.quote),
+    place: :in_basket(route.quote),
   })
 }
 
@@ -117,7 +117,8 @@ export fn Pool.change_date(edit self, request: Str, promised: Int, today: Int) -
   claim @orders == old @orders
   claim every at, was in old @items { was.is_wanted_by(request) or @items[at] == was }
 
-  // A waiting copy is with the cheapest supplier that's in time, and any other stays where it was.
+  // A waiting copy is with the cheapest supplier that's in time, with those that have reported it
+  // unavailable coming last. Any other copy stays where it was.
   claim if succeeds {
     every at, was in old @items {
       if was.request == request and was.place is :in_basket(_) {

@@ -1,19 +1,21 @@
 # Bookshop special order pooler
-A library, written in Stet and called from Go, that holds customers' book requests in a basket for each supplier. A basket becomes an order when it meets the supplier's free shipping minimum, or on the last day that keeps its promises. To avoid a shipping fee, a short basket's copies may move to other suppliers. If it still has to go short, it's topped up with the cheapest wanted shelf stock that makes it ship free. A book that turns out to be unavailable moves to another basket, with a notice of its date.
+This library helps a small bookshop order its customers' books without paying needless shipping. It holds each requested copy in a basket for one supplier. A basket becomes an order when it meets that supplier's free shipping minimum, or on the last day that keeps its promises. If it's short on that day, the library may move its copies to other suppliers, or top it up with books that the shop wanted for its shelves anyway.
 
-Your program keeps the calendar, sends the orders and stores the pool.
+It's written in Stet and called from Go. Your program keeps the calendar, sends the orders, tells the customers and stores the pool.
 
-## Build and run
-You need Go 1.25 or later, and a C compiler for cgo.
+## Getting started
+You need Stet, Go 1.25 or later, and a C compiler. Build the library from this folder:
 
     stet release pooler.stet --lib c -o go/lib
-    cd go
-    go run ./cmd/demo    # a fortnight at a small shop
-    go test ./...
 
-To use it from your own module, with the path of this project's go/ folder (`go mod vendor` doesn't work, since it leaves out the C files in go/lib):
+Then make a module for your program:
 
-    go mod edit -require bookshop/pooler@v0.0.0 -replace bookshop/pooler=../pooler/go
+    pooler="$PWD/go"
+    mkdir ../shop && cd ../shop
+    go mod init shop
+    go mod edit -require bookshop/pooler@v0.0.0 -replace "bookshop/pooler=$pooler"
+
+Save this there as main.go. Ada wants a book in five days, so its order has to go today, and two more copies for the shelf make it ship free.
 
 ```go
 package main
@@ -45,7 +47,7 @@ func main() {
 	orders, notices, err := pool.Dispatch(today, today+1)
 	check(err)
 	for _, order := range orders {
-		fmt.Println(order.Supplier, order.Total, order.Reason) // Harbor 36.00 topped up
+		fmt.Println(order.Supplier, order.Total, order.Reason)
 	}
 	for _, notice := range notices {
 		fmt.Println("tell", notice.Customer, notice.State, notice.Promised)
@@ -59,40 +61,53 @@ func check(err error) {
 }
 ```
 
+`go run .` prints:
+
+```text
+Harbor 36.00 topped up
+```
+
+For a fortnight at a small shop, run `go run ./cmd/demo` in this project's go/ folder. Don't use `go mod vendor`, since it leaves out the library's C files.
+
 ## A day at the shop
 | When | Call |
 |-|-|
 | A supplier's terms or titles change | `PutSupplier`, `PutOffers`, `Withdraw` |
 | The shop plans its shelves | `WantStock`, `SetStockBudget` |
 | A customer comes in | `Earliest`, `Request`, `Cancel`, `Copies` |
-| A customer needs a book sooner, or later | `ChangeDate(id, date, today)` |
+| A customer needs a book sooner, or later | `ChangeDate` |
 | A supplier replies | `Receive`, `ReportUnavailable` |
-| The shop closes | `Dispatch(today, nextDay)`, with the next day that it will dispatch |
+| The shop closes | `Dispatch`, with today and the next day that you will dispatch |
 | You want to look | `Baskets`, `OrdersAfter`, `WantedStock`, `StockBudget` |
 
-- Any call that can move a copy returns notices for its customers. The pool doesn't keep them, so store them with the save, or a crash will lose them.
-- Store what `Save` returns after each change, and before you send an order. After a crash, `Load` it, and `OrdersAfter` the last number that you sent gives the orders still to go.
-- Your store may reorder a save's JSON keys, but not its arrays. An older save has only its keys for the order in which suppliers were added and titles were wished for, so load it as it was written, and save it again.
-- Once you've dispatched for the day, or while the shop is shut, pass the next dispatch day as `today`. Otherwise a call may give a basket a last day that comes before your next dispatch.
-- `ChangeDate` gives its date to all of a request's open copies that aren't canceled, with a notice for each whose date or supplier changes. A waiting copy's supplier is chosen afresh, and if nobody can meet the date you get `ErrTooSoon` and nothing changes. Nothing is pooled or ordered until the next dispatch.
-- A copy that's on an order stays on it, and its new date counts in a part delivery, or if it's reported unavailable. An earlier date doesn't hurry the order, so one that's before the order's `Expected`, or before the `today` that you pass, is refused whole with `ErrTooSoon`. An older save may have such dates, and they stay until you change them.
-- Give each reply a `Reference`, such as its delivery note's number. If an accepted reply had the same reference, order, title, kind (arrived or unavailable) and quantity, you get `ErrDuplicateReply`, so it's safe to pass replies again after a crash. If just the quantity differs, you get `ErrConflictingReply`, whose message gives the quantity that was taken, and the new reply hasn't been. There are two limits:
-  - **Two equal lines can't be told from a repeat,** so the second is refused as a duplicate. If a note has several lines for one title, add them up and pass one reply, or give each line its own reference.
-  - **A reply with an empty reference isn't protected:** a repeat is taken as news of more copies, if the order still awaits them.
-- For seven days after a supplier reports a title unavailable, counted in the days that you pass as `today`, its offers of that title are skipped and forgotten, since its price list may be stale. A title that really comes back sooner has to wait too, and be offered again afterward.
-- A customer's copy that was reported unavailable only goes back to that supplier if nobody else can keep its date, whatever the prices and however long ago that was. Other copies of the title aren't affected, and reports in an older save don't count.
-- A short basket's `Shipping` is its supplier's `Fee`, and a "promise due" order keeps that day's. It isn't in a `Subtotal`, a `Total` or the stock budget. An older save's fees are 0, so pass your terms again after you upgrade, and give the fee each time that you do.
-- Suppliers round discounts differently, so a copy *counts* toward the minimum at its price rounded down, and is *charged* rounded up. Five books at $9.99 less 40% have a `Subtotal` of $30, and a `Shortfall` of 5 cents from a $30 minimum. An older save's prices count in full until they're offered again, so pass your price lists again after you upgrade.
+**Saving.** Store what `Save` returns after each change, and before you send an order. A call that moves a copy returns notices for its customers. The pool doesn't keep those, so store them with the save. After a crash, call `Load`, and pass the number of the last order that you sent to `OrdersAfter`. Your store may reorder a save's JSON keys, but not its arrays.
 
-NOTES.md has the finer rules. The library is pooler.stet and core/.
+**Prices.** Suppliers round discounts differently, so a copy counts toward the minimum at its price rounded down, and is charged at its price rounded up. Five books at $9.99 less 40% cost $30, but are 5 cents short of a $30 minimum. A short order pays its supplier's `Fee` as `Shipping`, which is never part of a `Subtotal`, a `Total` or the stock budget.
 
-## Pooling
-`Dispatch` first puts each copy with the cheapest supplier that's in time, with any that has reported it unavailable coming last. Then it makes two passes over the suppliers, in the order that they were added, and only then tops up and orders. Only a short basket gives up copies.
+**Changing a date.** `ChangeDate` gives its date to all of a request's open copies that aren't canceled. A waiting copy's supplier is chosen afresh, and an ordered copy stays on its order. You get `ErrTooSoon`, and nothing changes, if nobody can meet the date for a waiting copy, or if an ordered copy would have a date before `today` or before its order is expected.
 
-A copy *can't wait* if it would be late when ordered on `nextDay`. A basket is *going* if it has copies, and ships free or has one that can't wait. Its *extra* is how much more all its copies would be charged at their alternatives. An alternative is the cheapest of the suppliers allowed, then the faster, then the first added. It's never one that has reported that copy unavailable.
+**Replies.** Give each reply a `Reference`, such as its delivery note's number, so that it's safe to pass it again after a crash. If an accepted reply had the same reference, order, title, kind (arrived or unavailable) and quantity, you get `ErrDuplicateReply`. If just the quantity differs, you get `ErrConflictingReply`, whose message gives the quantity that was taken. In both cases the new reply is refused.
 
-1. **Hand over.** This is for a basket with a copy that can't wait. Every copy in it needs another supplier that's in time if it's ordered on `nextDay`. If the extra, plus the fee of each alternative whose basket is empty, is less than this basket's fee, the copies that can't wait move, and the rest stay.
-2. **Join.** Every copy needs another supplier whose basket is going, and that's in time today. If this basket has a copy that can't wait, a supplier that never charges shipping, because its fee or its minimum is 0, will do even if its basket isn't going. If the extra is less than this basket's fee, they all move. So a basket with no fee joins only if that lowers the books' cost.
+**Unavailable books.** A copy that's reported unavailable moves to another basket, or is closed if nobody else carries it. It never goes back to that supplier while one that hasn't reported it can keep its date. The supplier's price list may be stale, so its offers of that title are skipped for seven days.
+
+### What could catch you out
+- **Two equal lines on a delivery note look like a repeat,** so the second is refused. Add up a note's lines for each title, or give each line its own reference.
+- **A reply with no reference isn't protected.** A repeat is taken as news of more copies, if the order still awaits them.
+- **The pool trusts your `today`.** One that's too late puts off waiting copies' dates until you change them back, and in a report it lengthens the seven days. An overdue order stays open, with its dates unchanged and no warning, until the supplier replies.
+- **Once you've dispatched, or while the shop is shut, pass the next dispatch day as `today`.** Otherwise a basket may get a last day that comes before your next dispatch.
+- **The seven days are counted by `today` too.** So passing the next dispatch day with a price list shortens the wait, and if you dispatch weekly it can leave none. A title that really comes back sooner has to wait, and be offered again afterward.
+- **A waiting copy is closed for good as soon as nobody carries its title.** So offer a title from its new supplier before you withdraw it from the old one.
+- **Give a supplier's fee each time that you pass its terms,** or it becomes 0.
+- **Write each ISBN in one way.** With and without hyphens, it's two titles.
+- **A save has no checksum.** `Load` refuses one that contradicts itself, but a changed date or fee may still load.
+
+## How baskets are pooled
+`Dispatch` first puts each waiting copy with the cheapest supplier that's in time, with any that has reported it unavailable coming last. Then it makes two passes over the short baskets, in the order that their suppliers were added, and only then tops up and orders.
+
+A copy *can't wait* if it would be late when ordered at the next dispatch. A basket is *due* if it ships free or has such a copy. A copy's *alternative* is the cheapest other supplier that the pass allows, and is never one that has reported it unavailable. A basket's *extra* is how much more all its copies would cost at their alternatives.
+
+1. **A basket may hand over its copies that can't wait.** Every copy in it needs an alternative that lets it wait. If the extra, plus the fee of each alternative whose basket is empty, is less than this basket's fee, the copies that can't wait move and the rest stay.
+2. **A basket may join others.** Every copy needs an alternative that's in time today, and whose basket is due. If this basket has a copy that can't wait, any supplier whose fee or minimum is 0 will do too. If the extra is less than this basket's fee, all its copies move.
 
 Say that it's day 0, each minimum is $50, and three books have been requested:
 
@@ -102,69 +117,67 @@ Say that it's day 0, each minimum is $50, and three books have been requested:
 | B | 2 | $6 | $12 | **$20** | |
 | C | 1 | $1 | $12.50 | $23 | **$5** |
 
-Each starts at its price in bold. A would have to send x today, so it hands x over to B, since $2 is less than $9. C has to send u today, so B's basket then joins C's, since $3.50 is less than $6. There's one order, of $40.50 and $1 of shipping, where three would have come to $35 and $16. There's one notice for x, and one for w.
+Each starts at its price in bold. A would have to send x today, so it hands x over to B, since $2 is less than $9. C has to send u today, so B's basket then joins C's, since $3.50 is less than $6. One order costs $40.50 and $1 of shipping, where three would have cost $35 and $16.
 
-**These passes needn't find the cheapest plan.** Each supplier is visited once in a pass, so the order that they were added in matters. They take no account of top-ups or of later requests, so a basket may give up copies that would have shipped free. No other call pools, so a change to suppliers, offers or its date may move a copy back, with a notice, until the next dispatch.
+**Pooling needn't find the cheapest plan,** and can even raise the bill, since it takes no account of top-ups or of later requests. No other call pools, so a change to suppliers, offers or a copy's date may move it back, with a notice, until the next dispatch.
 
 ## What's proved
-These hold for every call into the library that returns. "Ships free" means that an order meets the minimum with each copy's price rounded down. They share three limits:
-- Days are counted by the `today` that you pass, and by suppliers' lead times. Nothing notices a wrong day or an overdue order.
-- That a pool is the same after `Save` and `Load`, in whatever order the keys come back, is only tested, and so is the Go package that carries your calls.
-- Where a copy is said to get a notice, it's proved that its request gets one with that news. That each of several identical copies gets its own is only tested.
+Stet proves these of every call that returns. Days are counted by the `today` that you pass, and by suppliers' lead times.
 
-The rules are:
-- **Each copy is in one basket, on one order or closed.** An accepted request adds exactly its copies, to a basket. Each copy has one place: the basket of a supplier that carries it, an order that exists, or closed. None is ever removed or reopened, and only a supplier's reply takes one off its order. A new order lists for customers exactly the copies that were put on it, and none joins it later. `Baskets` shows every waiting copy, and each basket's minimum, shortfall, shipping and last day.
-- **No basket is held too long.** `Dispatch` accepts any two valid days in order. Each copy that it leaves in a basket could be ordered on `nextDay` and still arrive as promised, by its supplier's lead time. It doesn't close or put off a copy that's still in time. Calling it again by `nextDay`, and sending the orders, is up to you.
-- **A basket goes when it ships free or has to, and not before.** `Dispatch` leaves no basket that meets its minimum. Each order takes a whole basket, as pooling left it, which either meets the minimum without shelf stock or has a copy that can't wait for `nextDay`. So a copy that could wait may go early, with others. No other call makes an order.
-- **An order that's said to ship free meets the minimum at rounded-down prices.** Each offer's price is kept rounded both down and up, and a "minimum met" or "topped up" order gets there at the lower ones. A price from an older save counts in full, so it isn't covered until it's offered again.
-- **An order's shipping is that day's fee if it's "promise due",** and otherwise 0. No call changes it afterward.
-- **Top-ups never cost more than the stock budget,** adding up all the orders' stock, less what was reported unavailable. An order's lines are at its supplier's prices, after the discount and rounded up, and its total is their cost. The budget is charged for all of the total that isn't for customers, and only `ReportUnavailable` gives money back.
-- **A top-up has only wanted stock,** which comes off the wishes copy for copy, and goes back if it's unavailable. It's only added to a short basket, and makes it ship free.
-- **A reply answers for exactly as many copies as it says,** of that title and on that order. It's accepted if it doesn't repeat a reference, and the order awaits that many. A customer who still wants a copy gets a notice when it arrives.
-- **A reply with a reference is taken at most once.** Another with the same reference, order, title and kind is refused, even if it's about other copies, and before any other refusal. **It's only called a duplicate if one was taken for exactly that quantity.** A conflict carries a different quantity, which was taken.
-- **An unavailable book goes to another supplier's basket,** with a notice, and is only closed if it was canceled or nobody else carries it.
-- **No price list undoes a report until its `today` is seven days after the report's.** With several reports of a title by one supplier, the greatest day counts. Every other offer is taken, and no other call starts or ends a wait. **That can be less than seven real days:** passing the next dispatch day as a price list's `today` shortens the wait, and if you dispatch weekly, it can leave none.
-- **A waiting copy is only closed if its own request is canceled, or if nobody carries it,** and in that case there's a notice. A change to suppliers or offers changes only the terms and prices that it names.
-- **A copy never goes back to a supplier that reported it unavailable while one that hasn't can keep its date,** and pooling never gives it to one. A report counts for just the copies that it takes off the order, and no call forgets it. Reports in an older save don't count.
-- **Apart from that, a copy goes to the cheapest supplier that's in time,** whenever it's requested or moved, except by pooling. While every fee is 0, pooling moves nothing.
-- **Unless you change it, a copy's date is only put off if nobody can keep it,** by no more than it has to be, and with a notice of the old date and the new. Only you can bring it forward.
-- **After an accepted `ChangeDate`, each of the request's open copies that isn't canceled has exactly that date.** A waiting copy is then with the supplier that those rules give, and an ordered one is still on its order. There's a notice, with the old date, for each copy that changed, and no more. A change is refused just if the id is unknown, a day is invalid, nobody can meet the date for a waiting copy, or an ordered copy would have a date before today or before its order is expected.
-- **No call gives a copy a date before its order is expected,** or puts it on an order that's expected after its date. An older save may already have such a copy.
-- **Changing a date never changes an order, or another request's copies,** or a copy that's closed or canceled.
-- **Each hand-over or join adds less to the books' cost than the fee of the basket that gives them up,** and that basket is short. A hand-over only moves copies that can't wait, to where they can, and a join leaves the basket empty. That's proved of each move by itself, and doesn't mean that the whole bill is lower. That pooling makes no other moves is only tested.
-- **Pooling never changes a date, makes a copy late, or loses or doubles one.**
-- **A notice shows its copy as the call left it,** and is never about a canceled copy. `Dispatch`, or a change to suppliers or offers, gives one for each waiting copy that ends up closed, or with another supplier or date.
-- A well-formed request is accepted if its id is new and someone can deliver in time, and `Earliest` gives the first day that anyone can. Well-formed terms, offers and wishes are accepted too.
-- `StockBudget` reports the budget as it stands, and `OrdersAfter` the orders, in sequence. A new pool's budget is zero.
-- A refused call changes nothing.
+- **Each copy is in one basket, on one order or closed.** None is lost or reopened, and only a supplier's reply takes one off its order. A new order lists exactly the copies that were put on it, and `Baskets` shows every waiting copy.
+- **No basket is held too long.** Each copy that `Dispatch` leaves waiting could be ordered on the next dispatch day and still arrive as promised. Dispatching on that day is up to you.
+- **A basket goes when it ships free or has to, and not before.** It goes whole, so a copy that could wait may go early with others. Only `Dispatch` makes an order.
+- **An order that's said to ship free meets the minimum at rounded-down prices.** Any other has that day's fee as its shipping, which never changes.
+- **Top-ups never cost more than the stock budget.** They have only wanted stock, at the supplier's prices, and are only bought to make a short basket ship free. Only stock that's reported unavailable is refunded and wanted again.
+- **Except in pooling, a copy goes to the cheapest supplier that's in time,** with those that reported it unavailable coming last. Pooling never gives it to one of those.
+- **Pooling never changes a date or makes a copy late,** and moves nothing while every fee is 0. Each hand-over or join adds less to the books' cost than the fee of the short basket that gives them up.
+- **Unless you change it, a date is only put off if nobody can keep it,** by no more than it has to be, and with a notice. Only you can bring one forward. No call gives a copy a date before its order is expected, or puts it on an order that would be late.
+- **`ChangeDate` gives exactly its date,** and changes no order and no other request. It's only refused for the reasons above, an unknown id or an invalid day.
+- **A reply answers for exactly as many copies as it says,** of that title and on that order. With a reference it's taken at most once, and is only called a duplicate if it was taken for that quantity.
+- **An unavailable book goes to another supplier's basket,** unless it was canceled or nobody else carries it. No price list undoes the report until its `today` is seven days later.
+- **A waiting copy is only closed if its request is canceled, or if nobody carries it.**
+- **Customers get notices.** A request gets one when a copy that it still wants arrives, changes supplier or date, or proves unobtainable. A notice shows its copy as the call left it.
+- **A well-formed request is accepted** if its id is new and someone can deliver in time, and `Earliest` gives the first day that anyone can. Well-formed terms, offers and wishes are accepted too.
+- **A refused call changes nothing.**
 
 ## What's only tested
-- That pooling makes just the moves described above: that it moves copies whenever it should, counts empty baskets' fees, and only joins the suppliers that it may. Each dispatch in the generated tests is compared with a plain model. None may pay shipping on an order whose copies could all have come in time, for no more, from suppliers that never charge it and haven't reported them unavailable.
-- That a top-up is the cheapest, and is found if there is one.
-- Whose copies a reply falls on, when it's about only some of those that the order awaits, and that a changed date counts in that.
-- How a tie is broken, between suppliers or between top-ups, and which of a batch's offers stands if it repeats a title.
-- That a reply gives no notice twice.
-- Which error a refusal gives, except for a repeated reply, the wording of each message, and what `Copies` returns.
-- That older saves load, and keep their dates.
-- `ErrStopped`, and the use of a pool from several goroutines.
+- Pooling makes just the moves described above, and makes them whenever it should. Generated dispatches are compared with a plain model.
+- A top-up is the cheapest, and is found if there is one.
+- Ties, and replies about only some of an order's copies, are settled as NOTES.md says.
+- Each of several identical copies gets its own notice, and none gets two.
+- A pool is the same after `Save` and `Load`, in whatever order the keys come back. `Load` refuses a save whose requests, orders and replies don't agree.
+- Each refusal has the right error and message, and `Copies` returns the right copies.
+- The Go package carries your calls faithfully, goroutines can share a pool, and `ErrStopped` works as described below.
 
-## What's checked at run time
-Indexes and sums are checked on every call, and so is that a reply doesn't answer for one copy twice. Nothing proves that those checks pass. If one failed, or the library were refused memory, the call would return `ErrStopped` and close the pool. A pool has no memory limit of its own, so the system may end the process first.
+Indexes and sums are checked on every call, and so is that a reply doesn't answer for one copy twice. Nothing proves that those checks pass. If one failed, or the library were refused memory, the call would return `ErrStopped` and close the pool.
 
-`Load` refuses a save that's malformed, or that breaks one of these rules:
-- It's within its budget, each order has a known supplier and adds up to its total, only a "promise due" order has shipping, each ordered copy is on an order of its supplier's, and each waiting copy has its supplier's current terms. Its lists of the suppliers' and the wishes' order name each of them once. Every pool is proved to keep these.
-- Each order lists the copies that are on it, and no more of a title than were requested. It's expected by their dates, and has one price for a title. Each request has one customer and one title, and isn't partly canceled. No id, supplier's name or ISBN is blank, and the shelf's titles and quantities are ones that wishes could reach. That every pool keeps these is only tested.
-- Each copy that an order lists is either still on it or answered for by a reply, so an ordered copy can't be put back in a basket. The replies agree with the received and canceled copies, with the orders' shelf stock, and with the titles and copies reported unavailable, and none is a duplicate. That every pool keeps these is only tested too.
+To run the proofs and the tests, use `stet prove --thorough` and `stet test --thorough --scripts`.
 
-A save has no checksum, so a change that contradicts nothing else in it still loads. That may be another date, reference or fee, or an order's price changed along with its total.
+## Speed and size
+A pool keeps its whole history in memory, with no limit of its own, and its calls take turns. These times were measured, and none is a bound.
 
-An older save has no record of replies, so `Load` takes any copy that had left its order as answered for, without knowing whether it arrived. Copies that were still on order are checked from then on. But for a title that had such replies, a later save's count of received copies only has to be one that they could explain. An older save's copy may have a date before its order is expected, which `ChangeDate` used to allow. It keeps that date, and later saves excuse just that one. An older version can't load a newer save.
+| Job | Time |
+|-|-|
+| 1,000 days of trade, with 100,000 offers, 20,000 requests and 600 top-ups, ending in a 9 MB save | about 12 seconds in all |
+| A top-up for a gap of $500, from 2,000 wanted titles | about a second |
+| A top-up for a gap of $2,500, from 5,000 wanted titles | 10 to 20 seconds, but 45 to 60 with contrived prices |
+| A top-up for a gap of $30,000 | minutes |
+| Pooling 20,000 waiting copies among 10, 100 or 1,000 suppliers | 0.04, 0.4 or 5 seconds |
+| Pooling a chain of 200 baskets of 100 copies, each joining the next | 15 to 30 seconds |
+| Changing the date of 65,535 copies that 10, 100 or 1,000 suppliers carry | 0.1, 0.7 or 10 seconds |
+| A dispatch, a report and a price list, once 100 suppliers have each reported all those copies, which makes a 41 MB save | 2 to 5 seconds in all |
 
-## Size
-A pool keeps its whole history. With 100,000 offers, a run of 20,000 requests over 1,000 days takes about 12 seconds, most of it in 600 top-ups from 1,000 wanted titles, and its save is 9 MB. The search for a top-up takes time in proportion to the gap in cents times the wanted titles, and keeps a choice for each cent of the gap. A gap of $500 with 2,000 titles takes up to a second. At worst, $2,500 with 5,000 titles takes 10 to 20, and $30,000 takes minutes, while other calls on the pool wait.
+## Upgrading
+Saves from earlier versions still load, which is tested. An earlier version can't load a new save. When you upgrade:
 
-Pooling goes through the copies again for each supplier, unless every fee is 0. With 20,000 copies waiting and every supplier carrying every title, a dispatch takes about 0.06 seconds with 10 suppliers, 0.7 with 100 and 15 with 1,000. A long chain of joins is slower: 200 baskets of 100 copies, each joining the next, take 15.
+1. Load your save as it was written, and save it again. An older one may have only the order of its JSON keys to say in which order suppliers were added and titles were wished for.
+2. Pass your suppliers' terms again. A save from before there were fees has fees of 0.
+3. Pass your price lists again. A save from before prices were rounded down counts them in full, so the proof that an order ships free doesn't cover a price until it's offered again.
 
-Changing the date of the largest request, 65,535 waiting copies, takes about 0.15 seconds if 10 suppliers carry its title, 0.7 if 100 do and 5 if 1,000 do. Changing one copy's among a million takes 0.04.
+What an older save didn't record isn't checked, and isn't covered by the proofs:
+- Replies that it didn't record can't be recognized if they're repeated, and start no seven-day wait. Any copy that had left its order is taken as answered for, whether or not it arrived.
+- A report that it didn't record against a copy doesn't keep that copy from going back to the supplier.
+- An ordered copy may have a date before its order is expected. It keeps just that date, through later saves, until you change it or the copy leaves the order.
 
-A copy keeps the name of each supplier that has reported it unavailable, and goes through them whenever its supplier is chosen. If 100 suppliers each report all of the largest request, a dispatch, a price list and a report take about 2 seconds together, and the save is 41 MB.
+## Finding your way around
+SPEC.md is the brief, and NOTES.md has the finer rules. pooler.stet has the pool and the claims that every call keeps. The calls are in pool/, and the logic that they use is in core/. The Go package is in go/, and most of the tests are in tests/, filed by topic.

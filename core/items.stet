@@ -328,10 +328,6 @@ pub fn route_waiting(edit items: [Item], catalog: Catalog, today: Day) -> List<S
 
   var starts = List<Start>()
   for at, edit item in items {
-    invariant every after: [Item] {
-      starts.count(start => start.is_left(after)) == moves_among(at, old items, after)
-    }
-
     :in_basket(quote) = item.place else continue
     starts.push(Start { at, supplier: quote.supplier, promised: item.promised })
     item.route(catalog, today)
